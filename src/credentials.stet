@@ -1,0 +1,51 @@
+// The routes that record credentials.
+import error
+import json { Json }
+import time
+import server/http { Created, Reply, Request, Response, SignedIn }
+import server/verbs { Verbs }
+import ./records { Credential, Endpoint, Name, date_of }
+import ./state { database }
+
+pub fn add_routes(edit router: http.Router<Text>) { router.write("POST /credentials", create) }
+
+data CredentialView is Json {
+  name: Text,
+  endpoint: Text,
+  valid_from: time.Date,
+  expires_on: time.Date,
+}
+
+fn view(name: Str, credential: Credential) -> CredentialView {
+  CredentialView {
+    name,
+    endpoint: credential.endpoint,
+    valid_from: date_of(credential.valid_from),
+    expires_on: date_of(credential.expires_on),
+  }
+}
+
+data NewCredential is Json {
+  name: Name,
+  endpoint: Endpoint,
+  valid_from: time.Date,
+  expires_on: time.Date,
+}
+
+// A credential can't be edited, since an earlier expiry would be a retirement that nobody tested.
+fn create(caller: SignedIn<Text>, request: Request, new: NewCredential) -> Response {
+  (valid_from, expires_on) = (new.valid_from.day_number(), new.expires_on.day_number())
+  if expires_on <= valid_from {
+    fail error.with_field(error.bad_request("must be after valid_from"), "expires_on")
+  }
+
+  database.write(request, caller, (state, _) => {
+    if state.credentials.has(new.name) {
+      fail error.conflict("another credential has that name", code: "name_taken")
+    }
+
+    credential = Credential { endpoint: new.endpoint, valid_from, expires_on }
+    state.credentials.insert(new.name, credential)
+    Created(view(new.name, credential)).respond()
+  })
+}

@@ -1,0 +1,33 @@
+// What compliance engineers record.
+import time
+
+const name_bytes = ascii_set_where(c => c.is_letter() or c.is_digit() or c is '.' | '-' | '_' | '+')
+const endpoint_bytes = ascii_set("abcdefghijklmnopqrstuvwxyz0123456789.-_:/")
+
+fn is_word(text: Str, allowed: AsciiSet) -> Bool {
+  text.get(0) is some(first)
+    and (first.is_letter() or first.is_digit())
+    and text.bytes.all(byte => allowed.has(byte))
+}
+
+// A name can be put in a URL's path as it is.
+pub type Name = Text
+  where it.size <= 64 and is_word(it, name_bytes),
+    "must be 1 to 64 letters, digits or .-_+ and start with a letter or a digit"
+
+// Capitals are refused, so that one host isn't taken for two.
+pub type Endpoint = Text
+  where it.size <= 255 and is_word(it, endpoint_bytes),
+    "must be a host name in lower case, which may have a port and a path"
+
+// A day in UTC.
+pub type Day = time.DayNumber
+
+pub fn date_of(day: Day) -> time.Date { time.Date.from_day_number(day) }
+
+// A certificate or a key, by which an endpoint proves to devices that it's the maker's.
+pub data Credential {
+  endpoint: Endpoint,
+  valid_from: Day,
+  expires_on: Day,  // The first day on which it's no longer valid.
+} where valid_from < expires_on
