@@ -5,9 +5,14 @@ import time
 import server/http { Created, Reply, Request, Response, SignedIn }
 import server/verbs { Verbs }
 import ./records { Credential, Endpoint, Name, date_of }
+import ./refusals
 import ./state { database }
 
-pub fn add_routes(edit router: http.Router<Text>) { router.write("POST /credentials", create) }
+pub fn add_routes(edit router: http.Router<Text>) {
+  router.read("GET /credentials", list)
+  router.write("POST /credentials", create)
+  router.write("DELETE /credentials/:name", remove)
+}
 
 data CredentialView is Json {
   name: Text,
@@ -23,6 +28,15 @@ fn view(name: Str, credential: Credential) -> CredentialView {
     valid_from: date_of(credential.valid_from),
     expires_on: date_of(credential.expires_on),
   }
+}
+
+data CredentialList is Json { credentials: List<CredentialView> }
+
+fn list(_: SignedIn<Text>, request: Request) -> CredentialList {
+  database.read(request, state => {
+    rows = state.credentials.all().to_list()
+    CredentialList { credentials: rows.map(((name, credential)) => view(name, credential)) }
+  })
 }
 
 data NewCredential is Json {
@@ -47,5 +61,15 @@ fn create(caller: SignedIn<Text>, request: Request, new: NewCredential) -> Respo
     credential = Credential { endpoint: new.endpoint, valid_from, expires_on }
     state.credentials.insert(new.name, credential)
     Created(view(new.name, credential)).respond()
+  })
+}
+
+// This is for one that was entered by mistake.
+fn remove(caller: SignedIn<Text>, request: Request, name: Name) -> Response {
+  database.write(request, caller, (state, _) => {
+    if not state.credentials.has(name) { fail error.not_found() }
+    if state.mentions_credential(name) { fail refusals.in_use() }
+    state.credentials.remove(name)
+    http.empty(204)
   })
 }

@@ -9,10 +9,12 @@ import server/config
 import server/http
 import server/saved_state
 import ./credentials
+import ./firmware
 import ./state { database }
 
 fn add_routes(edit router: http.Router<Text>) {
   credentials.add_routes(edit router)
+  firmware.add_routes(edit router)
   router.health("/healthz", () => true)
 }
 

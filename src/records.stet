@@ -31,3 +31,11 @@ pub data Credential {
   valid_from: Day,
   expires_on: Day,  // The first day on which it's no longer valid.
 } where valid_from < expires_on
+
+// On any day, a product's current firmware is its latest release that isn't a bridge.
+pub data Firmware {
+  product: Name,
+  released_on: Day,
+  is_bridge: Bool,  // A bridge is only a step on the way to another version.
+  trusts: List<Name>,
+}

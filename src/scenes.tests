@@ -23,3 +23,19 @@ pub fn post_credential(name: Str, from: Str = "2015-01-01", expiry: Str = "2045-
 
   engineer().post("/credentials", body.finish())
 }
+
+pub fn put_firmware(
+  name: Str,
+  released_on: Str,
+  trusts: List<Text>,
+  product: Str = "cam",
+  is_bridge: Bool = false,
+) -> Reply {
+  body = json.object()
+    .put("product", product)
+    .put("released_on", released_on)
+    .put("is_bridge", is_bridge)
+    .put("trusts", trusts)
+
+  engineer().put("/firmware/{name}", body.finish())
+}

@@ -1,0 +1,11 @@
+// Refusals that several routes share.
+import error
+
+pub fn unknown_name(field: Str) -> error.Error {
+  error.with_field(
+    error.new(422, "names something that isn't recorded", code: "unknown_name"),
+    field,
+  )
+}
+
+pub fn in_use() -> error.Error { error.conflict("another record mentions it", code: "in_use") }

@@ -1,0 +1,34 @@
+// These tests break each rule in `State.rules` on purpose. The routes never do, so nothing else
+// would notice if a rule were weakened.
+
+const today = 100
+const credential = Credential { endpoint: "example.com", valid_from: 0, expires_on: 900 }
+const version = Firmware { product: "cam", released_on: 0, is_bridge: true, trusts: ["old"] }
+
+fn sample() -> State {
+  var state = State {}
+  for name in ["old", "spare"] { state.credentials.insert(name, credential) }
+  state.firmware.insert("1.0", Firmware { ..version, is_bridge: false })
+  state
+}
+
+fn allows(make_edit: fn(edit State), before: State = sample()) -> Bool {
+  var after = copy before, tx = saved_state.fake_tx("ann", records.date_of(today).start_of_day())
+  make_edit(edit after)
+  saved_state.run_rules(before, after, edit tx)
+  tx.broken_rule is none
+}
+
+test "each table can be filled to its quota, and no further" {
+  extra = each(0, 1)
+  fits = extra == 0
+  expect fits
+    == allows(state => for i in 2..100 + extra { state.credentials.put("c{i}", credential) })
+  expect fits == allows(state => for i in 1..1_000 + extra { state.firmware.put("f{i}", version) })
+}
+
+test "every name that a record mentions exists" {
+  expect allows(state => state.credentials.remove("spare"))
+  expect not allows(state => state.credentials.remove("old"))
+  expect not allows(state => state.firmware.put("2.0", Firmware { ..version, trusts: ["new"] }))
+}
