@@ -70,6 +70,7 @@ fn save(caller: SignedIn<Text>, request: Request, name: Name, body: FirmwareBody
 fn remove(caller: SignedIn<Text>, request: Request, name: Name) -> Response {
   database.write(request, caller, (state, _) => {
     if not state.firmware.has(name) { fail error.not_found() }
+    if state.mentions_firmware(name) { fail refusals.in_use() }
     state.firmware.remove(name)
     http.empty(204)
   })

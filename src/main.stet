@@ -10,11 +10,15 @@ import server/http
 import server/saved_state
 import ./credentials
 import ./firmware
+import ./upgrades
+import ./batches
 import ./state { database }
 
 fn add_routes(edit router: http.Router<Text>) {
   credentials.add_routes(edit router)
   firmware.add_routes(edit router)
+  upgrades.add_routes(edit router)
+  batches.add_routes(edit router)
   router.health("/healthz", () => true)
 }
 

@@ -39,3 +39,12 @@ pub data Firmware {
   is_bridge: Bool,  // A bridge is only a step on the way to another version.
   trusts: List<Name>,
 }
+
+pub type Units = Int where 1 <= it <= 1_000_000_000
+
+// Devices that were made together, and shipped with the same firmware.
+pub data Batch {
+  firmware: Name,
+  units: Units,
+  supported_through: Day,  // The last day of the support that was promised.
+}

@@ -39,3 +39,39 @@ pub fn put_firmware(
 
   engineer().put("/firmware/{name}", body.finish())
 }
+
+pub fn post_upgrade(from: Str, to: Str, credential: Str) -> Reply {
+  body = json.object().put("from", from).put("to", to).put("credential", credential)
+  engineer().post("/upgrades", body.finish())
+}
+
+pub fn put_batch(name: Str, firmware: Str, units: Int, supported_through: Str) -> Reply {
+  body = json.object()
+    .put("firmware", firmware)
+    .put("units", units)
+    .put("supported_through", supported_through)
+
+  engineer().put("/batches/{name}", body.finish())
+}
+
+// Three generations of a camera, whose first needs two upgrades to reach the current firmware.
+pub fn with_cameras(scene: fn()) {
+  with_server(() => {
+    replies = [
+      post_credential("old", "2015-01-01", "2035-01-01"),
+      post_credential("mid", "2019-01-01", "2040-01-01"),
+      post_credential("new", "2024-01-01", "2045-01-01"),
+      put_firmware("1.0", "2018-01-01", ["old"]),
+      put_firmware("2.0", "2020-01-01", ["mid"]),
+      put_firmware("3.0", "2025-01-01", ["new"]),
+      post_upgrade("1.0", "2.0", "old"),
+      post_upgrade("2.0", "3.0", "mid"),
+      put_batch("first", "1.0", 4_000, "2028-12-31"),
+      put_batch("second", "2.0", 300, "2030-12-31"),
+      put_batch("third", "3.0", 20, "2035-12-31"),
+    ]
+
+    expect replies.all(reply => reply.status() == 201)
+    scene()
+  })
+}

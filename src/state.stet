@@ -1,16 +1,24 @@
 // The stored data, and the rules that every change to it has to pass.
 import server/saved_state { Tx }
 import server/store
-import ./records { Credential, Firmware }
+import ./records { Batch, Credential, Firmware }
 
 // A revocation works out its report as it's saved, and these quotas keep that quick.
 pub const max_credentials = 100
 pub const max_firmware = 1_000
+pub const max_upgrades = 5_000
+pub const max_batches = 20_000
 
-// Each table is keyed by name.
+// The version that's installed, the one that replaces it, and the credential that it's served
+// under.
+pub type UpgradeKey = (Text, Text, Text)
+
+// Apart from the upgrades, each table is keyed by name.
 pub type State {
   pub credentials: store.Table<Text, Credential> = store.Table(),
   pub firmware: store.Table<Text, Firmware, store.InMemory, FirmwareIndexes> = store.Table(),
+  pub upgrades: store.Table<UpgradeKey, (), store.InMemory, UpgradeIndexes> = store.Table(),
+  pub batches: store.Table<Text, Batch, store.InMemory, BatchIndexes> = store.Table(),
 }
 
 pub State is store.Tables
@@ -30,39 +38,80 @@ FirmwareIndexes is store.Indexes<Text, Firmware> {
   }
 }
 
+pub data UpgradeIndexes { firmware: store.Index<Text>, credential: store.Index<Text> }
+
+UpgradeIndexes is store.Indexes<UpgradeKey, ()> {
+  fn add_keys(edit self, key: UpgradeKey, _row: ()) {
+    (from, to, credential) = key
+    @firmware.add(from)
+    @firmware.add(to)
+    @credential.add(credential)
+  }
+}
+
+pub data BatchIndexes { firmware: store.Index<Text> }
+
+BatchIndexes is store.Indexes<Text, Batch> {
+  fn add_keys(edit self, _name: Text, batch: Batch) { @firmware.add(batch.firmware) }
+}
+
 pub fn State.mentions_credential(self, name: Str) -> Bool {
   @firmware.count_by(it => it.credential, name) > 0
+    or @upgrades.count_by(it => it.credential, name) > 0
+}
+
+pub fn State.mentions_firmware(self, name: Str) -> Bool {
+  @upgrades.count_by(it => it.firmware, name) > 0 or @batches.count_by(it => it.firmware, name) > 0
 }
 
 pub State is saved_state.Stored {
   fn rules(before: State, after: State, edit tx: Tx) {
     // A new table won't compile until it's listed here.
-    State { credentials, firmware } = after
+    State { credentials, firmware, upgrades, batches } = after
+
+    within_quotas = credentials.size() <= max_credentials
+      and firmware.size() <= max_firmware
+      and upgrades.size() <= max_upgrades
+      and batches.size() <= max_batches
 
     tx.guard_rule(
-      "the credentials are within their quota",
-      credentials.size() <= max_credentials,
-      message: "There are too many credentials.",
-    )
-
-    tx.guard_rule(
-      "the firmware is within its quota",
-      firmware.size() <= max_firmware,
-      message: "There are too many firmware versions.",
+      "the tables are within their quotas",
+      within_quotas,
+      message: "There are too many records of that kind.",
     )
 
     tx.guard_rule("every name that a record mentions exists", keeps_references(before, after))
   }
 }
 
+// A reference can be broken by saving the row that has it, or by removing the row that it names.
 fn keeps_references(before: State, after: State) -> Bool {
-  State { credentials, firmware } = after
-  firmware.all_new_values(
+  State { credentials, firmware, upgrades, batches } = after
+
+  trusts_exist = firmware.all_new_values(
     before.firmware,
     it => it.trusts,
-    all => all.all(it => credentials.has(it)),
+    trusts => { trusts.all(name => credentials.has(name)) },
   )
-    and credentials.all_changes(before.credentials, (name, _, kept) => {
-      kept is not none or not after.mentions_credential(name)
-    })
+
+  upgrade_parts_exist = upgrades.all_changes(before.upgrades, ((from, to, credential), _, row) => {
+    row is none or (firmware.has(from) and firmware.has(to) and credentials.has(credential))
+  })
+
+  shipped_firmware_exists =
+    batches.all_new_values(before.batches, it => it.firmware, name => firmware.has(name))
+
+  credentials_stay = credentials.all_changes(before.credentials, (name, _, row) => {
+    row is not none or not after.mentions_credential(name)
+  })
+
+  firmware_stays = firmware.all_changes(before.firmware, (name, _, row) => {
+    row is not none or not after.mentions_firmware(name)
+  })
+
+  trusts_exist
+    and upgrade_parts_exist
+    and shipped_firmware_exists
+    and credentials_stay
+    and firmware_stays
 }

@@ -4,11 +4,13 @@
 const today = 100
 const credential = Credential { endpoint: "example.com", valid_from: 0, expires_on: 900 }
 const version = Firmware { product: "cam", released_on: 0, is_bridge: true, trusts: ["old"] }
+const batch = Batch { firmware: "1.0", units: 1, supported_through: 500 }
 
 fn sample() -> State {
   var state = State {}
   for name in ["old", "spare"] { state.credentials.insert(name, credential) }
   state.firmware.insert("1.0", Firmware { ..version, is_bridge: false })
+  state.batches.insert("b", batch)
   state
 }
 
@@ -25,10 +27,20 @@ test "each table can be filled to its quota, and no further" {
   expect fits
     == allows(state => for i in 2..100 + extra { state.credentials.put("c{i}", credential) })
   expect fits == allows(state => for i in 1..1_000 + extra { state.firmware.put("f{i}", version) })
+  expect fits == allows(state => for i in 1..20_000 + extra { state.batches.put("b{i}", batch) })
+  expect fits == allows(state => {
+    for i in 0..100 { state.firmware.put("f{i}", version) }
+    for i in 0..5_000 + extra { state.upgrades.put(("f{i / 100}", "f{i % 100}", "old"), ()) }
+  })
 }
 
 test "every name that a record mentions exists" {
   expect allows(state => state.credentials.remove("spare"))
   expect not allows(state => state.credentials.remove("old"))
   expect not allows(state => state.firmware.put("2.0", Firmware { ..version, trusts: ["new"] }))
+  expect not allows(state => state.firmware.remove("1.0"))
+  expect not allows(state => state.batches.put("c", Batch { ..batch, firmware: "2.0" }))
+  expect not allows(state => state.upgrades.put(("2.0", "1.0", "old"), ()))
+  expect not allows(state => state.upgrades.put(("1.0", "2.0", "old"), ()))
+  expect not allows(state => state.upgrades.put(("1.0", "1.0", "new"), ()))
 }
