@@ -32,6 +32,8 @@ pub data Credential {
   expires_on: Day,  // The first day on which it's no longer valid.
 } where valid_from < expires_on
 
+pub fn Credential.is_valid_on(self, day: Int) -> Bool { @valid_from <= day < @expires_on }
+
 // On any day, a product's current firmware is its latest release that isn't a bridge.
 pub data Firmware {
   product: Name,
