@@ -12,6 +12,7 @@ import ./credentials
 import ./firmware
 import ./upgrades
 import ./batches
+import ./outlook
 import ./state { database }
 
 fn add_routes(edit router: http.Router<Text>) {
@@ -19,6 +20,7 @@ fn add_routes(edit router: http.Router<Text>) {
   firmware.add_routes(edit router)
   upgrades.add_routes(edit router)
   batches.add_routes(edit router)
+  outlook.add_routes(edit router)
   router.health("/healthz", () => true)
 }
 

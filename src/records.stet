@@ -23,6 +23,8 @@ pub type Endpoint = Text
 // A day in UTC.
 pub type Day = time.DayNumber
 
+pub fn day_of(moment: Moment) -> Day { time.date(moment).day_number() }
+
 pub fn date_of(day: Day) -> time.Date { time.Date.from_day_number(day) }
 
 // A certificate or a key, by which an endpoint proves to devices that it's the maker's.
