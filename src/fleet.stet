@@ -1,6 +1,7 @@
 // The stored records, in the form that searches use.
 import error
 import ./catalog { Catalog, Upgrade, Version }
+import ./paths { Goal, Search }
 import ./records { Credential, Day, Units }
 import ./state { State }
 
@@ -13,6 +14,10 @@ pub data Fleet {
   batches: List<Shipment>,
   credential_names: Names,
   version_names: Names,
+}
+
+pub fn Fleet.search(self, day: Day, goal: Goal = :current) -> Search {
+  Search { catalog: @catalog, credentials: @credentials, day, goal }
 }
 
 // The names of a table's rows, in order, for going between a name and a position.

@@ -45,7 +45,7 @@ fn show_path(_: SignedIn<Text>, request: Request, name: Name, asked: OnDay) -> B
     batch = error.found(state.batches.get(name))
     loaded = fleet.load(state)
     start = loaded.version_names.position(batch.firmware)
-    path = paths.find_path(loaded.catalog, loaded.credentials, day, start)
+    path = loaded.search(day).find_path(start)
     BatchPath {
       batch: name,
       on: date_of(day),
@@ -58,9 +58,9 @@ fn show_path(_: SignedIn<Text>, request: Request, name: Name, asked: OnDay) -> B
 fn list_stranded(_: SignedIn<Text>, request: Request, asked: OnDay) -> Tally {
   day = asked.day(day_of(Clock.now()))
   database.read(request, state => {
-    Fleet { catalog, credentials, batches, .. } = fleet.load(state)
-    moves = paths.next_moves(catalog, credentials, day)
-    stranded = batches.filter(batch => moves[batch.version] is :stranded)
+    loaded = fleet.load(state)
+    moves = loaded.search(day).next_moves()
+    stranded = loaded.batches.filter(batch => moves[batch.version] is :stranded)
     reports.tally(stranded.map(batch => Loss { batch, day }))
   })
 }

@@ -6,15 +6,15 @@ const credentials: List<Credential> = [
   Credential { endpoint: "new.example.com", valid_from: 50, expires_on: 200 },
 ]
 
-fn version(released_on: records.Day, trusts: [Size], is_bridge: Bool = false) -> Version {
+fn version(released_on: Day, trusts: [Size], is_bridge: Bool = false) -> Version {
   Version { product: "cam", released_on, is_bridge, trusts: Set.of(trusts) }
 }
 
 fn upgrade(from: Size, to: Size, credential: Size) -> Upgrade { Upgrade { from, to, credential } }
 
 // The versions that a device installs on its way from version 0.
-fn installs(catalog: Catalog, day: Int) -> List<Size>? {
-  path = try find_path(catalog, credentials, day, 0)
+fn installs(catalog: Catalog, day: Day, goal: Goal = :current) -> List<Size>? {
+  path = try Search { catalog, credentials, day, goal }.find_path(0)
   path.steps.map(step => step.to)
 }
 
@@ -54,4 +54,11 @@ test "the path is a shortest one, even if upgrades go in circles" {
   )
 
   expect installs(catalog, 60) == [3, 4]
+}
+
+test "a device with no path to current firmware may still get to use a credential" {
+  catalog = Catalog([version(0, [0]), version(10, [1]), version(20, [1])], [upgrade(0, 1, 0)])
+  expect installs(catalog, 60) is none
+  expect installs(catalog, 60, :using(0)) == [] and installs(catalog, 60, :using(1)) == [1]
+  expect installs(catalog, 49, :using(1)) is none and installs(catalog, 100, :using(1)) is none
 }
