@@ -4,10 +4,11 @@ import json { Json }
 import time
 import server/http { Request, SignedIn }
 import server/verbs { Verbs }
+import ./endings { Loss }
 import ./fleet { Fleet }
 import ./paths { Path }
 import ./records { Name, date_of, day_of }
-import ./reports { Loss, OnDay, Tally }
+import ./reports { OnDay, Tally }
 import ./state { database }
 
 pub fn add_routes(edit router: http.Router<Text>) {

@@ -18,7 +18,9 @@ pub data Search {
 // What a path is. These definitions are only for claims, and the search doesn't call them.
 
 pub spec fn is_valid(credential: Credential, day: Int) -> Bool {
-  credential.valid_from <= day and day < credential.expires_on
+  credential.valid_from <= day
+    and day < credential.expires_on
+    and not (credential.retired_on is some(retired) and retired <= day)
 }
 
 // A device can connect under a credential that's valid that day, and that its firmware trusts.

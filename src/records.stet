@@ -23,6 +23,8 @@ pub type Endpoint = Text
 // A day in UTC.
 pub type Day = time.DayNumber
 
+pub const last_day: Day = 2_932_896  // 9999-12-31
+
 pub fn day_of(moment: Moment) -> Day { time.date(moment).day_number() }
 
 pub fn date_of(day: Day) -> time.Date { time.Date.from_day_number(day) }
@@ -31,10 +33,14 @@ pub fn date_of(day: Day) -> time.Date { time.Date.from_day_number(day) }
 pub data Credential {
   endpoint: Endpoint,
   valid_from: Day,
-  expires_on: Day,  // The first day on which it's no longer valid.
+  expires_on: Day,          // The first day on which it's no longer valid.
+  retired_on: Day? = none,  // The same, by an engineer's plan.
 } where valid_from < expires_on
 
-pub fn Credential.is_valid_on(self, day: Int) -> Bool { @valid_from <= day < @expires_on }
+// The first day on which it can no longer be used, for whatever reason.
+pub fn Credential.ends_on(self) -> Day { min(@expires_on, @retired_on else @expires_on) }
+
+pub fn Credential.is_valid_on(self, day: Int) -> Bool { @valid_from <= day < @ends_on() }
 
 // On any day, a product's current firmware is its latest release that isn't a bridge.
 pub data Firmware {

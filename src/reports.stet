@@ -2,18 +2,13 @@
 import json { Json }
 import time
 import server/http
-import ./fleet { Shipment }
+import ./endings { Loss }
 import ./records { Day, date_of }
 
 // As in ?on=2030-01-01. It's today if it's left out.
 pub data OnDay is http.Query { on: time.Date? }
 
 pub fn OnDay.day(self, today: Day) -> Day { @on?.day_number() else today }
-
-// A batch that has no path on this day.
-pub data Loss { batch: Shipment, day: Day }
-
-pub fn Loss.is_under_support(self) -> Bool { @day <= @batch.supported_through }
 
 pub data LossView is Json { batch: Text, units: Int, on: time.Date, under_support: Bool }
 pub data Tally is Json { units: Int, supported_units: Int, batches: List<LossView> }

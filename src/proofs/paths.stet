@@ -102,3 +102,34 @@ proof fn nothing_is_missed(search: Search, moves: [Move]) {
     }
   }
 }
+
+// No path is lost if the same firmware is out, and every credential that was valid still is.
+pub proof fn paths_carry_over(one: Search, other: Search) {
+  require identical(one.catalog, other.catalog), one.goal == other.goal
+  require one.credentials.size == other.credentials.size
+  require every at, credential in one.credentials {
+    if is_valid(credential, one.day) { is_valid(other.credentials[at], other.day) }
+  }
+
+  require every version in one.catalog.versions {
+    (version.released_on <= one.day) == (version.released_on <= other.day)
+  }
+
+  claim every start: Size {
+    if one.has_path(start) { other.has_path(start) }
+  } by {
+    prove every step: Upgrade {
+      if one.can_take(step) { other.can_take(step) }
+    }
+
+    prove every v in 0..one.catalog.versions.size {
+      if one.is_end(v) { other.is_end(v) }
+    }
+
+    prove every chain: Chain {
+      if one.is_path(start, chain.steps) { other.has_path(start) }
+    } by {
+      chain_is_path(other, start, chain)
+    }
+  }
+}

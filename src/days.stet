@@ -1,0 +1,68 @@
+// Paths only change on a day when a credential starts or ends, or firmware is released. So one
+// search answers for all of the days between two of those.
+import ./catalog { Catalog }
+import ./paths { Search, is_valid }
+import ./records { Credential, Day, last_day }
+
+spec fn is_alike(catalog: Catalog, credentials: [Credential], one: Int, other: Int) -> Bool {
+  (every credential in credentials { is_valid(credential, one) == is_valid(credential, other) })
+    and (every version in catalog.versions {
+      (version.released_on <= one) == (version.released_on <= other)
+    })
+}
+
+fn last_alike_day(catalog: Catalog, credentials: [Credential], day: Day) -> Day {
+  claim result >= day
+  claim every later in day..=result { is_alike(catalog, credentials, day, later) }
+
+  var last: Day = last_day
+  for done, credential in credentials {
+    invariant last >= day
+    invariant every i in 0..done {
+      every later in day..=last {
+        is_valid(credentials[i], day) == is_valid(credentials[i], later)
+      }
+    }
+
+    if day < credential.valid_from <= last { last = credential.valid_from - 1 }
+    end = credential.ends_on()
+    if day < end <= last { last = end - 1 }
+  }
+
+  spec last_for_credentials = last
+  for done, version in catalog.versions {
+    invariant day <= last <= last_for_credentials
+    invariant every i in 0..done { not (day < catalog.versions[i].released_on <= last) }
+
+    if day < version.released_on <= last { last = version.released_on - 1 }
+  }
+
+  last
+}
+
+// Returns the last day through which the search's answers are sure to stay as they are.
+pub fn holds_through(search: Search) -> Day {
+  claim result >= search.day
+  claim every day: Day {
+    if search.day <= day <= result {
+      every version: Size {
+        Search { ..search, day }.has_path(version) == search.has_path(version)
+      }
+    }
+  }
+
+  last = last_alike_day(search.catalog, search.credentials, search.day)
+  prove every day: Day {
+    if search.day <= day <= last {
+      every version: Size {
+        Search { ..search, day }.has_path(version) == search.has_path(version)
+      }
+    }
+  } by {
+    prove is_alike(search.catalog, search.credentials, search.day, day)
+    paths.paths_carry_over(search, Search { ..search, day })
+    paths.paths_carry_over(Search { ..search, day }, search)
+  }
+
+  last
+}

@@ -1,0 +1,198 @@
+// What it does to each batch, on every day to come, if a credential ends early.
+import ./catalog { Catalog }
+import ./days
+import ./fleet { Shipment }
+import ./paths { Search }
+import ./records { Credential, Day, last_day }
+
+// All of the credentials, before and after the one at this position is retired or revoked.
+pub data Ending {
+  catalog: read Catalog,
+  credential: Size,
+  before: [Credential],
+  after: [Credential],
+}
+
+// A device is `stranded` if it had a path and now has none. It's `at_risk` if it had none anyway,
+// but could still get to use the credential, which a rescue might depend on.
+pub type Effect = unharmed | stranded | at_risk
+
+pub spec fn Ending.effect_on(self, day: Day, version: Size) -> Effect {
+  before = Search { catalog: @catalog, credentials: @before, day }
+  if before.has_path(version) {
+    if Search { ..before, credentials: @after }.has_path(version) { :unharmed } else { :stranded }
+  } else {
+    if Search { ..before, goal: :using(@credential) }.has_path(version) {
+      :at_risk
+    } else {
+      :unharmed
+    }
+  }
+}
+
+// The effect on each version, which is the same on all of these days.
+pub data Period { first: Day, last: Day, effects: List<Effect> }
+
+pub spec fn Ending.is_told_by(self, period: Period) -> Bool {
+  period.first <= period.last and period.effects.size == @catalog.versions.size and every day: Day {
+    if period.first <= day <= period.last {
+      every version in 0..period.effects.size {
+        period.effects[version] == @effect_on(day, version)
+      }
+    }
+  }
+}
+
+fn Ending.period_from(self, first: Day) -> Period {
+  claim result.first == first and @is_told_by(result)
+
+  before = Search { catalog: @catalog, credentials: @before, day: first }
+  after = Search { ..before, credentials: @after }
+  using = Search { ..before, goal: :using(@credential) }
+  (moves_before, moves_after, moves_to_use) =
+    (before.next_moves(), after.next_moves(), using.next_moves())
+
+  var effects = List<Effect>()
+  for version in 0..@catalog.versions.size {
+    invariant effects.size == version
+    invariant every v in 0..version { effects[v] == @effect_on(first, v) }
+
+    effects.push(
+      effect(
+        had_path: moves_before[version] is not :stranded,
+        has_path: moves_after[version] is not :stranded,
+        could_use: moves_to_use[version] is not :stranded,
+      )
+    )
+  }
+
+  last = min(days.holds_through(before), min(days.holds_through(after), days.holds_through(using)))
+  Period { first, last, effects }
+}
+
+table effect(had_path: Bool, has_path: Bool, could_use: Bool) -> Effect {
+  true  | false | _    => :stranded
+  false | _     | true => :at_risk
+  _     | _     | _    => :unharmed
+}
+
+// The periods are right, and cover just the days from `from` on.
+pub spec fn Ending.is_timeline(self, periods: [Period], from: Day) -> Bool {
+  (every period in periods { from <= period.first and @is_told_by(period) }) and every day: Day {
+    if from <= day {
+      any period in periods { period.first <= day <= period.last }
+    }
+  }
+}
+
+pub fn Ending.timeline(self, from: Day) -> List<Period> {
+  claim @is_timeline(result, from)
+
+  var periods = List<Period>(), next: Int = from
+  while next <= last_day {
+    invariant from <= next
+    invariant every period in periods { from <= period.first and @is_told_by(period) }
+    invariant every day: Day {
+      if from <= day < next {
+        any period in periods { period.first <= day <= period.last }
+      }
+    }
+
+    period = @period_from(next)
+    next = period.last + 1
+    periods.push(period)
+  }
+
+  periods
+}
+
+// A batch, and a day on which it has no path.
+pub data Loss { batch: Shipment, day: Day }
+
+pub fn Loss.is_under_support(self) -> Bool { @day <= @batch.supported_through }
+
+// `losses` has just the batches that suffer the effect on some day from `from` on, each with the
+// first such day.
+pub spec fn Ending.lists_exactly(
+  self,
+  losses: [Loss],
+  batches: [Shipment],
+  effect: Effect,
+  from: Day,
+) -> Bool {
+  (every loss in losses {
+    batches.has(loss.batch)
+      and from <= loss.day
+      and @effect_on(loss.day, loss.batch.version) == effect
+      and every day: Day {
+        if from <= day < loss.day { @effect_on(day, loss.batch.version) != effect }
+      }
+  })
+    and every batch in batches {
+      every day: Day {
+        if from <= day and @effect_on(day, batch.version) == effect {
+          any loss in losses { loss.batch == batch and loss.day <= day }
+        }
+      }
+    }
+}
+
+pub data Impact { stranded: List<Loss>, at_risk: List<Loss> }
+
+pub fn Ending.impact(self, batches: [Shipment], from: Day) -> Impact {
+  claim @lists_exactly(result.stranded, batches, :stranded, from)
+  claim @lists_exactly(result.at_risk, batches, :at_risk, from)
+
+  periods = @timeline(from)
+  Impact {
+    stranded: @losses(periods, from, batches, :stranded),
+    at_risk: @losses(periods, from, batches, :at_risk),
+  }
+}
+
+fn Ending.losses(
+  self,
+  periods: [Period],
+  from: Day,
+  batches: [Shipment],
+  effect: Effect,
+) -> List<Loss> {
+  proved require @is_timeline(periods, from)
+  claim @lists_exactly(result, batches, effect, from)
+
+  var losses = List<Loss>()
+  for done, batch in batches {
+    invariant @lists_exactly(losses, batches[..done], effect, from)
+
+    if @first_day(periods, from, batch.version, effect) is some(day) {
+      losses.push(Loss { batch, day })
+    }
+  }
+
+  losses
+}
+
+fn Ending.first_day(self, periods: [Period], from: Day, version: Size, effect: Effect) -> Day? {
+  require version < @catalog.versions.size
+  proved require @is_timeline(periods, from)
+  claim if result is some(first) { from <= first and @effect_on(first, version) == effect }
+  claim every day: Day {
+    if from <= day and @effect_on(day, version) == effect { result is some(first) and first <= day }
+  }
+
+  var earliest: Day? = none
+  for done, period in periods {
+    invariant if earliest is some(first) { from <= first and @effect_on(first, version) == effect }
+    invariant every i in 0..done {
+      if periods[i].effects[version] == effect {
+        earliest is some(first) and first <= periods[i].first
+      }
+    }
+
+    if period.effects[version] == effect {
+      earliest = min(earliest else period.first, period.first)
+    }
+  }
+
+  earliest
+}
