@@ -4,7 +4,7 @@ import json { Json }
 import time
 import server/http { Created, Reply, Request, Response, SignedIn }
 import server/verbs { Verbs }
-import ./records { Credential, Endpoint, Name, date_of }
+import ./records { Credential, Endpoint, Name, date_of, day_of }
 import ./refusals
 import ./state { database }
 
@@ -19,6 +19,7 @@ data CredentialView is Json {
   endpoint: Text,
   valid_from: time.Date,
   expires_on: time.Date,
+  retired_on: time.Date?,
 }
 
 fn view(name: Str, credential: Credential) -> CredentialView {
@@ -27,6 +28,7 @@ fn view(name: Str, credential: Credential) -> CredentialView {
     endpoint: credential.endpoint,
     valid_from: date_of(credential.valid_from),
     expires_on: date_of(credential.expires_on),
+    retired_on: credential.retired_on.map(date_of),
   }
 }
 
@@ -66,8 +68,9 @@ fn create(caller: SignedIn<Text>, request: Request, new: NewCredential) -> Respo
 
 // This is for one that was entered by mistake.
 fn remove(caller: SignedIn<Text>, request: Request, name: Name) -> Response {
-  database.write(request, caller, (state, _) => {
-    if not state.credentials.has(name) { fail error.not_found() }
+  database.write(request, caller, (state, tx) => {
+    credential = error.found(state.credentials.get(name))
+    if credential.is_withdrawn_by(day_of(tx.now)) { fail refusals.already_withdrawn() }
     if state.mentions_credential(name) { fail refusals.in_use() }
     state.credentials.remove(name)
     http.empty(204)

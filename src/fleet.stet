@@ -20,6 +20,18 @@ pub fn Fleet.search(self, day: Day, goal: Goal = :current) -> Search {
   Search { catalog: @catalog, credentials: @credentials, day, goal }
 }
 
+// Every batch that has a path on a day of its support still has one with these credentials.
+pub spec fn Fleet.keeps_paths(self, credentials: [Credential]) -> Bool {
+  every batch in @batches {
+    every day: Day {
+      now = Search { catalog: @catalog, credentials: @credentials, day }
+      if day <= batch.supported_through and now.has_path(batch.version) {
+        Search { ..now, credentials }.has_path(batch.version)
+      }
+    }
+  }
+}
+
 // The names of a table's rows, in order, for going between a name and a position.
 pub type Names { names: List<Text>, positions: Map<Text, Size> }
 

@@ -13,6 +13,7 @@ import ./firmware
 import ./upgrades
 import ./batches
 import ./outlook
+import ./retirements
 import ./state { database }
 
 fn add_routes(edit router: http.Router<Text>) {
@@ -21,6 +22,7 @@ fn add_routes(edit router: http.Router<Text>) {
   upgrades.add_routes(edit router)
   batches.add_routes(edit router)
   outlook.add_routes(edit router)
+  retirements.add_routes(edit router)
   router.health("/healthz", () => true)
 }
 

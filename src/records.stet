@@ -40,6 +40,8 @@ pub data Credential {
 // The first day on which it can no longer be used, for whatever reason.
 pub fn Credential.ends_on(self) -> Day { min(@expires_on, @retired_on else @expires_on) }
 
+pub fn Credential.is_withdrawn_by(self, day: Day) -> Bool { @retired_on is some(on) and on <= day }
+
 pub fn Credential.is_valid_on(self, day: Int) -> Bool { @valid_from <= day < @ends_on() }
 
 // On any day, a product's current firmware is its latest release that isn't a bridge.

@@ -9,3 +9,7 @@ pub fn unknown_name(field: Str) -> error.Error {
 }
 
 pub fn in_use() -> error.Error { error.conflict("another record mentions it", code: "in_use") }
+
+pub fn already_withdrawn() -> error.Error {
+  error.conflict("the credential is already retired or revoked", code: "already_withdrawn")
+}

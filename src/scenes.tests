@@ -75,3 +75,7 @@ pub fn with_cameras(scene: fn()) {
     scene()
   })
 }
+
+pub fn retire(credential: Str, on: Str) -> Reply {
+  engineer().put("/credentials/{credential}/retirement", json.object().put("on", on).finish())
+}

@@ -1,7 +1,9 @@
 // The stored data, and the rules that every change to it has to pass.
 import server/saved_state { Tx }
 import server/store
-import ./records { Batch, Credential, Firmware }
+import ./fleet
+import ./planning
+import ./records { Batch, Credential, Day, Firmware, day_of }
 
 // A revocation works out its report as it's saved, and these quotas keep that quick.
 pub const max_credentials = 100
@@ -80,7 +82,37 @@ pub State is saved_state.Stored {
       message: "There are too many records of that kind.",
     )
 
-    tx.guard_rule("every name that a record mentions exists", keeps_references(before, after))
+    has_every_name = keeps_references(before, after)
+    tx.guard_rule("every name that a record mentions exists", has_every_name)
+    if not has_every_name { return }  // The fleet couldn't be loaded.
+
+    today = day_of(tx.now)
+    history_is_kept =
+      credentials.all_changes(before.credentials, (_, was, now) => keeps_history(was, now, today))
+    tx.guard_rule("a credential's past is never rewritten", history_is_kept)
+
+    plans_are_safe = credentials.all_changes(before.credentials, (name, was, now) => {
+      on = now?.retired_on else return true
+      was?.retired_on == on or (today <= on and after.may_retire(name, on))
+    })
+
+    tx.guard_rule("a planned retirement strands no batch that's under support", plans_are_safe)
+  }
+}
+
+fn State.may_retire(self, name: Str, on: Day) -> Bool {
+  loaded = fleet.load(self)
+  planning.judge(loaded, loaded.credential_names.position(name), on).is_allowed
+}
+
+// Only a plan that hasn't taken effect can change.
+fn keeps_history(before: Credential?, after: Credential?, today: Day) -> Bool {
+  was = before else return true
+  now = after else return not was.is_withdrawn_by(today)
+  if was.is_withdrawn_by(today) {
+    now == was
+  } else {
+    now == Credential { ..was, retired_on: now.retired_on }
   }
 }
 

@@ -44,3 +44,27 @@ test "every name that a record mentions exists" {
   expect not allows(state => state.upgrades.put(("1.0", "2.0", "old"), ()))
   expect not allows(state => state.upgrades.put(("1.0", "1.0", "new"), ()))
 }
+
+fn retire(edit state: State, name: Str, on: records.Day?) {
+  state.credentials.put(name, Credential { ..credential, retired_on: on })
+}
+
+test "a retirement strands no supported batch, and isn't backdated" {
+  expect allows(state => retire(edit state, "old", 501))
+  expect not allows(state => retire(edit state, "old", 500))
+  expect allows(state => retire(edit state, "spare", today))
+  expect not allows(state => retire(edit state, "spare", today - 1))
+}
+
+test "a credential's facts are fixed, and so is a retirement that has taken effect" {
+  expect not allows(state => state.credentials.put("spare", Credential {
+    ..credential,
+    expires_on: 899,
+  }))
+
+  on = each(today, today + 1)
+  var before = sample()
+  retire(edit before, "spare", on)
+  expect (on > today) == allows(state => retire(edit state, "spare", none), before)
+  expect (on > today) == allows(state => state.credentials.remove("spare"), before)
+}

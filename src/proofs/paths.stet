@@ -133,3 +133,27 @@ pub proof fn paths_carry_over(one: Search, other: Search) {
     }
   }
 }
+
+pub spec fn stay_valid(one: [Credential], other: [Credential], day: Int) -> Bool {
+  one.size == other.size and every at, credential in one {
+    if is_valid(credential, day) { is_valid(other[at], day) }
+  }
+}
+
+// The same, for all days at once.
+pub proof fn paths_need_only_validity(catalog: Catalog, one: [Credential], other: [Credential]) {
+  claim every day: Day {
+    if stay_valid(one, other, day) {
+      every start: Size {
+        if Search { catalog, credentials: one, day }.has_path(start) {
+          Search { catalog, credentials: other, day }.has_path(start)
+        }
+      }
+    }
+  } by {
+    paths_carry_over(
+      Search { catalog, credentials: one, day },
+      Search { catalog, credentials: other, day },
+    )
+  }
+}

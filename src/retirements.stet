@@ -1,0 +1,79 @@
+// The routes that test, plan and cancel retirements.
+import error
+import json { Json }
+import time
+import server/http { Request, Response, SignedIn }
+import server/verbs { Verbs }
+import ./fleet { Fleet }
+import ./planning
+import ./records { Day, Name, date_of, day_of }
+import ./refusals
+import ./reports { OnDay, Tally }
+import ./state { database }
+
+pub fn add_routes(edit router: http.Router<Text>) {
+  router.read("GET /credentials/:name/impact", try_out)
+  router.write("PUT /credentials/:name/retirement", plan)
+  router.write("DELETE /credentials/:name/retirement", cancel)
+}
+
+data Assessment is Json {
+  credential: Text,
+  on: time.Date,
+  is_allowed: Bool,
+  stranded: Tally,
+  at_risk: Tally,
+}
+
+fn assess(fleet: Fleet, at: Size, on: Day, today: Day) -> Assessment {
+  if fleet.credentials[at].is_withdrawn_by(today) { fail refusals.already_withdrawn() }
+  if on < today {
+    fail error.with_field(error.new(422, "is in the past", code: "past_date"), "on")
+  }
+
+  verdict = planning.judge(fleet, at, on)
+  Assessment {
+    credential: fleet.credential_names.name_at(at),
+    on: date_of(on),
+    is_allowed: verdict.is_allowed,
+    stranded: reports.tally(verdict.impact.stranded),
+    at_risk: reports.tally(verdict.impact.at_risk),
+  }
+}
+
+fn try_out(_: SignedIn<Text>, request: Request, name: Name, asked: OnDay) -> Assessment {
+  today = day_of(Clock.now())
+  database.read(request, state => {
+    loaded = fleet.load(state)
+    assess(loaded, loaded.credential_names.find(name), asked.day(today), today)
+  })
+}
+
+data Plan is Json { on: time.Date }
+data Refusal is Json { error: Text, message: Text, impact: Assessment }
+
+// The test and the save are one change, so two plans can't each rely on the other's credential.
+fn plan(caller: SignedIn<Text>, request: Request, name: Name, body: Plan) -> Response {
+  on = body.on.day_number()
+  database.write(request, caller, (state, tx) => {
+    loaded = fleet.load(state)
+    impact = assess(loaded, loaded.credential_names.find(name), on, day_of(tx.now))
+    if not impact.is_allowed {
+      message = "a batch that's under support still needs this credential"
+      return http.json(409, json.encode(Refusal { error: "still_needed", message, impact }))
+    }
+
+    _ = state.credentials.update(name, credential => { credential.retired_on = on })
+    http.json_of(200, impact)
+  })
+}
+
+fn cancel(caller: SignedIn<Text>, request: Request, name: Name) -> Response {
+  database.write(request, caller, (state, tx) => {
+    credential = error.found(state.credentials.get(name))
+    if credential.retired_on is none { fail error.not_found("no retirement is planned") }
+    if credential.is_withdrawn_by(day_of(tx.now)) { fail refusals.already_withdrawn() }
+    _ = state.credentials.update(name, row => { row.retired_on = none })
+    http.empty(204)
+  })
+}

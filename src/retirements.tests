@@ -1,0 +1,72 @@
+import tasks
+import server/scenarios { day, wait }
+import ./scenes { engineer, post_credential, post_upgrade, put_firmware, retire, with_cameras }
+
+with scenarios
+
+test "a retirement is refused through the last day of support, and allowed after it" {
+  with_cameras(() => {
+    refused = retire("mid", "2030-12-31")
+    expect refused.status() == 409 and refused.text_at("error") == "still_needed"
+    expect refused.int_at("impact.stranded.units") == 4_300
+    expect refused.int_at("impact.stranded.supported_units") == 300
+    expect engineer().get("/stranded?on=2031-01-01").int_at("units") == 0
+
+    allowed = retire("mid", "2031-01-01")
+    expect allowed.status() == 200 and allowed.int_at("stranded.units") == 4_300
+    expect engineer().get("/stranded?on=2030-12-31").int_at("units") == 0
+    expect engineer().get("/stranded?on=2031-01-01").int_at("units") == 4_300
+  })
+}
+
+test "trying a retirement out saves nothing" {
+  with_cameras(() => {
+    ann = engineer()
+    expect ann.get("/credentials/old/impact").json_at("is_allowed") == "false"
+    expect ann.get("/credentials/old/impact?on=2029-01-01").json_at("is_allowed") == "true"
+    expect not ann.get("/credentials").contains("retired_on")
+    expect ann.get("/credentials/old/impact?on=2027-02-28").text_at("error") == "past_date"
+    expect ann.get("/credentials/next/impact").status() == 404
+  })
+}
+
+test "a release whose upgrades aren't entered yet doesn't let a retirement through" {
+  with_cameras(() => {
+    _ = put_firmware("4.0", "2027-01-01", ["new"])
+    refused = retire("mid", "2027-06-01")
+    expect refused.status() == 409 and refused.int_at("impact.stranded.units") == 0
+    expect refused.int_at("impact.at_risk.supported_units") == 4_300
+  })
+}
+
+test "a plan can be moved or canceled until it takes effect" {
+  with_cameras(() => {
+    _ = post_credential("spare")
+    expect retire("spare", "2027-02-28").status() == 422
+    expect retire("spare", "2027-03-02").status() == 200
+    expect retire("spare", "2027-03-05").status() == 200
+    expect engineer().delete("/credentials/spare/retirement").status() == 204
+    expect engineer().delete("/credentials/spare/retirement").status() == 404
+
+    expect retire("spare", "2027-03-02").status() == 200
+    wait(day)
+    expect retire("spare", "2027-03-05").text_at("error") == "already_withdrawn"
+    for path in ["/credentials/spare/retirement", "/credentials/spare"] {
+      expect engineer().delete(path).text_at("error") == "already_withdrawn"
+    }
+  })
+}
+
+test "of two credentials that stand in for each other, only one can be retired" {
+  with_cameras(() => {
+    _ = post_credential("spare")
+    _ = put_firmware("1.0", "2018-01-01", ["old", "spare"])
+    _ = post_upgrade("1.0", "2.0", "spare")
+    names = ["old", "spare"]
+    statuses = simulate(
+      only: [],
+      () => tasks.map_index(2, i => retire(names[i], "2028-0{i + 1}-01").status()),
+    )
+    expect statuses.has(200) and statuses.has(409)
+  })
+}
