@@ -20,6 +20,7 @@ data CredentialView is Json {
   valid_from: time.Date,
   expires_on: time.Date,
   retired_on: time.Date?,
+  revoked_on: time.Date?,
 }
 
 fn view(name: Str, credential: Credential) -> CredentialView {
@@ -29,6 +30,7 @@ fn view(name: Str, credential: Credential) -> CredentialView {
     valid_from: date_of(credential.valid_from),
     expires_on: date_of(credential.expires_on),
     retired_on: credential.retired_on.map(date_of),
+    revoked_on: credential.revoked_on.map(date_of),
   }
 }
 

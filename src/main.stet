@@ -14,6 +14,7 @@ import ./upgrades
 import ./batches
 import ./outlook
 import ./retirements
+import ./revocations
 import ./state { database }
 
 fn add_routes(edit router: http.Router<Text>) {
@@ -23,6 +24,7 @@ fn add_routes(edit router: http.Router<Text>) {
   batches.add_routes(edit router)
   outlook.add_routes(edit router)
   retirements.add_routes(edit router)
+  revocations.add_routes(edit router)
   router.health("/healthz", () => true)
 }
 

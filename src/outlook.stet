@@ -62,6 +62,6 @@ fn list_stranded(_: SignedIn<Text>, request: Request, asked: OnDay) -> Tally {
     loaded = fleet.load(state)
     moves = loaded.search(day).next_moves()
     stranded = loaded.batches.filter(batch => moves[batch.version] is :stranded)
-    reports.tally(stranded.map(batch => Loss { batch, day }))
+    reports.tally(reports.describe(stranded.map(batch => Loss { batch, day })))
   })
 }

@@ -21,6 +21,7 @@ pub spec fn is_valid(credential: Credential, day: Int) -> Bool {
   credential.valid_from <= day
     and day < credential.expires_on
     and not (credential.retired_on is some(retired) and retired <= day)
+    and not (credential.revoked_on is some(revoked) and revoked <= day)
 }
 
 // A device can connect under a credential that's valid that day, and that its firmware trusts.

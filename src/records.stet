@@ -1,4 +1,5 @@
 // What compliance engineers record.
+import json { Json }
 import time
 
 const name_bytes = ascii_set_where(c => c.is_letter() or c.is_digit() or c is '.' | '-' | '_' | '+')
@@ -35,12 +36,17 @@ pub data Credential {
   valid_from: Day,
   expires_on: Day,          // The first day on which it's no longer valid.
   retired_on: Day? = none,  // The same, by an engineer's plan.
+  revoked_on: Day? = none,  // The same, in an emergency.
 } where valid_from < expires_on
 
 // The first day on which it can no longer be used, for whatever reason.
-pub fn Credential.ends_on(self) -> Day { min(@expires_on, @retired_on else @expires_on) }
+pub fn Credential.ends_on(self) -> Day {
+  min(@expires_on, min(@retired_on else last_day, @revoked_on else last_day))
+}
 
-pub fn Credential.is_withdrawn_by(self, day: Day) -> Bool { @retired_on is some(on) and on <= day }
+pub fn Credential.is_withdrawn_by(self, day: Day) -> Bool {
+  @revoked_on is not none or (@retired_on is some(on) and on <= day)
+}
 
 pub fn Credential.is_valid_on(self, day: Int) -> Bool { @valid_from <= day < @ends_on() }
 
@@ -60,3 +66,9 @@ pub data Batch {
   units: Units,
   supported_through: Day,  // The last day of the support that was promised.
 }
+
+// A batch that has no path on this date, and whether it's under support then.
+pub data LostBatch is Json { batch: Text, units: Units, on: time.Date, under_support: Bool }
+
+// What was reported at the time, whatever has been recorded since.
+pub data Revocation { at: Moment, by: Text, lost: List<LostBatch> }

@@ -36,8 +36,8 @@ fn assess(fleet: Fleet, at: Size, on: Day, today: Day) -> Assessment {
     credential: fleet.credential_names.name_at(at),
     on: date_of(on),
     is_allowed: verdict.is_allowed,
-    stranded: reports.tally(verdict.impact.stranded),
-    at_risk: reports.tally(verdict.impact.at_risk),
+    stranded: reports.tally(reports.describe(verdict.impact.stranded)),
+    at_risk: reports.tally(reports.describe(verdict.impact.at_risk)),
   }
 }
 

@@ -79,3 +79,7 @@ pub fn with_cameras(scene: fn()) {
 pub fn retire(credential: Str, on: Str) -> Reply {
   engineer().put("/credentials/{credential}/retirement", json.object().put("on", on).finish())
 }
+
+pub fn revoke(credential: Str) -> Reply {
+  engineer().post("/credentials/{credential}/revocation", "")
+}

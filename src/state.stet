@@ -3,7 +3,7 @@ import server/saved_state { Tx }
 import server/store
 import ./fleet
 import ./planning
-import ./records { Batch, Credential, Day, Firmware, day_of }
+import ./records { Batch, Credential, Day, Firmware, Revocation, day_of }
 
 // A revocation works out its report as it's saved, and these quotas keep that quick.
 pub const max_credentials = 100
@@ -21,6 +21,7 @@ pub type State {
   pub firmware: store.Table<Text, Firmware, store.InMemory, FirmwareIndexes> = store.Table(),
   pub upgrades: store.Table<UpgradeKey, (), store.InMemory, UpgradeIndexes> = store.Table(),
   pub batches: store.Table<Text, Batch, store.InMemory, BatchIndexes> = store.Table(),
+  pub revocations: store.Table<Text, Revocation> = store.Table(),  // by credential
 }
 
 pub State is store.Tables
@@ -69,12 +70,13 @@ pub fn State.mentions_firmware(self, name: Str) -> Bool {
 pub State is saved_state.Stored {
   fn rules(before: State, after: State, edit tx: Tx) {
     // A new table won't compile until it's listed here.
-    State { credentials, firmware, upgrades, batches } = after
+    State { credentials, firmware, upgrades, batches, revocations } = after
 
-    within_quotas = credentials.size() <= max_credentials
-      and firmware.size() <= max_firmware
-      and upgrades.size() <= max_upgrades
-      and batches.size() <= max_batches
+    // A table that's over its quota mustn't hold up a revocation, so this only stops growth.
+    within_quotas = credentials.size() <= max(max_credentials, before.credentials.size())
+      and firmware.size() <= max(max_firmware, before.firmware.size())
+      and upgrades.size() <= max(max_upgrades, before.upgrades.size())
+      and batches.size() <= max(max_batches, before.batches.size())
 
     tx.guard_rule(
       "the tables are within their quotas",
@@ -91,6 +93,14 @@ pub State is saved_state.Stored {
       credentials.all_changes(before.credentials, (_, was, now) => keeps_history(was, now, today))
     tx.guard_rule("a credential's past is never rewritten", history_is_kept)
 
+    reports_are_kept = revocations.all_old_rows(before.revocations, _ => false)
+      and credentials.all_changes(
+        before.credentials,
+        (name, _, now) => (now?.revoked_on is not none) == revocations.has(name),
+      )
+
+    tx.guard_rule("each revocation has a report, which never changes", reports_are_kept)
+
     plans_are_safe = credentials.all_changes(before.credentials, (name, was, now) => {
       on = now?.retired_on else return true
       was?.retired_on == on or (today <= on and after.may_retire(name, on))
@@ -105,20 +115,17 @@ fn State.may_retire(self, name: Str, on: Day) -> Bool {
   planning.judge(loaded, loaded.credential_names.position(name), on).is_allowed
 }
 
-// Only a plan that hasn't taken effect can change.
+// A credential can be revoked once, and a plan can change until it takes effect. The rest is fixed.
 fn keeps_history(before: Credential?, after: Credential?, today: Day) -> Bool {
   was = before else return true
   now = after else return not was.is_withdrawn_by(today)
-  if was.is_withdrawn_by(today) {
-    now == was
-  } else {
-    now == Credential { ..was, retired_on: now.retired_on }
-  }
+  retired_on = if was.is_withdrawn_by(today) { was.retired_on } else { now.retired_on }
+  now == Credential { ..was, retired_on, revoked_on: was.revoked_on else now.revoked_on }
 }
 
 // A reference can be broken by saving the row that has it, or by removing the row that it names.
 fn keeps_references(before: State, after: State) -> Bool {
-  State { credentials, firmware, upgrades, batches } = after
+  State { credentials, firmware, upgrades, batches, .. } = after
 
   trusts_exist = firmware.all_new_values(
     before.firmware,

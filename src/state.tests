@@ -68,3 +68,25 @@ test "a credential's facts are fixed, and so is a retirement that has taken effe
   expect (on > today) == allows(state => retire(edit state, "spare", none), before)
   expect (on > today) == allows(state => state.credentials.remove("spare"), before)
 }
+
+const revoked = Credential { ..credential, revoked_on: today }
+
+fn revoke(edit state: State, by: Str) {
+  state.credentials.put("spare", revoked)
+  state.revocations.put("spare", Revocation { at: Moment.epoch(), by, lost: [] })
+}
+
+test "a revocation has a report, and neither is ever undone" {
+  expect allows(state => revoke(edit state, "ann"))
+  expect not allows(state => state.credentials.put("spare", revoked))
+
+  var before = sample()
+  revoke(edit before, "ann")
+  expect not allows(state => revoke(edit state, "bo"), before)
+  expect not allows(state => state.revocations.remove("spare"), before)
+  expect not allows(state => state.credentials.remove("spare"), before)
+  expect not allows(
+    state => state.credentials.put("spare", Credential { ..revoked, revoked_on: today + 1 }),
+    before,
+  )
+}

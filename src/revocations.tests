@@ -1,0 +1,95 @@
+import tasks
+import server/scenarios { day, power_loss, start, wait }
+import ./scenes {
+  engineer, post_credential, post_upgrade, put_batch, put_firmware, retire, with_cameras,
+}
+
+with scenarios
+
+test "a revocation cuts off supported batches, and reports just those that it cuts off" {
+  with_cameras(() => {
+    first = scenes.revoke("old")
+    expect first.status() == 201 and first.text_at("revoked_by") == "ann"
+    expect first.json_at("cut_off.batches")
+      == `[{"batch":"first","units":4000,"on":"2027-03-01","under_support":true}]`
+    expect engineer().get("/batches/first/path").json_at("path") == "null"
+    expect engineer().get("/batches/first/path?on=2027-02-28").int_at("path.steps.size") == 2
+
+    // The first batch needs this one too, but it's already cut off.
+    second = scenes.revoke("mid")
+    expect second.int_at("cut_off.units") == 300 and second.int_at("cut_off_later.units") == 0
+
+    // The third batch needs no upgrade, but can't connect any more.
+    expect scenes.revoke("new").int_at("cut_off.units") == 20
+    expect scenes.revoke("next").status() == 404
+  })
+}
+
+test "a batch that has another way is reported for the day that it runs out" {
+  with_cameras(() => {
+    _ = post_credential("spare", expiry: "2029-01-01")
+    _ = put_firmware("1.0", "2018-01-01", ["old", "spare"])
+    _ = post_upgrade("1.0", "2.0", "spare")
+    reply = scenes.revoke("old")
+    expect reply.int_at("cut_off.units") == 0
+    expect reply.json_at("cut_off_later.batches")
+      == `[{"batch":"first","units":4000,"on":"2029-01-01","under_support":false}]`
+  })
+}
+
+test "a credential can be revoked whether it's expired, not yet valid, retired or due to be" {
+  with_cameras(() => {
+    _ = post_credential("expired", expiry: "2020-01-01")
+    _ = post_credential("future", from: "2040-01-01")
+    _ = post_credential("retired")
+    expect retire("retired", "2027-03-01").status() == 200
+    expect retire("old", "2030-01-01").status() == 200
+    for name in ["expired", "future", "retired", "old"] {
+      expect scenes.revoke(name).status() == 201
+    }
+
+    expect engineer().get("/credentials").text_at("credentials.0.revoked_on") == "2027-03-01"
+  })
+}
+
+test "a revocation is final, and its report stays as it was" {
+  with_cameras(() => {
+    first = scenes.revoke("old")
+    power_loss()
+    start([])
+    wait(day)
+    _ = put_batch("found-later", "1.0", 7, "2030-01-01")
+
+    again = scenes.revoke("old")
+    expect again.status() == 200 and again.body == first.body
+    expect engineer().get("/credentials/old/revocation").body == first.body
+    expect engineer().get("/credentials/mid/revocation").status() == 404
+    expect retire("old", "2040-01-01").text_at("error") == "already_withdrawn"
+    expect engineer().delete("/credentials/old").text_at("error") == "already_withdrawn"
+  })
+}
+
+test "a key that was used for another request doesn't stop a revocation" {
+  with_cameras(() => {
+    ann = engineer().with_header("idempotency-key", "k")
+    expect ann.delete("/batches/third").status() == 204
+    expect ann.post("/credentials/old/revocation", "").status() == 201
+  })
+}
+
+test "two revocations at once report each batch once between them" {
+  with_cameras(() => {
+    names = ["old", "mid"]
+    replies = simulate(only: [], () => tasks.map_index(2, i => scenes.revoke(names[i])))
+    expect replies.sum(reply => reply.int_at("cut_off.units")) == 4_300
+  })
+}
+
+test "whatever fails, an acknowledged revocation is kept, and a retry gets the whole report" {
+  with_cameras(() => {
+    reply = simulate(() => scenes.revoke("mid"))
+    if reply.end is :status(201) { expect engineer().get("/stranded").int_at("units") == 4_300 }
+    expect scenes.revoke("mid").int_at("cut_off.units") == 4_300
+    expect engineer().get("/stranded").int_at("units") == 4_300
+  })
+}
