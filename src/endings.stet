@@ -196,3 +196,60 @@ fn Ending.first_day(self, periods: [Period], from: Day, version: Size, effect: E
 
   earliest
 }
+
+// A batch that needs the credential on this day of its support.
+pub data Need { batch: Shipment, through: Day }
+
+// `need` has the last day from `from` on when a supported batch is harmed, if there's such a day.
+pub spec fn Ending.is_last_need(self, need: Need?, batches: [Shipment], from: Day) -> Bool {
+  (if need is some(last) { @is_real_need(last, batches, from) }) and every batch in batches {
+    every day: Day {
+      if from <= day <= batch.supported_through
+          and @effect_on(day, batch.version) is not :unharmed {
+        need is some(last) and day <= last.through
+      }
+    }
+  }
+}
+
+spec fn Ending.is_real_need(self, need: Need, batches: [Shipment], from: Day) -> Bool {
+  batches.has(need.batch)
+    and from <= need.through <= need.batch.supported_through
+    and @effect_on(need.through, need.batch.version) is not :unharmed
+}
+
+pub fn Ending.last_need(self, batches: [Shipment], from: Day) -> Need? {
+  claim @is_last_need(result, batches, from)
+
+  periods = @timeline(from)
+  var latest: Need? = none
+  for done, batch in batches {
+    invariant @is_last_need(latest, batches[..done], from)
+
+    for seen, period in periods {
+      invariant if latest is some(last) { @is_real_need(last, batches[..done + 1], from) }
+      invariant every i in 0..done {
+        every day: Day {
+          if from <= day <= batches[i].supported_through
+              and @effect_on(day, batches[i].version) is not :unharmed {
+            latest is some(last) and day <= last.through
+          }
+        }
+      }
+
+      invariant every i in 0..seen {
+        if periods[i].first <= batch.supported_through
+            and periods[i].effects[batch.version] is not :unharmed {
+          latest is some(last) and min(periods[i].last, batch.supported_through) <= last.through
+        }
+      }
+
+      through = min(period.last, batch.supported_through)
+      if through < period.first or period.effects[batch.version] is :unharmed { continue }
+      if latest is some(last) and through <= last.through { continue }
+      latest = Need { batch, through }
+    }
+  }
+
+  latest
+}

@@ -1,5 +1,5 @@
 // Decides whether a credential may be retired.
-import ./endings { Ending, Impact }
+import ./endings { Ending, Impact, Need }
 import ./fleet { Fleet }
 import ./paths
 import ./records { Credential, Day }
@@ -47,4 +47,33 @@ pub fn judge(fleet: Fleet, at: Size, on: Day) -> Verdict {
   proof paths.paths_need_only_validity(fleet.catalog, fleet.credentials, before)
   proof paths.paths_need_only_validity(fleet.catalog, before, after)
   Verdict { is_allowed: not is_refused, impact }
+}
+
+// Returns the last day on which a supported batch needs the credential, leaving aside its own plan.
+pub fn last_need(fleet: Fleet, at: Size, today: Day) -> Need? {
+  spec ending = Ending {
+    catalog: fleet.catalog,
+    credential: at,
+    before: with_retirement(fleet.credentials, at, none),
+    after: with_retirement(fleet.credentials, at, today),
+  }
+
+  claim ending.is_last_need(result, fleet.batches, today)
+  claim fleet.keeps_paths(with_retirement(fleet.credentials, at, first_free_day(result, today)))
+
+  before = with_retirement(fleet.credentials, at, none)
+  after = with_retirement(fleet.credentials, at, today)
+  need =
+    Ending { catalog: fleet.catalog, credential: at, before, after }.last_need(fleet.batches, today)
+
+  spec retired = with_retirement(fleet.credentials, at, first_free_day(need, today))
+  proof paths.paths_need_only_validity(fleet.catalog, fleet.credentials, before)
+  proof paths.paths_need_only_validity(fleet.catalog, before, retired)
+  proof paths.paths_need_only_validity(fleet.catalog, after, retired)
+  need
+}
+
+pub fn first_free_day(need: Need?, today: Day) -> Day {
+  last = need else return today
+  Day.of(last.through + 1) else panic("a credential is only needed before the day that it expires")
 }

@@ -15,12 +15,14 @@ pub fn add_routes(edit router: http.Router<Text>) {
   router.read("GET /credentials/:name/impact", try_out)
   router.write("PUT /credentials/:name/retirement", plan)
   router.write("DELETE /credentials/:name/retirement", cancel)
+  router.read("GET /retirements", list_pending)
 }
 
 data Assessment is Json {
   credential: Text,
   on: time.Date,
   is_allowed: Bool,
+  earliest_allowed: time.Date,
   stranded: Tally,
   at_risk: Tally,
 }
@@ -36,6 +38,7 @@ fn assess(fleet: Fleet, at: Size, on: Day, today: Day) -> Assessment {
     credential: fleet.credential_names.name_at(at),
     on: date_of(on),
     is_allowed: verdict.is_allowed,
+    earliest_allowed: date_of(planning.first_free_day(planning.last_need(fleet, at, today), today)),
     stranded: reports.tally(reports.describe(verdict.impact.stranded)),
     at_risk: reports.tally(reports.describe(verdict.impact.at_risk)),
   }
@@ -75,5 +78,36 @@ fn cancel(caller: SignedIn<Text>, request: Request, name: Name) -> Response {
     if credential.is_withdrawn_by(day_of(tx.now)) { fail refusals.already_withdrawn() }
     _ = state.credentials.update(name, row => { row.retired_on = none })
     http.empty(204)
+  })
+}
+
+data PendingPlan is Json {
+  credential: Text,
+  on: time.Date,
+  is_safe: Bool,
+  earliest_allowed: time.Date,
+}
+
+data PendingPlans is Json { retirements: List<PendingPlan> }
+
+// A later record or revocation can make a plan unsafe, so this tests each one again.
+fn list_pending(_: SignedIn<Text>, request: Request) -> PendingPlans {
+  today = day_of(Clock.now())
+  database.read(request, state => {
+    loaded = fleet.load(state)
+    var retirements = List<PendingPlan>()
+    for at, credential in loaded.credentials {
+      if credential.is_withdrawn_by(today) { continue }
+      on = credential.retired_on else continue
+      earliest = planning.first_free_day(planning.last_need(loaded, at, today), today)
+      retirements.push(PendingPlan {
+        credential: loaded.credential_names.name_at(at),
+        on: date_of(on),
+        is_safe: earliest <= on,
+        earliest_allowed: date_of(earliest),
+      })
+    }
+
+    PendingPlans { retirements }
   })
 }

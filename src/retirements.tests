@@ -70,3 +70,34 @@ test "of two credentials that stand in for each other, only one can be retired" 
     expect statuses.has(200) and statuses.has(409)
   })
 }
+
+test "an assessment says when the credential can go" {
+  with_cameras(() => {
+    ann = engineer()
+    _ = post_credential("unused")
+    expect ann.get("/credentials/unused/impact").text_at("earliest_allowed") == "2027-03-01"
+    expect ann.get("/credentials/old/impact").text_at("earliest_allowed") == "2029-01-01"
+    expect retire("mid", "2028-01-01").text_at("impact.earliest_allowed") == "2031-01-01"
+
+    // No promise keeps a credential past its expiry.
+    _ = post_credential("endless", expiry: "9999-12-31")
+    _ = put_firmware("3.0", "2025-01-01", ["new", "endless"])
+    _ = scenes.put_batch("heirloom", "3.0", 1, "9999-12-31")
+    expect ann.get("/credentials/endless/impact").text_at("earliest_allowed") == "9999-12-31"
+  })
+}
+
+test "a plan shows as unsafe once a batch that needs its credential turns up" {
+  with_cameras(() => {
+    ann = engineer()
+    _ = retire("old", "2029-01-01")
+    expect ann.get("/retirements").json_at("retirements.0.is_safe") == "true"
+    expect scenes.put_batch("found", "1.0", 5, "2029-01-01").status() == 201
+    expect ann.get("/retirements").json_at("retirements")
+      == `[{"credential":"old","on":"2029-01-01","is_safe":false,"earliest_allowed":"2029-01-02"}]`
+
+    // The plan that's there doesn't hide the harm from a new one.
+    expect retire("old", "2029-01-01").int_at("impact.stranded.supported_units") == 5
+    expect retire("old", "2029-01-02").status() == 200
+  })
+}
