@@ -15,6 +15,7 @@ import ./batches
 import ./outlook
 import ./retirements
 import ./revocations
+import ./endpoints
 import ./state { database }
 
 fn add_routes(edit router: http.Router<Text>) {
@@ -25,6 +26,7 @@ fn add_routes(edit router: http.Router<Text>) {
   outlook.add_routes(edit router)
   retirements.add_routes(edit router)
   revocations.add_routes(edit router)
+  endpoints.add_routes(edit router)
   router.health("/healthz", () => true)
 }
 

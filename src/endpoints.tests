@@ -1,0 +1,63 @@
+import server/scenarios
+import ./scenes {
+  engineer, post_credential, post_upgrade, put_batch, put_firmware, retire, with_cameras,
+}
+
+with scenarios
+
+// Each endpoint's first word, and the last day that it has to be open.
+fn advice() -> List<Text> {
+  reply = engineer().get("/endpoints")
+  List.filled_by(reply.int_at("endpoints.size"), i => {
+    endpoint = reply.text_at("endpoints.{i}.endpoint")
+    through = reply.json_at("endpoints.{i}.keep_open_through")
+    "{endpoint.trim_suffix(".example.com")} {through.trim_chars(`"`)}"
+  })
+}
+
+// Gives the first batch a second way to take its first step.
+fn add_spare() {
+  _ = post_credential("spare", from: "2016-01-01")
+  _ = put_firmware("1.0", "2018-01-01", ["old", "spare"])
+  _ = post_upgrade("1.0", "2.0", "spare")
+}
+
+test "an endpoint stays open until the last batch that needs it is out of support" {
+  with_cameras(() => {
+    _ = post_credential("unused")
+    expect advice() == ["mid 2030-12-31", "new 2035-12-31", "old 2028-12-31", "unused null"]
+    expect engineer().get("/endpoints").text_at("endpoints.0.credentials.0.needed_by") == "second"
+  })
+}
+
+test "of two endpoints that stand in for each other the older closes, unless the other is due to" {
+  with_cameras(() => {
+    add_spare()
+    expect advice()[2..] == ["old null", "spare 2028-12-31"]
+    expect retire("spare", "2028-01-01").status() == 200
+    expect advice()[2..] == ["old 2028-12-31", "spare null"]
+  })
+}
+
+test "a plan doesn't hide a later need, and a revoked credential keeps nothing open" {
+  with_cameras(() => {
+    _ = retire("old", "2029-01-01")
+    _ = put_batch("found", "1.0", 5, "2029-06-30")
+    expect advice()[2] == "old 2029-06-30"
+    _ = scenes.revoke("old")
+    expect advice()[2] == "old null"
+  })
+}
+
+test "an endpoint with two credentials stays open while either is needed" {
+  with_cameras(() => {
+    renewal = `{"name":"old-2","endpoint":"old.example.com","valid_from":"2035-01-01","expires_on":"2045-01-01"}`
+    _ = engineer().post("/credentials", renewal)
+    _ = put_firmware("1.0", "2018-01-01", ["old", "old-2"])
+    _ = post_upgrade("1.0", "2.0", "old-2")
+    _ = put_batch("first", "1.0", 4_000, "2036-12-31")
+    expect advice() == ["mid 2036-12-31", "new 2036-12-31", "old 2036-12-31"]
+    expect engineer().get("/endpoints").text_at("endpoints.2.credentials.0.needed_through")
+      == "2034-12-31"
+  })
+}
