@@ -5,10 +5,13 @@ import server/http { Request, SignedIn }
 import server/verbs { Verbs }
 import ./fleet { Fleet }
 import ./records { Day, date_of, day_of }
+import ./reports
 import ./schedule
 import ./state { database }
 
-pub fn add_routes(edit router: http.Router<Text>) { router.read("GET /endpoints", list) }
+pub fn add_routes(edit router: http.Router<Text>) {
+  router.with(reports.for_every_credential, group => group.read("GET /endpoints", list))
+}
 
 // `needed_by` is a batch that needs the credential on its last day.
 data CredentialNeed {

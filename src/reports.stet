@@ -1,9 +1,12 @@
-// The parts that the replies about stranded batches share.
+// The parts that the reports share.
 import json { Json }
 import time
 import server/http
 import ./endings { Loss }
 import ./records { Day, LostBatch, date_of }
+
+// A report that tests every credential takes seconds if all of the quotas are used up.
+pub const for_every_credential = http.Options { time_limit: 120s }
 
 // As in ?on=2030-01-01. It's today if it's left out.
 pub data OnDay is http.Query { on: time.Date? }

@@ -13,9 +13,12 @@ import ./state { database }
 
 pub fn add_routes(edit router: http.Router<Text>) {
   router.read("GET /credentials/:name/impact", try_out)
-  router.write("PUT /credentials/:name/retirement", plan)
+  router.with(
+    http.Options { cpu: 5s },
+    group => group.write("PUT /credentials/:name/retirement", plan),
+  )
   router.write("DELETE /credentials/:name/retirement", cancel)
-  router.read("GET /retirements", list_pending)
+  router.with(reports.for_every_credential, group => group.read("GET /retirements", list_pending))
 }
 
 data Assessment is Json {

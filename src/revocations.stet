@@ -13,7 +13,11 @@ import ./reports { Tally }
 import ./state { database }
 
 pub fn add_routes(edit router: http.Router<Text>) {
-  router.write("POST /credentials/:name/revocation", create)
+  // The largest fleet takes a fraction of a second. A slow machine mustn't stop it either.
+  router.with(
+    http.Options { cpu: 30s },
+    group => group.write("POST /credentials/:name/revocation", create),
+  )
   router.read("GET /credentials/:name/revocation", show)
 }
 

@@ -93,3 +93,14 @@ test "whatever fails, an acknowledged revocation is kept, and a retry gets the w
     expect engineer().get("/stranded").int_at("units") == 4_300
   })
 }
+
+test "if the disk takes no writes at all, a revocation says so, and goes through once it does" {
+  with_cameras(() => {
+    scenarios.set_disk_fault(:full)
+    expect scenes.revoke("old").status() == 507
+    expect engineer().get("/credentials/old/revocation").status() == 404
+    scenarios.set_disk_fault(:ok)
+    wait(2s)
+    expect scenes.revoke("old").int_at("cut_off.units") == 4_000
+  })
+}
