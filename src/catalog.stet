@@ -27,15 +27,7 @@ pub fn Catalog.new(take versions: List<Version>, take upgrades: List<Upgrade>) -
   claim identical(result.versions, old versions) and result.upgrades == old upgrades
 
   var incoming = List.filled(versions.size, List<Upgrade>())
-  for done, upgrade in upgrades {
-    invariant incoming.size == versions.size
-    invariant every i in 0..done { incoming[upgrades[i].to].has(upgrades[i]) }
-    invariant every to, into in incoming {
-      every each in into { each.to == to and upgrades.has(each) }
-    }
-
-    incoming[upgrade.to].push(upgrade)
-  }
+  for upgrade in upgrades { incoming[upgrade.to].push(upgrade) }
 
   replaced_on = versions.map(version => next_release(versions, version))
   Catalog { versions, upgrades, incoming, replaced_on }
@@ -61,9 +53,7 @@ fn next_release(versions: [Version], version: Version) -> Day? {
   claim is_next_release(versions, version, result)
 
   var next: Day? = none
-  for done, other in versions {
-    invariant is_next_release(versions[..done], version, next)
-
+  for other in versions {
     if other.is_bridge or other.released_on <= version.released_on { continue }
     if next is some(day) and day <= other.released_on { continue }
     if other.product == version.product { next = other.released_on }

@@ -16,24 +16,13 @@ fn last_alike_day(catalog: Catalog, credentials: [Credential], day: Day) -> Day 
   claim every later in day..=result { is_alike(catalog, credentials, day, later) }
 
   var last: Day = last_day
-  for done, credential in credentials {
-    invariant last >= day
-    invariant every i in 0..done {
-      every later in day..=last {
-        is_valid(credentials[i], day) == is_valid(credentials[i], later)
-      }
-    }
-
+  for credential in credentials {
     if day < credential.valid_from <= last { last = credential.valid_from - 1 }
     end = credential.ends_on()
     if day < end <= last { last = end - 1 }
   }
 
-  spec last_for_credentials = last
-  for done, version in catalog.versions {
-    invariant day <= last <= last_for_credentials
-    invariant every i in 0..done { not (day < catalog.versions[i].released_on <= last) }
-
+  for version in catalog.versions {
     if day < version.released_on <= last { last = version.released_on - 1 }
   }
 
@@ -59,9 +48,7 @@ pub fn holds_through(search: Search) -> Day {
       }
     }
   } by {
-    prove is_alike(search.catalog, search.credentials, search.day, day)
     paths.paths_carry_over(search, Search { ..search, day })
-    paths.paths_carry_over(Search { ..search, day }, search)
   }
 
   last

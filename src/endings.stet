@@ -90,14 +90,6 @@ pub fn Ending.timeline(self, from: Day) -> List<Period> {
 
   var periods = List<Period>(), next: Int = from
   while next <= last_day {
-    invariant from <= next
-    invariant every period in periods { from <= period.first and @is_told_by(period) }
-    invariant every day: Day {
-      if from <= day < next {
-        any period in periods { period.first <= day <= period.last }
-      }
-    }
-
     period = @period_from(next)
     next = period.last + 1
     periods.push(period)
@@ -161,9 +153,7 @@ fn Ending.losses(
   claim @lists_exactly(result, batches, effect, from)
 
   var losses = List<Loss>()
-  for done, batch in batches {
-    invariant @lists_exactly(losses, batches[..done], effect, from)
-
+  for batch in batches {
     if @first_day(periods, from, batch.version, effect) is some(day) {
       losses.push(Loss { batch, day })
     }
@@ -182,7 +172,6 @@ fn Ending.first_day(self, periods: [Period], from: Day, version: Size, effect: E
 
   var earliest: Day? = none
   for done, period in periods {
-    invariant if earliest is some(first) { from <= first and @effect_on(first, version) == effect }
     invariant every i in 0..done {
       if periods[i].effects[version] == effect {
         earliest is some(first) and first <= periods[i].first

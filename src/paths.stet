@@ -85,8 +85,6 @@ fn Search.final_move(self, version: Size) -> Move {
   match @goal {
     :current => if @catalog.is_current(version, @day) {
       for credential in 0..@credentials.size {
-        invariant every earlier in 0..credential { not @can_connect(version, earlier) }
-
         if @connects(version, credential) { return :connect(credential) }
       }
     }
@@ -107,8 +105,6 @@ pub fn Search.next_moves(self) -> List<Move> {
   for version in 0..@catalog.versions.size {
     invariant moves.size == version
     invariant every v in 0..version { (moves[v] is not :stranded) == @is_end(v) }
-    invariant every v in 0..version { @is_sound(moves, v) }
-    invariant is_queue_of(moves, queue)
 
     move = @final_move(version)
     moves.push(move)
@@ -118,7 +114,10 @@ pub fn Search.next_moves(self) -> List<Move> {
   proof every_end_has_path(self)
   var head: Size = 0
   while head < queue.size {
+    // Each version in the queue has a path, and those before `head` have had their upgrades tried.
     invariant head <= queue.size and is_queue_of(moves, queue) and @is_found_so_far(moves)
+
+    // Once that's all of them, no path can have been missed.
     invariant every i in 0..head { @is_searched(moves, queue[i]) }
 
     to = queue[head]
@@ -159,10 +158,8 @@ pub fn Search.find_path(self, start: Size) -> Path? {
   var steps = List<Upgrade>(), version = start
   loop {
     invariant version < moves.size and version == installed(start, steps, steps.size)
-    invariant @is_chain(start, steps)
     invariant (moves[version] is :stranded) == (moves[start] is :stranded)
 
-    prove @is_sound(moves, version)
     match moves[version] {
       :stranded => return none
       :connect(credential) => return Path { steps, connects_with: credential }

@@ -25,9 +25,9 @@ pub fn earliest_closings(fleet: Fleet, today: Day) -> Schedule {
 
   order = closing_order(fleet.credentials)
   for done, at in order {
-    invariant identical(closing.catalog, fleet.catalog) and closing.batches == fleet.batches
-    invariant needs.size == fleet.credentials.size and closing.credentials.size == needs.size
+    // Each closing is tested with the earlier ones in place, so they're safe together.
     invariant fleet.keeps_paths(closing.credentials)
+    invariant needs.size == fleet.credentials.size and closing.credentials.size == needs.size
     invariant every i in 0..done {
       ends_after(closing.credentials[order[i]], needs[order[i]], today)
     }

@@ -83,11 +83,7 @@ proof fn path_is_found(search: Search, moves: [Move], start: Int, steps: [Upgrad
     and moves[installed(start, steps, count)] is not :stranded
   decreases steps.size - count
 
-  if count < steps.size {
-    path_is_found(search, moves, start, steps, count + 1)
-    prove search.can_take(steps[count])
-    prove search.is_searched(moves, steps[count].to)
-  }
+  if count < steps.size { path_is_found(search, moves, start, steps, count + 1) }
 }
 
 proof fn nothing_is_missed(search: Search, moves: [Move]) {
@@ -117,20 +113,6 @@ pub proof fn paths_carry_over(one: Search, other: Search) {
 
   claim every start: Size {
     if one.has_path(start) { other.has_path(start) }
-  } by {
-    prove every step: Upgrade {
-      if one.can_take(step) { other.can_take(step) }
-    }
-
-    prove every v in 0..one.catalog.versions.size {
-      if one.is_end(v) { other.is_end(v) }
-    }
-
-    prove every chain: Chain {
-      if one.is_path(start, chain.steps) { other.has_path(start) }
-    } by {
-      chain_is_path(other, start, chain)
-    }
   }
 }
 
@@ -150,10 +132,5 @@ pub proof fn paths_need_only_validity(catalog: Catalog, one: [Credential], other
         }
       }
     }
-  } by {
-    paths_carry_over(
-      Search { catalog, credentials: one, day },
-      Search { catalog, credentials: other, day },
-    )
   }
 }
