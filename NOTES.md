@@ -24,3 +24,23 @@
 5. A revocation reports exactly the batches that it cuts off.
 6. Closing endpoints as the service advises strands no batch that's under support.
 7. Only the maker's engineers can read or change the records, and what's acknowledged is kept.
+
+## Other rules
+- The quotas are 100 credentials, 1,000 firmware versions, 5,000 upgrades and 20,000 batches. One
+  more gets 409. A batch has 1 to 1,000,000,000 units.
+- A name has 1 to 64 letters, digits or `.-_+`, and starts with a letter or a digit. Firmware names
+  are unique across products. An endpoint is written in lower case.
+- A credential's endpoint and dates can't be edited. One that's retired or revoked can't be removed.
+- A product has at most one release on a day, bridges aside. A version can't move to another product,
+  and an upgrade stays within one.
+- An upgrade may go to an older version. One under a credential that the installed firmware doesn't
+  trust is recorded, and never used.
+- A batch whose product has no release yet has no path.
+- A retirement can't be dated in the past. One dated today takes effect at once, and is final.
+- A retirement that only strands batches which are out of support is allowed, and still counts them.
+- Support dates can be corrected in either direction.
+- A revocation covers the whole of its day. It leaves out a batch on days when it had no path anyway.
+  Sending it again gets 200 and the first report.
+- Where endpoints stand in for each other, the advice first closes those whose credentials have a
+  planned retirement, and then the oldest. It ignores the dates of pending plans, so a
+  `needed_through` on or after `retired_on` means that the plan should be moved.
