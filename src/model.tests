@@ -1,24 +1,38 @@
 // A slow and plain version of the spec, which tries every day in turn and calls none of the
 // server's code. The server's replies are compared with it, in small random fleets.
+import json
 import random
 import time
-import server/scenarios { Reply, wait }
+import server/scenarios { Reply, power_loss, start, wait }
 import ./scenes { engineer, post_credential, post_upgrade, put_batch, put_firmware, with_server }
 
 // Days count from the one that a scene starts on. Every credential has expired by the last.
 const days = 14
 
+// Records are named by a letter and a digit, as in k0. Some digits are left for later changes.
+const key_ids = 5
+const release_ids = 6
+const lot_ids = 5
+
+const no_end = 99
+
 // `ends` is the day that it's retired or revoked.
-data Key { from: Int, expires: Int, ends: Int = days }
+data Key { from: Int, expires: Int, ends: Int = no_end, is_revoked: Bool = false }
 data Release { product: Int, on: Int, is_bridge: Bool, trusts: List<Int> }
 data Link { from: Int, to: Int, key: Int }
 data Lot { release: Int, units: Int, through: Int }
-data World { keys: List<Key>, releases: List<Release>, links: List<Link>, lots: List<Lot> }
 
-fn numbers(from: Int, to: Int) -> List<Int> { List.filled_by(to - from, i => from + i) }
+data World {
+  keys: Map<Int, Key> = Map(),
+  releases: Map<Int, Release> = Map(),
+  links: List<Link> = [],
+  lots: Map<Int, Lot> = Map(),
+}
+
+fn numbers(from: Int, to: Int) -> List<Int> { List.filled_by(max(to - from, 0), i => from + i) }
 
 fn World.works(self, release: Int, key: Int, day: Int) -> Bool {
-  Key { from, expires, ends } = @keys[key]
+  Key { from, expires, ends, .. } = @keys[key]
   from <= day and day < expires and day < ends and @releases[release].trusts.has(key)
 }
 
@@ -26,9 +40,9 @@ fn World.allows(self, link: Link, day: Int) -> Bool {
   @links.has(link) and @works(link.from, link.key, day) and @releases[link.to].on <= day
 }
 
-fn World.reachable(self, start: Int, day: Int) -> List<Int> {
-  var found: List<Int> = [start]
-  for _ in @releases {
+fn World.reachable(self, shipped: Int, day: Int) -> List<Int> {
+  var found: List<Int> = [shipped]
+  for _ in 0..@releases.size {
     for link in @links {
       if found.has(link.from) and @allows(link, day) { found.push_unique(link.to) }
     }
@@ -38,7 +52,7 @@ fn World.reachable(self, start: Int, day: Int) -> List<Int> {
 }
 
 fn World.current(self, product: Int, day: Int) -> Int? {
-  out = numbers(0, @releases.size).filter(r => {
+  out = @releases.keys().filter(r => {
     @releases[r].product == product and @releases[r].on <= day and not @releases[r].is_bridge
   })
 
@@ -61,21 +75,38 @@ fn World.is_stranded_in(self, after: World, lot: Lot, day: Int) -> Bool {
   @has_path(lot, day) and not after.has_path(lot, day)
 }
 
+fn World.keeps_paths_in(self, after: World, today: Int) -> Bool {
+  @lots.all((_, lot) => {
+    numbers(today, lot.through + 1).all(day => not @is_stranded_in(after, lot, day))
+  })
+}
+
 fn World.is_at_risk(self, key: Int, lot: Lot, day: Int) -> Bool {
   not @has_path(lot, day) and @reachable(lot.release, day).any(release => @works(release, key, day))
 }
 
 fn World.may_retire(self, key: Int, on: Int) -> Bool {
   after = @ending(key, on)
-  @lots.all(lot => numbers(on, days).all(day => {
+  @lots.all((_, lot) => numbers(on, days).all(day => {
     day > lot.through or not (@is_stranded_in(after, lot, day) or @is_at_risk(key, lot, day))
   }))
+}
+
+fn World.earliest_allowed(self, key: Int, today: Int) -> Int {
+  unplanned = @ending(key, no_end)
+  numbers(today, days + 1).first_where(day => unplanned.may_retire(key, day))
+    else panic("all keys expire")
+}
+
+fn World.planned_keys(self, today: Int) -> List<Int> {
+  @keys.keys().sorted().filter(key => today < @keys[key].ends < no_end)
 }
 
 // The JSON that lists each lot with the first of these days on which it's hit.
 fn World.tally(self, from: Int, to: Int, is_hit: fn(Lot, Int) -> Bool) -> Text {
   var rows = List<Text>(), units = 0, supported = 0
-  for i, lot in @lots {
+  for i in @lots.keys().sorted() {
+    lot = @lots[i]
     day = numbers(from, to).first_where(it => is_hit(lot, it)) else continue
     units += lot.units
     if day <= lot.through { supported += lot.units }
@@ -95,58 +126,150 @@ fn number_at(reply: Reply, path: Str) -> Int {
   reply.text_at(path)[1..].to_int() else panic("it's a name")
 }
 
-fn random_world(edit rng: random.Rng) -> World {
-  var world = World { keys: [], releases: [], links: [], lots: [] }
-  for _ in 0..4 {
-    world.keys.push(Key { from: rng.below(8) - 5, expires: days - rng.below(10) })
+fn pick(edit rng: random.Rng, ids: [Int]) -> Int {
+  rng.choice(ids) else panic("there's always one")
+}
+
+// All of the digits but one, so that a record's name doesn't give away its position.
+fn first_ids(edit rng: random.Rng, count: Int) -> List<Int> {
+  unused = rng.below(count)
+  numbers(0, count).filter(id => id != unused)
+}
+
+fn random_key(edit rng: random.Rng) -> Key {
+  Key { from: rng.below(8) - 5, expires: days - rng.below(10) }
+}
+
+fn World.random_release(self, edit rng: random.Rng, on: Int) -> Release {
+  var trusts = List<Int>()
+  for key, _ in @keys {
+    if rng.below(5) < 3 { trusts.push(key) }
   }
+
+  product = if rng.below(6) == 0 { 1 } else { 0 }
+  Release { product, on, is_bridge: rng.below(5) == 0, trusts }
+}
+
+fn World.random_link(self, edit rng: random.Rng) -> Link {
+  releases = @releases.keys()
+  (from, to) = (pick(edit rng, releases), pick(edit rng, releases))
+  Link { from, to, key: pick(edit rng, @keys.keys()) }
+}
+
+fn World.random_lot(self, edit rng: random.Rng, id: Int) -> Lot {
+  Lot { release: pick(edit rng, @releases.keys()), units: 10.pow(id), through: rng.below(12) - 2 }
+}
+
+// Each of these sends a request, checks its status, and makes the same change to the model.
+
+fn World.add_key(edit self, id: Int, key: Key) {
+  status = post_credential("k{id}", date(key.from), date(key.expires)).status()
+  expect status == if @keys.has(id) { 409 } else { 201 }
+  if status == 201 { @keys[id] = key }
+}
+
+fn World.put_release(edit self, id: Int, release: Release) {
+  Release { product, on, is_bridge, trusts } = release
+  is_refused = @releases.any((other_id, other) => if other_id == id {
+    other.product != product
+  } else {
+    other.product == product and other.on == on and not other.is_bridge and not is_bridge
+  })
+
+  reply = put_firmware("r{id}", date(on), trusts.map(key => "k{key}"), "p{product}", is_bridge)
+  expect reply.status() == if is_refused { 409 } else if @releases.has(id) { 200 } else { 201 }
+  if not is_refused { @releases[id] = release }
+}
+
+fn World.add_link(edit self, link: Link) {
+  status = post_upgrade("r{link.from}", "r{link.to}", "k{link.key}").status()
+  if link.from == link.to {
+    expect status == 400
+  } else if @releases[link.from].product != @releases[link.to].product {
+    expect status == 422
+  } else {
+    expect status == if @links.has(link) { 200 } else { 201 }
+    @links.push_unique(link)
+  }
+}
+
+fn World.put_lot(edit self, id: Int, lot: Lot) {
+  reply = put_batch("b{id}", "r{lot.release}", lot.units, date(lot.through))
+  expect reply.status() == if @lots.has(id) { 200 } else { 201 }
+  @lots[id] = lot
+}
+
+fn World.remove_links(edit self, is_removed: fn(Link) -> Bool) {
+  for it in @links.filter(is_removed) {
+    expect engineer().delete("/upgrades/r{it.from}/r{it.to}/k{it.key}").status() == 204
+  }
+
+  @links.retain(link => not is_removed(link))
+}
+
+fn World.remove_lot(edit self, id: Int) {
+  expect engineer().delete("/batches/b{id}").status() == if @lots.has(id) { 204 } else { 404 }
+  _ = @lots.swap_remove(id)
+}
+
+fn World.remove_release(edit self, id: Int) {
+  @remove_links(link => link.from == id or link.to == id)
+  is_shipped = @lots.any((_, lot) => lot.release == id)
+  expect engineer().delete("/firmware/r{id}").status() == if is_shipped { 409 } else { 204 }
+  if not is_shipped { _ = @releases.swap_remove(id) }
+}
+
+fn World.remove_key(edit self, id: Int, today: Int) {
+  @remove_links(link => link.key == id)
+  for r, release in copy @releases {
+    @put_release(r, Release { ..release, trusts: release.trusts.filter(key => key != id) })
+  }
+
+  has_ended = @keys[id].ends <= today
+  expect engineer().delete("/credentials/k{id}").status() == if has_ended { 409 } else { 204 }
+  if not has_ended { _ = @keys.swap_remove(id) }
+}
+
+fn World.cancel_plan(edit self, key: Int) {
+  expect engineer().delete("/credentials/k{key}/retirement").status() == 204
+  @keys[key].ends = no_end
+}
+
+fn record_random_world(edit rng: random.Rng) -> World {
+  var world = World {}
+  for id in first_ids(edit rng, key_ids) { world.add_key(id, random_key(edit rng)) }
 
   var release_days = numbers(-6, 5)
   rng.shuffle(edit release_days)
-  for r in 0..5 {
-    var trusts = List<Int>()
-    for key in 0..4 {
-      if rng.below(5) < 3 { trusts.push(key) }
-    }
-
-    product = if rng.below(6) == 0 { 1 } else { 0 }
-    world.releases.push(Release {
-      product,
-      on: release_days[r],
-      is_bridge: rng.below(5) == 0,
-      trusts,
-    })
+  for id in first_ids(edit rng, release_ids) {
+    world.put_release(id, world.random_release(edit rng, release_days[id]))
   }
 
-  for _ in 0..10 + rng.below(30) {
-    link = Link { from: rng.below(5), to: rng.below(5), key: rng.below(4) }
-    is_one_product = world.releases[link.from].product == world.releases[link.to].product
-    if link.from != link.to and is_one_product { world.links.push_unique(link) }
-  }
-
-  for i in 0..4 {
-    world.lots.push(Lot { release: rng.below(5), units: 10.pow(i), through: rng.below(12) - 2 })
-  }
-
+  for _ in 0..10 + rng.below(30) { world.add_link(world.random_link(edit rng)) }
+  for id in first_ids(edit rng, lot_ids) { world.put_lot(id, world.random_lot(edit rng, id)) }
   world
 }
 
-fn World.record(self) {
-  for k, key in @keys {
-    expect post_credential("k{k}", date(key.from), date(key.expires)).status() == 201
-  }
-
-  for r, it in @releases {
-    trusts = it.trusts.map(key => "k{key}")
-    expect put_firmware("r{r}", date(it.on), trusts, "p{it.product}", it.is_bridge).status() == 201
-  }
-
-  for it in @links {
-    expect post_upgrade("r{it.from}", "r{it.to}", "k{it.key}").status() == 201
-  }
-
-  for i, it in @lots {
-    expect put_batch("b{i}", "r{it.release}", it.units, date(it.through)).status() == 201
+// Adds, corrects or removes a record, which may make a plan unsafe, or safe again.
+fn World.change_records(edit self, edit rng: random.Rng, today: Int) {
+  match rng.below(10) {
+    0 => @add_key(rng.below(key_ids), random_key(edit rng))
+    1 | 2 => {
+      on = rng.below(11) - 6
+      @put_release(rng.below(release_ids), @random_release(edit rng, on))
+    }
+    3 => for _ in 0..3 { @add_link(@random_link(edit rng)) }
+    4 => {
+      from = pick(edit rng, @releases.keys())
+      @remove_links(link => link.from == from)
+    }
+    5 => @remove_lot(rng.below(lot_ids))
+    6 if @releases.size > 1 => @remove_release(pick(edit rng, @releases.keys()))
+    7 if @keys.size > 1 => @remove_key(pick(edit rng, @keys.keys()), today)
+    else => {
+      id = rng.below(lot_ids)
+      @put_lot(id, Lot { ..@random_lot(edit rng, id), through: today + rng.below(10) })
+    }
   }
 }
 
@@ -179,7 +302,7 @@ fn World.retire(edit self, key: Int, on: Int, today: Int) {
     return
   }
 
-  (before, after) = (@ending(key, days), @ending(key, on))
+  (before, after) = (@ending(key, no_end), @ending(key, on))
   is_allowed = before.may_retire(key, on)
   expect reply.status() == if is_allowed { 200 } else { 409 }
 
@@ -188,8 +311,7 @@ fn World.retire(edit self, key: Int, on: Int, today: Int) {
   expect reply.json_at("{prefix}stranded") == stranded
   expect reply.json_at("{prefix}at_risk")
     == @tally(on, days, (lot, day) => before.is_at_risk(key, lot, day))
-  earliest = numbers(today, days + 1).first_where(day => before.may_retire(key, day))
-  expect reply.text_at("{prefix}earliest_allowed") == date(earliest else panic("all keys expire"))
+  expect reply.text_at("{prefix}earliest_allowed") == date(@earliest_allowed(key, today))
   if is_allowed { self = after }
 }
 
@@ -204,6 +326,31 @@ fn World.revoke(edit self, key: Int, today: Int) {
   })
 
   self = after
+  @keys[key].is_revoked = true
+}
+
+// A pending plan is safe just if it would be accepted today. If they all are, then together they
+// strand no lot that's under support.
+fn World.check_plans(self, today: Int) {
+  var rows = List<Text>(), unplanned = copy self, are_all_safe = true
+  for key in @planned_keys(today) {
+    on = @keys[key].ends
+    is_safe = @ending(key, no_end).may_retire(key, on)
+    expect engineer().get("/credentials/k{key}/impact?on={date(on)}").json_at("is_allowed")
+      == "{is_safe}"
+
+    row = json.object()
+      .put("credential", "k{key}")
+      .put("on", date(on))
+      .put("is_safe", is_safe)
+      .put("earliest_allowed", date(@earliest_allowed(key, today)))
+    rows.push(row.finish())
+    unplanned.keys[key].ends = no_end
+    are_all_safe = are_all_safe and is_safe
+  }
+
+  expect engineer().get("/retirements").json_at("retirements") == "[{rows.join(",")}]"
+  if are_all_safe { expect unplanned.keeps_paths_in(self, today) }
 }
 
 // Each key has an endpoint of its own. Closing them all as advised has to be safe, and none could
@@ -211,45 +358,50 @@ fn World.revoke(edit self, key: Int, today: Int) {
 fn World.check_endpoints(self, today: Int) {
   reply = engineer().get("/endpoints")
   var closed = copy self
-  for k, key in @keys {
-    through = reply.json_at("endpoints.{k}.keep_open_through")
+  for at, k in @keys.keys().sorted() {
+    key = @keys[k]
+    through = reply.json_at("endpoints.{at}.keep_open_through")
     last = numbers(today, days).first_where(day => through == "\"{date(day)}\"")
     expect (last is none) == (through == "null")
     expect last is none or key.ends > today
     closed.keys[k].ends = (last else today - 1) + 1
   }
 
-  for lot in @lots {
-    for day in today..=lot.through { expect not @is_stranded_in(closed, lot, day) }
-  }
-
+  expect @keeps_paths_in(closed, today)
   for k, key in closed.keys {
     expect key.ends == today or not closed.may_retire(k, key.ends - 1)
   }
 }
 
 test "the server agrees with a model that tries every day" (seed: u32) with scenarios {
+  set_time_limit(5m)
   with_server(() => {
-    var rng = random.new(seed), today = 0, revoked = List<Int>()
-    var world = random_world(edit rng)
-    world.record()
+    var rng = random.new(seed), today = 0
+    var world = record_random_world(edit rng)
     world.check_paths(-1 - rng.below(5))
 
-    for _ in 0..6 {
-      key = rng.below(4)
-      match rng.below(5) {
-        0 => {
+    for _ in 0..14 {
+      key = pick(edit rng, world.keys.keys())
+      match rng.below(16) {
+        0 | 1 => {
           wait(24h)
           today += 1
         }
-        1 if not revoked.has(key) => {
-          world.revoke(key, today)
-          revoked.push(key)
+        2 => {
+          power_loss()
+          start([])
         }
+        3 if world.planned_keys(today).has(key) => world.cancel_plan(key)
+        4 | 5 if not world.keys[key].is_revoked => world.revoke(key, today)
+
+        // A plan with no day to spare is the likeliest to be upset by a later change.
+        6..=8 => world.retire(key, max(world.earliest_allowed(key, today), today + 1), today)
+        9..=12 => world.change_records(edit rng, today)
         else => world.retire(key, today + rng.below(8), today)
       }
 
       world.check_paths(today + rng.below(8))
+      world.check_plans(today)
       world.check_endpoints(today)
     }
   })
