@@ -14,6 +14,10 @@
    leaving out versions that are marked as bridges.
 5. **How long does a chain of updates take?** Taken as one day, starting from the firmware that the
    batch shipped with. A unit that updates halfway and goes back in its box isn't tracked.
+6. **Should the advice close as many endpoints as it can, or retire the oldest credentials?** Taken
+   as the second, which only differs if an endpoint has several credentials. A stand-in's endpoint
+   may then be kept open so that an older credential can go, though that one's endpoint stays open
+   for another. To close the stand-in instead, plan its retirement.
 
 ## Rules that must always hold
 1. Every step of a path uses a credential that's valid that day and that the installed firmware

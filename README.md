@@ -69,7 +69,7 @@ These hold for any fleet and any day, of the functions that work out the answers
   are only tested. That includes counting units and grouping credentials by endpoint. The tests
   compare the server with a plain model that tries every day, in small random fleets.
 - It's only tested that searches finish, that a path is a shortest one, that `earliest_allowed` is
-  the first day that's accepted, and that no endpoint could close sooner given the others' dates.
+  the first day that's accepted, and that no credential could go sooner given the others' dates.
 - It's only tested that a revocation always goes through: at every quota, beside other requests, and
   across crashes. It does need room to work. With no memory or disk left it gets 503 or 507, saves
   nothing, and has to be sent again.

@@ -61,3 +61,18 @@ test "an endpoint with two credentials stays open while either is needed" {
       == "2034-12-31"
   })
 }
+
+test "a stand-in stays open for a credential that's advised to go, even if its endpoint stays" {
+  with_cameras(() => {
+    add_spare()
+    _ = post_credential("renewal", host: "old")
+    _ = put_firmware("3.0", "2025-01-01", ["renewal"])
+    expect advice()[2..] == ["old 2035-12-31", "spare 2028-12-31"]
+    expect engineer().get("/endpoints").json_at("endpoints.2.credentials.0.needed_through")
+      == "null"
+
+    // The other way round is safe too, and planning it changes the advice.
+    expect retire("spare", "2027-03-02").status() == 200
+    expect advice()[2..] == ["old 2035-12-31", "spare null"]
+  })
+}

@@ -17,7 +17,7 @@ const lot_ids = 5
 const no_end = 99
 
 // `ends` is the day that it's retired or revoked.
-data Key { from: Int, expires: Int, ends: Int = no_end, is_revoked: Bool = false }
+data Key { endpoint: Int, from: Int, expires: Int, ends: Int = no_end, is_revoked: Bool = false }
 data Release { product: Int, on: Int, is_bridge: Bool, trusts: List<Int> }
 data Link { from: Int, to: Int, key: Int }
 data Lot { release: Int, units: Int, through: Int }
@@ -102,6 +102,16 @@ fn World.planned_keys(self, today: Int) -> List<Int> {
   @keys.keys().sorted().filter(key => today < @keys[key].ends < no_end)
 }
 
+fn World.is_plan_safe(self, key: Int) -> Bool {
+  @ending(key, no_end).may_retire(key, @keys[key].ends)
+}
+
+fn World.without_plans(self, today: Int) -> World {
+  var unplanned = copy self
+  for key in @planned_keys(today) { unplanned.keys[key].ends = no_end }
+  unplanned
+}
+
 // The JSON that lists each lot with the first of these days on which it's hit.
 fn World.tally(self, from: Int, to: Int, is_hit: fn(Lot, Int) -> Bool) -> Text {
   var rows = List<Text>(), units = 0, supported = 0
@@ -137,7 +147,7 @@ fn first_ids(edit rng: random.Rng, count: Int) -> List<Int> {
 }
 
 fn random_key(edit rng: random.Rng) -> Key {
-  Key { from: rng.below(8) - 5, expires: days - rng.below(10) }
+  Key { endpoint: rng.below(key_ids), from: rng.below(8) - 5, expires: days - rng.below(10) }
 }
 
 fn World.random_release(self, edit rng: random.Rng, on: Int) -> Release {
@@ -163,7 +173,7 @@ fn World.random_lot(self, edit rng: random.Rng, id: Int) -> Lot {
 // Each of these sends a request, checks its status, and makes the same change to the model.
 
 fn World.add_key(edit self, id: Int, key: Key) {
-  status = post_credential("k{id}", date(key.from), date(key.expires)).status()
+  status = post_credential("k{id}", date(key.from), date(key.expires), "e{key.endpoint}").status()
   expect status == if @keys.has(id) { 409 } else { 201 }
   if status == 201 { @keys[id] = key }
 }
@@ -332,10 +342,10 @@ fn World.revoke(edit self, key: Int, today: Int) {
 // A pending plan is safe just if it would be accepted today. If they all are, then together they
 // strand no lot that's under support.
 fn World.check_plans(self, today: Int) {
-  var rows = List<Text>(), unplanned = copy self, are_all_safe = true
+  var rows = List<Text>()
   for key in @planned_keys(today) {
     on = @keys[key].ends
-    is_safe = @ending(key, no_end).may_retire(key, on)
+    is_safe = @is_plan_safe(key)
     expect engineer().get("/credentials/k{key}/impact?on={date(on)}").json_at("is_allowed")
       == "{is_safe}"
 
@@ -345,31 +355,71 @@ fn World.check_plans(self, today: Int) {
       .put("is_safe", is_safe)
       .put("earliest_allowed", date(@earliest_allowed(key, today)))
     rows.push(row.finish())
-    unplanned.keys[key].ends = no_end
-    are_all_safe = are_all_safe and is_safe
   }
 
   expect engineer().get("/retirements").json_at("retirements") == "[{rows.join(",")}]"
-  if are_all_safe { expect unplanned.keeps_paths_in(self, today) }
+  if @planned_keys(today).all(key => @is_plan_safe(key)) {
+    expect @without_plans(today).keeps_paths_in(self, today)
+  }
 }
 
-// Each key has an endpoint of its own. Closing them all as advised has to be safe, and none could
-// close a day sooner.
-fn World.check_endpoints(self, today: Int) {
+// The day after the date at this path, or today if it's null.
+fn closing_day(reply: Reply, path: Str, today: Int) -> Int {
+  through = reply.json_at(path)
+  last = numbers(today, days).first_where(day => through == "\"{date(day)}\"")
+  expect (last is none) == (through == "null")
+  (last else today - 1) + 1
+}
+
+// Returns the advice as the day that each key can go, and the day that each endpoint can close.
+fn World.read_advice(self, today: Int) -> (Map<Int, Int>, Map<Int, Int>) {
   reply = engineer().get("/endpoints")
-  var closed = copy self
-  for at, k in @keys.keys().sorted() {
-    key = @keys[k]
-    through = reply.json_at("endpoints.{at}.keep_open_through")
-    last = numbers(today, days).first_where(day => through == "\"{date(day)}\"")
-    expect (last is none) == (through == "null")
-    expect last is none or key.ends > today
-    closed.keys[k].ends = (last else today - 1) + 1
+  var key_ends = Map<Int, Int>(), closings = Map<Int, Int>()
+  endpoints = numbers(0, key_ids).filter(e => @keys.any((_, key) => key.endpoint == e))
+  expect reply.int_at("endpoints.size") == endpoints.size
+
+  for i, e in endpoints {
+    expect reply.text_at("endpoints.{i}.endpoint") == "e{e}.example.com"
+    closings[e] = closing_day(reply, "endpoints.{i}.keep_open_through", today)
+    keys = @keys.keys().sorted().filter(k => @keys[k].endpoint == e)
+    expect reply.int_at("endpoints.{i}.credentials.size") == keys.size
+
+    for j, k in keys {
+      row = "endpoints.{i}.credentials.{j}"
+      expect number_at(reply, "{row}.name") == k
+      key_ends[k] = closing_day(reply, "{row}.needed_through", today)
+      if key_ends[k] == today { continue }
+      expect @keys[k].ends > today
+      expect @lots[number_at(reply, "{row}.needed_by")].through >= key_ends[k] - 1
+    }
+
+    expect closings[e] == keys.map(k => key_ends[k]).max()
   }
 
-  expect @keeps_paths_in(closed, today)
-  for k, key in closed.keys {
-    expect key.ends == today or not closed.may_retire(k, key.ends - 1)
+  (key_ends, closings)
+}
+
+// Each key also ends on the day that's given for it, unless it ends sooner anyway.
+fn World.ending_by(self, day_for: fn(Int) -> Int) -> World {
+  var ended = copy self
+  for k, key in @keys { ended.keys[k].ends = min(key.ends, day_for(k)) }
+  ended
+}
+
+fn World.check_endpoints(self, today: Int) {
+  (key_ends, closings) = @read_advice(today)
+  unplanned = @without_plans(today)
+
+  // In place of the plans, the advice is safe to follow, and no key could go a day sooner.
+  retired = unplanned.ending_by(k => key_ends[k])
+  expect unplanned.keeps_paths_in(retired, today)
+  expect unplanned.keeps_paths_in(unplanned.ending_by(k => closings[@keys[k].endpoint]), today)
+  for k, end in key_ends { expect end == today or not retired.may_retire(k, end - 1) }
+
+  // If the plans are all safe, it asks for none to be moved, and is safe to follow beside them.
+  if @planned_keys(today).all(key => @is_plan_safe(key)) {
+    expect key_ends.all((k, end) => end == today or end <= @keys[k].ends)
+    expect unplanned.keeps_paths_in(@ending_by(k => closings[@keys[k].endpoint]), today)
   }
 }
 

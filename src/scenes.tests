@@ -13,11 +13,16 @@ pub fn engineer(name: Str = "ann") -> TestClient {
   as_user(name).with_header("authorization", "Bearer {name}-token-0123456789")
 }
 
-// Its endpoint is named after it, as in old.example.com.
-pub fn post_credential(name: Str, from: Str = "2015-01-01", expiry: Str = "2045-01-01") -> Reply {
+// Unless a host is given, its endpoint is named after it, as in old.example.com.
+pub fn post_credential(
+  name: Str,
+  from: Str = "2015-01-01",
+  expiry: Str = "2045-01-01",
+  host: Str? = none,
+) -> Reply {
   body = json.object()
     .put("name", name)
-    .put("endpoint", "{name}.example.com")
+    .put("endpoint", "{host else name}.example.com")
     .put("valid_from", from)
     .put("expires_on", expiry)
 
