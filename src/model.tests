@@ -40,11 +40,11 @@ fn World.allows(self, link: Link, day: Int) -> Bool {
   @links.has(link) and @works(link.from, link.key, day) and @releases[link.to].on <= day
 }
 
-fn World.reachable(self, shipped: Int, day: Int) -> List<Int> {
+fn World.reachable(self, shipped: Int, day: Int, max_steps: Int = release_ids) -> List<Int> {
   var found: List<Int> = [shipped]
-  for _ in 0..@releases.size {
-    for link in @links {
-      if found.has(link.from) and @allows(link, day) { found.push_unique(link.to) }
+  for _ in 0..max_steps {
+    for link in @links.filter(it => found.has(it.from) and @allows(it, day)) {
+      found.push_unique(link.to)
     }
   }
 
@@ -293,7 +293,8 @@ fn World.check_paths(self, day: Int) {
     if not @has_path(lot, day) { continue }
 
     var installed = lot.release
-    for s in 0..reply.int_at("path.steps.size") {
+    steps = reply.int_at("path.steps.size")
+    for s in 0..steps {
       (to, key) =
         (number_at(reply, "path.steps.{s}.to"), number_at(reply, "path.steps.{s}.credential"))
       expect @allows(Link { from: installed, to, key }, day)
@@ -301,6 +302,7 @@ fn World.check_paths(self, day: Int) {
     }
 
     expect @current(@releases[lot.release].product, day) == installed
+    expect steps == 0 or not @reachable(lot.release, day, steps - 1).has(installed)
     expect @works(installed, number_at(reply, "path.ends_at.credential"), day)
   }
 }

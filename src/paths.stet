@@ -68,8 +68,14 @@ pub spec fn Search.has_path(self, start: Int) -> Bool {
   any chain: Chain { @is_path(start, chain.steps) }
 }
 
+pub spec fn Search.needs_at_least(self, start: Int, count: Int) -> Bool {
+  every chain: Chain {
+    if @is_path(start, chain.steps) { count <= chain.steps.size }
+  }
+}
+
 // What a device does next. At the end of its path, it connects under the credential that's given.
-pub type Move = stranded | take_step(Upgrade) | connect(Size)
+pub type Move = stranded | take_step(step: Upgrade, steps_left: ProofOnly<Int>) | connect(Size)
 
 fn Search.connects(self, version: Size, credential: Size) -> Bool {
   claim result == @can_connect(version, credential)
@@ -79,7 +85,7 @@ fn Search.connects(self, version: Size, credential: Size) -> Bool {
 
 fn Search.final_move(self, version: Size) -> Move {
   claim (result is not :stranded) == @is_end(version)
-  claim result is not :take_step(_)
+  claim result is not :take_step(_, _)
   claim if result is :connect(credential) { @can_connect(version, credential) }
 
   match @goal {
@@ -100,11 +106,14 @@ pub fn Search.next_moves(self) -> List<Move> {
   claim result.size == @catalog.versions.size
   claim every version in 0..result.size { @is_sound(result, version) }
   claim every version in 0..result.size { (result[version] is not :stranded) == @has_path(version) }
+  claim every version in 0..result.size { @needs_at_least(version, distance(result[version])) }
+  claim terminates
 
   var moves = List<Move>(), queue = List<Size>()
   for version in 0..@catalog.versions.size {
     invariant moves.size == version
     invariant every v in 0..version { (moves[v] is not :stranded) == @is_end(v) }
+    invariant every v in 0..version { moves[v] is not :take_step(_, _) }
 
     move = @final_move(version)
     moves.push(move)
@@ -119,21 +128,27 @@ pub fn Search.next_moves(self) -> List<Move> {
 
     // Once that's all of them, no path can have been missed.
     invariant every i in 0..head { @is_searched(moves, queue[i]) }
+    invariant is_nearest_first(moves, queue, head)
+    decreases moves.count(move => move is :stranded) + queue.size - head
 
+    spec work = moves.count(move => move is :stranded) + queue.size
     to = queue[head]
     incoming = @catalog.incoming[to]
     for done, step in incoming {
       invariant head < queue.size and queue[head] == to
       invariant is_queue_of(moves, queue) and @is_found_so_far(moves)
       invariant every i in 0..head { @is_searched(moves, queue[i]) }
+      invariant is_nearest_first(moves, queue, head)
       invariant every i in 0..done {
-        if @can_take(incoming[i]) { moves[incoming[i].from] is not :stranded }
+        if @can_take(incoming[i]) { is_tried(moves, incoming[i]) }
       }
+
+      invariant moves.count(move => move is :stranded) + queue.size == work
 
       if moves[step.from] is not :stranded or @day < @catalog.versions[to].released_on { continue }
       if not @connects(step.from, step.credential) { continue }
       proof step_extends_path(self, step)
-      moves[step.from] = :take_step(step)
+      moves[step.from] = :take_step(step, proof_only(distance(moves[to]) + 1))
       queue.push(step.from)
     }
 
@@ -154,16 +169,21 @@ pub fn Search.find_path(self, start: Size) -> Path? {
       and @can_connect(installed(start, path.steps, path.steps.size), path.connects_with)
   }
 
+  claim if result is some(path) { @needs_at_least(start, path.steps.size) }
+  claim terminates
+
   moves = @next_moves()
   var steps = List<Upgrade>(), version = start
   loop {
     invariant version < moves.size and version == installed(start, steps, steps.size)
     invariant (moves[version] is :stranded) == (moves[start] is :stranded)
+    invariant steps.size + distance(moves[version]) == distance(moves[start])
+    decreases distance(moves[version])
 
     match moves[version] {
       :stranded => return none
       :connect(credential) => return Path { steps, connects_with: credential }
-      :take_step(step) => {
+      :take_step(step, _) => {
         steps.push(step)
         version = step.to
       }

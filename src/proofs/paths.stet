@@ -1,14 +1,21 @@
-// Why the search finds a path from just the versions that have one.
+// Why the search finds a shortest path, from just the versions that have one.
 part of paths
+
+// How many steps a device takes if it follows the moves.
+spec fn distance(move: Move) -> Int {
+  if move is :take_step(_, steps_left) { steps_left } else { 0 }
+}
 
 // The version's move can be made, and leads to one that has a move too.
 spec fn Search.is_sound(self, moves: [Move], version: Int) -> Bool {
   0 <= version < moves.size and match moves[version] {
     :stranded => true
-    :take_step(step) => step.from == version
+    :take_step(step, _) => step.from == version
+      and not @is_end(version)
       and @can_take(step)
       and step.to < moves.size
       and moves[step.to] is not :stranded
+      and 0 < distance(moves[version]) == distance(moves[step.to]) + 1
     :connect(credential) => @is_end(version) and @can_connect(version, credential)
   }
 }
@@ -18,6 +25,19 @@ spec fn is_queue_of(moves: [Move], queue: [Size]) -> Bool {
   (every version in queue { version < moves.size and moves[version] is not :stranded })
     and (every version in 0..moves.size {
       if moves[version] is not :stranded { queue.has(version) }
+    })
+}
+
+// The queue is in order of distance, and none is more than a step further off than its head.
+spec fn is_nearest_first(moves: [Move], queue: [Size], head: Size) -> Bool {
+  (every i, version in queue { version < moves.size and distance(moves[version]) <= i })
+    and (every j in 0..queue.size {
+      every i in 0..j { distance(moves[queue[i]]) <= distance(moves[queue[j]]) }
+    })
+    and (every j in 0..queue.size {
+      if head < queue.size {
+        distance(moves[queue[j]]) <= distance(moves[queue[head]]) + 1
+      }
     })
 }
 
@@ -32,19 +52,24 @@ spec fn Search.is_found_so_far(self, moves: [Move]) -> Bool {
     })
 }
 
-// Every version that's one step from `to` has a move.
+// The version that the step starts from has a move, which is at least as good as that step.
+spec fn is_tried(moves: [Move], step: Upgrade) -> Bool {
+  step.from < moves.size
+    and step.to < moves.size
+    and moves[step.from] is not :stranded
+    and distance(moves[step.from]) <= distance(moves[step.to]) + 1
+}
+
 spec fn Search.is_searched(self, moves: [Move], to: Int) -> Bool {
   every step in @catalog.upgrades {
-    if step.to == to and @can_take(step) {
-      step.from < moves.size and moves[step.from] is not :stranded
-    }
+    if step.to == to and @can_take(step) { is_tried(moves, step) }
   }
 }
 
 spec fn Search.is_finished(self, moves: [Move]) -> Bool {
   moves.size == @catalog.versions.size
     and (every v in 0..moves.size {
-      if @is_end(v) { moves[v] is not :stranded }
+      if @is_end(v) { moves[v] is :connect(_) }
     })
     and (every v in 0..moves.size {
       if moves[v] is not :stranded { @is_searched(moves, v) }
@@ -81,6 +106,7 @@ proof fn path_is_found(search: Search, moves: [Move], start: Int, steps: [Upgrad
   require 0 <= start < moves.size, 0 <= count <= steps.size
   claim installed(start, steps, count) < moves.size
     and moves[installed(start, steps, count)] is not :stranded
+    and distance(moves[installed(start, steps, count)]) <= steps.size - count
   decreases steps.size - count
 
   if count < steps.size { path_is_found(search, moves, start, steps, count + 1) }
@@ -93,6 +119,14 @@ proof fn nothing_is_missed(search: Search, moves: [Move]) {
   } by {
     prove every chain: Chain {
       if search.is_path(v, chain.steps) { moves[v] is not :stranded }
+    } by {
+      path_is_found(search, moves, v, chain.steps, 0)
+    }
+  }
+
+  claim every v in 0..moves.size { search.needs_at_least(v, distance(moves[v])) } by {
+    prove every chain: Chain {
+      if search.is_path(v, chain.steps) { distance(moves[v]) <= chain.steps.size }
     } by {
       path_is_found(search, moves, v, chain.steps, 0)
     }
