@@ -103,8 +103,12 @@ pub data Loss { batch: Shipment, day: Day }
 
 pub fn Loss.is_under_support(self) -> Bool { @day <= @batch.supported_through }
 
-// `losses` has just the batches that suffer the effect on some day from `from` on, each with the
-// first such day.
+pub spec fn Ending.ever_has(self, effect: Effect, version: Size, from: Day) -> Bool {
+  any day: Day { from <= day and @effect_on(day, version) == effect }
+}
+
+// `losses` has just the batches that suffer the effect on some day from `from` on, each once and
+// with the first such day.
 pub spec fn Ending.lists_exactly(
   self,
   losses: [Loss],
@@ -112,14 +116,15 @@ pub spec fn Ending.lists_exactly(
   effect: Effect,
   from: Day,
 ) -> Bool {
-  (every loss in losses {
-    batches.has(loss.batch)
-      and from <= loss.day
-      and @effect_on(loss.day, loss.batch.version) == effect
-      and every day: Day {
-        if from <= day < loss.day { @effect_on(day, loss.batch.version) != effect }
-      }
-  })
+  losses.map(loss => loss.batch) == batches.filter(batch => @ever_has(effect, batch.version, from))
+    and (every loss in losses {
+      batches.has(loss.batch)
+        and from <= loss.day
+        and @effect_on(loss.day, loss.batch.version) == effect
+        and every day: Day {
+          if from <= day < loss.day { @effect_on(day, loss.batch.version) != effect }
+        }
+    })
     and every batch in batches {
       every day: Day {
         if from <= day and @effect_on(day, batch.version) == effect {
@@ -134,6 +139,10 @@ pub data Impact { stranded: List<Loss>, at_risk: List<Loss> }
 pub fn Ending.impact(self, batches: [Shipment], from: Day) -> Impact {
   claim @lists_exactly(result.stranded, batches, :stranded, from)
   claim @lists_exactly(result.at_risk, batches, :at_risk, from)
+
+  // The harm: a unit is counted twice, or not at all.
+  claim result.stranded.sum(loss => loss.batch.units)
+    == batches.filter(batch => @ever_has(:stranded, batch.version, from)).sum(batch => batch.units)
 
   periods = @timeline(from)
   Impact {
@@ -153,7 +162,10 @@ fn Ending.losses(
   claim @lists_exactly(result, batches, effect, from)
 
   var losses = List<Loss>()
-  for batch in batches {
+  for done, batch in batches {
+    invariant losses.map(loss => loss.batch)
+      == batches[..done].filter(it => @ever_has(effect, it.version, from))
+
     if @first_day(periods, from, batch.version, effect) is some(day) {
       losses.push(Loss { batch, day })
     }
@@ -165,6 +177,7 @@ fn Ending.losses(
 fn Ending.first_day(self, periods: [Period], from: Day, version: Size, effect: Effect) -> Day? {
   require version < @catalog.versions.size
   proved require @is_timeline(periods, from)
+  claim (result is not none) == @ever_has(effect, version, from)
   claim if result is some(first) { from <= first and @effect_on(first, version) == effect }
   claim every day: Day {
     if from <= day and @effect_on(day, version) == effect { result is some(first) and first <= day }

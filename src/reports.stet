@@ -13,7 +13,18 @@ pub data OnDay is http.Query { on: time.Date? }
 
 pub fn OnDay.day(self, today: Day) -> Day { @on?.day_number() else today }
 
+pub spec fn describes(rows: [LostBatch], losses: [Loss]) -> Bool {
+  rows.size == losses.size and every i, row in rows {
+    row.batch == losses[i].batch.name
+      and row.units == losses[i].batch.units
+      and row.on == date_of(losses[i].day)
+      and row.under_support == (losses[i].day <= losses[i].batch.supported_through)
+  }
+}
+
 pub fn describe(losses: [Loss]) -> List<LostBatch> {
+  claim describes(result, losses)
+
   losses.map(loss => LostBatch {
     batch: loss.batch.name,
     units: loss.batch.units,
@@ -24,7 +35,14 @@ pub fn describe(losses: [Loss]) -> List<LostBatch> {
 
 pub data Tally is Json { units: Int, supported_units: Int, batches: List<LostBatch> }
 
+pub spec fn Tally.adds_up(self) -> Bool {
+  @units == @batches.sum(row => row.units)
+    and @supported_units == @batches.filter(row => row.under_support).sum(row => row.units)
+}
+
 pub fn tally(take batches: List<LostBatch>) -> Tally {
+  claim result.batches == old batches and result.adds_up()
+
   units = batches.sum(batch => Int(batch.units))
   supported_units = batches.sum(batch => if batch.under_support { batch.units } else { 0 })
   Tally { units, supported_units, batches }
