@@ -28,6 +28,8 @@
 5. A revocation reports exactly the batches that it cuts off.
 6. Closing endpoints as the service advises strands no batch that's under support.
 7. Only the maker's engineers can read or change the records, and what's acknowledged is kept.
+8. A version never moves to another product, and an upgrade stays within one. So a path never ends
+   at another product's firmware.
 
 ## Other rules
 - The quotas are 100 credentials, 1,000 firmware versions, 5,000 upgrades and 20,000 batches. One
@@ -35,8 +37,7 @@
 - A name has 1 to 64 letters, digits or `.-_+`, and starts with a letter or a digit. Firmware names
   are unique across products. An endpoint is written in lower case.
 - A credential's endpoint and dates can't be edited. One that's retired or revoked can't be removed.
-- A product has at most one release on a day, bridges aside. A version can't move to another product,
-  and an upgrade stays within one.
+- A product has at most one release on a day, bridges aside.
 - An upgrade may go to an older version. One under a credential that the installed firmware doesn't
   trust is recorded, and never used.
 - A batch whose product has no release yet has no path.

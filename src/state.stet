@@ -88,6 +88,20 @@ pub State is saved_state.Stored {
     tx.guard_rule("every name that a record mentions exists", has_every_name)
     if not has_every_name { return }  // The fleet couldn't be loaded.
 
+    products_are_kept = firmware.all_changes(before.firmware, (_, was, now) => {
+      was is none or now is none or was?.product == now?.product
+    })
+
+    kept_products = tx.keeps_rule("a version never moves to another product", products_are_kept)
+    proved require kept_products
+
+    upgrades_fit = upgrades.all_changes(before.upgrades, ((from, to, _), _, row) => {
+      row is none or firmware.get(from)?.product == firmware.get(to)?.product
+    })
+
+    kept_upgrades = tx.keeps_rule("an upgrade stays within one product", upgrades_fit)
+    proved require kept_upgrades
+
     today = day_of(tx.now)
     history_is_kept =
       credentials.all_changes(before.credentials, (_, was, now) => keeps_history(was, now, today))

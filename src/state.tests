@@ -45,6 +45,18 @@ test "every name that a record mentions exists" {
   expect not allows(state => state.upgrades.put(("1.0", "1.0", "new"), ()))
 }
 
+test "a version never moves to another product, and an upgrade stays within one" {
+  product = each("cam", "lock")
+  other = Firmware { ..version, product, released_on: 1 }
+  expect (product == "cam") == allows(state => state.firmware.put("1.0", other))
+
+  var before = sample()
+  before.firmware.insert("2.0", other)
+  for key in [("1.0", "2.0", "old"), ("2.0", "1.0", "old")] {
+    expect (product == "cam") == allows(state => state.upgrades.put(key, ()), before)
+  }
+}
+
 fn retire(edit state: State, name: Str, on: records.Day?) {
   state.credentials.put(name, Credential { ..credential, retired_on: on })
 }
