@@ -61,7 +61,7 @@ pub spec fn Search.is_path(self, start: Int, steps: [Upgrade]) -> Bool {
 }
 
 // This lets a claim speak of chains of any length.
-spec data Chain { steps: List<Upgrade> }
+pub spec data Chain { steps: List<Upgrade> }
 
 pub spec fn Search.has_path(self, start: Int) -> Bool {
   opaque

@@ -76,7 +76,7 @@ spec fn Search.is_finished(self, moves: [Move]) -> Bool {
     })
 }
 
-proof fn chain_is_path(search: Search, start: Int, chain: Chain) {
+pub proof fn chain_is_path(search: Search, start: Int, chain: Chain) {
   require search.is_path(start, chain.steps)
   claim search.has_path(start)
 }
