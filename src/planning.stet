@@ -4,9 +4,31 @@ import ./fleet { Fleet }
 import ./paths
 import ./records { Credential, Day }
 
+pub spec fn retiring(credentials: [Credential], at: Size, on: Day?) -> [Credential] {
+  credential = credentials.get(at) else return credentials
+  credentials.with_item_at(at, Credential { ..credential, retired_on: on })
+}
+
+// No batch is stranded or at risk on a day of its support, if the credential is retired on the day
+// `on`, in place of any plan that it has.
+pub spec fn may_retire(fleet: Fleet, at: Size, on: Day) -> Bool {
+  ending = Ending {
+    catalog: fleet.catalog,
+    credential: at,
+    before: retiring(fleet.credentials, at, none),
+    after: retiring(fleet.credentials, at, on),
+  }
+
+  every batch in fleet.batches {
+    every day: Day {
+      if on <= day <= batch.supported_through { ending.effect_on(day, batch.version) is :unharmed }
+    }
+  }
+}
+
 // Returns the credentials with one's retirement moved to another day, or lifted.
 pub fn with_retirement(credentials: [Credential], at: Size, on: Day?) -> List<Credential> {
-  claim result == credentials.with_item_at(at, Credential { ..credentials[at], retired_on: on })
+  claim at < credentials.size and result == retiring(credentials, at, on)
 
   var changed = copy credentials
   changed[at].retired_on = on
@@ -20,22 +42,16 @@ pub fn judge(fleet: Fleet, at: Size, on: Day) -> Verdict {
   spec ending = Ending {
     catalog: fleet.catalog,
     credential: at,
-    before: with_retirement(fleet.credentials, at, none),
-    after: with_retirement(fleet.credentials, at, on),
+    before: retiring(fleet.credentials, at, none),
+    after: retiring(fleet.credentials, at, on),
   }
 
   claim ending.lists_exactly(result.impact.stranded, fleet.batches, :stranded, on)
   claim ending.lists_exactly(result.impact.at_risk, fleet.batches, :at_risk, on)
-  claim result.is_allowed == every batch in fleet.batches {
-    every day: Day {
-      if on <= day <= batch.supported_through { ending.effect_on(day, batch.version) is :unharmed }
-    }
-  }
+  claim result.is_allowed == may_retire(fleet, at, on)
 
   // The harm: no batch loses a path that it has now, on any day of its support.
-  claim if result.is_allowed {
-    fleet.keeps_paths(with_retirement(fleet.credentials, at, on))
-  }
+  claim if result.is_allowed { fleet.keeps_paths(retiring(fleet.credentials, at, on)) }
 
   before = with_retirement(fleet.credentials, at, none)
   after = with_retirement(fleet.credentials, at, on)
@@ -54,19 +70,19 @@ pub fn last_need(fleet: Fleet, at: Size, today: Day) -> Need? {
   spec ending = Ending {
     catalog: fleet.catalog,
     credential: at,
-    before: with_retirement(fleet.credentials, at, none),
-    after: with_retirement(fleet.credentials, at, today),
+    before: retiring(fleet.credentials, at, none),
+    after: retiring(fleet.credentials, at, today),
   }
 
   claim ending.is_last_need(result, fleet.batches, today)
-  claim fleet.keeps_paths(with_retirement(fleet.credentials, at, first_free_day(result, today)))
+  claim fleet.keeps_paths(retiring(fleet.credentials, at, first_free_day(result, today)))
 
   before = with_retirement(fleet.credentials, at, none)
   after = with_retirement(fleet.credentials, at, today)
   need =
     Ending { catalog: fleet.catalog, credential: at, before, after }.last_need(fleet.batches, today)
 
-  spec retired = with_retirement(fleet.credentials, at, first_free_day(need, today))
+  spec retired = retiring(fleet.credentials, at, first_free_day(need, today))
   proof paths.paths_need_only_validity(fleet.catalog, fleet.credentials, before)
   proof paths.paths_need_only_validity(fleet.catalog, before, retired)
   proof paths.paths_need_only_validity(fleet.catalog, after, retired)
@@ -76,4 +92,32 @@ pub fn last_need(fleet: Fleet, at: Size, today: Day) -> Need? {
 pub fn first_free_day(need: Need?, today: Day) -> Day {
   last = need else return today
   Day.of(last.through + 1) else panic("a credential is only needed before the day that it expires")
+}
+
+// Returns the first day, from today on, on which the credential may be retired. So may it on any
+// later one.
+pub fn earliest_allowed(fleet: Fleet, at: Size, today: Day) -> Day {
+  claim result >= today
+  claim every on: Day {
+    if on >= today { may_retire(fleet, at, on) == (result <= on) }
+  }
+
+  need = last_need(fleet, at, today)
+  earliest = first_free_day(need, today)
+  prove every on: Day {
+    if on >= today { may_retire(fleet, at, on) == (earliest <= on) }
+  } by {
+    paths.paths_need_only_validity(
+      fleet.catalog,
+      retiring(fleet.credentials, at, today),
+      retiring(fleet.credentials, at, on),
+    )
+    paths.paths_need_only_validity(
+      fleet.catalog,
+      retiring(fleet.credentials, at, on),
+      retiring(fleet.credentials, at, today),
+    )
+  }
+
+  earliest
 }

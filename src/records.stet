@@ -48,6 +48,12 @@ pub fn Credential.is_withdrawn_by(self, day: Day) -> Bool {
   @revoked_on is not none or (@retired_on is some(on) and on <= day)
 }
 
+// The day of its planned retirement, unless it's already retired or revoked.
+pub fn Credential.pending_plan(self, today: Day) -> Day? {
+  on = try @retired_on
+  if on <= today or (@revoked_on is some(revoked) and revoked <= today) { none } else { on }
+}
+
 pub fn Credential.is_valid_on(self, day: Int) -> Bool { @valid_from <= day < @ends_on() }
 
 // On any day, a product's current firmware is its latest release that isn't a bridge.

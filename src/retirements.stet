@@ -31,6 +31,12 @@ data Assessment is Json {
 }
 
 fn assess(fleet: Fleet, at: Size, on: Day, today: Day) -> Assessment {
+  claim succeeds == (today <= on and not fleet.credentials[at].is_withdrawn_by(today))
+  claim if succeeds { result.is_allowed == planning.may_retire(fleet, at, on) }
+  claim if succeeds {
+    result.is_allowed == (result.earliest_allowed.day_number() <= on)
+  }
+
   if fleet.credentials[at].is_withdrawn_by(today) { fail refusals.already_withdrawn() }
   if on < today {
     fail error.with_field(error.new(422, "is in the past", code: "past_date"), "on")
@@ -41,7 +47,7 @@ fn assess(fleet: Fleet, at: Size, on: Day, today: Day) -> Assessment {
     credential: fleet.credential_names.name_at(at),
     on: date_of(on),
     is_allowed: verdict.is_allowed,
-    earliest_allowed: date_of(planning.first_free_day(planning.last_need(fleet, at, today), today)),
+    earliest_allowed: date_of(planning.earliest_allowed(fleet, at, today)),
     stranded: reports.tally(reports.describe(verdict.impact.stranded)),
     at_risk: reports.tally(reports.describe(verdict.impact.at_risk)),
   }
@@ -94,23 +100,53 @@ data PendingPlan is Json {
 data PendingPlans is Json { retirements: List<PendingPlan> }
 
 // A later record or revocation can make a plan unsafe, so this tests each one again.
+fn test_again(fleet: Fleet, at: Size, on: Day, today: Day) -> PendingPlan {
+  require today <= on
+  claim result.is_about(fleet, at, on)
+
+  // It's the verdict that a new plan for that day would get.
+  claim if planning.judge(fleet, at, on) returns verdict { result.is_safe == verdict.is_allowed }
+
+  earliest = planning.earliest_allowed(fleet, at, today)
+  PendingPlan {
+    credential: fleet.credential_names.name_at(at),
+    on: date_of(on),
+    is_safe: earliest <= on,
+    earliest_allowed: date_of(earliest),
+  }
+}
+
+spec fn PendingPlan.is_about(self, fleet: Fleet, at: Size, on: Day) -> Bool {
+  fleet.credential_names.is_at(@credential, at)
+    and @on.day_number() == on
+    and @is_safe == planning.may_retire(fleet, at, on)
+}
+
+fn pending_plans(fleet: Fleet, today: Day) -> List<PendingPlan> {
+  claim every at, credential in fleet.credentials {
+    if credential.pending_plan(today) is some(on) {
+      any row in result { row.is_about(fleet, at, on) }
+    }
+  }
+
+  claim every row in result {
+    any at, credential in fleet.credentials {
+      credential.pending_plan(today) is some(on) and row.is_about(fleet, at, on)
+    }
+  }
+
+  var plans = List<PendingPlan>()
+  for at, credential in fleet.credentials {
+    on = credential.pending_plan(today) else continue
+    plans.push(test_again(fleet, at, on, today))
+  }
+
+  plans
+}
+
 fn list_pending(_: SignedIn<Text>, request: Request) -> PendingPlans {
   today = day_of(Clock.now())
-  database.read(request, state => {
-    loaded = fleet.load(state)
-    var retirements = List<PendingPlan>()
-    for at, credential in loaded.credentials {
-      if credential.is_withdrawn_by(today) { continue }
-      on = credential.retired_on else continue
-      earliest = planning.first_free_day(planning.last_need(loaded, at, today), today)
-      retirements.push(PendingPlan {
-        credential: loaded.credential_names.name_at(at),
-        on: date_of(on),
-        is_safe: earliest <= on,
-        earliest_allowed: date_of(earliest),
-      })
-    }
-
-    PendingPlans { retirements }
+  database.read(request, state => PendingPlans {
+    retirements: pending_plans(fleet.load(state), today),
   })
 }
