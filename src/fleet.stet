@@ -22,11 +22,16 @@ pub fn Fleet.search(self, day: Day, goal: Goal = :current) -> Search {
 
 // Every batch that has a path on a day of its support still has one with these credentials.
 pub spec fn Fleet.keeps_paths(self, credentials: [Credential]) -> Bool {
+  @keeps_paths_of(@credentials, credentials)
+}
+
+// The same, starting from other credentials than the fleet's own.
+pub spec fn Fleet.keeps_paths_of(self, before: [Credential], after: [Credential]) -> Bool {
   every batch in @batches {
     every day: Day {
-      now = Search { catalog: @catalog, credentials: @credentials, day }
-      if day <= batch.supported_through and now.has_path(batch.version) {
-        Search { ..now, credentials }.has_path(batch.version)
+      was = Search { catalog: @catalog, credentials: before, day }
+      if day <= batch.supported_through and was.has_path(batch.version) {
+        Search { ..was, credentials: after }.has_path(batch.version)
       }
     }
   }

@@ -1,4 +1,6 @@
 // Decides whether a credential may be retired.
+part proofs/planning
+
 import ./endings { Ending, Impact, Need }
 import ./fleet { Fleet }
 import ./paths
@@ -24,6 +26,21 @@ pub spec fn may_retire(fleet: Fleet, at: Size, on: Day) -> Bool {
       if on <= day <= batch.supported_through { ending.effect_on(day, batch.version) is :unharmed }
     }
   }
+}
+
+pub spec fn plans_are_safe(fleet: Fleet, today: Day) -> Bool {
+  every at, credential in fleet.credentials {
+    if credential.pending_plan(today) is some(on) { may_retire(fleet, at, on) }
+  }
+}
+
+// The credentials as they'd be if every pending plan were canceled.
+pub spec fn unplanned(credentials: [Credential], today: Day) -> [Credential] {
+  credentials.map(it => if it.pending_plan(today) is none {
+    it
+  } else {
+    Credential { ..it, retired_on: none }
+  })
 }
 
 // Returns the credentials with one's retirement moved to another day, or lifted.

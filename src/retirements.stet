@@ -135,6 +135,14 @@ fn pending_plans(fleet: Fleet, today: Day) -> List<PendingPlan> {
     }
   }
 
+  claim result.all(row => row.is_safe) == planning.plans_are_safe(fleet, today)
+
+  // The harm: no plan shows as unsafe, and yet between them they strand a supported batch.
+  claim if result.all(row => row.is_safe) {
+    fleet.keeps_paths_of(planning.unplanned(fleet.credentials, today), fleet.credentials)
+  }
+
+  proof planning.safe_plans_keep_paths(fleet, today)
   var plans = List<PendingPlan>()
   for at, credential in fleet.credentials {
     on = credential.pending_plan(today) else continue

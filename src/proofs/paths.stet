@@ -168,3 +168,82 @@ pub proof fn paths_need_only_validity(catalog: Catalog, one: [Credential], other
     }
   }
 }
+
+// None of the credentials that `others` has beyond the search's could be used from `start`, if it
+// were the only one that was added.
+pub spec fn Search.has_no_use_for(self, others: [Credential], start: Size) -> Bool {
+  others.size == @credentials.size and every at, credential in @credentials {
+    if is_valid(others[at], @day) and not is_valid(credential, @day) {
+      not Search {
+        ..self,
+        credentials: @credentials.with_item_at(at, others[at]),
+        goal: :using(at),
+      }.has_path(start)
+    }
+  }
+}
+
+proof fn chain_ends_without(
+  search: Search,
+  others: [Credential],
+  start: Size,
+  steps: [Upgrade],
+  at: Size,
+) {
+  require search.has_no_use_for(others, start), search.is_chain(start, steps)
+  require Search { ..search, credentials: others }.can_connect(
+    installed(start, steps, steps.size),
+    at,
+  )
+  claim search.can_connect(installed(start, steps, steps.size), at)
+
+  if not is_valid(search.credentials[at], search.day) {
+    using = Search {
+      ..search,
+      credentials: search.credentials.with_item_at(at, others[at]),
+      goal: :using(at),
+    }
+
+    chain_is_path(using, start, Chain { steps })
+  }
+}
+
+proof fn chain_holds_without(
+  search: Search,
+  others: [Credential],
+  start: Size,
+  steps: [Upgrade],
+  count: Int,
+) {
+  require search.has_no_use_for(others, start), 0 <= count <= steps.size
+  require Search { ..search, credentials: others }.is_chain(start, steps)
+  claim search.is_chain(start, steps[..count])
+  decreases count
+
+  if count > 0 {
+    chain_holds_without(search, others, start, steps, count - 1)
+    chain_ends_without(search, others, start, steps[..count - 1], steps[count - 1].credential)
+  }
+}
+
+// A path that used any of them would have to use one of them first.
+pub proof fn unused_credentials_can_go(search: Search, others: [Credential], start: Size) {
+  require search.has_no_use_for(others, start)
+  require Search { ..search, credentials: others }.has_path(start)
+  claim search.has_path(start)
+
+  wider = Search { ..search, credentials: others }
+  prove every chain: Chain {
+    if wider.is_path(start, chain.steps) { search.has_path(start) }
+  } by {
+    chain_holds_without(search, others, start, chain.steps, chain.steps.size)
+    last = installed(start, chain.steps, chain.steps.size)
+    prove every at: Size {
+      if wider.can_connect(last, at) { search.can_connect(last, at) }
+    } by {
+      chain_ends_without(search, others, start, chain.steps, at)
+    }
+
+    chain_is_path(search, start, chain)
+  }
+}
