@@ -1,8 +1,10 @@
 // Works out how long each credential has to stay, if they all go as early as they can. Asking about
 // each alone won't do: of two that stand in for each other, either can go, but not both.
+part proofs/schedule
+
 import ./fleet { Fleet }
 import ./paths { is_valid }
-import ./planning
+import ./planning { unplanned }
 import ./records { Credential, Day }
 import ./endings { Need }
 
@@ -13,20 +15,48 @@ pub data Schedule { needs: List<Need?>, credentials: List<Credential> }
 pub fn earliest_closings(fleet: Fleet, today: Day) -> Schedule {
   // The harm: following the advice strands a batch that's under support.
   claim fleet.keeps_paths(result.credentials)
+  claim fleet.keeps_paths_of(unplanned(fleet.credentials, today), result.credentials)
   claim result.needs.size == fleet.credentials.size
     and result.credentials.size == fleet.credentials.size
   claim every at, credential in result.credentials {
     ends_after(credential, result.needs[at], today)
   }
 
+  // It revives nothing that has ended, and it undoes no plan if they're all safe.
+  claim every day: Day {
+    stay_valid(result.credentials, unplanned(fleet.credentials, today), day)
+  }
+
+  claim if plans_are_safe(fleet, today) {
+    every at, credential in fleet.credentials {
+      if credential.pending_plan(today) is some(on) and result.needs[at] is some(need) {
+        need.through < on
+      }
+    }
+  }
+
   var closing = copy fleet, needs: List<Need?> = List.filled(fleet.credentials.size, none)
   closing.credentials = without_pending_plans(fleet.credentials, today)
+  spec start = unplanned(fleet.credentials, today)
   proof paths.paths_need_only_validity(fleet.catalog, fleet.credentials, closing.credentials)
 
   order = closing_order(fleet.credentials)
   for done, at in order {
     // Each closing is tested with the earlier ones in place, so they're safe together.
-    invariant fleet.keeps_paths(closing.credentials)
+    invariant fleet.keeps_paths_of(start, closing.credentials)
+    invariant only_adds_retirements(start, closing.credentials)
+    invariant every other in 0..start.size {
+      closing.credentials[other] == start[other] or any i in 0..done { order[i] == other }
+    }
+
+    invariant if plans_are_safe(fleet, today) {
+      every other, credential in fleet.credentials {
+        if credential.pending_plan(today) is some(on) and needs.get(other) is some(some(need)) {
+          need.through < on
+        }
+      }
+    }
+
     invariant needs.size == fleet.credentials.size and closing.credentials.size == needs.size
     invariant every i in 0..done {
       ends_after(closing.credentials[order[i]], needs[order[i]], today)
@@ -34,6 +64,13 @@ pub fn earliest_closings(fleet: Fleet, today: Day) -> Schedule {
 
     if closing.credentials[at].ends_on() <= today { continue }
     needs[at] = planning.last_need(closing, at, today)
+    prove every day: Day {
+      if fleet.credentials[at].pending_plan(today) is some(on) and on <= day {
+        stay_valid(fleet.credentials, retiring(closing.credentials, at, today), day)
+      }
+    }
+
+    proof need_ends_before_plan(fleet, today, closing.credentials, at, needs[at])
     closing.credentials =
       planning.with_retirement(closing.credentials, at, planning.first_free_day(needs[at], today))
   }
@@ -50,7 +87,9 @@ pub spec fn ends_after(credential: Credential, need: Need?, today: Day) -> Bool 
 
 // A pending plan can be canceled, so it mustn't hide a need that has come up since it was made.
 fn without_pending_plans(credentials: [Credential], today: Day) -> List<Credential> {
-  credentials.map(it => if it.is_withdrawn_by(today) {
+  claim result == unplanned(credentials, today)
+
+  credentials.map(it => if it.pending_plan(today) is none {
     it
   } else {
     Credential { ..it, retired_on: none }
@@ -62,6 +101,13 @@ fn without_pending_plans(credentials: [Credential], today: Day) -> List<Credenti
 fn closing_order(credentials: [Credential]) -> List<Size> {
   claim every at in result { at < credentials.size }
   claim every at in 0..credentials.size { result.has(at) }
+  claim every j, later in result {
+    every i in 0..j {
+      if credentials[later].retired_on is some(on) {
+        credentials[result[i]].retired_on is some(first) and first <= on
+      }
+    }
+  }
 
   positions = List.filled_by(credentials.size, at => Size(at))
   positions.sorted_by(at => {

@@ -1,0 +1,84 @@
+// Why the advice never needs a credential past the day of its plan, if the plans are all safe.
+part of schedule
+
+import ../endings { Ending }
+import ../paths { Search, stay_valid }
+import ../planning { plans_are_safe, retiring }
+
+// `closing` is `start`, with retirements added to some credentials that had none.
+spec fn only_adds_retirements(start: [Credential], closing: [Credential]) -> Bool {
+  closing.size == start.size and every at, credential in start {
+    closing[at]
+      == Credential { ..credential, retired_on: credential.retired_on else closing[at].retired_on }
+  }
+}
+
+proof fn is_not_needed(fleet: Fleet, today: Day, closing: [Credential], at: Size, need: Need) {
+  require plans_are_safe(fleet, today),
+    only_adds_retirements(unplanned(fleet.credentials, today), closing)
+  require at < closing.size,
+    fleet.credentials[at].pending_plan(today) is some(on) and on <= need.through
+  require stay_valid(fleet.credentials, retiring(closing, at, today), need.through)
+  require fleet.batches.has(need.batch), need.through <= need.batch.supported_through
+  claim Ending {
+    catalog: fleet.catalog,
+    credential: at,
+    before: retiring(closing, at, none),
+    after: retiring(closing, at, today),
+  }.effect_on(need.through, need.batch.version) is :unharmed
+
+  (day, version) = (need.through, need.batch.version)
+  planned = fleet.search(day)
+  lifted = Search { ..planned, credentials: unplanned(fleet.credentials, today) }
+  before = Search { ..planned, credentials: retiring(closing, at, none) }
+  after = Search { ..planned, credentials: retiring(closing, at, today) }
+  paths.paths_carry_over(planned, after)
+  paths.paths_carry_over(after, before)
+  if before.has_path(version) {
+    paths.paths_carry_over(before, lifted)
+    planning.safe_plans_take_nothing(fleet, today, need.batch, day, :current)
+  } else if Search { ..before, goal: :using(at) }.has_path(version) {
+    paths.paths_carry_over(
+      Search { ..before, goal: :using(at) },
+      Search { ..lifted, goal: :using(at) },
+    )
+    planning.safe_plans_take_nothing(fleet, today, need.batch, day, :using(at))
+    prove not fleet.search(day, :using(at)).has_path(version)
+  }
+}
+
+// From the day of its plan on, the plans leave no more valid than closing the credential does. So a
+// batch that's harmed by that would be harmed by the plans too.
+proof fn need_ends_before_plan(
+  fleet: Fleet,
+  today: Day,
+  closing: [Credential],
+  at: Size,
+  need: Need?,
+) {
+  require only_adds_retirements(unplanned(fleet.credentials, today), closing), at < closing.size
+  require Ending {
+    catalog: fleet.catalog,
+    credential: at,
+    before: retiring(closing, at, none),
+    after: retiring(closing, at, today),
+  }.is_last_need(need, fleet.batches, today)
+
+  require every day: Day {
+    if fleet.credentials[at].pending_plan(today) is some(on) and on <= day {
+      stay_valid(fleet.credentials, retiring(closing, at, today), day)
+    }
+  }
+
+  claim if plans_are_safe(fleet, today)
+      and fleet.credentials[at].pending_plan(today) is some(on)
+      and need is some(last) {
+    last.through < on
+  }
+
+  on = fleet.credentials[at].pending_plan(today) else return
+  last = need else return
+  if plans_are_safe(fleet, today) and on <= last.through {
+    is_not_needed(fleet, today, closing, at, last)
+  }
+}
