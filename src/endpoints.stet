@@ -1,10 +1,15 @@
 // The route that says which endpoints have to stay open, and for how long.
+part proofs/endpoints
+
 import json { Json }
 import time
 import server/http { Request, SignedIn }
 import server/verbs { Verbs }
+import ./endings { Need }
 import ./fleet { Fleet }
-import ./records { Day, date_of, day_of }
+import ./paths { Search, is_valid }
+import ./planning { plans_are_safe, unplanned }
+import ./records { Credential, Day, date_of, day_of }
 import ./reports
 import ./schedule
 import ./state { database }
@@ -33,24 +38,113 @@ EndpointView is Json { writes_null = true }
 
 data Endpoints is Json { endpoints: List<EndpointView> }
 
-fn advise(fleet: Fleet, today: Day) -> Endpoints {
-  var by_endpoint = Map<Text, List<CredentialNeed>>()
-  for at, need in schedule.earliest_closings(fleet, today).needs {
-    credential = fleet.credentials[at]
-    by_endpoint.get_or_insert(credential.endpoint, []).push(CredentialNeed {
+// Whether the endpoint is still open on a day, for an engineer who closes each as soon as it says.
+spec fn Endpoints.is_open(self, endpoint: Str, today: Day, day: Day) -> Bool {
+  day < today or every view in @endpoints {
+    if view.endpoint == endpoint {
+      view.keep_open_through is some(last) and day <= last.day_number()
+    }
+  }
+}
+
+// On that day, a closed endpoint presents none of its credentials.
+spec fn Endpoints.followed(self, credentials: [Credential], today: Day, day: Day) -> [Credential] {
+  credentials.map(it => if @is_open(it.endpoint, today, day) {
+    it
+  } else {
+    Credential { ..it, retired_on: day }
+  })
+}
+
+// Following the advice with these credentials leaves a supported batch each path that it would have
+// with no pending plans and nothing closed.
+spec fn Endpoints.is_safe_with(self, fleet: Fleet, credentials: [Credential], today: Day) -> Bool {
+  every batch in fleet.batches {
+    every day: Day {
+      open = Search {
+        catalog: fleet.catalog,
+        credentials: unplanned(fleet.credentials, today),
+        day,
+      }
+
+      if day <= batch.supported_through and open.has_path(batch.version) {
+        Search { ..open, credentials: @followed(credentials, today, day) }.has_path(batch.version)
+      }
+    }
+  }
+}
+
+fn endpoint_view(fleet: Fleet, needs: [Need?], endpoint: Str) -> EndpointView {
+  require needs.size == fleet.credentials.size
+  claim result.endpoint == endpoint
+  claim every at, credential in fleet.credentials {
+    if credential.endpoint == endpoint and needs[at] is some(need) {
+      result.keep_open_through is some(last) and need.through <= last.day_number()
+    }
+  }
+
+  var credentials = List<CredentialNeed>(), last_needed: Day? = none
+  for at, credential in fleet.credentials {
+    invariant every i in 0..at {
+      if fleet.credentials[i].endpoint == endpoint and needs[i] is some(need) {
+        last_needed is some(last) and need.through <= last
+      }
+    }
+
+    if credential.endpoint != endpoint { continue }
+    if needs[at] is some(need) {
+      last_needed = max(last_needed else need.through, need.through)
+    }
+
+    credentials.push(CredentialNeed {
       name: fleet.credential_names.name_at(at),
-      needed_through: need.map(it => date_of(it.through)),
-      needed_by: need?.batch.name,
+      needed_through: needs[at].map(it => date_of(it.through)),
+      needed_by: needs[at]?.batch.name,
       retired_on: credential.retired_on.map(date_of),
     })
   }
 
-  endpoints = by_endpoint.map((endpoint, credentials) => {
-    keep_open_through = credentials.filter_map(it => it.needed_through).max()
-    EndpointView { endpoint, keep_open_through, credentials }
-  })
+  EndpointView { endpoint, keep_open_through: last_needed.map(date_of), credentials }
+}
 
-  Endpoints { endpoints: endpoints.sorted_by(it => it.endpoint[..]) }
+fn advise(fleet: Fleet, today: Day) -> Endpoints {
+  claim every credential in fleet.credentials {
+    result.endpoints.any(view => view.endpoint == credential.endpoint)
+  }
+
+  // The harm: closing the endpoints strands a supported batch, whether the pending plans are
+  // canceled, or are all safe and still stand.
+  claim result.is_safe_with(fleet, unplanned(fleet.credentials, today), today)
+  claim if plans_are_safe(fleet, today) { result.is_safe_with(fleet, fleet.credentials, today) }
+
+  closings = schedule.earliest_closings(fleet, today)
+  var names = List<Text>()
+  for credential in fleet.credentials { names.push_unique(credential.endpoint) }
+  names.sort()
+  prove every credential in fleet.credentials { names.has(credential.endpoint) }
+  advice = Endpoints { endpoints: names.map(name => endpoint_view(fleet, closings.needs, name)) }
+  prove every i, name in names { advice.endpoints[i].endpoint == name }
+
+  spec lifted = unplanned(fleet.credentials, today)
+  prove every day: Day {
+    every at, credential in closings.credentials {
+      if is_valid(credential, day) { advice.is_open(fleet.credentials[at].endpoint, today, day) }
+    }
+  }
+
+  prove every day: Day {
+    paths.stay_valid(closings.credentials, advice.followed(lifted, today, day), day)
+  }
+
+  prove if plans_are_safe(fleet, today) {
+    every day: Day {
+      paths.stay_valid(closings.credentials, advice.followed(fleet.credentials, today, day), day)
+    }
+  }
+
+  proof covering_is_safe(advice, fleet, closings.credentials, lifted, today)
+  proof covering_is_safe(advice, fleet, closings.credentials, fleet.credentials, today)
+  advice
 }
 
 fn list(_: SignedIn<Text>, request: Request) -> Endpoints {
