@@ -5,11 +5,12 @@ import time
 import server/http { Request, Response, SignedIn }
 import server/verbs { Verbs }
 import ./fleet { Fleet }
+import ./on_record
 import ./planning
-import ./records { Day, Name, date_of, day_of }
+import ./records { Credential, Day, Name, date_of, day_of }
 import ./refusals
 import ./reports { OnDay, Tally }
-import ./state { database }
+import ./state { State, database }
 
 pub fn add_routes(edit router: http.Router<Text>) {
   router.read("GET /credentials/:name/impact", try_out)
@@ -35,6 +36,17 @@ fn assess(fleet: Fleet, at: Size, on: Day, today: Day) -> Assessment {
   claim if succeeds { result.is_allowed == planning.may_retire(fleet, at, on) }
   claim if succeeds {
     result.is_allowed == (result.earliest_allowed.day_number() <= on)
+  }
+
+  claim if succeeds and result.is_allowed {
+    fleet.keeps_paths(planning.retiring(fleet.credentials, at, on))
+  }
+
+  claim if succeeds and planning.judge(fleet, at, on) returns verdict {
+    reports.describes(result.stranded.batches, verdict.impact.stranded)
+      and reports.describes(result.at_risk.batches, verdict.impact.at_risk)
+      and result.stranded.adds_up()
+      and result.at_risk.adds_up()
   }
 
   if fleet.credentials[at].is_withdrawn_by(today) { fail refusals.already_withdrawn() }
@@ -64,19 +76,43 @@ fn try_out(_: SignedIn<Text>, request: Request, name: Name, asked: OnDay) -> Ass
 data Plan is Json { on: time.Date }
 data Refusal is Json { error: Text, message: Text, impact: Assessment }
 
+// Saves the plan if it's allowed.
+fn save_plan(edit state: State, name: Str, on: Day, today: Day) -> Assessment {
+  spec was = (old state).credentials.row(name)
+  claim succeeds
+    == (today <= on and was is some(credential) and not credential.is_withdrawn_by(today))
+  claim identical(state, State { ..old state, credentials: state.credentials })
+  claim if succeeds and result.is_allowed {
+    state.credentials.differs_only_at(old state.credentials, name)
+      and was is some(credential)
+      and state.credentials.row(name) == Credential { ..credential, retired_on: on }
+  } else {
+    identical(state, old state)
+  }
+
+  // The harm, in terms of the stored rows alone.
+  claim on_record.keeps_paths(old state, state)
+
+  loaded = fleet.load(state)
+  at = loaded.credential_names.find(name)
+  impact = assess(loaded, at, on, today)
+  if not impact.is_allowed { return impact }
+
+  _ = state.credentials.update(name, credential => { credential.retired_on = on })
+  spec retired = planning.retiring(loaded.credentials, at, on)
+  proof on_record.paths_are_kept(loaded, old state, retired, state)
+  impact
+}
+
 // The test and the save are one change, so two plans can't each rely on the other's credential.
 fn plan(caller: SignedIn<Text>, request: Request, name: Name, body: Plan) -> Response {
   on = body.on.day_number()
   database.write(request, caller, (state, tx) => {
-    loaded = fleet.load(state)
-    impact = assess(loaded, loaded.credential_names.find(name), on, day_of(tx.now))
-    if not impact.is_allowed {
-      message = "a batch that's under support still needs this credential"
-      return http.json(409, json.encode(Refusal { error: "still_needed", message, impact }))
-    }
+    impact = save_plan(edit state, name, on, day_of(tx.now))
+    if impact.is_allowed { return http.json_of(200, impact) }
 
-    _ = state.credentials.update(name, credential => { credential.retired_on = on })
-    http.json_of(200, impact)
+    message = "a batch that's under support still needs this credential"
+    http.json(409, json.encode(Refusal { error: "still_needed", message, impact }))
   })
 }
 

@@ -2,6 +2,7 @@
 import server/saved_state { Tx }
 import server/store
 import ./fleet
+import ./on_record
 import ./planning
 import ./records { Batch, Credential, Day, Firmware, Revocation, day_of }
 
@@ -121,6 +122,18 @@ pub State is saved_state.Stored {
     })
 
     tx.guard_rule("a planned retirement strands no batch that's under support", plans_are_safe)
+
+    // That guard loads and judges as the route does. This says the same of the rows themselves.
+    if not tx.skips_proof {
+      proved require if has_new_plan(before, after) { on_record.keeps_paths(before, after) }
+    }
+  }
+}
+
+spec fn has_new_plan(before: State, after: State) -> Bool {
+  any name: Text {
+    after.credentials.row(name)?.retired_on is some(on)
+      and before.credentials.row(name)?.retired_on != on
   }
 }
 

@@ -4,6 +4,7 @@ part of on_record
 import ../catalog { Upgrade, is_latest_release }
 import ../fleet { Fleet }
 import ../paths { Chain, Search }
+import ../records { Credential }
 
 pub proof fn connections_agree(fleet: Fleet, state: State, day: Day) {
   require fleet.mirrors(state)
@@ -191,4 +192,19 @@ pub proof fn stays_shortest(
   } by {
     path_is_in_fleet(fleet, state, day, start, shipped, other)
   }
+}
+
+// What's proved of a change to a fleet's credentials holds of the same change to the stored rows.
+pub proof fn paths_are_kept(
+  fleet: Fleet,
+  before: State,
+  credentials: List<Credential>,
+  after: State,
+) {
+  require fleet.mirrors(before), Fleet { ..fleet, credentials }.mirrors(after)
+  require fleet.keeps_paths(credentials)
+  claim keeps_paths(before, after)
+
+  paths_agree(fleet, before)
+  paths_agree(Fleet { ..fleet, credentials }, after)
 }
