@@ -17,7 +17,7 @@ pub spec fn describes(rows: [LostBatch], losses: [Loss]) -> Bool {
   rows.size == losses.size and every i, row in rows {
     row.batch == losses[i].batch.name
       and row.units == losses[i].batch.units
-      and row.on == date_of(losses[i].day)
+      and row.on.day_number() == losses[i].day
       and row.under_support == (losses[i].day <= losses[i].batch.supported_through)
   }
 }

@@ -7,10 +7,11 @@ import server/rules
 import server/verbs { Verbs }
 import ./endings { Ending, Loss }
 import ./fleet { Fleet }
+import ./on_record
 import ./paths { is_valid }
 import ./records { Day, Name, Revocation, day_of }
 import ./reports { Tally }
-import ./state { database }
+import ./state { State, database }
 
 pub fn add_routes(edit router: http.Router<Text>) {
   // The largest fleet takes a fraction of a second. A slow machine mustn't stop it either.
@@ -54,6 +55,94 @@ fn revoke(edit fleet: Fleet, at: Size, today: Day) -> List<Loss> {
   ending.impact(fleet.batches, today).stranded
 }
 
+// A device that shipped with this firmware had a path on that day, and now has none.
+spec fn is_cut_off(before: State, after: State, day: Day, shipped: Text) -> Bool {
+  on_record.has_path(before, day, shipped) and not on_record.has_path(after, day, shipped)
+}
+
+// Saves the revocation with its report. The claims are in terms of the stored rows alone.
+fn save_revocation(edit state: State, name: Str, now: Moment, by: Str) -> Revocation {
+  spec today = day_of(now)
+  spec was = (old state).credentials.row(name)
+
+  // Whatever it cuts off, only an unknown name is refused.
+  claim succeeds == (was is not none)
+  claim if succeeds and was is some(credential) {
+    state.credentials.row(name) == records.Credential { ..credential, revoked_on: today }
+      and state.credentials.differs_only_at(old state.credentials, name)
+      and state.revocations.row(name) == result
+      and result.at == now
+  }
+
+  // Each row is a stored batch, with the first day that it's cut off.
+  claim if succeeds {
+    every row in result.lost {
+      day = row.on.day_number()
+      state.batches.row(row.batch) is some(batch)
+        and row.units == batch.units
+        and row.under_support == (day <= batch.supported_through)
+        and today <= day
+        and is_cut_off(old state, state, day, batch.firmware)
+        and every earlier: Day {
+          if today <= earlier < day { not is_cut_off(old state, state, earlier, batch.firmware) }
+        }
+    }
+  }
+
+  // No batch is left out, or listed twice.
+  claim if succeeds {
+    every (batch_name, batch) in state.batches.entries() {
+      every day: Day {
+        if today <= day and is_cut_off(old state, state, day, batch.firmware) {
+          result.lost.any(row => row.batch == batch_name)
+        }
+      }
+    }
+  }
+
+  claim if succeeds {
+    every j, row in result.lost {
+      every i in 0..j { result.lost[i].batch != row.batch }
+    }
+  }
+
+  var loaded = fleet.load(state)
+  spec before = loaded
+  at = loaded.credential_names.find(name)
+  losses = revoke(edit loaded, at, day_of(now))
+  revocation = Revocation { at: now, by, lost: reports.describe(losses) }
+  state.credentials.put(name, loaded.credentials[at])
+  state.revocations.insert(name, revocation)
+
+  prove loaded.mirrors(state)
+  proof on_record.paths_agree(before, old state)
+  proof on_record.paths_agree(loaded, state)
+  spec ending = Ending {
+    catalog: before.catalog,
+    credential: at,
+    before: before.credentials,
+    after: loaded.credentials,
+  }
+
+  spec stored = state.batches.entries()
+  prove every i, batch in before.batches {
+    every day: Day {
+      (ending.effect_on(day, batch.version) is :stranded)
+        == is_cut_off(old state, state, day, stored[i].1.firmware)
+    }
+  }
+
+  prove every j, batch in before.batches {
+    every i in 0..j { before.batches[i].name != batch.name }
+  }
+
+  prove every j, loss in losses {
+    every i in 0..j { losses[i].batch.name != loss.batch.name }
+  }
+
+  revocation
+}
+
 // `cut_off` lost their path that day. `cut_off_later` still had another way, which runs out.
 data Report is Json {
   credential: Text,
@@ -64,6 +153,11 @@ data Report is Json {
 }
 
 fn report(name: Str, revocation: Revocation) -> Report {
+  claim result.cut_off.adds_up() and result.cut_off_later.adds_up()
+  claim is_permutation(result.cut_off.batches + result.cut_off_later.batches, revocation.lost)
+  claim every row in result.cut_off.batches { row.on == time.date(revocation.at) }
+  claim every row in result.cut_off_later.batches { row.on != time.date(revocation.at) }
+
   Revocation { at, by, lost } = revocation
   Report {
     credential: name,
@@ -80,13 +174,7 @@ fn create(caller: SignedIn<Text>, request: Request, name: Name) -> Response {
     if state.revocations.get(name) is some(first) { return http.json_of(200, report(name, first)) }
 
     tx.allow_when_full()
-    var loaded = fleet.load(state)
-    at = loaded.credential_names.find(name)
-    losses = revoke(edit loaded, at, day_of(tx.now))
-    revocation = Revocation { at: tx.now, by: tx.user_id, lost: reports.describe(losses) }
-    state.credentials.put(name, loaded.credentials[at])
-    state.revocations.insert(name, revocation)
-    http.json_of(201, report(name, revocation))
+    http.json_of(201, report(name, save_revocation(edit state, name, tx.now, tx.user_id)))
   })
 }
 
