@@ -43,15 +43,15 @@ data FirmwareBody is Json {
 }
 
 fn save(caller: SignedIn<Text>, request: Request, name: Name, body: FirmwareBody) -> Response {
-  var trusts = body.trusts.sorted()
-  trusts.dedup()
-  released_on = body.released_on.day_number()
-  firmware = Firmware { product: body.product, released_on, is_bridge: body.is_bridge, trusts }
-
   database.write(request, caller, (state, _) => {
     for at, credential in body.trusts {
       if not state.credentials.has(credential) { fail refusals.unknown_name("trusts[{at}]") }
     }
+
+    var trusts = body.trusts.sorted()
+    trusts.dedup()
+    released_on = body.released_on.day_number()
+    firmware = Firmware { product: body.product, released_on, is_bridge: body.is_bridge, trusts }
 
     earlier = state.firmware.get(name)
     if earlier is some(was) and was.product != firmware.product {

@@ -70,3 +70,12 @@ pub spec fn keeps_paths(before: State, after: State) -> Bool {
     }
   }
 }
+
+// The harm: a path is said to end at current firmware, but that's another product's.
+pub proof fn path_stays_in_its_product(state: State, day: Day, shipped: Text, steps: [Step]) {
+  require state.keeps_products_apart(), is_path(state, day, shipped, steps)
+  claim every count in 0..=steps.size {
+    state.firmware.row(installed(shipped, steps, count))?.product
+      == state.firmware.row(shipped)?.product
+  }
+}

@@ -33,6 +33,10 @@ pub data FirmwareIndexes { credential: store.Index<Text>, release: store.Index<(
 
 FirmwareIndexes is store.Indexes<Text, Firmware> {
   fn add_keys(edit self, _name: Text, firmware: Firmware) {
+    claim every name: Text {
+      @credential.has(name) == (old @credential.has(name) or firmware.trusts.any(it => it == name))
+    }
+
     for credential in firmware.trusts { @credential.add(credential) }
 
     // Two releases on one day would leave it unclear which is current.
@@ -86,7 +90,8 @@ pub State is saved_state.Stored {
     )
 
     has_every_name = keeps_references(before, after)
-    tx.guard_rule("every name that a record mentions exists", has_every_name)
+    kept_names = tx.keeps_rule("every name that a record mentions exists", has_every_name)
+    proved require kept_names
     if not has_every_name { return }  // The fleet couldn't be loaded.
 
     products_are_kept = firmware.all_changes(before.firmware, (_, was, now) => {
@@ -123,11 +128,57 @@ pub State is saved_state.Stored {
 
     tx.guard_rule("a planned retirement strands no batch that's under support", plans_are_safe)
 
-    // That guard loads and judges as the route does. This says the same of the rows themselves.
     if not tx.skips_proof {
+      // The guard on plans loads and judges as the route does. This is about the rows themselves.
       proved require if has_new_plan(before, after) { on_record.keeps_paths(before, after) }
+
+      proved require if before.has_its_reports() { history_is_kept }
+      proved require if before.has_its_reports() { reports_are_kept }
+      proved require if before.has_its_reports() { after.has_its_reports() }
+      proved require if before.has_its_names() { after.has_its_names() }
+      proved require if before.has_its_names() and before.keeps_products_apart() {
+        after.keeps_products_apart()
+      }
     }
   }
+}
+
+// These three hold of a new server, and every change is proved to keep them true.
+
+spec fn State.has_its_reports(self) -> Bool {
+  every name: Text {
+    (@credentials.row(name)?.revoked_on is not none) == (@revocations.row(name) is not none)
+  }
+}
+
+spec fn State.has_its_names(self) -> Bool {
+  (every name: Text {
+    if @firmware.row(name) is some(version) {
+      every credential in version.trusts { @credentials.row(credential) is not none }
+    }
+  })
+    and (every key: UpgradeKey {
+      if @upgrades.row(key) is not none {
+        @firmware.row(key.0) is not none
+          and @firmware.row(key.1) is not none
+          and @credentials.row(key.2) is not none
+      }
+    })
+    and every name: Text {
+      if @batches.row(name) is some(batch) { @firmware.row(batch.firmware) is not none }
+    }
+}
+
+pub spec fn State.keeps_products_apart(self) -> Bool {
+  every key: UpgradeKey {
+    if @upgrades.row(key) is not none {
+      @firmware.row(key.0)?.product == @firmware.row(key.1)?.product
+    }
+  }
+}
+
+pub proof fn new_state_is_sound() {
+  claim State {}.has_its_reports() and State {}.has_its_names() and State {}.keeps_products_apart()
 }
 
 spec fn has_new_plan(before: State, after: State) -> Bool {
