@@ -19,6 +19,11 @@ import ./endpoints
 import ./state { database }
 
 fn add_routes(edit router: http.Router<Text>) {
+  // Only the health check is open to strangers.
+  claim before http.Router.adds(_, route, _) {
+    route.entry is :credential or (route.text == "GET /healthz" and not route.writes)
+  }
+
   credentials.add_routes(edit router)
   firmware.add_routes(edit router)
   upgrades.add_routes(edit router)
