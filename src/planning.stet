@@ -66,6 +66,7 @@ pub fn judge(fleet: Fleet, at: Size, on: Day) -> Verdict {
   claim ending.lists_exactly(result.impact.stranded, fleet.batches, :stranded, on)
   claim ending.lists_exactly(result.impact.at_risk, fleet.batches, :at_risk, on)
   claim result.is_allowed == may_retire(fleet, at, on)
+  claim terminates
 
   // The harm: no batch loses a path that it has now, on any day of its support.
   claim if result.is_allowed { fleet.keeps_paths(retiring(fleet.credentials, at, on)) }
@@ -114,6 +115,7 @@ pub fn first_free_day(need: Need?, today: Day) -> Day {
 // Returns the first day, from today on, on which the credential may be retired. So may it on any
 // later one.
 pub fn earliest_allowed(fleet: Fleet, at: Size, today: Day) -> Day {
+  claim terminates
   claim result >= today
   claim every on: Day {
     if on >= today { may_retire(fleet, at, on) == (result <= on) }

@@ -49,6 +49,8 @@ fn revoke(edit fleet: Fleet, at: Size, today: Day) -> List<Loss> {
     }
   }
 
+  claim terminates
+
   before = copy fleet.credentials
   fleet.credentials[at].revoked_on = today
   ending = Ending { catalog: fleet.catalog, credential: at, before, after: fleet.credentials }

@@ -13,6 +13,8 @@ import ./endings { Need }
 pub data Schedule { needs: List<Need?>, credentials: List<Credential> }
 
 pub fn earliest_closings(fleet: Fleet, today: Day) -> Schedule {
+  claim terminates
+
   // The harm: following the advice strands a batch that's under support.
   claim fleet.keeps_paths(result.credentials)
   claim fleet.keeps_paths_of(unplanned(fleet.credentials, today), result.credentials)
