@@ -50,6 +50,10 @@ pub fn Credential.is_withdrawn_by(self, day: Day) -> Bool {
 
 // The day of its planned retirement, unless it's already retired or revoked.
 pub fn Credential.pending_plan(self, today: Day) -> Day? {
+  // Other claims use this, so it mustn't overlook a plan that could still end the credential.
+  claim if today < @ends_on() { result == @retired_on }
+  claim if result is some(planned) { today < planned and @retired_on == planned }
+
   on = try @retired_on
   if on <= today or (@revoked_on is some(revoked) and revoked <= today) { none } else { on }
 }
