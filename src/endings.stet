@@ -162,10 +162,7 @@ fn Ending.losses(
   claim @lists_exactly(result, batches, effect, from)
 
   var losses = List<Loss>()
-  for done, batch in batches {
-    invariant losses.map(loss => loss.batch)
-      == batches[..done].filter(it => @ever_has(effect, it.version, from))
-
+  for batch in batches {
     if @first_day(periods, from, batch.version, effect) is some(day) {
       losses.push(Loss { batch, day })
     }

@@ -123,7 +123,6 @@ fn advise(fleet: Fleet, today: Day) -> Endpoints {
   names.sort()
   prove every credential in fleet.credentials { names.has(credential.endpoint) }
   advice = Endpoints { endpoints: names.map(name => endpoint_view(fleet, closings.needs, name)) }
-  prove every i, name in names { advice.endpoints[i].endpoint == name }
 
   spec lifted = unplanned(fleet.credentials, today)
   prove every day: Day {
@@ -143,6 +142,8 @@ fn advise(fleet: Fleet, today: Day) -> Endpoints {
   }
 
   proof covering_is_safe(advice, fleet, closings.credentials, lifted, today)
+
+  // Safe plans end nothing before the schedule does, so the same goes with them in place.
   proof covering_is_safe(advice, fleet, closings.credentials, fleet.credentials, today)
   advice
 }

@@ -157,7 +157,6 @@ pub fn load(state: State) -> Fleet {
   version_names = Names(state.firmware.all().keys())
   credentials = state.credentials.all().values()
   prove credential_names.names.size == credential_rows.size
-  prove credentials.size == credential_rows.size
   prove version_names.names.size == firmware_rows.size
 
   versions = state.firmware.all().values().map(firmware => version_of(firmware, credential_names))

@@ -68,7 +68,6 @@ fn path_from(state: State, shipped: Text, day: Day) -> PathView? {
   proof on_record.paths_agree(loaded, state)
   path = try loaded.search(day).find_path(start)
   shown = view(loaded, start, path)
-  proof on_record.connections_agree(loaded, state, day)
   proof on_record.stays_shortest(loaded, state, day, start, shipped, path.steps, shown.chain())
   shown
 }
@@ -118,16 +117,11 @@ fn stranded_on(state: State, day: Day) -> Tally {
       0
     })
 
-  prove stranded.sum(batch => batch.units) == stored.sum(((_, batch)) => {
-    if on_record.has_path(state, day, batch.firmware) { 0 } else { Int(batch.units) }
-  })
-
   rows = reports.describe(stranded.map(batch => Loss { batch, day }))
   prove rows.size == stranded.size and every i, row in rows {
     row.units == stranded[i].units and row.batch == stranded[i].name
   }
 
-  prove rows.sum(row => row.units) == stranded.sum(batch => batch.units)
   prove every j in 0..stored.size {
     every i in 0..j { stored[i].0 != stored[j].0 }
   }

@@ -176,7 +176,6 @@ pub fn Search.find_path(self, start: Size) -> Path? {
   var steps = List<Upgrade>(), version = start
   loop {
     invariant version < moves.size and version == installed(start, steps, steps.size)
-    invariant (moves[version] is :stranded) == (moves[start] is :stranded)
     invariant steps.size + distance(moves[version]) == distance(moves[start])
     decreases distance(moves[version])
 

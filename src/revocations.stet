@@ -116,6 +116,7 @@ fn save_revocation(edit state: State, name: Str, now: Moment, by: Str) -> Revoca
   state.credentials.put(name, loaded.credentials[at])
   state.revocations.insert(name, revocation)
 
+  // The rest carries what `revoke` claims of the fleet over to the rows.
   prove loaded.mirrors(state)
   proof on_record.paths_agree(before, old state)
   proof on_record.paths_agree(loaded, state)

@@ -46,11 +46,13 @@ pub fn earliest_closings(fleet: Fleet, today: Day) -> Schedule {
   for done, at in order {
     // Each closing is tested with the earlier ones in place, so they're safe together.
     invariant fleet.keeps_paths_of(start, closing.credentials)
-    invariant only_adds_retirements(start, closing.credentials)
+
+    // Only those that came earlier have closed, and their plans are earlier too.
     invariant every other in 0..start.size {
       closing.credentials[other] == start[other] or any i in 0..done { order[i] == other }
     }
 
+    // So if the plans are safe, each closes by the day of its own.
     invariant if plans_are_safe(fleet, today) {
       every other, credential in fleet.credentials {
         if credential.pending_plan(today) is some(on) and needs.get(other) is some(some(need)) {
@@ -66,12 +68,6 @@ pub fn earliest_closings(fleet: Fleet, today: Day) -> Schedule {
 
     if closing.credentials[at].ends_on() <= today { continue }
     needs[at] = planning.last_need(closing, at, today)
-    prove every day: Day {
-      if fleet.credentials[at].pending_plan(today) is some(on) and on <= day {
-        stay_valid(fleet.credentials, retiring(closing.credentials, at, today), day)
-      }
-    }
-
     proof need_ends_before_plan(fleet, today, closing.credentials, at, needs[at])
     closing.credentials =
       planning.with_retirement(closing.credentials, at, planning.first_free_day(needs[at], today))

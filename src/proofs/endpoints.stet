@@ -28,12 +28,6 @@ proof fn covering_is_safe(
           }.has_path(batch.version)
         }
       }
-    } by {
-      paths.paths_need_only_validity(
-        fleet.catalog,
-        enough,
-        advice.followed(credentials, today, day),
-      )
     }
   }
 }

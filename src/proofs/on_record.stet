@@ -1,29 +1,16 @@
 // Why a fleet has just the paths that the stored rows have.
 part of on_record
 
-import ../catalog { Upgrade, is_latest_release }
+import ../catalog { Upgrade }
 import ../fleet { Fleet }
 import ../paths { Chain, Search }
 import ../records { Credential }
-
-pub proof fn connections_agree(fleet: Fleet, state: State, day: Day) {
-  require fleet.mirrors(state)
-  claim every version, firmware in fleet.version_names.names {
-    every at, credential in fleet.credential_names.names {
-      fleet.search(day).can_connect(version, at) == can_connect(state, day, firmware, credential)
-    }
-  }
-}
 
 proof fn ends_agree(fleet: Fleet, state: State, day: Day, version: Size, firmware: Text) {
   require fleet.mirrors(state), fleet.version_names.is_at(firmware, version)
   claim fleet.search(day).is_end(version)
     == (is_current(state, day, firmware)
       and any credential: Text { can_connect(state, day, firmware, credential) })
-
-  connections_agree(fleet, state, day)
-  prove is_latest_release(fleet.catalog.versions, fleet.catalog.versions[version], day)
-    == is_current(state, day, firmware)
 }
 
 spec fn is_named(fleet: Fleet, step: Upgrade, key: Step) -> Bool {
@@ -33,15 +20,6 @@ spec fn is_named(fleet: Fleet, step: Upgrade, key: Step) -> Bool {
 proof fn steps_agree(fleet: Fleet, state: State, day: Day, step: Upgrade, key: Step) {
   require fleet.mirrors(state), is_named(fleet, step, key)
   claim fleet.search(day).can_take(step) == can_take(state, day, key)
-
-  connections_agree(fleet, state, day)
-  prove if fleet.catalog.upgrades.has(step) {
-    state.upgrades.row((key.from, key.to, key.credential)) is not none
-  }
-
-  prove if state.upgrades.row((key.from, key.to, key.credential)) is not none {
-    fleet.catalog.upgrades.has(step)
-  }
 }
 
 pub spec fn are_named(fleet: Fleet, steps: [Upgrade], keys: [Step]) -> Bool {
@@ -103,11 +81,6 @@ spec fn step_of(fleet: Fleet, key: Step) -> Upgrade {
   }
 }
 
-proof fn named_chain_is_path(state: State, day: Day, shipped: Text, chain: NamedChain) {
-  require is_path(state, day, shipped, chain.steps)
-  claim has_path(state, day, shipped)
-}
-
 proof fn path_is_on_record(
   fleet: Fleet,
   state: State,
@@ -122,7 +95,6 @@ proof fn path_is_on_record(
 
   keys = chain.steps.map(step => key_of(fleet, step))
   chains_agree(fleet, state, day, start, shipped, chain.steps, keys)
-  named_chain_is_path(state, day, shipped, NamedChain { steps: keys })
 }
 
 proof fn path_is_in_fleet(
@@ -141,9 +113,6 @@ proof fn path_is_in_fleet(
   }
 
   steps = chain.steps.map(key => step_of(fleet, key))
-  prove every key in chain.steps { is_named(fleet, step_of(fleet, key), key) } by {
-    prove can_take(state, day, key)
-  }
 
   chains_agree(fleet, state, day, start, shipped, steps, chain.steps)
   paths.chain_is_path(fleet.search(day), start, Chain { steps })

@@ -127,8 +127,6 @@ proof fn nothing_is_missed(search: Search, moves: [Move]) {
   claim every v in 0..moves.size { search.needs_at_least(v, distance(moves[v])) } by {
     prove every chain: Chain {
       if search.is_path(v, chain.steps) { distance(moves[v]) <= chain.steps.size }
-    } by {
-      path_is_found(search, moves, v, chain.steps, 0)
     }
   }
 }
@@ -243,7 +241,5 @@ pub proof fn unused_credentials_can_go(search: Search, others: [Credential], sta
     } by {
       chain_ends_without(search, others, start, chain.steps, at)
     }
-
-    chain_is_path(search, start, chain)
   }
 }

@@ -53,10 +53,6 @@ proof fn safe_plan_is_unused(fleet: Fleet, today: Day, batch: Shipment, day: Day
     day,
     goal: :using(at),
   }.has_path(batch.version)
-
-  on = fleet.credentials[at].pending_plan(today) else return
-  prove may_retire(fleet, at, on)
-  prove retiring(fleet.credentials, at, on) == fleet.credentials
 }
 
 pub proof fn safe_plans_keep_paths(fleet: Fleet, today: Day) {

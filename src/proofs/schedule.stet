@@ -36,6 +36,8 @@ proof fn is_not_needed(fleet: Fleet, today: Day, closing: [Credential], at: Size
   paths.paths_carry_over(after, before)
   if before.has_path(version) {
     paths.paths_carry_over(before, lifted)
+
+    // The path is there with no plans, so it's there with safe ones, and so after the closing.
     planning.safe_plans_take_nothing(fleet, today, need.batch, day, :current)
   } else if Search { ..before, goal: :using(at) }.has_path(version) {
     paths.paths_carry_over(
@@ -43,7 +45,6 @@ proof fn is_not_needed(fleet: Fleet, today: Day, closing: [Credential], at: Size
       Search { ..lifted, goal: :using(at) },
     )
     planning.safe_plans_take_nothing(fleet, today, need.batch, day, :using(at))
-    prove not fleet.search(day, :using(at)).has_path(version)
   }
 }
 
