@@ -25,11 +25,13 @@
 2. A batch is called stranded only if it has no path at all.
 3. A planned retirement is refused if it strands a batch on any day while it's under support.
 4. An emergency revocation always goes through, and is never undone.
-5. A revocation reports exactly the batches that it cuts off.
-6. Closing endpoints as the service advises strands no batch that's under support.
+5. A revocation reports exactly the batches that it cuts off, each once.
+6. Closing endpoints as the service advises strands no batch that's under support, whether the
+   pending plans are canceled, or are all safe and still stand.
 7. Only the maker's engineers can read or change the records, and what's acknowledged is kept.
 8. A version never moves to another product, and an upgrade stays within one. So a path never ends
    at another product's firmware.
+9. A pending plan shows as safe just if a new plan for that day would be accepted.
 
 ## Other rules
 - The quotas are 100 credentials, 1,000 firmware versions, 5,000 upgrades and 20,000 batches. One

@@ -53,26 +53,54 @@ up to the day before it expires, is retired or is revoked. Support includes `sup
 Every route but `GET /healthz` needs a token. An error has a code in `error`, and a `message`.
 
 ## What's proved
-These hold for any fleet and any day, of the functions that work out the answers:
-- Every step of a path is a recorded upgrade to released firmware, under a credential that's valid
-  that day and trusted by the installed firmware. It ends at current firmware that can connect.
-- A path is found whenever there is one.
-- A retirement is allowed exactly when no batch is stranded or at risk from then through its last
-  day of support. So an allowed one takes no path from a supported batch.
-- A retirement's or a revocation's list has every batch that loses a path by it and no other, each
-  with the first day that it does. A revoked credential is never valid again.
-- Retiring a credential on its `earliest_allowed` day takes no path from a supported batch. Nor does
-  retiring all of them together, each after its `needed_through` day in the endpoints' report.
+These hold for any records and any day, of the functions that work out each reply. A path is defined
+on the stored rows, in src/on_record.stet, and the fleet that's searched is proved to have just those
+rows and just those paths.
+- **Paths.** Every step is a recorded upgrade to released firmware, under a credential that's valid
+  that day and trusted by the installed firmware. The path ends at current firmware of the same
+  product, which can connect. One is found whenever there is one, and none is shorter.
+- **Stranded units.** `GET /stranded` lists the batches that have no path, and counts each unit once.
+- **Retirements.** One is allowed exactly when no batch is stranded or at risk from then through its
+  last day of support. `earliest_allowed` is the first such day from today on.
+- **Pending plans.** `GET /retirements` lists them all, and `is_safe` is the verdict that a new plan
+  for that day would get. If they're all safe, then together they take no path from a supported batch.
+- **Reports.** A retirement's or a revocation's list has every batch that loses a path by it and no
+  other, each once, with the first day that it does. The totals are the sums of those rows.
+- **Revocations.** Nothing that one cuts off can get it refused. The credential isn't valid from that
+  day on.
+- **Closing endpoints.** Closing them all, each after its `keep_open_through`, takes no path from a
+  supported batch. That holds if the pending plans are canceled, or if they're all safe and still
+  stand. It's also safe to retire each credential after its `needed_through`, in place of its plan.
+- **The searches come to an end,** for a path, a retirement, a revocation and the advice.
+
+These are proved of every route, including any that's added later. All but the last are also
+checked before each change is saved.
+- No change that makes or moves a plan takes a path from a supported batch.
+- A revocation and its report are never undone, nor is a retirement that has taken effect.
+- Every name that a record mentions exists.
+- A version never moves to another product, and an upgrade stays within one.
+- Every route but `GET /healthz` is one that requires signing in.
+
+### Where the proofs stop
+- They take the store's word for what its tables do, and assume that only this program wrote its files.
+- They're about calls that return, and don't rule out a panic, or running out of memory or time.
+- They say nothing of following the advice while a plan that shows as unsafe still stands.
 
 ## What's only tested, or checked as it runs
-- Loading the stored records into those functions, saving what they decide, and making the replies
-  are only tested. That includes counting units and grouping credentials by endpoint. The tests
-  compare the server with a plain model that tries every day, in small random fleets.
-- It's only tested that searches finish, that a path is a shortest one, that `earliest_allowed` is
-  the first day that's accepted, and that no credential could go sooner given the others' dates.
-- It's only tested that a revocation always goes through: at every quota, beside other requests, and
-  across crashes. It does need room to work. With no memory or disk left it gets 503 or 507, saves
-  nothing, and has to be sent again.
-- It's only tested that strangers are kept out, and that acknowledged changes survive a crash.
-- Every change is checked before it's saved: a new plan is safe, a revocation and its report are
-  never undone, nor is a retirement that has taken effect, and every name that's mentioned exists.
+The tests compare the server with a plain model that tries every day, in small random fleets whose
+credentials may share endpoints. Between plans and revocations it adds, corrects and removes records,
+and cuts the power. These are only tested:
+- What lies around the proved functions: reading a request, working out today's date, saving a
+  record as it was sent, and sending the answer as JSON with the right status.
+- That valid records are accepted, and that a plan can be canceled until it takes effect.
+- That the advice keeps nothing open for longer than its credentials are needed, and that no
+  credential could go sooner given the others' dates. A whole endpoint sometimes could (NOTES.md,
+  question 6). The tests also cover which credentials are listed under each endpoint.
+- `under_support` and `supported_units` in `GET /stranded`, and `under_support` beside a path.
+- That a revocation always goes through: at every quota, beside other requests, and across crashes.
+  It does need room to work. With no memory or disk left it gets 503 or 507, saves nothing, and has
+  to be sent again.
+- That a wrong token is refused, and that acknowledged changes survive a crash.
+
+These are checked before each change is saved, and aren't proved of every route: the quotas, one
+release a day for a product, and that a new plan isn't backdated and puts no supported batch at risk.
