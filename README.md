@@ -70,7 +70,8 @@ rows and just those paths.
   day on.
 - **Closing endpoints.** Closing them all, each after its `keep_open_through`, takes no path from a
   supported batch. That holds if the pending plans are canceled, or if they're all safe and still
-  stand. It's also safe to retire each credential after its `needed_through`, in place of its plan.
+  stand. It's also safe to retire each credential after its last need, in place of its plan. Showing
+  that day as `needed_through` is only tested.
 - **The searches come to an end,** for a path, a retirement, a revocation and the advice.
 
 These are proved of every route, including any that's added later. All but the last are also

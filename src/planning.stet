@@ -112,14 +112,16 @@ pub fn first_free_day(need: Need?, today: Day) -> Day {
   Day.of(last.through + 1) else panic("a credential is only needed before the day that it expires")
 }
 
-// Returns the first day, from today on, on which the credential may be retired. So may it on any
-// later one.
+// From today on, the credential may be retired on the day `first` or any later one, and no other.
+pub spec fn is_first_allowed(fleet: Fleet, at: Size, today: Day, first: Day) -> Bool {
+  today <= first and every on: Day {
+    if today <= on { may_retire(fleet, at, on) == (first <= on) }
+  }
+}
+
 pub fn earliest_allowed(fleet: Fleet, at: Size, today: Day) -> Day {
   claim terminates
-  claim result >= today
-  claim every on: Day {
-    if on >= today { may_retire(fleet, at, on) == (result <= on) }
-  }
+  claim is_first_allowed(fleet, at, today, result)
 
   need = last_need(fleet, at, today)
   earliest = first_free_day(need, today)

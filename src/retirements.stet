@@ -35,7 +35,7 @@ fn assess(fleet: Fleet, at: Size, on: Day, today: Day) -> Assessment {
   claim succeeds == (today <= on and not fleet.credentials[at].is_withdrawn_by(today))
   claim if succeeds { result.is_allowed == planning.may_retire(fleet, at, on) }
   claim if succeeds {
-    result.is_allowed == (result.earliest_allowed.day_number() <= on)
+    planning.is_first_allowed(fleet, at, today, result.earliest_allowed.day_number())
   }
 
   claim if succeeds and result.is_allowed {
@@ -139,6 +139,7 @@ data PendingPlans is Json { retirements: List<PendingPlan> }
 fn test_again(fleet: Fleet, at: Size, on: Day, today: Day) -> PendingPlan {
   require today <= on
   claim result.is_about(fleet, at, on)
+  claim planning.is_first_allowed(fleet, at, today, result.earliest_allowed.day_number())
 
   // It's the verdict that a new plan for that day would get.
   claim if planning.judge(fleet, at, on) returns verdict { result.is_safe == verdict.is_allowed }
