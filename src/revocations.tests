@@ -37,6 +37,20 @@ test "a batch that has another way is reported for the day that it runs out" {
   })
 }
 
+test "a credential's own pending plan hides no batch from its revocation's report" {
+  with_cameras(() => {
+    _ = post_credential("spare", expiry: "2030-01-01")
+    _ = put_firmware("1.0", "2018-01-01", ["old", "spare"])
+    _ = post_upgrade("1.0", "2.0", "spare")
+    expect retire("old", "2029-01-01").status() == 200
+
+    // The plan could still be moved to save the batch, until the revocation rules that out.
+    _ = put_batch("first", "1.0", 4_000, "2033-12-31")
+    expect scenes.revoke("old").json_at("cut_off_later.batches")
+      == `[{"batch":"first","units":4000,"on":"2030-01-01","under_support":true}]`
+  })
+}
+
 test "a credential can be revoked whether it's expired, not yet valid, retired or due to be" {
   with_cameras(() => {
     _ = post_credential("expired", expiry: "2020-01-01")
