@@ -327,14 +327,16 @@ fn World.retire(edit self, key: Int, on: Int, today: Int) {
   if is_allowed { self = after }
 }
 
+// A plan that hasn't taken effect could have been canceled, so the days after it are lost too.
 fn World.revoke(edit self, key: Int, today: Int) {
+  before = @ending(key, @without_plans(today).keys[key].ends)
+  after = @ending(key, min(today, @keys[key].ends))
   reply = scenes.revoke("k{key}")
   expect reply.status() == 201
-  after = @ending(key, min(today, @keys[key].ends))
   expect reply.json_at("cut_off")
-    == @tally(today, today + 1, (lot, day) => @is_stranded_in(after, lot, day))
+    == @tally(today, today + 1, (lot, day) => before.is_stranded_in(after, lot, day))
   expect reply.json_at("cut_off_later") == @tally(today, days, (lot, day) => {
-    @is_stranded_in(after, lot, day) and not @is_stranded_in(after, lot, today)
+    before.is_stranded_in(after, lot, day) and not before.is_stranded_in(after, lot, today)
   })
 
   self = after

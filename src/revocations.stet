@@ -57,6 +57,18 @@ fn revoke(edit fleet: Fleet, at: Size, today: Day) -> List<Loss> {
   ending.impact(fleet.batches, today).stranded
 }
 
+// The records as they'd be if this credential's plan were canceled, where it still can be. This is
+// only for claims, but a spec function can't edit a table.
+fn without_plan(state: State, name: Str, today: Day) -> State {
+  var canceled = copy state
+  if state.credentials.get(name) is some(credential)
+      and credential.pending_plan(today) is not none {
+    canceled.credentials.put(name, records.Credential { ..credential, retired_on: none })
+  }
+
+  canceled
+}
+
 // A device that shipped with this firmware had a path on that day, and now has none.
 spec fn is_cut_off(before: State, after: State, day: Day, shipped: Text) -> Bool {
   on_record.has_path(before, day, shipped) and not on_record.has_path(after, day, shipped)
@@ -66,6 +78,10 @@ spec fn is_cut_off(before: State, after: State, day: Day, shipped: Text) -> Bool
 fn save_revocation(edit state: State, name: Str, now: Moment, by: Str) -> Revocation {
   spec today = day_of(now)
   spec was = (old state).credentials.row(name)
+
+  // The harm: a batch is left out because of a plan, which the revocation makes it too late to
+  // move.
+  spec unplanned = without_plan(old state, name, today)
 
   // Whatever it cuts off, only an unknown name is refused.
   claim succeeds == (was is not none)
@@ -84,9 +100,9 @@ fn save_revocation(edit state: State, name: Str, now: Moment, by: Str) -> Revoca
         and row.units == batch.units
         and row.under_support == (day <= batch.supported_through)
         and today <= day
-        and is_cut_off(old state, state, day, batch.firmware)
+        and is_cut_off(unplanned, state, day, batch.firmware)
         and every earlier: Day {
-          if today <= earlier < day { not is_cut_off(old state, state, earlier, batch.firmware) }
+          if today <= earlier < day { not is_cut_off(unplanned, state, earlier, batch.firmware) }
         }
     }
   }
@@ -95,7 +111,7 @@ fn save_revocation(edit state: State, name: Str, now: Moment, by: Str) -> Revoca
   claim if succeeds {
     every (batch_name, batch) in state.batches.entries() {
       every day: Day {
-        if today <= day and is_cut_off(old state, state, day, batch.firmware) {
+        if today <= day and is_cut_off(unplanned, state, day, batch.firmware) {
           result.lost.any(row => row.batch == batch_name)
         }
       }
@@ -131,7 +147,7 @@ fn save_revocation(edit state: State, name: Str, now: Moment, by: Str) -> Revoca
   prove every i, batch in before.batches {
     every day: Day {
       (ending.effect_on(day, batch.version) is :stranded)
-        == is_cut_off(old state, state, day, stored[i].1.firmware)
+        == is_cut_off(unplanned, state, day, stored[i].1.firmware)
     }
   }
 
