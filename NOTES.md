@@ -46,8 +46,9 @@
 - A retirement can't be dated in the past. One dated today takes effect at once, and is final.
 - A retirement that only strands batches which are out of support is allowed, and still counts them.
 - Support dates can be corrected in either direction.
-- A revocation covers the whole of its day. It leaves out a batch on days when it had no path anyway.
-  Sending it again gets 200 and the first report.
+- A revocation covers the whole of its day. It leaves out a batch on days when it had no path anyway,
+  even with the credential's own pending plan canceled. Sending it again gets 200 and the first
+  report.
 - Where endpoints stand in for each other, the advice first closes those whose credentials have a
   planned retirement, and then the oldest. It ignores the dates of pending plans, so a
   `needed_through` on or after `retired_on` means that the plan should be moved.

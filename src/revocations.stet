@@ -9,7 +9,8 @@ import ./endings { Ending, Loss }
 import ./fleet { Fleet }
 import ./on_record
 import ./paths { is_valid }
-import ./records { Day, Name, Revocation, day_of }
+import ./planning
+import ./records { Credential, Day, Name, Revocation, day_of }
 import ./reports { Tally }
 import ./state { State, database }
 
@@ -22,9 +23,20 @@ pub fn add_routes(edit router: http.Router<Text>) {
   router.read("GET /credentials/:name/revocation", show)
 }
 
-// Ends the credential today, and returns the batches that lose a path by it, today or later.
+// The credentials, with this one's plan canceled if it's still pending.
+spec fn lifting_plan(credentials: [Credential], at: Size, today: Day) -> [Credential] {
+  if credentials.get(at)?.pending_plan(today) is none {
+    credentials
+  } else {
+    planning.retiring(credentials, at, none)
+  }
+}
+
+// Ends the credential today, and returns the batches that lose a path by it, today or later. Its
+// pending plan could have been canceled until now, so the days after that plan count too.
 fn revoke(edit fleet: Fleet, at: Size, today: Day) -> List<Loss> {
-  claim fleet.credentials == (old fleet.credentials).with_item_at(at, records.Credential {
+  spec unplanned = lifting_plan(old fleet.credentials, at, today)
+  claim fleet.credentials == (old fleet.credentials).with_item_at(at, Credential {
     ..(old fleet.credentials)[at],
     revoked_on: today,
   })
@@ -36,7 +48,7 @@ fn revoke(edit fleet: Fleet, at: Size, today: Day) -> List<Loss> {
   claim Ending {
     catalog: old fleet.catalog,
     credential: at,
-    before: old fleet.credentials,
+    before: unplanned,
     after: fleet.credentials,
   }.lists_exactly(result, old fleet.batches, :stranded, today)
 
@@ -51,7 +63,13 @@ fn revoke(edit fleet: Fleet, at: Size, today: Day) -> List<Loss> {
 
   claim terminates
 
-  before = copy fleet.credentials
+  before = if fleet.credentials[at].pending_plan(today) is none {
+    copy fleet.credentials
+  } else {
+    planning.with_retirement(fleet.credentials, at, none)
+  }
+
+  proof paths.paths_need_only_validity(fleet.catalog, fleet.credentials, before)
   fleet.credentials[at].revoked_on = today
   ending = Ending { catalog: fleet.catalog, credential: at, before, after: fleet.credentials }
   ending.impact(fleet.batches, today).stranded
@@ -63,7 +81,7 @@ fn without_plan(state: State, name: Str, today: Day) -> State {
   var canceled = copy state
   if state.credentials.get(name) is some(credential)
       and credential.pending_plan(today) is not none {
-    canceled.credentials.put(name, records.Credential { ..credential, retired_on: none })
+    canceled.credentials.put(name, Credential { ..credential, retired_on: none })
   }
 
   canceled
@@ -86,7 +104,7 @@ fn save_revocation(edit state: State, name: Str, now: Moment, by: Str) -> Revoca
   // Whatever it cuts off, only an unknown name is refused.
   claim succeeds == (was is not none)
   claim if succeeds and was is some(credential) {
-    state.credentials.row(name) == records.Credential { ..credential, revoked_on: today }
+    state.credentials.row(name) == Credential { ..credential, revoked_on: today }
       and state.credentials.differs_only_at(old state.credentials, name)
       and state.revocations.row(name) == result
       and result.at == now
@@ -125,8 +143,9 @@ fn save_revocation(edit state: State, name: Str, now: Moment, by: Str) -> Revoca
   }
 
   var loaded = fleet.load(state)
-  spec before = loaded
   at = loaded.credential_names.find(name)
+  spec before = Fleet { ..loaded, credentials: lifting_plan(loaded.credentials, at, today) }
+  prove before.mirrors(unplanned)
   losses = revoke(edit loaded, at, day_of(now))
   revocation = Revocation { at: now, by, lost: reports.describe(losses) }
   state.credentials.put(name, loaded.credentials[at])
@@ -134,7 +153,7 @@ fn save_revocation(edit state: State, name: Str, now: Moment, by: Str) -> Revoca
 
   // The rest carries what `revoke` claims of the fleet over to the rows.
   prove loaded.mirrors(state)
-  proof on_record.paths_agree(before, old state)
+  proof on_record.paths_agree(before, unplanned)
   proof on_record.paths_agree(loaded, state)
   spec ending = Ending {
     catalog: before.catalog,
