@@ -3,39 +3,10 @@
 // outlast a kill.
 import exec
 import json
-import settings
 import tasks
 import time
 import web
-
-const token = "a-token-for-this-script"
-
-fn start() -> exec.Child {
-  program = settings.program("PROGRAM") else panic("PROGRAM isn't set")
-  options = exec.Start {
-    output: :pipe,
-    overrides: exec.any_environment(),
-    env: [exec.Variable { name: "TOKENS", value: "ann:{token}" }],
-  }
-
-  :started(server) = exec.start(program, options) else panic("the server didn't start")
-  if Exec.stream(server, :output)?.next() is none { panic("the server didn't start") }
-  server
-}
-
-fn check(is_true: Bool, what: Literal) {
-  if not is_true { panic(what) }
-}
-
-fn date(today: time.Date, days_ahead: Int) -> Text {
-  (today.plus_days(days_ahead) else panic("the clock is far off")).text()
-}
-
-fn put(api: web.Client, path: Url, body: Str) {
-  _ = api.request(path, web.Request { method: "PUT", body: :bytes("application/json", body) })
-}
-
-fn get(api: web.Client, path: Url) -> json.Doc { json.parse(api.get(path).body) }
+import ./support/built { check, client, date, get, put, start }
 
 // Only c0 is valid before day 1,100. The versions form one chain, and come out a day apart.
 fn fill(api: web.Client, today: time.Date) {
@@ -75,8 +46,7 @@ fn fill(api: web.Client, today: time.Date) {
 }
 
 fn main() {
-  url = settings.url("URL") else panic("URL isn't set")
-  api = web.Client { site: web.site(url), auth: web.bearer_from_secret(token, url), timeout: 150s }
+  api = client()
   today = time.date(Clock.now())
   var server = start()
   fill(api, today)
