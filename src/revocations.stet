@@ -15,9 +15,10 @@ import ./reports { Tally }
 import ./state { State, database }
 
 pub fn add_routes(edit router: http.Router<Text>) {
-  // The largest fleet takes a fraction of a second. A slow machine mustn't stop it either.
+  // The largest fleet takes under a second, but a slow machine mustn't stop it. It also waits for
+  // as long as the changes ahead of it take, even if its caller gives up.
   router.with(
-    http.Options { cpu: 30s },
+    http.Options { cpu: 30s, time_limit: forever, slow: :finish },
     group => group.write("POST /credentials/:name/revocation", create),
   )
   router.read("GET /credentials/:name/revocation", show)

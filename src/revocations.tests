@@ -118,3 +118,21 @@ test "if the disk takes no writes at all, a revocation says so, and goes through
     expect scenes.revoke("old").int_at("cut_off.units") == 4_000
   })
 }
+
+test "a revocation goes through while an import on a slow disk has the server turning others away" {
+  set_time_limit(2m)
+  with_cameras(() => {
+    (ann, lots) = (engineer().with_timeout(30m), 1_000)
+    batch = `{"firmware":"3.0","units":1,"supported_through":"2030-01-01"}`
+    scenarios.set_disk_fault(:slow(45s))
+    replies = tasks.map_index(lots + 1, i => {
+      if i < lots { return ann.put("/batches/lot-{i}", batch) }
+      _ = tasks.sleep(1s)
+      ann.post("/credentials/old/revocation", "")
+    })
+
+    scenarios.set_disk_fault(:ok)
+    expect replies[..lots].any(reply => reply.status() == 503)
+    expect replies[lots].status() == 201 and replies[lots].int_at("cut_off.units") == 4_000
+  })
+}
