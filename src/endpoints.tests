@@ -76,3 +76,11 @@ test "a stand-in stays open for a credential that's advised to go, even if its e
     expect advice()[2..] == ["old 2035-12-31", "spare null"]
   })
 }
+
+test "a host that's needed isn't advised to close under another spelling" {
+  with_cameras(() => {
+    expired = `{"name":"older","endpoint":"https://old.example.com/","valid_from":"2005-01-01","expires_on":"2015-01-01"}`
+    expect engineer().post("/credentials", expired).status() == 201
+    expect advice() == ["mid 2030-12-31", "new 2035-12-31", "old 2028-12-31"]
+  })
+}
