@@ -17,7 +17,15 @@ const lot_ids = 5
 const no_end = 99
 
 // `ends` is the day that it's retired or revoked.
-data Key { endpoint: Int, from: Int, expires: Int, ends: Int = no_end, is_revoked: Bool = false }
+data Key {
+  endpoint: Int,
+  spelling: Text,
+  from: Int,
+  expires: Int,
+  ends: Int = no_end,
+  is_revoked: Bool = false,
+}
+
 data Release { product: Int, on: Int, is_bridge: Bool, trusts: List<Int> }
 data Link { from: Int, to: Int, key: Int }
 data Lot { release: Int, units: Int, through: Int }
@@ -146,8 +154,23 @@ fn first_ids(edit rng: random.Rng, count: Int) -> List<Int> {
   numbers(0, count).filter(id => id != unused)
 }
 
+// One of the ways to write a host, *, that all lead to the same place.
+fn random_spelling(edit rng: random.Rng) -> Text {
+  var spelling = ""
+  for part in ["https://", "*", ".", ":443", "/"] {
+    if part == "*" or rng.below(3) == 0 { spelling.add(part) }
+  }
+
+  spelling
+}
+
 fn random_key(edit rng: random.Rng) -> Key {
-  Key { endpoint: rng.below(key_ids), from: rng.below(8) - 5, expires: days - rng.below(10) }
+  Key {
+    endpoint: rng.below(key_ids),
+    spelling: random_spelling(edit rng),
+    from: rng.below(8) - 5,
+    expires: days - rng.below(10),
+  }
 }
 
 fn World.random_release(self, edit rng: random.Rng, on: Int) -> Release {
@@ -173,7 +196,8 @@ fn World.random_lot(self, edit rng: random.Rng, id: Int) -> Lot {
 // Each of these sends a request, checks its status, and makes the same change to the model.
 
 fn World.add_key(edit self, id: Int, key: Key) {
-  status = post_credential("k{id}", date(key.from), date(key.expires), "e{key.endpoint}").status()
+  (from, expiry) = (date(key.from), date(key.expires))
+  status = post_credential("k{id}", from, expiry, "e{key.endpoint}", key.spelling).status()
   expect status == if @keys.has(id) { 409 } else { 201 }
   if status == 201 { @keys[id] = key }
 }

@@ -13,16 +13,18 @@ pub fn engineer(name: Str = "ann") -> TestClient {
   as_user(name).with_header("authorization", "Bearer {name}-token-0123456789")
 }
 
-// Unless a host is given, its endpoint is named after it, as in old.example.com.
+// Unless a host is given, its endpoint is named after it, as in old.example.com. That takes the
+// place of the * in `spelling`.
 pub fn post_credential(
   name: Str,
   from: Str = "2015-01-01",
   expiry: Str = "2045-01-01",
   host: Str? = none,
+  spelling: Str = "*",
 ) -> Reply {
   body = json.object()
     .put("name", name)
-    .put("endpoint", "{host else name}.example.com")
+    .put("endpoint", spelling.replace("*", "{host else name}.example.com"))
     .put("valid_from", from)
     .put("expires_on", expiry)
 
