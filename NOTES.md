@@ -38,6 +38,8 @@
   more gets 409. A batch has 1 to 1,000,000,000 units.
 - A name has 1 to 64 letters, digits or `.-_+`, and starts with a letter or a digit. Firmware names
   are unique across products. An endpoint is written in lower case.
+- The advice takes endpoints as one if they only differ by `https://`, a final dot on the host, the
+  usual port or extra slashes, and lists them without those. Other replies show them as written.
 - A credential's endpoint and dates can't be edited. One that's retired or revoked can't be removed.
 - A product has at most one release on a day, bridges aside.
 - An upgrade may go to an older version. One under a credential that the installed firmware doesn't

@@ -96,7 +96,8 @@ and cuts the power. These are only tested:
 - That valid records are accepted, and that a plan can be canceled until it takes effect.
 - That the advice keeps nothing open for longer than its credentials are needed, and that no
   credential could go sooner given the others' dates. A whole endpoint sometimes could (NOTES.md,
-  question 6). The tests also cover which credentials are listed under each endpoint.
+  question 6).
+- Which spellings are the same endpoint, and which credentials are listed under each.
 - `under_support` and `supported_units` in `GET /stranded`, and `under_support` beside a path.
 - That a revocation always goes through: at every quota, beside other requests, and across crashes.
   It does need room to work. With no memory or disk left it gets 503 or 507, saves nothing, and has

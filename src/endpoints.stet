@@ -47,9 +47,9 @@ spec fn Endpoints.is_open(self, endpoint: Str, today: Day, day: Day) -> Bool {
   }
 }
 
-// On that day, a closed endpoint presents none of its credentials.
+// On that day, a closed endpoint presents none of its credentials, however they spell it.
 spec fn Endpoints.followed(self, credentials: [Credential], today: Day, day: Day) -> [Credential] {
-  credentials.map(it => if @is_open(it.endpoint, today, day) {
+  credentials.map(it => if @is_open(it.address(), today, day) {
     it
   } else {
     Credential { ..it, retired_on: day }
@@ -78,7 +78,7 @@ fn endpoint_view(fleet: Fleet, needs: [Need?], endpoint: Str) -> EndpointView {
   require needs.size == fleet.credentials.size
   claim result.endpoint == endpoint
   claim every at, credential in fleet.credentials {
-    if credential.endpoint == endpoint and needs[at] is some(need) {
+    if credential.address() == endpoint and needs[at] is some(need) {
       result.keep_open_through is some(last) and need.through <= last.day_number()
     }
   }
@@ -86,12 +86,12 @@ fn endpoint_view(fleet: Fleet, needs: [Need?], endpoint: Str) -> EndpointView {
   var credentials = List<CredentialNeed>(), last_needed: Day? = none
   for at, credential in fleet.credentials {
     invariant every i in 0..at {
-      if fleet.credentials[i].endpoint == endpoint and needs[i] is some(need) {
+      if fleet.credentials[i].address() == endpoint and needs[i] is some(need) {
         last_needed is some(last) and need.through <= last
       }
     }
 
-    if credential.endpoint != endpoint { continue }
+    if credential.address() != endpoint { continue }
     if needs[at] is some(need) {
       last_needed = max(last_needed else need.through, need.through)
     }
@@ -109,7 +109,7 @@ fn endpoint_view(fleet: Fleet, needs: [Need?], endpoint: Str) -> EndpointView {
 
 fn advise(fleet: Fleet, today: Day) -> Endpoints {
   claim every credential in fleet.credentials {
-    result.endpoints.any(view => view.endpoint == credential.endpoint)
+    result.endpoints.any(view => view.endpoint == credential.address())
   }
 
   // The harm: closing the endpoints strands a supported batch, whether the pending plans are
@@ -119,15 +119,15 @@ fn advise(fleet: Fleet, today: Day) -> Endpoints {
 
   closings = schedule.earliest_closings(fleet, today)
   var names = List<Text>()
-  for credential in fleet.credentials { names.push_unique(credential.endpoint) }
+  for credential in fleet.credentials { names.push_unique(credential.address()) }
   names.sort()
-  prove every credential in fleet.credentials { names.has(credential.endpoint) }
+  prove every credential in fleet.credentials { names.has(credential.address()) }
   advice = Endpoints { endpoints: names.map(name => endpoint_view(fleet, closings.needs, name)) }
 
   spec lifted = unplanned(fleet.credentials, today)
   prove every day: Day {
     every at, credential in closings.credentials {
-      if is_valid(credential, day) { advice.is_open(fleet.credentials[at].endpoint, today, day) }
+      if is_valid(credential, day) { advice.is_open(fleet.credentials[at].address(), today, day) }
     }
   }
 

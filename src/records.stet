@@ -1,6 +1,7 @@
 // What compliance engineers record.
 import json { Json }
 import time
+import ./addresses
 
 const name_bytes = ascii_set_where(c => c.is_letter() or c.is_digit() or c is '.' | '-' | '_' | '+')
 const endpoint_bytes = ascii_set("abcdefghijklmnopqrstuvwxyz0123456789.-_:/")
@@ -16,7 +17,7 @@ pub type Name = Text
   where it.size <= 64 and is_word(it, name_bytes),
     "must be 1 to 64 letters, digits or .-_+ and start with a letter or a digit"
 
-// Capitals are refused, so that one host isn't taken for two.
+// One place has several spellings, so compare endpoints by `Credential.address`.
 pub type Endpoint = Text
   where it.size <= 255 and is_word(it, endpoint_bytes),
     "must be a host name in lower case, which may have a port and a path"
@@ -38,6 +39,9 @@ pub data Credential {
   retired_on: Day? = none,  // The same, by an engineer's plan.
   revoked_on: Day? = none,  // The same, in an emergency.
 } where valid_from < expires_on
+
+// Its endpoint, spelled as for every other credential that's presented there.
+pub fn Credential.address(self) -> Text { addresses.plain(@endpoint) }
 
 // The first day on which it can no longer be used, for whatever reason.
 pub fn Credential.ends_on(self) -> Day {
