@@ -6,10 +6,16 @@
 2. **May a credential be retired while a supported batch has no path anyway?** Only if that batch
    can't use the credential. Otherwise it's refused, and the batch is listed as `at_risk`. Read to
    the letter, the spec would allow it, but then a gap in the records, such as a release whose
-   upgrades aren't entered yet, would let any retirement through.
+   upgrades aren't entered yet, would let any retirement through. A gap early in a chain still
+   does: if a batch's first upgrade is missing, the credentials for its later steps can be retired
+   today, for good, and their endpoints are advised to close. The alternative is to hold every
+   credential that its product's firmware trusts.
 3. **What if a later record or revocation makes an accepted retirement unsafe?** Facts are never
    refused for being bad news, and the plan isn't canceled by itself. `GET /retirements` tests every
-   pending plan again, so look at it after such a change.
+   pending plan again, so look at it after such a change. If nobody does, the plan takes effect and
+   is final, and its endpoint is then advised to close. The alternative is to suspend it. While it
+   stands, deal with it first: another plan for a later step of the same chain is accepted and shows
+   as safe, and the advice may close the stand-in that its batches would fall back on.
 4. **What is current firmware?** Taken as the latest release of the same product on that day,
    leaving out versions that are marked as bridges.
 5. **How long does a chain of updates take?** Taken as one day, starting from the firmware that the
@@ -17,7 +23,19 @@
 6. **Should the advice close as many endpoints as it can, or retire the oldest credentials?** Taken
    as the second, which only differs if an endpoint has several credentials. A stand-in's endpoint
    may then be kept open so that an older credential can go, though that one's endpoint stays open
-   for another. To close the stand-in instead, plan its retirement.
+   for another. To close the stand-in instead, plan its retirement. If the old endpoint has to stay
+   and current firmware trusts it too, it's the newest that's advised to close.
+7. **Should a revocation also report batches that have no path anyway?** Taken as no, since it
+   doesn't cut them off. But if a release's upgrades aren't entered yet, as may well be in an
+   emergency, the report is empty for good, though those batches then never get a path. Another
+   credential's pending plan hides the days after it in the same way. The alternative is an `at_risk`
+   list, as `GET /credentials/:name/impact` gives before the revocation, and not after it.
+8. **Is a path on a host part of that host's endpoint?** Taken as no, and nor is another port. So
+   `a.example` can be advised to close while `a.example/fw` has to stay open. The alternative is to
+   advise by host alone.
+9. **Is 100 credentials enough for the service's whole life?** Retired and revoked ones count and
+   can't be removed, so at the quota a revoked credential's replacement can't be recorded. A higher
+   quota makes the reports slower.
 
 ## Rules that must always hold
 1. Every step of a path uses a credential that's valid that day and that the installed firmware
@@ -51,6 +69,8 @@
 - A revocation covers the whole of its day. It leaves out a batch on days when it had no path anyway,
   even with the credential's own pending plan canceled. Sending it again gets 200 and the first
   report.
+- A revocation ignores any date that's sent with it. An unknown query parameter is ignored too, so
+  `GET /stranded?date=…` answers for today.
 - A revocation waits its turn behind other changes, with no time limit, even if its caller hangs up.
 - Where endpoints stand in for each other, the advice first closes those whose credentials have a
   planned retirement, and then the oldest. It ignores the dates of pending plans, so a

@@ -65,7 +65,8 @@ rows and just those paths.
 - **Pending plans.** `GET /retirements` lists them all, and `is_safe` is the verdict that a new plan
   for that day would get. If they're all safe, then together they take no path from a supported batch.
 - **Reports.** A retirement's or a revocation's list has every batch that loses a path by it and no
-  other, each once, with the first day that it does. The totals are the sums of those rows.
+  other, each once, with the first day that it does. That's compared with having no pending plan for
+  that credential. The totals are the sums of those rows.
 - **Revocations.** Nothing that one cuts off can get it refused. The credential isn't valid from that
   day on.
 - **Closing endpoints.** Closing them all, each after its `keep_open_through`, takes no path from a
@@ -85,7 +86,13 @@ checked before each change is saved.
 ### Where the proofs stop
 - They take the store's word for what its tables do, and assume that only this program wrote its files.
 - They're about calls that return, and don't rule out a panic, or running out of memory or time.
-- They say nothing of following the advice while a plan that shows as unsafe still stands.
+- They go by the machine's clock. If it's set back to before the day of a retirement or a
+  revocation, the credential is valid again until that day, and the retirement can be canceled.
+- They only protect paths that the records show. A batch that has none, as when an upgrade isn't
+  entered yet, is left out of a revocation's report, and only holds back the retirement of a
+  credential that it can still reach (NOTES.md, questions 2 and 7).
+- A plan that becomes unsafe still takes effect. While it stands, following the advice can strand a
+  batch, and another plan can show as safe only because of it (question 3).
 
 ## What's only tested, or checked as it runs
 The tests compare the server with a plain model that tries every day, in small random fleets whose
@@ -99,9 +106,9 @@ and cuts the power. These are only tested:
   question 6).
 - Which spellings are the same endpoint, and which credentials are listed under each.
 - `under_support` and `supported_units` in `GET /stranded`, and `under_support` beside a path.
-- That a revocation always goes through: at every quota, beside other requests, and across crashes.
-  It does need room to work. With no memory or disk left it gets 503 or 507, saves nothing, and has
-  to be sent again.
+- That a revocation always goes through: at every quota, behind a queue of other changes, and across
+  crashes. It does need room to work. With no memory or disk left it gets 503 or 507, saves nothing,
+  and has to be sent again.
 - That a wrong token is refused, and that acknowledged changes survive a crash.
 
 These are checked before each change is saved, and aren't proved of every route: the quotas, one

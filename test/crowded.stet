@@ -1,6 +1,5 @@
 // Queues more plans than the built server can judge in the 30 seconds that a request usually gets,
-// and then revokes credentials behind them. A scene can't show this, since work takes no time
-// there.
+// and then revokes credentials behind them. A scene can't show this, as its work takes no time.
 import exec
 import json
 import tasks
