@@ -115,6 +115,8 @@ proof fn path_is_in_fleet(
   steps = chain.steps.map(key => step_of(fleet, key))
 
   chains_agree(fleet, state, day, start, shipped, steps, chain.steps)
+
+  // The same chain, by position, is the path that the fleet has.
   paths.chain_is_path(fleet.search(day), start, Chain { steps })
 }
 
