@@ -1,8 +1,6 @@
 # Notes
 
 ## Open questions about the spec
-1. **Is a device that already runs current firmware safe, whatever it trusts?** Taken as no. A path
-   has to end at current firmware that trusts a credential which is valid that day.
 2. **May a credential be retired while a supported batch has no path anyway?** Only if that batch
    can't use the credential. Otherwise it's refused, and the batch is listed as `at_risk`. Read to
    the letter, the spec would allow it, but then a gap in the records, such as a release whose
@@ -16,15 +14,6 @@
    is final, and its endpoint is then advised to close. The alternative is to suspend it. While it
    stands, deal with it first: another plan for a later step of the same chain is accepted and shows
    as safe, and the advice may close the stand-in that its batches would fall back on.
-4. **What is current firmware?** Taken as the latest release of the same product on that day,
-   leaving out versions that are marked as bridges.
-5. **How long does a chain of updates take?** Taken as one day, starting from the firmware that the
-   batch shipped with. A unit that updates halfway and goes back in its box isn't tracked.
-6. **Should the advice close as many endpoints as it can, or retire the oldest credentials?** Taken
-   as the second, which only differs if an endpoint has several credentials. A stand-in's endpoint
-   may then be kept open so that an older credential can go, though that one's endpoint stays open
-   for another. To close the stand-in instead, plan its retirement. If the old endpoint has to stay
-   and current firmware trusts it too, it's the newest that's advised to close.
 7. **Should a revocation also report batches that have no path anyway?** Taken as no, since it
    doesn't cut them off. But if a release's upgrades aren't entered yet, as may well be in an
    emergency, the report is empty for good, though those batches then never get a path. Another
@@ -33,9 +22,6 @@
 8. **Is a path on a host part of that host's endpoint?** Taken as no, and nor is another port. So
    `a.example` can be advised to close while `a.example/fw` has to stay open. The alternative is to
    advise by host alone.
-9. **Is 100 credentials enough for the service's whole life?** Retired and revoked ones count and
-   can't be removed, so at the quota a revoked credential's replacement can't be recorded. A higher
-   quota makes the reports slower.
 
 ## Rules that must always hold
 1. Every step of a path uses a credential that's valid that day and that the installed firmware
@@ -52,6 +38,11 @@
 9. A pending plan shows as safe just if a new plan for that day would be accepted.
 
 ## Other rules
+- Current firmware is the latest release of the same product on that day, leaving out bridges.
+- A path has to end at current firmware that trusts a credential which is valid that day, even for a
+  device that already runs it.
+- A chain of updates takes one day, and starts from the firmware that the batch shipped with. A unit
+  that updates halfway and goes back in its box isn't tracked.
 - The quotas are 100 credentials, 1,000 firmware versions, 5,000 upgrades and 20,000 batches. One
   more gets 409. A batch has 1 to 1,000,000,000 units.
 - A name has 1 to 64 letters, digits or `.-_+`, and starts with a letter or a digit. Firmware names
@@ -75,3 +66,7 @@
 - Where endpoints stand in for each other, the advice first closes those whose credentials have a
   planned retirement, and then the oldest. It ignores the dates of pending plans, so a
   `needed_through` on or after `retired_on` means that the plan should be moved.
+- The advice retires the oldest credentials, and doesn't try to close the most endpoints. So a
+  stand-in's endpoint may be kept open so that an older credential can go, though that one's endpoint
+  stays open for another. To close the stand-in instead, plan its retirement. If the old endpoint has
+  to stay and current firmware trusts it too, it's the newest that's advised to close.

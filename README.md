@@ -14,6 +14,9 @@ them. They all share one maker's records.
 It listens on 127.0.0.1:8080 and saves in data/. HOST, PORT and DATA change those, and HOSTS lists
 the names that it answers to. Allow it 1 GB of memory if you expect to fill its quotas.
 
+The quota of 100 credentials is for the service's whole life. Retired and revoked ones count and
+can't be removed, so at the quota a revoked credential's replacement can't be recorded.
+
     api() { curl -s -X "$1" "127.0.0.1:8080$2" -H 'Authorization: Bearer [REDACTED]' ${3:+--json "$3"}; echo; }
     api POST /credentials '{"name":"root-2015","endpoint":"old.example.com","valid_from":"2015-01-01","expires_on":"2045-01-01"}'
     api POST /credentials '{"name":"root-2024","endpoint":"new.example.com","valid_from":"2024-01-01","expires_on":"2054-01-01"}'
@@ -102,8 +105,8 @@ and cuts the power. These are only tested:
   record as it was sent, and sending the answer as JSON with the right status.
 - That valid records are accepted, and that a plan can be canceled until it takes effect.
 - That the advice keeps nothing open for longer than its credentials are needed, and that no
-  credential could go sooner given the others' dates. A whole endpoint sometimes could (NOTES.md,
-  question 6).
+  credential could go sooner given the others' dates. A whole endpoint sometimes could, as
+  NOTES.md says.
 - Which spellings are the same endpoint, and which credentials are listed under each.
 - `under_support` and `supported_units` in `GET /stranded`, and `under_support` beside a path.
 - That a revocation always goes through: at every quota, behind a queue of other changes, and across
