@@ -27,7 +27,13 @@ pub type Day = time.DayNumber
 
 pub const last_day: Day = 2_932_896  // 9999-12-31
 
-pub fn day_of(moment: Moment) -> Day { time.date(moment).day_number() }
+pub fn day_of(moment: Moment) -> Day {
+  // A day runs from midnight to midnight in UTC.
+  spec since_1970 = moment.micros().floor_div(24 * 60 * 60 * 1_000_000)
+  claim if 0 <= since_1970 <= last_day { result == since_1970 }
+
+  time.date(moment).day_number()
+}
 
 pub fn date_of(day: Day) -> time.Date { time.Date.from_day_number(day) }
 

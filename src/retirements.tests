@@ -1,6 +1,9 @@
 import tasks
 import server/scenarios { day, wait }
-import ./scenes { engineer, post_credential, post_upgrade, put_firmware, retire, with_cameras }
+import ./scenes {
+  engineer, only_lot_7, post_credential, post_upgrade, put_firmware, retire, support_lot_7,
+  wait_until, with_cameras, with_lot_7,
+}
 
 with scenarios
 
@@ -54,6 +57,25 @@ test "a plan can be moved or canceled until it takes effect" {
     for path in ["/credentials/spare/retirement", "/credentials/spare"] {
       expect engineer().delete(path).text_at("error") == "already_withdrawn"
     }
+  })
+}
+
+test "a day lasts through its last minute in UTC" {
+  with_lot_7(() => {
+    support_lot_7("2029-12-31")
+    expect retire("old", "2030-01-01").status() == 200
+    wait_until("2029-12-31T23:59:30Z")
+    expect engineer().delete("/credentials/old/retirement").status() == 204
+    expect scenes.revoke("mid").json_at("cut_off") == only_lot_7("2029-12-31")
+  })
+}
+
+test "a plan is final from the first minute of its day in UTC" {
+  with_lot_7(() => {
+    support_lot_7("2029-12-31")
+    expect retire("old", "2030-01-01").status() == 200
+    wait_until("2030-01-01T00:00:01Z")
+    expect engineer().delete("/credentials/old/retirement").status() == 409
   })
 }
 

@@ -1,7 +1,8 @@
 // Helpers for the tests that run the real server on a simulated network, disk and clock. Each scene
 // starts on 2027-03-01.
 import json
-import server/scenarios { Reply, TestClient, as_user }
+import time
+import server/scenarios { Reply, TestClient, as_user, wait }
 import ./main
 
 pub fn with_server(scene: fn()) {
@@ -81,6 +82,42 @@ pub fn with_cameras(scene: fn()) {
     expect replies.all(reply => reply.status() == 201)
     scene()
   })
+}
+
+// The same cameras with just one batch, lot-7, whose credentials all outlast its support.
+pub fn with_lot_7(scene: fn()) {
+  with_server(() => {
+    replies = [
+      post_credential("old", expiry: "2054-01-01"),
+      post_credential("mid", expiry: "2054-01-01"),
+      post_credential("new", expiry: "2054-01-01"),
+      put_firmware("1.0", "2018-01-01", ["old"]),
+      put_firmware("2.0", "2020-01-01", ["mid"]),
+      put_firmware("3.0", "2025-01-01", ["new"]),
+      post_upgrade("1.0", "2.0", "old"),
+      post_upgrade("2.0", "3.0", "mid"),
+      put_batch("lot-7", "1.0", 4_000, "2035-12-31"),
+    ]
+
+    expect replies.all(reply => reply.status() == 201)
+    scene()
+  })
+}
+
+pub fn support_lot_7(through: Str) {
+  expect put_batch("lot-7", "1.0", 4_000, through).status() == 200
+}
+
+// A report's list that has just lot-7, which is under support on that date.
+pub fn only_lot_7(on: Str) -> Text {
+  row = "\{\"batch\":\"lot-7\",\"units\":4000,\"on\":\"{on}\",\"under_support\":true}"
+  "\{\"units\":4000,\"supported_units\":4000,\"batches\":[{row}]}"
+}
+
+pub const no_batches = `{"units":0,"supported_units":0,"batches":[]}`
+
+pub fn wait_until(moment: Str) {
+  wait((time.parse(moment) else panic("it's a time")) - Clock.now())
 }
 
 pub fn retire(credential: Str, on: Str) -> Reply {
