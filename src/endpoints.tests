@@ -1,6 +1,7 @@
 import server/scenarios
 import ./scenes {
   engineer, post_credential, post_upgrade, put_batch, put_firmware, retire, with_cameras,
+  with_lot_7,
 }
 
 with scenarios
@@ -82,5 +83,28 @@ test "a host that's needed isn't advised to close under another spelling" {
     expired = `{"name":"older","endpoint":"https://old.example.com/","valid_from":"2005-01-01","expires_on":"2015-01-01"}`
     expect engineer().post("/credentials", expired).status() == 201
     expect advice() == ["mid 2030-12-31", "new 2035-12-31", "old 2028-12-31"]
+  })
+}
+
+test "the paths on a host are one endpoint, and another port is another" {
+  with_lot_7(() => {
+    spellings = [("p1", "*/fw"), ("p2", "https://*/v2/"), ("p3", "*:8443/fw")]
+    for (name, spelling) in spellings {
+      expect post_credential(name, host: "old", spelling: spelling).status() == 201
+    }
+
+    expect advice()
+      == ["mid 2035-12-31", "new 2035-12-31", "old 2035-12-31", "old.example.com:8443 null"]
+
+    (reply, listed) = (engineer().get("/endpoints"), engineer().get("/credentials"))
+    expect reply.int_at("endpoints.2.credentials.size") == 3
+    for i, name in ["old", "p1", "p2"] {
+      expect reply.text_at("endpoints.2.credentials.{i}.name") == name
+    }
+
+    for i, (_, spelling) in spellings {
+      expect listed.text_at("credentials.{3 + i}.endpoint")
+        == spelling.replace("*", "old.example.com")
+    }
   })
 }
