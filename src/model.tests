@@ -157,7 +157,7 @@ fn first_ids(edit rng: random.Rng, count: Int) -> List<Int> {
 // One of the ways to write a host, *, that all lead to the same place.
 fn random_spelling(edit rng: random.Rng) -> Text {
   var spelling = ""
-  for part in ["https://", "*", ".", ":443", "/"] {
+  for part in ["https://", "*", ".", ":443", "/", "/fw", "/v2/", "/a://b"] {
     if part == "*" or rng.below(3) == 0 { spelling.add(part) }
   }
 
