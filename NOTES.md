@@ -19,9 +19,6 @@
    emergency, the report is empty for good, though those batches then never get a path. Another
    credential's pending plan hides the days after it in the same way. The alternative is an `at_risk`
    list, as `GET /credentials/:name/impact` gives before the revocation, and not after it.
-8. **Is a path on a host part of that host's endpoint?** Taken as no, and nor is another port. So
-   `a.example` can be advised to close while `a.example/fw` has to stay open. The alternative is to
-   advise by host alone.
 
 ## Rules that must always hold
 1. Every step of a path uses a credential that's valid that day and that the installed firmware
@@ -48,7 +45,8 @@
 - A name has 1 to 64 letters, digits or `.-_+`, and starts with a letter or a digit. Firmware names
   are unique across products. An endpoint is written in lower case.
 - The advice takes endpoints as one if they only differ by `https://`, a final dot on the host, the
-  usual port or extra slashes, and lists them without those. Other replies show them as written.
+  usual port or a path, and lists them without those. Another port or scheme is another endpoint.
+  Other replies show them as written.
 - A credential's endpoint and dates can't be edited. One that's retired or revoked can't be removed.
 - A product has at most one release on a day, bridges aside.
 - An upgrade may go to an older version. One under a credential that the installed firmware doesn't

@@ -1,19 +1,26 @@
 // An endpoint is stored as it was written, and one place can be written in several ways.
 import url
 
-// Returns the spelling that all of those ways share. A text that isn't an address is its own.
+// Returns the spelling that all of those ways share, which has no path. A text that isn't an
+// address only loses its path.
 pub fn plain(endpoint: Str) -> Text {
-  whole: Text = if endpoint.contains("://") { endpoint } else { "https://{endpoint}" }
-  parts = url.parse(whole) else return endpoint
-  scheme = parts.normalized_scheme() else return endpoint
-  host = parts.normalized_host() else return endpoint
+  place = without_path(endpoint)
+  whole: Text = if place.contains("://") { place } else { "https://{place}" }
+  parts = url.parse(whole) else return place
+  scheme = parts.normalized_scheme() else return place
+  host = parts.normalized_host() else return place
 
   var address: Text = if scheme == "https" { host } else { "{scheme}://{host}" }
   usual_port = if scheme == "https" { 443 } else if scheme == "http" { 80 } else { none }
   if parts.port is some(port) and port != usual_port { address.add(":{port}") }
-  for segment in url.remove_dot_segments(parts.path).split('/') {
-    if not segment.is_empty() { address.add("/{segment}") }
+  address
+}
+
+fn without_path(endpoint: Str) -> Text {
+  (scheme, after_colon) = endpoint.cut(':')
+  if not scheme.has('/') and after_colon?.strip_prefix("//") is some(rest) {
+    return "{scheme}://{rest.cut('/').0}"
   }
 
-  address
+  endpoint.cut('/').0
 }

@@ -46,7 +46,7 @@ pub data Credential {
   revoked_on: Day? = none,  // The same, in an emergency.
 } where valid_from < expires_on
 
-// Its endpoint, spelled as for every other credential that's presented there.
+// Its endpoint's host, spelled as for every other credential that's presented there.
 pub fn Credential.address(self) -> Text { addresses.plain(@endpoint) }
 
 // The first day on which it can no longer be used, for whatever reason.
