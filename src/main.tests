@@ -2,7 +2,9 @@
 import server/access_test { Customer }
 import server/request_search
 import server/scenarios { anonymous }
-import ./scenes { engineer, post_credential, post_upgrade, put_batch, put_firmware, with_server }
+import ./scenes {
+  engineer, post_credential, post_upgrade, put_batch, put_firmware, with_lot_7, with_server,
+}
 
 // Takes a small fleet through each route that writes. All of the engineers share the records.
 fn set_up(name: Str) -> Customer {
@@ -25,4 +27,22 @@ test "only an engineer gets to the records" with scenarios {
 
 test "no sequence of requests breaks a rule" (seed: request_search.Seed) with scenarios {
   request_search.run(with_server, seed, set_up)
+}
+
+fn refused_field(reply: scenarios.Reply) -> Text {
+  expect reply.status() == 400
+  reply.text_at("field")
+}
+
+test "a mistyped question is refused, and saves nothing" with scenarios {
+  with_lot_7(() => {
+    ann = engineer()
+    expect refused_field(ann.get("/stranded?date=2060-01-01")) == "date"
+    expect refused_field(ann.get("/stranded?on=")) == "on"
+    expect refused_field(ann.get("/endpoints?on=2040-01-01")) == "on"
+
+    reply = ann.put("/credentials/old/retirement?dry_run=true", `{"on":"2036-01-01"}`)
+    expect refused_field(reply) == "dry_run"
+    expect ann.get("/retirements").json_at("retirements") == "[]"
+  })
 }

@@ -1,7 +1,8 @@
 import tasks
 import server/scenarios { day, power_loss, start, wait }
 import ./scenes {
-  engineer, post_credential, post_upgrade, put_batch, put_firmware, retire, with_cameras,
+  engineer, no_batches, only_lot_7, post_credential, post_upgrade, put_batch, put_firmware, retire,
+  with_cameras, with_lot_7,
 }
 
 with scenarios
@@ -88,6 +89,20 @@ test "a key that was used for another request doesn't stop a revocation" {
     ann = engineer().with_header("idempotency-key", "k")
     expect ann.delete("/batches/third").status() == 204
     expect ann.post("/credentials/old/revocation", "").status() == 201
+  })
+}
+
+test "a revocation goes through today, whatever is sent with it" {
+  with_lot_7(() => {
+    (query, body) = each(
+      ("ticket=7", `{"on":"2030-01-01"}`),
+      ("on=&on=%zz", "not JSON"),
+      ("", "a long log ".repeat(10_000)),
+    )
+
+    reply = engineer().post("/credentials/old/revocation?{query}", body)
+    expect reply.status() == 201 and reply.json_at("cut_off") == only_lot_7("2027-03-01")
+    expect reply.json_at("cut_off_later") == no_batches
   })
 }
 
