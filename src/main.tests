@@ -46,3 +46,31 @@ test "a mistyped question is refused, and saves nothing" with scenarios {
     expect ann.get("/retirements").json_at("retirements") == "[]"
   })
 }
+
+test "every route refuses a query parameter that it doesn't take" with scenarios {
+  dated = ["GET /batches/:name/path", "GET /stranded", "GET /credentials/:name/impact"]
+  exempt = ["GET /healthz", "POST /credentials/:name/revocation"]
+  with_lot_7(() => {
+    rows = scenarios.stored_rows()
+    for (method, pattern) in scenarios.served_routes() {
+      route = "{method} {pattern}"
+      if exempt.any(it => it == route) { continue }
+
+      queries = [("x=1", "x"), ("On=2040-01-01", "On"), ("dry%5Frun", "dry_run"), ("on=", "on")]
+      other = if dated.any(it => it == route) { "x" } else { "on" }
+      for path in scenarios.fill_in_path(pattern, ["old", "lot-7"]) {
+        for (query, field) in queries {
+          expect refused_field(engineer().call(method, "{path}?{query}", "")) == field
+        }
+
+        expect refused_field(engineer().call(method, "{path}?on=2040-01-01&x=", "")) == other
+        expect anonymous().call(method, "{path}?x=1", "").status() == 401
+      }
+    }
+
+    expect scenarios.stored_rows() == rows
+    expect anonymous().get("/healthz?probe=1&on=").status() == 200
+    expect engineer().get("/batches?").status() == 200
+    expect engineer().get("/nowhere?x=1").status() == 404
+  })
+}
