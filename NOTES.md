@@ -58,8 +58,7 @@
 - A revocation covers the whole of its day. It leaves out a batch on days when it had no path anyway,
   even with the credential's own pending plan canceled. Sending it again gets 200 and the first
   report.
-- A revocation ignores any date that's sent with it. An unknown query parameter is ignored too, so
-  `GET /stranded?date=…` answers for today.
+- A revocation ignores any query or body that's sent with it, even one with a date.
 - A revocation waits its turn behind other changes, with no time limit, even if its caller hangs up.
 - Where endpoints stand in for each other, the advice first closes those whose credentials have a
   planned retirement, and then the oldest. It ignores the dates of pending plans, so a

@@ -54,6 +54,8 @@ up to the day before it expires, is retired or is revoked. Support includes `sup
 | `GET /credentials/:name/revocation` | Gives that report again |
 
 Every route but `GET /healthz` needs a token. An error has a code in `error`, and a `message`.
+A query parameter that a route doesn't take, or an empty `on`, gets 400 with its name in `field`, and
+changes nothing. `GET /healthz` and making a revocation are exempt.
 
 ## What's proved
 These hold for any records and any day, of the functions that work out each reply. A path is defined
@@ -103,6 +105,7 @@ credentials may share endpoints. Between plans and revocations it adds, corrects
 and cuts the power. These are only tested:
 - What lies around the proved functions: reading a request, working out today's date, saving a
   record as it was sent, and sending the answer as JSON with the right status.
+- That every route refuses a query parameter that it doesn't take.
 - That valid records are accepted, and that a plan can be canceled until it takes effect.
 - That the advice keeps nothing open for longer than its credentials are needed, and that no
   credential could go sooner given the others' dates. A whole endpoint sometimes could, as

@@ -16,6 +16,7 @@ import ./outlook
 import ./retirements
 import ./revocations
 import ./endpoints
+import ./queries
 import ./state { database }
 
 fn add_routes(edit router: http.Router<Text>) {
@@ -56,6 +57,7 @@ pub fn main() {
         http.coded_errors,
         add_routes,
         store: database.upkeep(),
+        order: queries.KnownOnly {},
       )
     })
   }

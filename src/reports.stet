@@ -8,8 +8,10 @@ import ./records { Day, LostBatch, date_of }
 // A report that tests every credential takes seconds if all of the quotas are used up.
 pub const for_every_credential = http.Options { time_limit: 120s }
 
-// As in ?on=2030-01-01. It's today if it's left out.
-pub data OnDay is http.Query { on: time.Date? }
+// As in ?on=2030-01-01. It's today if it's left out. src/queries.stet lists the routes that take
+// it.
+pub data OnDay { on: time.Date? }
+pub OnDay is http.Query { null_is_none = false }
 
 pub fn OnDay.day(self, today: Day) -> Day { @on?.day_number() else today }
 

@@ -1,6 +1,7 @@
 // Emergency revocations, which always go through.
 import error
 import json { Json }
+import system
 import time
 import server/http { Request, Response, SignedIn }
 import server/rules
@@ -16,9 +17,10 @@ import ./state { State, database }
 
 pub fn add_routes(edit router: http.Router<Text>) {
   // The largest fleet takes under a second, but a slow machine mustn't stop it. It also waits for
-  // as long as the changes ahead of it take, even if its caller gives up.
+  // as long as the changes ahead of it take, even if its caller gives up, and takes a body of
+  // any size, which it ignores.
   router.with(
-    http.Options { cpu: 30s, time_limit: forever, slow: :finish },
+    http.Options { cpu: 30s, time_limit: forever, slow: :finish, max_body: system.no_limit },
     group => group.write("POST /credentials/:name/revocation", create),
   )
   router.read("GET /credentials/:name/revocation", show)
