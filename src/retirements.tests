@@ -1,8 +1,8 @@
 import tasks
 import server/scenarios { day, wait }
 import ./scenes {
-  engineer, only_lot_7, post_credential, post_upgrade, put_firmware, retire, support_lot_7,
-  wait_until, with_cameras, with_lot_7,
+  engineer, no_batches, only_lot_7, post_credential, post_upgrade, put_firmware, retire,
+  support_lot_7, wait_until, with_cameras, with_lot_7,
 }
 
 with scenarios
@@ -39,6 +39,39 @@ test "a release whose upgrades aren't entered yet doesn't let a retirement throu
     refused = retire("mid", "2027-06-01")
     expect refused.status() == 409 and refused.int_at("impact.stranded.units") == 0
     expect refused.int_at("impact.at_risk.supported_units") == 4_300
+  })
+}
+
+test "an unsafe plan doesn't let the batch's next step be retired" {
+  with_lot_7(() => {
+    support_lot_7("2029-12-31")
+    expect retire("old", "2030-01-01").status() == 200
+    support_lot_7("2035-12-31")
+
+    refused = retire("mid", "2031-01-01")
+    expect refused.status() == 409 and refused.text_at("error") == "still_needed"
+    expect refused.json_at("impact.stranded") == no_batches
+    expect refused.json_at("impact.at_risk") == only_lot_7("2031-01-01")
+    expect refused.text_at("impact.earliest_allowed") == "2036-01-01"
+  })
+}
+
+test "a batch whose first upgrade isn't entered holds its later steps, while it can connect" {
+  with_lot_7(() => {
+    expect engineer().delete("/upgrades/1.0/2.0/old").status() == 204
+    for name in ["mid", "new"] {
+      refused = retire(name, "2027-03-01")
+      expect refused.status() == 409
+      expect refused.json_at("impact.at_risk") == only_lot_7("2027-03-01")
+    }
+
+    advice = engineer().get("/endpoints")
+    for i in 0..3 {
+      expect advice.text_at("endpoints.{i}.keep_open_through") == "2035-12-31"
+    }
+
+    expect scenes.revoke("old").status() == 201
+    expect retire("mid", "2027-03-01").status() == 200
   })
 }
 
