@@ -89,20 +89,31 @@ fn World.keeps_paths_in(self, after: World, today: Int) -> Bool {
   })
 }
 
-fn World.is_at_risk(self, key: Int, lot: Lot, day: Int) -> Bool {
-  not @has_path(lot, day) and @reachable(lot.release, day).any(release => @works(release, key, day))
+fn World.might_need(self, key: Int, lot: Lot, day: Int) -> Bool {
+  shipped = @releases[lot.release]
+  could_use = @reachable(lot.release, day).any(release => @works(release, key, day))
+  can_connect = shipped.trusts.any(other => @works(lot.release, other, day))
+  is_ahead = @releases.any((id, release) => {
+    release.product == shipped.product and release.on >= shipped.on and @works(id, key, day)
+  })
+
+  could_use or (can_connect and is_ahead)
 }
 
-fn World.may_retire(self, key: Int, on: Int) -> Bool {
+fn World.is_at_risk(self, key: Int, lot: Lot, day: Int, today: Int) -> Bool {
+  not @has_path(lot, day) and @without_plans(today).might_need(key, lot, day)
+}
+
+fn World.may_retire(self, key: Int, on: Int, today: Int) -> Bool {
   after = @ending(key, on)
   @lots.all((_, lot) => numbers(on, days).all(day => {
-    day > lot.through or not (@is_stranded_in(after, lot, day) or @is_at_risk(key, lot, day))
+    day > lot.through or not (@is_stranded_in(after, lot, day) or @is_at_risk(key, lot, day, today))
   }))
 }
 
 fn World.earliest_allowed(self, key: Int, today: Int) -> Int {
   unplanned = @ending(key, no_end)
-  numbers(today, days + 1).first_where(day => unplanned.may_retire(key, day))
+  numbers(today, days + 1).first_where(day => unplanned.may_retire(key, day, today))
     else panic("all keys expire")
 }
 
@@ -110,8 +121,8 @@ fn World.planned_keys(self, today: Int) -> List<Int> {
   @keys.keys().sorted().filter(key => today < @keys[key].ends < no_end)
 }
 
-fn World.is_plan_safe(self, key: Int) -> Bool {
-  @ending(key, no_end).may_retire(key, @keys[key].ends)
+fn World.is_plan_safe(self, key: Int, today: Int) -> Bool {
+  @ending(key, no_end).may_retire(key, @keys[key].ends, today)
 }
 
 fn World.without_plans(self, today: Int) -> World {
@@ -331,6 +342,12 @@ fn World.check_paths(self, day: Int) {
   }
 }
 
+// The harm: a retirement strands a supported lot, whichever of the pending plans are canceled.
+fn World.check_harmless(self, key: Int, on: Int, today: Int) {
+  expect @keeps_paths_in(@ending(key, on), today)
+  for other in @planned_keys(today) { @ending(other, no_end).check_harmless(key, on, today) }
+}
+
 fn World.retire(edit self, key: Int, on: Int, today: Int) {
   reply = scenes.retire("k{key}", date(on))
   if @keys[key].ends <= today {
@@ -339,14 +356,15 @@ fn World.retire(edit self, key: Int, on: Int, today: Int) {
   }
 
   (before, after) = (@ending(key, no_end), @ending(key, on))
-  is_allowed = before.may_retire(key, on)
+  if reply.status() == 200 { before.check_harmless(key, on, today) }
+  is_allowed = before.may_retire(key, on, today)
   expect reply.status() == if is_allowed { 200 } else { 409 }
 
   prefix = if is_allowed { "" } else { "impact." }
   stranded = @tally(on, days, (lot, day) => before.is_stranded_in(after, lot, day))
   expect reply.json_at("{prefix}stranded") == stranded
   expect reply.json_at("{prefix}at_risk")
-    == @tally(on, days, (lot, day) => before.is_at_risk(key, lot, day))
+    == @tally(on, days, (lot, day) => before.is_at_risk(key, lot, day, today))
   expect reply.text_at("{prefix}earliest_allowed") == date(@earliest_allowed(key, today))
   if is_allowed { self = after }
 }
@@ -373,7 +391,7 @@ fn World.check_plans(self, today: Int) {
   var rows = List<Text>()
   for key in @planned_keys(today) {
     on = @keys[key].ends
-    is_safe = @is_plan_safe(key)
+    is_safe = @is_plan_safe(key, today)
     expect engineer().get("/credentials/k{key}/impact?on={date(on)}").json_at("is_allowed")
       == "{is_safe}"
 
@@ -386,7 +404,7 @@ fn World.check_plans(self, today: Int) {
   }
 
   expect engineer().get("/retirements").json_at("retirements") == "[{rows.join(",")}]"
-  if @planned_keys(today).all(key => @is_plan_safe(key)) {
+  if @planned_keys(today).all(key => @is_plan_safe(key, today)) {
     expect @without_plans(today).keeps_paths_in(self, today)
   }
 }
@@ -442,10 +460,12 @@ fn World.check_endpoints(self, today: Int) {
   retired = unplanned.ending_by(k => key_ends[k])
   expect unplanned.keeps_paths_in(retired, today)
   expect unplanned.keeps_paths_in(unplanned.ending_by(k => closings[@keys[k].endpoint]), today)
-  for k, end in key_ends { expect end == today or not retired.may_retire(k, end - 1) }
+  for k, end in key_ends {
+    expect end == today or not retired.may_retire(k, end - 1, today)
+  }
 
   // If the plans are all safe, it asks for none to be moved, and is safe to follow beside them.
-  if @planned_keys(today).all(key => @is_plan_safe(key)) {
+  if @planned_keys(today).all(key => @is_plan_safe(key, today)) {
     expect key_ends.all((k, end) => end == today or end <= @keys[k].ends)
     expect unplanned.keeps_paths_in(@ending_by(k => closings[@keys[k].endpoint]), today)
   }
