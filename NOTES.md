@@ -1,19 +1,10 @@
 # Notes
 
 ## Open questions about the spec
-2. **May a credential be retired while a supported batch has no path anyway?** Only if that batch
-   can't use the credential. Otherwise it's refused, and the batch is listed as `at_risk`. Read to
-   the letter, the spec would allow it, but then a gap in the records, such as a release whose
-   upgrades aren't entered yet, would let any retirement through. A gap early in a chain still
-   does: if a batch's first upgrade is missing, the credentials for its later steps can be retired
-   today, for good, and their endpoints are advised to close. The alternative is to hold every
-   credential that its product's firmware trusts.
 3. **What if a later record or revocation makes an accepted retirement unsafe?** Facts are never
    refused for being bad news, and the plan isn't canceled by itself. `GET /retirements` tests every
    pending plan again, so look at it after such a change. If nobody does, the plan takes effect and
-   is final, and its endpoint is then advised to close. The alternative is to suspend it. While it
-   stands, deal with it first: another plan for a later step of the same chain is accepted and shows
-   as safe, and the advice may close the stand-in that its batches would fall back on.
+   is final, and its endpoint is then advised to close. The alternative is to suspend it.
 7. **Should a revocation also report batches that have no path anyway?** Taken as no, since it
    doesn't cut them off. But if a release's upgrades aren't entered yet, as may well be in an
    emergency, the report is empty for good, though those batches then never get a path. Another
@@ -24,7 +15,8 @@
 1. Every step of a path uses a credential that's valid that day and that the installed firmware
    trusts, and the path ends at current firmware.
 2. A batch is called stranded only if it has no path at all.
-3. A planned retirement is refused if it strands a batch on any day while it's under support.
+3. A planned retirement is refused if it strands a batch on any day while it's under support,
+   whatever becomes of the other pending plans.
 4. An emergency revocation always goes through, and is never undone.
 5. A revocation reports exactly the batches that it cuts off, each once.
 6. Closing endpoints as the service advises strands no batch that's under support, whether the

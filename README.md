@@ -53,6 +53,10 @@ up to the day before it expires, is retired or is revoked. Support includes `sup
 | `POST /credentials/:name/revocation` | Revokes it today. It reports the batches that are `cut_off` now, and those `cut_off_later`, when their other way runs out |
 | `GET /credentials/:name/revocation` | Gives that report again |
 
+A batch that has no path on a day is `at_risk` if, with every pending plan canceled, the credential
+is valid that day, and either the batch could get to use it, or the batch's firmware can still
+connect and a version of its product that's no older, bridge or not, trusts it.
+
 Every route but `GET /healthz` needs a token. An error has a code in `error`, and a `message`.
 A query parameter that a route doesn't take, or an empty `on`, gets 400 with its name in `field`, and
 changes nothing. `GET /healthz` and making a revocation are exempt.
@@ -66,7 +70,8 @@ rows and just those paths.
   product, which can connect. One is found whenever there is one, and none is shorter.
 - **Stranded units.** `GET /stranded` lists the batches that have no path, and counts each unit once.
 - **Retirements.** One is allowed exactly when no batch is stranded or at risk from then through its
-  last day of support. `earliest_allowed` is the first such day from today on.
+  last day of support. `earliest_allowed` is the first such day from today on. One that's allowed
+  takes no path from a supported batch, whichever of the other pending plans are dropped.
 - **Pending plans.** `GET /retirements` lists them all, and `is_safe` is the verdict that a new plan
   for that day would get. If they're all safe, then together they take no path from a supported batch.
 - **Reports.** A retirement's or a revocation's list has every batch that loses a path by it and no
@@ -94,10 +99,10 @@ checked before each change is saved.
 - They go by the machine's clock. If it's set back to before the day of a retirement or a
   revocation, the credential is valid again until that day, and the retirement can be canceled.
 - They only protect paths that the records show. A batch that has none, as when an upgrade isn't
-  entered yet, is left out of a revocation's report, and only holds back the retirement of a
-  credential that it can still reach (NOTES.md, questions 2 and 7).
+  entered yet, is left out of a revocation's report, and only holds back the credentials that put it
+  at risk.
 - A plan that becomes unsafe still takes effect. While it stands, following the advice can strand a
-  batch, and another plan can show as safe only because of it (question 3).
+  batch (NOTES.md, question 3).
 
 ## What's only tested, or checked as it runs
 The tests compare the server with a plain model that tries every day, in small random fleets whose

@@ -77,3 +77,26 @@ pub spec fn is_latest_release(versions: [Version], version: Version, day: Int) -
     if replaces(other, version) { day < other.released_on }
   }
 }
+
+// The credential is trusted by a version of the same product, bridge or not, that's no older.
+pub spec fn is_trusted_ahead(versions: [Version], version: Version, credential: Size) -> Bool {
+  any other in versions {
+    other.product == version.product
+      and other.released_on >= version.released_on
+      and other.trusts.has(credential)
+  }
+}
+
+// Returns that for each version.
+pub fn Catalog.trusted_ahead(self, credential: Size) -> List<Bool> {
+  claim result.size == @versions.size
+  claim every at, version in @versions {
+    result[at] == is_trusted_ahead(@versions, version, credential)
+  }
+
+  @versions.map(version => @versions.any(other => {
+    other.released_on >= version.released_on
+      and other.product == version.product
+      and other.trusts.has(credential)
+  }))
+}

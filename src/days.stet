@@ -32,6 +32,10 @@ fn last_alike_day(catalog: Catalog, credentials: [Credential], day: Day) -> Day 
 // Returns the last day through which the search's answers are sure to stay as they are.
 pub fn holds_through(search: Search) -> Day {
   claim result >= search.day
+  claim every day in search.day..=result {
+    is_alike(search.catalog, search.credentials, search.day, day)
+  }
+
   claim every day: Day {
     if search.day <= day <= result {
       every version: Size {

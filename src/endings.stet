@@ -1,5 +1,5 @@
 // What it does to each batch, on every day to come, if a credential ends early.
-import ./catalog { Catalog }
+import ./catalog { Catalog, is_trusted_ahead }
 import ./days
 import ./fleet { Shipment }
 import ./paths { Search }
@@ -11,10 +11,11 @@ pub data Ending {
   credential: Size,
   before: [Credential],
   after: [Credential],
+  unplanned: [Credential],  // The same as `before`, with every pending plan canceled.
 }
 
 // A device is `stranded` if it had a path and now has none. It's `at_risk` if it had none anyway,
-// but could still get to use the credential, which a rescue might depend on.
+// but might need the credential once the plans or the records are mended.
 pub type Effect = unharmed | stranded | at_risk
 
 pub spec fn Ending.effect_on(self, day: Day, version: Size) -> Effect {
@@ -22,7 +23,7 @@ pub spec fn Ending.effect_on(self, day: Day, version: Size) -> Effect {
   if before.has_path(version) {
     if Search { ..before, credentials: @after }.has_path(version) { :unharmed } else { :stranded }
   } else {
-    if Search { ..before, goal: :using(@credential) }.has_path(version) {
+    if Search { ..before, credentials: @unplanned }.might_need(version, @credential) {
       :at_risk
     } else {
       :unharmed
@@ -43,37 +44,37 @@ pub spec fn Ending.is_told_by(self, period: Period) -> Bool {
   }
 }
 
-fn Ending.period_from(self, first: Day) -> Period {
+fn Ending.period_from(self, first: Day, trusted_ahead: [Bool]) -> Period {
+  proved require trusted_ahead.size == @catalog.versions.size
+  proved require every at, version in @catalog.versions {
+    trusted_ahead[at] == is_trusted_ahead(@catalog.versions, version, @credential)
+  }
+
   claim result.first == first and @is_told_by(result)
 
   before = Search { catalog: @catalog, credentials: @before, day: first }
   after = Search { ..before, credentials: @after }
-  using = Search { ..before, goal: :using(@credential) }
+  using = Search { ..before, credentials: @unplanned, goal: :using(@credential) }
   (moves_before, moves_after, moves_to_use) =
     (before.next_moves(), after.next_moves(), using.next_moves())
 
+  is_valid = @unplanned[@credential].is_valid_on(first)
   var effects = List<Effect>()
   for version in 0..@catalog.versions.size {
     invariant effects.size == version
     invariant every v in 0..version { effects[v] == @effect_on(first, v) }
 
-    effects.push(
-      effect(
-        had_path: moves_before[version] is not :stranded,
-        has_path: moves_after[version] is not :stranded,
-        could_use: moves_to_use[version] is not :stranded,
-      )
-    )
+    if moves_before[version] is not :stranded {
+      effects.push(if moves_after[version] is :stranded { :stranded } else { :unharmed })
+    } else {
+      might_need = moves_to_use[version] is not :stranded
+        or (is_valid and trusted_ahead[version] and using.is_online(version))
+      effects.push(if might_need { :at_risk } else { :unharmed })
+    }
   }
 
   last = min(days.holds_through(before), min(days.holds_through(after), days.holds_through(using)))
   Period { first, last, effects }
-}
-
-table effect(had_path: Bool, has_path: Bool, could_use: Bool) -> Effect {
-  true  | false | _    => :stranded
-  false | _     | true => :at_risk
-  _     | _     | _    => :unharmed
 }
 
 // The periods are right, and cover just the days from `from` on.
@@ -88,9 +89,10 @@ pub spec fn Ending.is_timeline(self, periods: [Period], from: Day) -> Bool {
 pub fn Ending.timeline(self, from: Day) -> List<Period> {
   claim @is_timeline(result, from)
 
+  trusted_ahead = @catalog.trusted_ahead(@credential)
   var periods = List<Period>(), next: Int = from
   while next <= last_day {
-    period = @period_from(next)
+    period = @period_from(next, trusted_ahead)
     next = period.last + 1
     periods.push(period)
   }

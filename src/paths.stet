@@ -1,7 +1,7 @@
 // Finds the chain of upgrades that takes a device to current firmware on a given day.
 part proofs/paths
 
-import ./catalog { Catalog, Upgrade, is_latest_release }
+import ./catalog { Catalog, Upgrade, is_latest_release, is_trusted_ahead }
 import ./records { Credential, Day }
 
 // Where a device is trying to get to: current firmware that can still connect, or any firmware that
@@ -74,6 +74,17 @@ pub spec fn Search.needs_at_least(self, start: Int, count: Int) -> Bool {
   }
 }
 
+// A rescue might depend on the credential. Either the device could get to use it, or it can still
+// connect, and so could be given an upgrade to firmware that trusts it.
+pub spec fn Search.might_need(self, start: Size, credential: Size) -> Bool {
+  Search { ..self, goal: :using(credential) }.has_path(start)
+    or (start < @catalog.versions.size
+      and credential < @credentials.size
+      and is_valid(@credentials[credential], @day)
+      and (any other in 0..@credentials.size { @can_connect(start, other) })
+      and is_trusted_ahead(@catalog.versions, @catalog.versions[start], credential))
+}
+
 // What a device does next. At the end of its path, it connects under the credential that's given.
 pub type Move = stranded | take_step(step: Upgrade, steps_left: ProofOnly<Int>) | connect(Size)
 
@@ -81,6 +92,16 @@ fn Search.connects(self, version: Size, credential: Size) -> Bool {
   claim result == @can_connect(version, credential)
 
   @credentials[credential].is_valid_on(@day) and @catalog.versions[version].trusts.has(credential)
+}
+
+pub fn Search.is_online(self, version: Size) -> Bool {
+  claim result == any credential in 0..@credentials.size { @can_connect(version, credential) }
+
+  for credential in 0..@credentials.size {
+    if @connects(version, credential) { return true }
+  }
+
+  false
 }
 
 fn Search.final_move(self, version: Size) -> Move {

@@ -11,16 +11,20 @@ pub spec fn retiring(credentials: [Credential], at: Size, on: Day?) -> [Credenti
   credentials.with_item_at(at, Credential { ..credential, retired_on: on })
 }
 
-// No batch is stranded or at risk on a day of its support, if the credential is retired on the day
-// `on`, in place of any plan that it has.
-pub spec fn may_retire(fleet: Fleet, at: Size, on: Day) -> Bool {
-  ending = Ending {
+// The credential is retired on the day `on`, in place of any plan that it has.
+pub spec fn retirement(fleet: Fleet, at: Size, on: Day, today: Day) -> Ending {
+  Ending {
     catalog: fleet.catalog,
     credential: at,
     before: retiring(fleet.credentials, at, none),
     after: retiring(fleet.credentials, at, on),
+    unplanned: unplanned(retiring(fleet.credentials, at, none), today),
   }
+}
 
+// That leaves no batch stranded or at risk on a day of its support.
+pub spec fn may_retire(fleet: Fleet, at: Size, on: Day, today: Day) -> Bool {
+  ending = retirement(fleet, at, on, today)
   every batch in fleet.batches {
     every day: Day {
       if on <= day <= batch.supported_through { ending.effect_on(day, batch.version) is :unharmed }
@@ -30,7 +34,7 @@ pub spec fn may_retire(fleet: Fleet, at: Size, on: Day) -> Bool {
 
 pub spec fn plans_are_safe(fleet: Fleet, today: Day) -> Bool {
   every at, credential in fleet.credentials {
-    if credential.pending_plan(today) is some(on) { may_retire(fleet, at, on) }
+    if credential.pending_plan(today) is some(on) { may_retire(fleet, at, on, today) }
   }
 }
 
@@ -43,6 +47,37 @@ pub spec fn unplanned(credentials: [Credential], today: Day) -> [Credential] {
   })
 }
 
+// `later` is these credentials once any of their pending plans have been canceled, or have lapsed.
+pub spec fn drops_some_plans(credentials: [Credential], later: [Credential], today: Day) -> Bool {
+  later.size == credentials.size and every at, credential in credentials {
+    later[at] == credential or later[at] == unplanned(credentials, today)[at]
+  }
+}
+
+// The harm: a plan is only safe because of another, and strands a batch once that one is dropped.
+pub proof fn safe_plan_relies_on_no_other(
+  fleet: Fleet,
+  at: Size,
+  on: Day,
+  today: Day,
+  later: [Credential],
+) {
+  require may_retire(fleet, at, on, today), at < fleet.credentials.size
+  require drops_some_plans(fleet.credentials, later, today)
+  claim fleet.keeps_paths_of(retiring(later, at, none), retiring(later, at, on))
+
+  prove every batch in fleet.batches {
+    every day: Day {
+      before = Search { catalog: fleet.catalog, credentials: retiring(later, at, none), day }
+      if day <= batch.supported_through and before.has_path(batch.version) {
+        Search { ..before, credentials: retiring(later, at, on) }.has_path(batch.version)
+      }
+    }
+  } by {
+    keeps_path_beside(fleet, at, on, today, later, batch, day)
+  }
+}
+
 // Returns the credentials with one's retirement moved to another day, or lifted.
 pub fn with_retirement(credentials: [Credential], at: Size, on: Day?) -> List<Credential> {
   claim at < credentials.size and result == retiring(credentials, at, on)
@@ -52,20 +87,25 @@ pub fn with_retirement(credentials: [Credential], at: Size, on: Day?) -> List<Cr
   changed
 }
 
+// A pending plan can be canceled, so it mustn't hide a need that has come up since it was made.
+pub fn without_pending_plans(credentials: [Credential], today: Day) -> List<Credential> {
+  claim result == unplanned(credentials, today)
+
+  credentials.map(it => if it.pending_plan(today) is none {
+    it
+  } else {
+    Credential { ..it, retired_on: none }
+  })
+}
+
 pub data Verdict { is_allowed: Bool, impact: Impact }
 
 // Tests a retirement on the day `on`, in place of any that's planned for the same credential.
-pub fn judge(fleet: Fleet, at: Size, on: Day) -> Verdict {
-  spec ending = Ending {
-    catalog: fleet.catalog,
-    credential: at,
-    before: retiring(fleet.credentials, at, none),
-    after: retiring(fleet.credentials, at, on),
-  }
-
+pub fn judge(fleet: Fleet, at: Size, on: Day, today: Day) -> Verdict {
+  spec ending = retirement(fleet, at, on, today)
   claim ending.lists_exactly(result.impact.stranded, fleet.batches, :stranded, on)
   claim ending.lists_exactly(result.impact.at_risk, fleet.batches, :at_risk, on)
-  claim result.is_allowed == may_retire(fleet, at, on)
+  claim result.is_allowed == may_retire(fleet, at, on, today)
   claim terminates
 
   // The harm: no batch loses a path that it has now, on any day of its support.
@@ -73,8 +113,15 @@ pub fn judge(fleet: Fleet, at: Size, on: Day) -> Verdict {
 
   before = with_retirement(fleet.credentials, at, none)
   after = with_retirement(fleet.credentials, at, on)
-  impact =
-    Ending { catalog: fleet.catalog, credential: at, before, after }.impact(fleet.batches, on)
+  lifted = without_pending_plans(before, today)
+  impact = Ending {
+    catalog: fleet.catalog,
+    credential: at,
+    before,
+    after,
+    unplanned: lifted,
+  }.impact(fleet.batches, on)
+
   is_refused = impact.stranded.any(loss => loss.is_under_support())
     or impact.at_risk.any(loss => loss.is_under_support())
 
@@ -85,20 +132,20 @@ pub fn judge(fleet: Fleet, at: Size, on: Day) -> Verdict {
 
 // Returns the last day on which a supported batch needs the credential, leaving aside its own plan.
 pub fn last_need(fleet: Fleet, at: Size, today: Day) -> Need? {
-  spec ending = Ending {
-    catalog: fleet.catalog,
-    credential: at,
-    before: retiring(fleet.credentials, at, none),
-    after: retiring(fleet.credentials, at, today),
-  }
-
+  spec ending = retirement(fleet, at, today, today)
   claim ending.is_last_need(result, fleet.batches, today)
   claim fleet.keeps_paths(retiring(fleet.credentials, at, first_free_day(result, today)))
 
   before = with_retirement(fleet.credentials, at, none)
   after = with_retirement(fleet.credentials, at, today)
-  need =
-    Ending { catalog: fleet.catalog, credential: at, before, after }.last_need(fleet.batches, today)
+  lifted = without_pending_plans(before, today)
+  need = Ending {
+    catalog: fleet.catalog,
+    credential: at,
+    before,
+    after,
+    unplanned: lifted,
+  }.last_need(fleet.batches, today)
 
   spec retired = retiring(fleet.credentials, at, first_free_day(need, today))
   proof paths.paths_need_only_validity(fleet.catalog, fleet.credentials, before)
@@ -115,7 +162,7 @@ pub fn first_free_day(need: Need?, today: Day) -> Day {
 // From today on, the credential may be retired on the day `first` or any later one, and no other.
 pub spec fn is_first_allowed(fleet: Fleet, at: Size, today: Day, first: Day) -> Bool {
   today <= first and every on: Day {
-    if today <= on { may_retire(fleet, at, on) == (first <= on) }
+    if today <= on { may_retire(fleet, at, on, today) == (first <= on) }
   }
 }
 
@@ -126,7 +173,7 @@ pub fn earliest_allowed(fleet: Fleet, at: Size, today: Day) -> Day {
   need = last_need(fleet, at, today)
   earliest = first_free_day(need, today)
   prove every on: Day {
-    if on >= today { may_retire(fleet, at, on) == (earliest <= on) }
+    if on >= today { may_retire(fleet, at, on, today) == (earliest <= on) }
   } by {
     paths.paths_need_only_validity(
       fleet.catalog,

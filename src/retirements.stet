@@ -33,7 +33,10 @@ data Assessment is Json {
 
 fn assess(fleet: Fleet, at: Size, on: Day, today: Day) -> Assessment {
   claim succeeds == (today <= on and not fleet.credentials[at].is_withdrawn_by(today))
-  claim if succeeds { result.is_allowed == planning.may_retire(fleet, at, on) }
+  claim if succeeds {
+    result.is_allowed == planning.may_retire(fleet, at, on, today)
+  }
+
   claim if succeeds {
     planning.is_first_allowed(fleet, at, today, result.earliest_allowed.day_number())
   }
@@ -42,7 +45,7 @@ fn assess(fleet: Fleet, at: Size, on: Day, today: Day) -> Assessment {
     fleet.keeps_paths(planning.retiring(fleet.credentials, at, on))
   }
 
-  claim if succeeds and planning.judge(fleet, at, on) returns verdict {
+  claim if succeeds and planning.judge(fleet, at, on, today) returns verdict {
     reports.describes(result.stranded.batches, verdict.impact.stranded)
       and reports.describes(result.at_risk.batches, verdict.impact.at_risk)
       and result.stranded.adds_up()
@@ -54,7 +57,7 @@ fn assess(fleet: Fleet, at: Size, on: Day, today: Day) -> Assessment {
     fail error.with_field(error.new(422, "is in the past", code: "past_date"), "on")
   }
 
-  verdict = planning.judge(fleet, at, on)
+  verdict = planning.judge(fleet, at, on, today)
   Assessment {
     credential: fleet.credential_names.name_at(at),
     on: date_of(on),
@@ -138,11 +141,13 @@ data PendingPlans is Json { retirements: List<PendingPlan> }
 // A later record or revocation can make a plan unsafe, so this tests each one again.
 fn test_again(fleet: Fleet, at: Size, on: Day, today: Day) -> PendingPlan {
   require today <= on
-  claim result.is_about(fleet, at, on)
+  claim result.is_about(fleet, at, on, today)
   claim planning.is_first_allowed(fleet, at, today, result.earliest_allowed.day_number())
 
   // It's the verdict that a new plan for that day would get.
-  claim if planning.judge(fleet, at, on) returns verdict { result.is_safe == verdict.is_allowed }
+  claim if planning.judge(fleet, at, on, today) returns verdict {
+    result.is_safe == verdict.is_allowed
+  }
 
   earliest = planning.earliest_allowed(fleet, at, today)
   PendingPlan {
@@ -153,22 +158,22 @@ fn test_again(fleet: Fleet, at: Size, on: Day, today: Day) -> PendingPlan {
   }
 }
 
-spec fn PendingPlan.is_about(self, fleet: Fleet, at: Size, on: Day) -> Bool {
+spec fn PendingPlan.is_about(self, fleet: Fleet, at: Size, on: Day, today: Day) -> Bool {
   fleet.credential_names.is_at(@credential, at)
     and @on.day_number() == on
-    and @is_safe == planning.may_retire(fleet, at, on)
+    and @is_safe == planning.may_retire(fleet, at, on, today)
 }
 
 fn pending_plans(fleet: Fleet, today: Day) -> List<PendingPlan> {
   claim every at, credential in fleet.credentials {
     if credential.pending_plan(today) is some(on) {
-      any row in result { row.is_about(fleet, at, on) }
+      any row in result { row.is_about(fleet, at, on, today) }
     }
   }
 
   claim every row in result {
     any at, credential in fleet.credentials {
-      credential.pending_plan(today) is some(on) and row.is_about(fleet, at, on)
+      credential.pending_plan(today) is some(on) and row.is_about(fleet, at, on, today)
     }
   }
 

@@ -38,7 +38,7 @@ spec fn lifting_plan(credentials: [Credential], at: Size, today: Day) -> [Creden
 // Ends the credential today, and returns the batches that lose a path by it, today or later. Its
 // pending plan could have been canceled until now, so the days after that plan count too.
 fn revoke(edit fleet: Fleet, at: Size, today: Day) -> List<Loss> {
-  spec unplanned = lifting_plan(old fleet.credentials, at, today)
+  spec lifted = lifting_plan(old fleet.credentials, at, today)
   claim fleet.credentials == (old fleet.credentials).with_item_at(at, Credential {
     ..(old fleet.credentials)[at],
     revoked_on: today,
@@ -51,8 +51,9 @@ fn revoke(edit fleet: Fleet, at: Size, today: Day) -> List<Loss> {
   claim Ending {
     catalog: old fleet.catalog,
     credential: at,
-    before: unplanned,
+    before: lifted,
     after: fleet.credentials,
+    unplanned: planning.unplanned(lifted, today),
   }.lists_exactly(result, old fleet.batches, :stranded, today)
 
   // The harm: a batch loses a path, and nobody is told.
@@ -74,7 +75,15 @@ fn revoke(edit fleet: Fleet, at: Size, today: Day) -> List<Loss> {
 
   proof paths.paths_need_only_validity(fleet.catalog, fleet.credentials, before)
   fleet.credentials[at].revoked_on = today
-  ending = Ending { catalog: fleet.catalog, credential: at, before, after: fleet.credentials }
+  unplanned = planning.without_pending_plans(before, today)
+  ending = Ending {
+    catalog: fleet.catalog,
+    credential: at,
+    before,
+    after: fleet.credentials,
+    unplanned,
+  }
+
   ending.impact(fleet.batches, today).stranded
 }
 
@@ -163,6 +172,7 @@ fn save_revocation(edit state: State, name: Str, now: Moment, by: Str) -> Revoca
     credential: at,
     before: before.credentials,
     after: loaded.credentials,
+    unplanned: planning.unplanned(before.credentials, today),
   }
 
   spec stored = state.batches.entries()

@@ -38,7 +38,7 @@ pub fn earliest_closings(fleet: Fleet, today: Day) -> Schedule {
   }
 
   var closing = copy fleet, needs: List<Need?> = List.filled(fleet.credentials.size, none)
-  closing.credentials = without_pending_plans(fleet.credentials, today)
+  closing.credentials = planning.without_pending_plans(fleet.credentials, today)
   spec start = unplanned(fleet.credentials, today)
   proof paths.paths_need_only_validity(fleet.catalog, fleet.credentials, closing.credentials)
 
@@ -81,17 +81,6 @@ pub spec fn ends_after(credential: Credential, need: Need?, today: Day) -> Bool 
   every day: Day {
     if today <= day and is_valid(credential, day) { need is some(last) and day <= last.through }
   }
-}
-
-// A pending plan can be canceled, so it mustn't hide a need that has come up since it was made.
-fn without_pending_plans(credentials: [Credential], today: Day) -> List<Credential> {
-  claim result == unplanned(credentials, today)
-
-  credentials.map(it => if it.pending_plan(today) is none {
-    it
-  } else {
-    Credential { ..it, retired_on: none }
-  })
 }
 
 // Those with plans go first, in the plans' order, so that the advice agrees with plans that are

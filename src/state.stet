@@ -123,7 +123,7 @@ pub State is saved_state.Stored {
 
     plans_are_safe = credentials.all_changes(before.credentials, (name, was, now) => {
       on = now?.retired_on else return true
-      was?.retired_on == on or (today <= on and after.may_retire(name, on))
+      was?.retired_on == on or (today <= on and after.may_retire(name, on, today))
     })
 
     tx.guard_rule("a planned retirement strands no batch that's under support", plans_are_safe)
@@ -188,9 +188,9 @@ spec fn has_new_plan(before: State, after: State) -> Bool {
   }
 }
 
-fn State.may_retire(self, name: Str, on: Day) -> Bool {
+fn State.may_retire(self, name: Str, on: Day, today: Day) -> Bool {
   loaded = fleet.load(self)
-  planning.judge(loaded, loaded.credential_names.position(name), on).is_allowed
+  planning.judge(loaded, loaded.credential_names.position(name), on, today).is_allowed
 }
 
 // A credential can be revoked once, and a plan can change until it takes effect. The rest is fixed.

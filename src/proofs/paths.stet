@@ -167,79 +167,63 @@ pub proof fn paths_need_only_validity(catalog: Catalog, one: [Credential], other
   }
 }
 
-// None of the credentials that `others` has beyond the search's could be used from `start`, if it
-// were the only one that was added.
-pub spec fn Search.has_no_use_for(self, others: [Credential], start: Size) -> Bool {
-  others.size == @credentials.size and every at, credential in @credentials {
-    if is_valid(others[at], @day) and not is_valid(credential, @day) {
-      not Search {
-        ..self,
-        credentials: @credentials.with_item_at(at, others[at]),
-        goal: :using(at),
-      }.has_path(start)
-    }
+// A device that might need a credential still might if more are valid.
+pub proof fn needs_carry_over(one: Search, others: [Credential], start: Size, credential: Size) {
+  require stay_valid(one.credentials, others, one.day)
+  claim if one.might_need(start, credential) {
+    Search { ..one, credentials: others }.might_need(start, credential)
+  }
+
+  using = Search { ..one, goal: :using(credential) }
+  paths_carry_over(using, Search { ..using, credentials: others })
+}
+
+pub proof fn used_credential_is_valid(search: Search, start: Size, at: Size) {
+  require Search { ..search, goal: :using(at) }.has_path(start)
+  claim at < search.credentials.size and is_valid(search.credentials[at], search.day)
+}
+
+// `fewer` leaves valid each credential that a device could get to use from `start`.
+pub spec fn Search.only_uses(self, fewer: [Credential], start: Size) -> Bool {
+  fewer.size == @credentials.size and every at, credential in fewer {
+    if Search { ..self, goal: :using(at) }.has_path(start) { is_valid(credential, @day) }
   }
 }
 
-proof fn chain_ends_without(
+proof fn connects_without(
   search: Search,
-  others: [Credential],
+  fewer: [Credential],
   start: Size,
   steps: [Upgrade],
   at: Size,
 ) {
-  require search.has_no_use_for(others, start), search.is_chain(start, steps)
-  require Search { ..search, credentials: others }.can_connect(
-    installed(start, steps, steps.size),
-    at,
-  )
-  claim search.can_connect(installed(start, steps, steps.size), at)
+  require search.only_uses(fewer, start), search.is_chain(start, steps)
+  require search.can_connect(installed(start, steps, steps.size), at)
+  claim is_valid(fewer[at], search.day)
 
-  if not is_valid(search.credentials[at], search.day) {
-    using = Search {
-      ..search,
-      credentials: search.credentials.with_item_at(at, others[at]),
-      goal: :using(at),
+  chain_is_path(Search { ..search, goal: :using(at) }, start, Chain { steps })
+}
+
+// A device could get to use each credential on its path, so it needs no others.
+pub proof fn unused_credentials_can_go(search: Search, fewer: [Credential], start: Size) {
+  require search.only_uses(fewer, start), search.has_path(start)
+  claim Search { ..search, credentials: fewer }.has_path(start)
+
+  narrower = Search { ..search, credentials: fewer }
+  prove every chain: Chain {
+    if search.is_path(start, chain.steps) { narrower.has_path(start) }
+  } by {
+    prove every i, step in chain.steps { narrower.can_take(step) } by {
+      connects_without(search, fewer, start, chain.steps[..i], step.credential)
     }
 
-    chain_is_path(using, start, Chain { steps })
-  }
-}
-
-proof fn chain_holds_without(
-  search: Search,
-  others: [Credential],
-  start: Size,
-  steps: [Upgrade],
-  count: Int,
-) {
-  require search.has_no_use_for(others, start), 0 <= count <= steps.size
-  require Search { ..search, credentials: others }.is_chain(start, steps)
-  claim search.is_chain(start, steps[..count])
-  decreases count
-
-  if count > 0 {
-    chain_holds_without(search, others, start, steps, count - 1)
-    chain_ends_without(search, others, start, steps[..count - 1], steps[count - 1].credential)
-  }
-}
-
-// A path that used any of them would have to use one of them first.
-pub proof fn unused_credentials_can_go(search: Search, others: [Credential], start: Size) {
-  require search.has_no_use_for(others, start)
-  require Search { ..search, credentials: others }.has_path(start)
-  claim search.has_path(start)
-
-  wider = Search { ..search, credentials: others }
-  prove every chain: Chain {
-    if wider.is_path(start, chain.steps) { search.has_path(start) }
-  } by {
-    chain_holds_without(search, others, start, chain.steps, chain.steps.size)
     last = installed(start, chain.steps, chain.steps.size)
     prove every at: Size {
-      if wider.can_connect(last, at) { search.can_connect(last, at) }
+      if search.can_connect(last, at) { narrower.can_connect(last, at) }
     } by {
-      chain_ends_without(search, others, start, chain.steps, at)
+      connects_without(search, fewer, start, chain.steps, at)
     }
+
+    chain_is_path(narrower, start, chain)
   }
 }

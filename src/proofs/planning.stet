@@ -1,58 +1,72 @@
-// Why plans that are each safe are also safe together.
+// Why a safe plan stays safe whatever becomes of the others, and why they're safe together.
 part of planning
 
 import ../fleet { Shipment }
-import ../paths { Goal, Search, is_valid }
+import ../paths { Search, is_valid, stay_valid }
 
-// If the plans leave a supported batch with no path, they take nothing else from it either, since
-// it would be at risk from the first planned credential that it could have used.
-pub proof fn safe_plans_take_nothing(
+// If a safe plan leaves a supported batch with no path, the batch couldn't have used the credential
+// even with no plans at all.
+proof fn safe_plan_is_unused(
   fleet: Fleet,
+  at: Size,
+  on: Day,
   today: Day,
   batch: Shipment,
   day: Day,
-  goal: Goal,
 ) {
-  require plans_are_safe(fleet, today), fleet.batches.has(batch), day <= batch.supported_through
-  require Search {
-    catalog: fleet.catalog,
-    credentials: unplanned(fleet.credentials, today),
-    day,
-    goal,
-  }.has_path(batch.version)
+  require may_retire(fleet, at, on, today), at < fleet.credentials.size
+  require fleet.batches.has(batch), on <= day <= batch.supported_through
 
-  claim fleet.search(day).has_path(batch.version) or fleet.search(day, goal).has_path(batch.version)
+  spec ending = retirement(fleet, at, on, today)
+  spec before = Search { catalog: fleet.catalog, credentials: ending.before, day }
+  claim Search { ..before, credentials: ending.after }.has_path(batch.version)
+    or not Search { ..before, credentials: ending.unplanned }.might_need(batch.version, at)
 
-  if not fleet.search(day).has_path(batch.version) {
-    lifted = unplanned(fleet.credentials, today)
-    prove every at, credential in fleet.credentials {
-      if is_valid(lifted[at], day) and not is_valid(credential, day) {
-        not Search {
-          catalog: fleet.catalog,
-          credentials: fleet.credentials.with_item_at(at, lifted[at]),
-          day,
-          goal: :using(at),
-        }.has_path(batch.version)
-      }
-    } by {
-      safe_plan_is_unused(fleet, today, batch, day, at)
-    }
-
-    paths.unused_credentials_can_go(fleet.search(day, goal), lifted, batch.version)
-  }
+  prove ending.effect_on(day, batch.version) is :unharmed
 }
 
-proof fn safe_plan_is_unused(fleet: Fleet, today: Day, batch: Shipment, day: Day, at: Size) {
+// The same, for a plan that's pending.
+pub proof fn pending_plan_is_unused(fleet: Fleet, today: Day, batch: Shipment, day: Day, at: Size) {
   require plans_are_safe(fleet, today), fleet.batches.has(batch), day <= batch.supported_through
   require at < fleet.credentials.size,
     fleet.credentials[at].pending_plan(today) is some(on) and on <= day
   require not fleet.search(day).has_path(batch.version)
   claim not Search {
     catalog: fleet.catalog,
-    credentials: retiring(fleet.credentials, at, none),
+    credentials: unplanned(fleet.credentials, today),
     day,
-    goal: :using(at),
-  }.has_path(batch.version)
+  }.might_need(batch.version, at)
+
+  on = fleet.credentials[at].pending_plan(today) else return
+  safe_plan_is_unused(fleet, at, on, today, batch, day)
+  prove retiring(fleet.credentials, at, on) == fleet.credentials
+  prove unplanned(retiring(fleet.credentials, at, none), today)
+    == unplanned(fleet.credentials, today)
+}
+
+pub proof fn safe_plans_keep_path(fleet: Fleet, today: Day, batch: Shipment, day: Day) {
+  require plans_are_safe(fleet, today), fleet.batches.has(batch), day <= batch.supported_through
+
+  spec lifted = Search {
+    catalog: fleet.catalog,
+    credentials: unplanned(fleet.credentials, today),
+    day,
+  }
+
+  require lifted.has_path(batch.version)
+
+  claim fleet.search(day).has_path(batch.version)
+
+  if not fleet.search(day).has_path(batch.version) {
+    prove every at, credential in fleet.credentials {
+      if Search { ..lifted, goal: :using(at) }.has_path(batch.version) { is_valid(credential, day) }
+    } by {
+      paths.used_credential_is_valid(lifted, batch.version, at)
+      if not is_valid(credential, day) { pending_plan_is_unused(fleet, today, batch, day, at) }
+    }
+
+    paths.unused_credentials_can_go(lifted, fleet.credentials, batch.version)
+  }
 }
 
 pub proof fn safe_plans_keep_paths(fleet: Fleet, today: Day) {
@@ -73,7 +87,48 @@ pub proof fn safe_plans_keep_paths(fleet: Fleet, today: Day) {
         }
       }
     } by {
-      safe_plans_take_nothing(fleet, today, batch, day, :current)
+      safe_plans_keep_path(fleet, today, batch, day)
     }
+  }
+}
+
+proof fn keeps_path_beside(
+  fleet: Fleet,
+  at: Size,
+  on: Day,
+  today: Day,
+  later: [Credential],
+  batch: Shipment,
+  day: Day,
+) {
+  require may_retire(fleet, at, on, today), at < fleet.credentials.size
+  require drops_some_plans(fleet.credentials, later, today)
+  require fleet.batches.has(batch), day <= batch.supported_through
+
+  spec before = Search { catalog: fleet.catalog, credentials: retiring(later, at, none), day }
+  spec after = Search { ..before, credentials: retiring(later, at, on) }
+
+  require before.has_path(batch.version)
+
+  claim after.has_path(batch.version)
+
+  ending = retirement(fleet, at, on, today)
+  if day < on {
+    paths.paths_carry_over(before, after)
+  } else if (Search { ..before, credentials: ending.after }).has_path(batch.version) {
+    paths.paths_carry_over(Search { ..before, credentials: ending.after }, after)
+  } else {
+    safe_plan_is_unused(fleet, at, on, today, batch, day)
+    prove stay_valid(before.credentials, ending.unplanned, day)
+    paths.needs_carry_over(before, ending.unplanned, batch.version, at)
+    prove every other, credential in after.credentials {
+      if Search { ..before, goal: :using(other) }.has_path(batch.version) {
+        is_valid(credential, day)
+      }
+    } by {
+      paths.used_credential_is_valid(before, batch.version, other)
+    }
+
+    paths.unused_credentials_can_go(before, after.credentials, batch.version)
   }
 }

@@ -25,6 +25,7 @@ proof fn is_not_needed(fleet: Fleet, today: Day, closing: [Credential], at: Size
     credential: at,
     before: retiring(closing, at, none),
     after: retiring(closing, at, today),
+    unplanned: unplanned(retiring(closing, at, none), today),
   }.effect_on(need.through, need.batch.version) is :unharmed
 
   (day, version) = (need.through, need.batch.version)
@@ -38,13 +39,11 @@ proof fn is_not_needed(fleet: Fleet, today: Day, closing: [Credential], at: Size
     paths.paths_carry_over(before, lifted)
 
     // The path is there with no plans, so it's there with safe ones, and so after the closing.
-    planning.safe_plans_take_nothing(fleet, today, need.batch, day, :current)
-  } else if Search { ..before, goal: :using(at) }.has_path(version) {
-    paths.paths_carry_over(
-      Search { ..before, goal: :using(at) },
-      Search { ..lifted, goal: :using(at) },
-    )
-    planning.safe_plans_take_nothing(fleet, today, need.batch, day, :using(at))
+    planning.safe_plans_keep_path(fleet, today, need.batch, day)
+  } else {
+    planning.pending_plan_is_unused(fleet, today, need.batch, day, at)
+    reopened = Search { ..planned, credentials: unplanned(before.credentials, today) }
+    paths.needs_carry_over(reopened, lifted.credentials, version, at)
   }
 }
 
@@ -63,6 +62,7 @@ proof fn need_ends_before_plan(
     credential: at,
     before: retiring(closing, at, none),
     after: retiring(closing, at, today),
+    unplanned: unplanned(retiring(closing, at, none), today),
   }.is_last_need(need, fleet.batches, today)
 
   require every day: Day {
