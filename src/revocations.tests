@@ -52,6 +52,21 @@ test "a credential's own pending plan hides no batch from its revocation's repor
   })
 }
 
+test "a revocation reports the batches that it puts at risk, as they were then" {
+  with_lot_7(() => {
+    _ = put_firmware("4.0", "2026-01-01", ["new"])
+    _ = put_batch("lot-9", "3.0", 300, "2035-12-31")
+    first = scenes.revoke("old")
+    expect first.status() == 201 and first.json_at("at_risk") == only_lot_7("2027-03-01")
+    expect first.json_at("cut_off") == no_batches and first.json_at("cut_off_later") == no_batches
+
+    expect post_upgrade("3.0", "4.0", "new").status() == 201
+    power_loss()
+    start([])
+    expect engineer().get("/credentials/old/revocation").body == first.body
+  })
+}
+
 test "a credential can be revoked whether it's expired, not yet valid, retired or due to be" {
   with_cameras(() => {
     _ = post_credential("expired", expiry: "2020-01-01")
