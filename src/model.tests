@@ -373,8 +373,13 @@ fn World.retire(edit self, key: Int, on: Int, today: Int) {
 fn World.revoke(edit self, key: Int, today: Int) {
   before = @ending(key, @without_plans(today).keys[key].ends)
   after = @ending(key, min(today, @keys[key].ends))
+  impact = engineer().get("/credentials/k{key}/impact")
   reply = scenes.revoke("k{key}")
   expect reply.status() == 201
+  expect reply.json_at("at_risk")
+    == @tally(today, days, (lot, day) => before.is_at_risk(key, lot, day, today))
+  expect reply.json_at("at_risk")
+    == if @keys[key].ends <= today { scenes.no_batches } else { impact.json_at("at_risk") }
   expect reply.json_at("cut_off")
     == @tally(today, today + 1, (lot, day) => before.is_stranded_in(after, lot, day))
   expect reply.json_at("cut_off_later") == @tally(today, days, (lot, day) => {
