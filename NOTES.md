@@ -5,11 +5,6 @@
    refused for being bad news, and the plan isn't canceled by itself. `GET /retirements` tests every
    pending plan again, so look at it after such a change. If nobody does, the plan takes effect and
    is final, and its endpoint is then advised to close. The alternative is to suspend it.
-7. **Should a revocation also report batches that have no path anyway?** Taken as no, since it
-   doesn't cut them off. But if a release's upgrades aren't entered yet, as may well be in an
-   emergency, the report is empty for good, though those batches then never get a path. Another
-   credential's pending plan hides the days after it in the same way. The alternative is an `at_risk`
-   list, as `GET /credentials/:name/impact` gives before the revocation, and not after it.
 
 ## Rules that must always hold
 1. Every step of a path uses a credential that's valid that day and that the installed firmware
@@ -18,7 +13,8 @@
 3. A planned retirement is refused if it strands a batch on any day while it's under support,
    whatever becomes of the other pending plans.
 4. An emergency revocation always goes through, and is never undone.
-5. A revocation reports exactly the batches that it cuts off, each once.
+5. A revocation reports exactly the batches that it cuts off or puts at risk, each once in a list.
+   The report never changes.
 6. Closing endpoints as the service advises strands no batch that's under support, whether the
    pending plans are canceled, or are all safe and still stand.
 7. Only the maker's engineers can read or change the records, and what's acknowledged is kept.
@@ -47,9 +43,9 @@
 - A retirement can't be dated in the past. One dated today takes effect at once, and is final.
 - A retirement that only strands batches which are out of support is allowed, and still counts them.
 - Support dates can be corrected in either direction.
-- A revocation covers the whole of its day. It leaves out a batch on days when it had no path anyway,
-  even with the credential's own pending plan canceled. Sending it again gets 200 and the first
-  report.
+- A revocation covers the whole of its day. It doesn't count a batch as cut off on days when it had
+  no path anyway, even with the credential's own pending plan canceled. So a batch can be cut off
+  from one day and at risk from another. Sending it again gets 200 and the first report.
 - A revocation ignores any query or body that's sent with it, even one with a date.
 - A revocation waits its turn behind other changes, with no time limit, even if its caller hangs up.
 - Where endpoints stand in for each other, the advice first closes those whose credentials have a

@@ -50,8 +50,8 @@ up to the day before it expires, is retired or is revoked. Support includes `sup
 | `DELETE /credentials/:name/retirement` | Cancels one that hasn't taken effect |
 | `GET /retirements` | Tests each pending plan against today's records |
 | `GET /endpoints` | Gives each endpoint's `keep_open_through`, or null if it can close today. The dates are safe to follow all together |
-| `POST /credentials/:name/revocation` | Revokes it today. It reports the batches that are `cut_off` now, and those `cut_off_later`, when their other way runs out |
-| `GET /credentials/:name/revocation` | Gives that report again |
+| `POST /credentials/:name/revocation` | Revokes it today. It reports the batches that are `cut_off` now, and those `cut_off_later`, when their other way runs out. `at_risk` is what `impact` would have listed for today, or empty if it was already retired |
+| `GET /credentials/:name/revocation` | Gives that report again. `at_risk` is null in one from before that list was kept |
 
 A batch that has no path on a day is `at_risk` if, with every pending plan canceled, the credential
 is valid that day, and either the batch could get to use it, or the batch's firmware can still
@@ -78,7 +78,8 @@ rows and just those paths.
   other, each once, with the first day that it does. That's compared with having no pending plan for
   that credential. The totals are the sums of those rows.
 - **Revocations.** Nothing that one cuts off can get it refused. The credential isn't valid from that
-  day on.
+  day on. The batches at risk are those that a retirement for today would have listed. Saving that
+  list with the report is only tested.
 - **Closing endpoints.** Closing them all, each after its `keep_open_through`, takes no path from a
   supported batch. That holds if the pending plans are canceled, or if they're all safe and still
   stand. It's also safe to retire each credential after its last need, in place of its plan. Showing
@@ -99,8 +100,7 @@ checked before each change is saved.
 - They go by the machine's clock. If it's set back to before the day of a retirement or a
   revocation, the credential is valid again until that day, and the retirement can be canceled.
 - They only protect paths that the records show. A batch that has none, as when an upgrade isn't
-  entered yet, is left out of a revocation's report, and only holds back the credentials that put it
-  at risk.
+  entered yet, only holds back a retirement, or shows in a revocation's report, if it's at risk.
 - A plan that becomes unsafe still takes effect. While it stands, following the advice can strand a
   batch (NOTES.md, question 3).
 

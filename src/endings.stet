@@ -1,4 +1,6 @@
 // What it does to each batch, on every day to come, if a credential ends early.
+part proofs/endings
+
 import ./catalog { Catalog, is_trusted_ahead }
 import ./days
 import ./fleet { Shipment }

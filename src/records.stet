@@ -91,4 +91,9 @@ pub data Batch {
 pub data LostBatch is Json { batch: Text, units: Units, on: time.Date, under_support: Bool }
 
 // What was reported at the time, whatever has been recorded since.
-pub data Revocation { at: Moment, by: Text, lost: List<LostBatch> }
+pub data Revocation {
+  at: Moment,
+  by: Text,
+  lost: List<LostBatch>,
+  at_risk: List<LostBatch>? = none,  // It's none in a report from before these were kept.
+}

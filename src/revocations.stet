@@ -6,7 +6,7 @@ import time
 import server/http { Request, Response, SignedIn }
 import server/rules
 import server/verbs { Verbs }
-import ./endings { Ending, Loss }
+import ./endings { Ending, Impact }
 import ./fleet { Fleet }
 import ./on_record
 import ./paths { is_valid }
@@ -35,9 +35,10 @@ spec fn lifting_plan(credentials: [Credential], at: Size, today: Day) -> [Creden
   }
 }
 
-// Ends the credential today, and returns the batches that lose a path by it, today or later. Its
-// pending plan could have been canceled until now, so the days after that plan count too.
-fn revoke(edit fleet: Fleet, at: Size, today: Day) -> List<Loss> {
+// Ends the credential today, and returns the batches that lose a path by it, today or later, and
+// those at risk. Its pending plan could have been canceled until now, so the days after that plan
+// count too.
+fn revoke(edit fleet: Fleet, at: Size, today: Day) -> Impact {
   spec lifted = lifting_plan(old fleet.credentials, at, today)
   claim fleet.credentials == (old fleet.credentials).with_item_at(at, Credential {
     ..(old fleet.credentials)[at],
@@ -54,13 +55,24 @@ fn revoke(edit fleet: Fleet, at: Size, today: Day) -> List<Loss> {
     before: lifted,
     after: fleet.credentials,
     unplanned: planning.unplanned(lifted, today),
-  }.lists_exactly(result, old fleet.batches, :stranded, today)
+  }.lists_exactly(result.stranded, old fleet.batches, :stranded, today)
+
+  // Those at risk are the ones that trying a retirement out for today would have listed.
+  spec was = (old fleet.credentials)[at]
+  spec was_retired = was.retired_on is some(on) and on <= today
+  claim if was_retired {
+    result.at_risk.is_empty()
+  } else if was.revoked_on is none {
+    planning.retirement(old fleet, at, today, today)
+      .lists_exactly(result.at_risk, old fleet.batches, :at_risk, today)
+  }
 
   // The harm: a batch loses a path, and nobody is told.
   claim every batch in old fleet.batches {
     every day: Day {
       if day >= today and (old fleet).search(day).has_path(batch.version) {
-        fleet.search(day).has_path(batch.version) or result.any(loss => loss.batch == batch)
+        fleet.search(day).has_path(batch.version)
+          or result.stranded.any(loss => loss.batch == batch)
       }
     }
   }
@@ -84,7 +96,21 @@ fn revoke(edit fleet: Fleet, at: Size, today: Day) -> List<Loss> {
     unplanned,
   }
 
-  ending.impact(fleet.batches, today).stranded
+  impact = ending.impact(fleet.batches, today)
+
+  prove if was_retired { impact.at_risk.is_empty() } by {
+    endings.none_at_risk_once_ended(ending, impact.at_risk, fleet.batches, today)
+  }
+
+  spec tried = planning.retirement(old fleet, at, today, today)
+  prove if was.revoked_on is none and not was_retired {
+    tried.lists_exactly(impact.at_risk, fleet.batches, :at_risk, today)
+  } by {
+    prove tried.before == ending.before
+    endings.same_are_at_risk(ending, tried, impact.at_risk, fleet.batches, today)
+  }
+
+  impact
 }
 
 // The records as they'd be if this credential's plan were canceled, where it still can be. This is
@@ -158,8 +184,14 @@ fn save_revocation(edit state: State, name: Str, now: Moment, by: Str) -> Revoca
   at = loaded.credential_names.find(name)
   spec before = Fleet { ..loaded, credentials: lifting_plan(loaded.credentials, at, today) }
   prove before.mirrors(unplanned)
-  losses = revoke(edit loaded, at, day_of(now))
-  revocation = Revocation { at: now, by, lost: reports.describe(losses) }
+  Impact { stranded, at_risk } = revoke(edit loaded, at, day_of(now))
+  revocation = Revocation {
+    at: now,
+    by,
+    lost: reports.describe(stranded),
+    at_risk: reports.describe(at_risk),
+  }
+
   state.credentials.put(name, loaded.credentials[at])
   state.revocations.insert(name, revocation)
 
@@ -187,35 +219,42 @@ fn save_revocation(edit state: State, name: Str, now: Moment, by: Str) -> Revoca
     every i in 0..j { before.batches[i].name != batch.name }
   }
 
-  prove every j, loss in losses {
-    every i in 0..j { losses[i].batch.name != loss.batch.name }
+  prove every j, loss in stranded {
+    every i in 0..j { stranded[i].batch.name != loss.batch.name }
   }
 
   revocation
 }
 
 // `cut_off` lost their path that day. `cut_off_later` still had another way, which runs out.
-data Report is Json {
+// `at_risk` had no path anyway, and might have needed the credential to get one.
+data Report {
   credential: Text,
   revoked_at: Moment,
   revoked_by: Text,
   cut_off: Tally,
   cut_off_later: Tally,
+  at_risk: Tally?,
 }
+
+Report is Json { writes_null = true }
 
 fn report(name: Str, revocation: Revocation) -> Report {
   claim result.cut_off.adds_up() and result.cut_off_later.adds_up()
   claim is_permutation(result.cut_off.batches + result.cut_off_later.batches, revocation.lost)
   claim every row in result.cut_off.batches { row.on == time.date(revocation.at) }
   claim every row in result.cut_off_later.batches { row.on != time.date(revocation.at) }
+  claim result.at_risk?.batches == revocation.at_risk
+  claim if result.at_risk is some(tally) { tally.adds_up() }
 
-  Revocation { at, by, lost } = revocation
+  Revocation { at, by, lost, at_risk } = revocation
   Report {
     credential: name,
     revoked_at: at,
     revoked_by: by,
     cut_off: reports.tally(lost.filter(batch => batch.on == time.date(at))),
     cut_off_later: reports.tally(lost.filter(batch => batch.on != time.date(at))),
+    at_risk: at_risk.map(batches => reports.tally(batches)),
   }
 }
 

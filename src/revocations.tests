@@ -67,6 +67,11 @@ test "a revocation reports the batches that it puts at risk, as they were then" 
   })
 }
 
+test "a report from before batches at risk were kept shows null for them" {
+  stored = Revocation { at: Moment.epoch(), by: "ann", lost: [] }
+  expect json.encode(report("old", stored)).ends_with(`"at_risk":null}`)
+}
+
 test "a credential can be revoked whether it's expired, not yet valid, retired or due to be" {
   with_cameras(() => {
     _ = post_credential("expired", expiry: "2020-01-01")
