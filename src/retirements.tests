@@ -1,5 +1,5 @@
 import tasks
-import server/scenarios { day, wait }
+import server/scenarios { day, send_sigterm, start, wait }
 import ./scenes {
   engineer, no_batches, only_lot_7, post_credential, post_upgrade, put_firmware, retire,
   support_lot_7, wait_until, with_cameras, with_lot_7,
@@ -154,5 +154,59 @@ test "a plan shows as unsafe once a batch that needs its credential turns up" {
     // The plan that's there doesn't hide the harm from a new one.
     expect retire("old", "2029-01-01").int_at("impact.stranded.supported_units") == 5
     expect retire("old", "2029-01-02").status() == 200
+  })
+}
+
+// Plans these for 2030-01-01, and then extends lot-7's support past that.
+fn make_stale_plans(names: [Str]) {
+  support_lot_7("2029-12-31")
+  for name in names { expect retire(name, "2030-01-01").status() == 200 }
+  support_lot_7("2035-12-31")
+}
+
+fn lapsed() -> Text { engineer().get("/retirements").json_at("lapsed") }
+
+test "unsafe plans lapse together on their day, even if the server is stopped" {
+  with_lot_7(() => {
+    ann = engineer()
+    make_stale_plans(["old", "mid"])
+    for i in 0..2 {
+      expect ann.get("/retirements").json_at("retirements.{i}.is_safe") == "false"
+    }
+
+    wait_until("2029-12-31T12:00:00Z")
+    send_sigterm()
+    wait(day * 2)
+    start([])
+    expect ann.get("/batches/lot-7/path").int_at("path.steps.size") == 2
+    expect ann.get("/retirements").json_at("retirements") == "[]"
+    expect lapsed()
+      == `[{"credential":"mid","on":"2030-01-01"},{"credential":"old","on":"2030-01-01"}]`
+
+    expect retire("old", "2036-01-01").status() == 200
+    expect ann.delete("/credentials/mid/retirement").status() == 204
+    expect lapsed() == "[]"
+  })
+}
+
+test "a plan that was safe at the last moment takes effect, whatever is recorded next" {
+  with_lot_7(() => {
+    make_stale_plans(["old"])
+    wait_until("2028-06-01T12:00:00Z")
+    support_lot_7("2029-12-31")
+    wait_until("2030-01-01T00:00:01Z")
+    support_lot_7("2035-12-31")
+    expect engineer().get("/batches/lot-7/path").json_at("path") == "null" and lapsed() == "[]"
+    expect engineer().delete("/credentials/old/retirement").status() == 409
+  })
+}
+
+test "a plan that was unsafe at the last moment lapses, whatever is recorded next" {
+  with_lot_7(() => {
+    make_stale_plans(["old"])
+    wait_until("2030-01-01T00:00:01Z")
+    support_lot_7("2029-12-31")
+    expect engineer().get("/batches/lot-7/path").int_at("path.steps.size") == 2
+    expect lapsed() == `[{"credential":"old","on":"2030-01-01"}]`
   })
 }
