@@ -3,7 +3,7 @@
 import json
 import random
 import time
-import server/scenarios { Reply, power_loss, start, wait }
+import server/scenarios { Reply, kill, power_loss, start, wait }
 import ./scenes { engineer, post_credential, post_upgrade, put_batch, put_firmware, with_server }
 
 // Days count from the one that a scene starts on. Every credential has expired by the last.
@@ -35,6 +35,7 @@ data World {
   releases: Map<Int, Release> = Map(),
   links: List<Link> = [],
   lots: Map<Int, Lot> = Map(),
+  lapsed: Map<Int, Int> = Map(),  // The day of each key's plan that lapsed.
 }
 
 fn numbers(from: Int, to: Int) -> List<Int> { List.filled_by(max(to - from, 0), i => from + i) }
@@ -273,11 +274,13 @@ fn World.remove_key(edit self, id: Int, today: Int) {
   has_ended = @keys[id].ends <= today
   expect engineer().delete("/credentials/k{id}").status() == if has_ended { 409 } else { 204 }
   if not has_ended { _ = @keys.swap_remove(id) }
+  _ = @lapsed.swap_remove(id)
 }
 
 fn World.cancel_plan(edit self, key: Int) {
   expect engineer().delete("/credentials/k{key}/retirement").status() == 204
   @keys[key].ends = no_end
+  _ = @lapsed.swap_remove(key)
 }
 
 fn record_random_world(edit rng: random.Rng) -> World {
@@ -366,7 +369,10 @@ fn World.retire(edit self, key: Int, on: Int, today: Int) {
   expect reply.json_at("{prefix}at_risk")
     == @tally(on, days, (lot, day) => before.is_at_risk(key, lot, day, today))
   expect reply.text_at("{prefix}earliest_allowed") == date(@earliest_allowed(key, today))
-  if is_allowed { self = after }
+  if is_allowed {
+    self = after
+    _ = @lapsed.swap_remove(key)
+  }
 }
 
 // A plan that hasn't taken effect could have been canceled, so the days after it are lost too.
@@ -388,6 +394,32 @@ fn World.revoke(edit self, key: Int, today: Int) {
 
   self = after
   @keys[key].is_revoked = true
+  _ = @lapsed.swap_remove(key)
+}
+
+// Tomorrow's plans are all judged on the last moment of today.
+fn World.end_day(edit self, today: Int) {
+  last_moment = copy self
+  for key in last_moment.planned_keys(today) {
+    if @keys[key].ends != today + 1 { continue }
+    if last_moment.is_plan_safe(key, today) {
+      last_moment.ending(key, no_end).check_harmless(key, today + 1, today)
+    } else {
+      @keys[key].ends = no_end
+      @lapsed[key] = today + 1
+    }
+  }
+}
+
+// The server may be down meanwhile, and the first that it hears afterward may be a new record.
+fn World.pass_days(edit self, edit rng: random.Rng, today: Int, count: Int) {
+  is_stopped = rng.below(3) == 0
+  if is_stopped { kill() }
+  wait(24h * count)
+  if is_stopped { start([]) }
+
+  for day in today..today + count { @end_day(day) }
+  if rng.below(2) == 0 { @change_records(edit rng, today + count) }
 }
 
 // A pending plan is safe just if it would be accepted today. If they all are, then together they
@@ -408,7 +440,13 @@ fn World.check_plans(self, today: Int) {
     rows.push(row.finish())
   }
 
-  expect engineer().get("/retirements").json_at("retirements") == "[{rows.join(",")}]"
+  lapsed = @lapsed.keys().sorted().map(key => {
+    json.object().put("credential", "k{key}").put("on", date(@lapsed[key])).finish()
+  })
+
+  reply = engineer().get("/retirements")
+  expect reply.json_at("retirements") == "[{rows.join(",")}]"
+  expect reply.json_at("lapsed") == "[{lapsed.join(",")}]"
   if @planned_keys(today).all(key => @is_plan_safe(key, today)) {
     expect @without_plans(today).keeps_paths_in(self, today)
   }
@@ -483,23 +521,27 @@ test "the server agrees with a model that tries every day" (seed: u32) with scen
     var world = record_random_world(edit rng)
     world.check_paths(-1 - rng.below(5))
 
-    for _ in 0..14 {
+    for _ in 0..16 {
       key = pick(edit rng, world.keys.keys())
-      match rng.below(16) {
-        0 | 1 => {
-          wait(24h)
-          today += 1
+      match rng.below(20) {
+        0 | 1 | 16 | 17 => {
+          count = min(1 + rng.below(3), days - today)
+          world.pass_days(edit rng, today, count)
+          today += count
         }
         2 => {
           power_loss()
           start([])
         }
-        3 if world.planned_keys(today).has(key) => world.cancel_plan(key)
+        3 if world.planned_keys(today).has(key) or world.lapsed.has(key) => world.cancel_plan(key)
         4 | 5 if not world.keys[key].is_revoked => world.revoke(key, today)
 
         // A plan with no day to spare is the likeliest to be upset by a later change.
         6..=8 => world.retire(key, max(world.earliest_allowed(key, today), today + 1), today)
         9..=12 => world.change_records(edit rng, today)
+        18 | 19 => for id, lot in copy world.lots {
+          world.put_lot(id, Lot { ..lot, through: lot.through + 3 })
+        }
         else => world.retire(key, today + rng.below(8), today)
       }
 
