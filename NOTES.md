@@ -1,10 +1,12 @@
 # Notes
 
 ## Open questions about the spec
-3. **What if a later record or revocation makes an accepted retirement unsafe?** Facts are never
-   refused for being bad news, and the plan isn't canceled by itself. `GET /retirements` tests every
-   pending plan again, so look at it after such a change. If nobody does, the plan takes effect and
-   is final, and its endpoint is then advised to close. The alternative is to suspend it.
+1. **What of a plan whose day comes between stopping a release that judged no plans, and first
+   starting one that does?** The data doesn't say when the old one stopped, so it's taken as already
+   in effect, even if it was unsafe. The alternative is to judge every past plan, which could undo a
+   retirement.
+2. **Should an answer about a later day suppose that an unsafe plan will lapse?** Taken as no. Paths,
+   stranded units and other plans are worked out with every pending plan in place.
 
 ## Rules that must always hold
 1. Every step of a path uses a credential that's valid that day and that the installed firmware
@@ -21,6 +23,9 @@
 8. A version never moves to another product, and an upgrade stays within one. So a path never ends
    at another product's firmware.
 9. A pending plan shows as safe just if a new plan for that day would be accepted.
+10. A plan takes effect only if it was safe at the last moment before its day, in UTC. Otherwise it
+    lapses. No later record changes either outcome.
+11. A retirement that has taken effect is never undone.
 
 ## Other rules
 - Current firmware is the latest release of the same product on that day, leaving out bridges.
@@ -42,11 +47,16 @@
 - A batch whose product has no release yet has no path.
 - A retirement can't be dated in the past. One dated today takes effect at once, and is final.
 - A retirement that only strands batches which are out of support is allowed, and still counts them.
-- Support dates can be corrected in either direction.
+- Facts are never refused for being bad news. Support dates can be corrected in either direction.
+- A revoked credential's plan is never judged, so it isn't listed as lapsed.
+- Once a plan's day has come, changes, and questions about credentials or paths, wait until its
+  verdict is saved. With 100 plans due on the slowest fleet that takes about 30 s, and a request other
+  than a revocation may get 503. If the disk takes no writes at all, they get 507.
 - A revocation covers the whole of its day. It doesn't count a batch as cut off on days when it had
   no path anyway, even with the credential's own pending plan canceled. So a batch can be cut off
   from one day and at risk from another. Sending it again gets 200 and the first report.
-- A revocation ignores any query or body that's sent with it, even one with a date.
+- A revocation ignores any query or body that's sent with it, even one with a date. Only a body of
+  over a quarter of the server's memory limit is refused, with 413.
 - A revocation waits its turn behind other changes, with no time limit, even if its caller hangs up.
 - Where endpoints stand in for each other, the advice first closes those whose credentials have a
   planned retirement, and then the oldest. It ignores the dates of pending plans, so a

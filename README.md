@@ -47,11 +47,16 @@ up to the day before it expires, is retired or is revoked. Support includes `sup
 | `GET /stranded?on=` | Lists the batches that have no path, and counts their units |
 | `GET /credentials/:name/impact?on=` | Tries a retirement out. It gives `is_allowed`, `earliest_allowed`, and the batches that are `stranded` or `at_risk`, each with its first such day |
 | `PUT /credentials/:name/retirement` | Plans or moves a retirement, or answers 409 `still_needed` with its `impact` |
-| `DELETE /credentials/:name/retirement` | Cancels one that hasn't taken effect |
-| `GET /retirements` | Tests each pending plan against today's records |
+| `DELETE /credentials/:name/retirement` | Cancels one that hasn't taken effect, or clears one that lapsed |
+| `GET /retirements` | Tests each pending plan against today's records, and lists those that have `lapsed` |
 | `GET /endpoints` | Gives each endpoint's `keep_open_through`, or null if it can close today. The dates are safe to follow all together |
 | `POST /credentials/:name/revocation` | Revokes it today. It reports the batches that are `cut_off` now, and those `cut_off_later`, when their other way runs out. `at_risk` is what `impact` would have listed for today, or empty if it was already retired |
 | `GET /credentials/:name/revocation` | Gives that report again. `at_risk` is null in one from before that list was kept |
+
+A plan takes effect only if `GET /retirements` would have shown it as safe at the last moment before
+its day, even if the server was stopped then. One day's plans are all judged on that same moment.
+Otherwise it lapses, and the credential stays valid, with no plan. It's listed in `lapsed` until the
+credential gets a new plan, is revoked or removed, or its retirement is deleted.
 
 A batch that has no path on a day is `at_risk` if, with every pending plan canceled, the credential
 is valid that day, and either the batch could get to use it, or the batch's firmware can still
@@ -74,6 +79,9 @@ rows and just those paths.
   takes no path from a supported batch, whichever of the other pending plans are dropped.
 - **Pending plans.** `GET /retirements` lists them all, and `is_safe` is the verdict that a new plan
   for that day would get. If they're all safe, then together they take no path from a supported batch.
+- **A plan's day.** The plans that are picked to lapse are just those for that day which were unsafe
+  the day before. Saving the verdicts drops those plans, and makes the others that are due final.
+  Passing the right day and records from the one step to the other is only tested.
 - **Reports.** A retirement's or a revocation's list has every batch that loses a path by it and no
   other, each once, with the first day that it does. That's compared with having no pending plan for
   that credential. The totals are the sums of those rows.
@@ -84,12 +92,16 @@ rows and just those paths.
   supported batch. That holds if the pending plans are canceled, or if they're all safe and still
   stand. It's also safe to retire each credential after its last need, in place of its plan. Showing
   that day as `needed_through` is only tested.
+- **Days.** From 1970 through 9999, a day runs from midnight to midnight in UTC.
 - **The searches come to an end,** for a path, a retirement, a revocation and the advice.
 
 These are proved of every route, including any that's added later. All but the last are also
 checked before each change is saved.
 - No change that makes or moves a plan takes a path from a supported batch.
-- A revocation and its report are never undone, nor is a retirement that has taken effect.
+- A revocation and its report are never undone, nor is a retirement that's saved as having taken
+  effect.
+- From the day of a plan until its verdict is saved, no record changes, except that plans lapse.
+- A lapse is no longer listed once its credential is changed or removed.
 - Every name that a record mentions exists.
 - A version never moves to another product, and an upgrade stays within one.
 - Every route but `GET /healthz` is one that requires signing in.
@@ -98,19 +110,22 @@ checked before each change is saved.
 - They take the store's word for what its tables do, and assume that only this program wrote its files.
 - They're about calls that return, and don't rule out a panic, or running out of memory or time.
 - They go by the machine's clock. If it's set back to before the day of a retirement or a
-  revocation, the credential is valid again until that day, and the retirement can be canceled.
+  revocation, the credential is valid again until that day, and the retirement shows as pending,
+  though it can't be canceled or moved. If it runs ahead, plans are judged early, and for good.
 - They only protect paths that the records show. A batch that has none, as when an upgrade isn't
   entered yet, only holds back a retirement, or shows in a revocation's report, if it's at risk.
-- A plan that becomes unsafe still takes effect. While it stands, following the advice can strand a
-  batch (NOTES.md, question 3).
+- The advice isn't proved safe while an unsafe plan stands. Plans are judged on the records, which
+  don't show that an endpoint was closed, so retire its credentials before you close it.
 
 ## What's only tested, or checked as it runs
 The tests compare the server with a plain model that tries every day, in small random fleets whose
 credentials may share endpoints. Between plans and revocations it adds, corrects and removes records,
-and cuts the power. These are only tested:
-- What lies around the proved functions: reading a request, working out today's date, saving a
+cuts the power, and lets days pass with the server up or down. These are only tested:
+- What lies around the proved functions: reading a request, passing on today's date, saving a
   record as it was sent, and sending the answer as JSON with the right status.
 - That every route refuses a query parameter that it doesn't take.
+- That every answer on a plan's day has its verdict, even across crashes or a slow disk, and that
+  retirements from before plans were judged stay in effect.
 - That valid records are accepted, and that a plan can be canceled until it takes effect.
 - That the advice keeps nothing open for longer than its credentials are needed, and that no
   credential could go sooner given the others' dates. A whole endpoint sometimes could, as

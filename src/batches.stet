@@ -4,6 +4,7 @@ import json { Json }
 import time
 import server/http { Request, Response, SignedIn }
 import server/verbs { Verbs }
+import ./midnight
 import ./records { Batch, Name, Units, date_of }
 import ./refusals
 import ./state { database }
@@ -35,7 +36,7 @@ fn save(caller: SignedIn<Text>, request: Request, name: Name, body: BatchBody) -
   supported_through = body.supported_through.day_number()
   batch = Batch { firmware: body.firmware, units: body.units, supported_through }
 
-  database.write(request, caller, (state, _) => {
+  midnight.write(request, caller, (state, _) => {
     if not state.firmware.has(batch.firmware) { fail refusals.unknown_name("firmware") }
     is_new = not state.batches.has(name)
     state.batches.put(name, batch)
@@ -44,7 +45,7 @@ fn save(caller: SignedIn<Text>, request: Request, name: Name, body: BatchBody) -
 }
 
 fn remove(caller: SignedIn<Text>, request: Request, name: Name) -> Response {
-  database.write(request, caller, (state, _) => {
+  midnight.write(request, caller, (state, _) => {
     if not state.batches.has(name) { fail error.not_found() }
     state.batches.remove(name)
     http.empty(204)

@@ -94,9 +94,8 @@ pub fn Catalog.trusted_ahead(self, credential: Size) -> List<Bool> {
     result[at] == is_trusted_ahead(@versions, version, credential)
   }
 
-  @versions.map(version => @versions.any(other => {
-    other.released_on >= version.released_on
-      and other.product == version.product
-      and other.trusts.has(credential)
+  trusting = @versions.filter(version => version.trusts.has(credential))
+  @versions.map(version => trusting.any(other => {
+    other.released_on >= version.released_on and other.product == version.product
   }))
 }

@@ -4,9 +4,9 @@ import json { Json }
 import time
 import server/http { Created, Reply, Request, Response, SignedIn }
 import server/verbs { Verbs }
+import ./midnight
 import ./records { Credential, Endpoint, Name, date_of, day_of }
 import ./refusals
-import ./state { database }
 
 pub fn add_routes(edit router: http.Router<Text>) {
   router.read("GET /credentials", list)
@@ -37,7 +37,7 @@ fn view(name: Str, credential: Credential) -> CredentialView {
 data CredentialList is Json { credentials: List<CredentialView> }
 
 fn list(_: SignedIn<Text>, request: Request) -> CredentialList {
-  database.read(request, state => {
+  midnight.read(request, (state, _) => {
     rows = state.credentials.all().to_list()
     CredentialList { credentials: rows.map(((name, credential)) => view(name, credential)) }
   })
@@ -57,7 +57,7 @@ fn create(caller: SignedIn<Text>, request: Request, new: NewCredential) -> Respo
     fail error.with_field(error.bad_request("must be after valid_from"), "expires_on")
   }
 
-  database.write(request, caller, (state, _) => {
+  midnight.write(request, caller, (state, _) => {
     if state.credentials.has(new.name) {
       fail error.conflict("another credential has that name", code: "name_taken")
     }
@@ -70,11 +70,15 @@ fn create(caller: SignedIn<Text>, request: Request, new: NewCredential) -> Respo
 
 // This is for one that was entered by mistake.
 fn remove(caller: SignedIn<Text>, request: Request, name: Name) -> Response {
-  database.write(request, caller, (state, tx) => {
+  midnight.write(request, caller, (state, tx) => {
     credential = error.found(state.credentials.get(name))
-    if credential.is_withdrawn_by(day_of(tx.now)) { fail refusals.already_withdrawn() }
+    if credential.is_withdrawn_by(day_of(tx.now)) or state.took_effect.has(name) {
+      fail refusals.already_withdrawn()
+    }
+
     if state.mentions_credential(name) { fail refusals.in_use() }
     state.credentials.remove(name)
+    state.lapsed.remove(name)
     http.empty(204)
   })
 }

@@ -7,12 +7,12 @@ import server/http { Request, SignedIn }
 import server/verbs { Verbs }
 import ./endings { Need }
 import ./fleet { Fleet }
+import ./midnight
 import ./paths { Search, is_valid }
 import ./planning { plans_are_safe, unplanned }
-import ./records { Credential, Day, date_of, day_of }
+import ./records { Credential, Day, date_of }
 import ./reports
 import ./schedule
-import ./state { database }
 
 pub fn add_routes(edit router: http.Router<Text>) {
   router.with(reports.for_every_credential, group => group.read("GET /endpoints", list))
@@ -149,6 +149,5 @@ fn advise(fleet: Fleet, today: Day) -> Endpoints {
 }
 
 fn list(_: SignedIn<Text>, request: Request) -> Endpoints {
-  today = day_of(Clock.now())
-  database.read(request, state => advise(fleet.load(state), today))
+  midnight.read(request, (state, today) => advise(fleet.load(state), today))
 }

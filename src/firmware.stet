@@ -4,6 +4,7 @@ import json { Json }
 import time
 import server/http { Request, Response, SignedIn }
 import server/verbs { Verbs }
+import ./midnight
 import ./records { Firmware, Name, date_of }
 import ./refusals
 import ./state { database }
@@ -43,7 +44,7 @@ data FirmwareBody is Json {
 }
 
 fn save(caller: SignedIn<Text>, request: Request, name: Name, body: FirmwareBody) -> Response {
-  database.write(request, caller, (state, _) => {
+  midnight.write(request, caller, (state, _) => {
     for at, credential in body.trusts {
       if not state.credentials.has(credential) { fail refusals.unknown_name("trusts[{at}]") }
     }
@@ -68,7 +69,7 @@ fn save(caller: SignedIn<Text>, request: Request, name: Name, body: FirmwareBody
 }
 
 fn remove(caller: SignedIn<Text>, request: Request, name: Name) -> Response {
-  database.write(request, caller, (state, _) => {
+  midnight.write(request, caller, (state, _) => {
     if not state.firmware.has(name) { fail error.not_found() }
     if state.mentions_firmware(name) { fail refusals.in_use() }
     state.firmware.remove(name)

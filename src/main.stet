@@ -7,6 +7,7 @@ import system
 import server/auth
 import server/config
 import server/http
+import server/mailbox
 import server/saved_state
 import ./credentials
 import ./firmware
@@ -16,6 +17,7 @@ import ./outlook
 import ./retirements
 import ./revocations
 import ./endpoints
+import ./midnight
 import ./queries
 import ./state { database }
 
@@ -33,6 +35,7 @@ fn add_routes(edit router: http.Router<Text>) {
   retirements.add_routes(edit router)
   revocations.add_routes(edit router)
   endpoints.add_routes(edit router)
+  router.background(midnight.run_clerk)
   router.health("/healthz", () => true)
 }
 
@@ -47,7 +50,8 @@ pub fn main() {
 
   // Check the settings first, since opening the data may upgrade it, and that can't be undone.
   http_config.validate(host)
-  with saved_state.Store = database.open() {
+  with saved_state.Store = database.open(), midnight.Clerk = mailbox.new() {
+    midnight.begin()
     cores.each(config.core_count(port), _ => {
       http.serve(
         host,

@@ -6,11 +6,12 @@ import server/http { Request, SignedIn }
 import server/verbs { Verbs }
 import ./endings { Loss }
 import ./fleet { Fleet }
+import ./midnight
 import ./on_record { Step }
 import ./paths { Path }
-import ./records { Day, Name, date_of, day_of }
+import ./records { Day, Name, date_of }
 import ./reports { OnDay, Tally }
-import ./state { State, database }
+import ./state { State }
 
 pub fn add_routes(edit router: http.Router<Text>) {
   router.read("GET /batches/:name/path", show_path)
@@ -73,8 +74,8 @@ fn path_from(state: State, shipped: Text, day: Day) -> PathView? {
 }
 
 fn show_path(_: SignedIn<Text>, request: Request, name: Name, asked: OnDay) -> BatchPath {
-  day = asked.day(day_of(Clock.now()))
-  database.read(request, state => {
+  midnight.read(request, (state, today) => {
+    day = asked.day(today)
     batch = error.found(state.batches.get(name))
     BatchPath {
       batch: name,
@@ -130,6 +131,5 @@ fn stranded_on(state: State, day: Day) -> Tally {
 }
 
 fn list_stranded(_: SignedIn<Text>, request: Request, asked: OnDay) -> Tally {
-  day = asked.day(day_of(Clock.now()))
-  database.read(request, state => stranded_on(state, day))
+  midnight.read(request, (state, today) => stranded_on(state, asked.day(today)))
 }

@@ -5,12 +5,13 @@ import time
 import server/http { Request, Response, SignedIn }
 import server/verbs { Verbs }
 import ./fleet { Fleet }
+import ./midnight
 import ./on_record
 import ./planning
 import ./records { Credential, Day, Name, date_of, day_of }
 import ./refusals
 import ./reports { OnDay, Tally }
-import ./state { State, database }
+import ./state { State }
 
 pub fn add_routes(edit router: http.Router<Text>) {
   router.read("GET /credentials/:name/impact", try_out)
@@ -69,8 +70,7 @@ fn assess(fleet: Fleet, at: Size, on: Day, today: Day) -> Assessment {
 }
 
 fn try_out(_: SignedIn<Text>, request: Request, name: Name, asked: OnDay) -> Assessment {
-  today = day_of(Clock.now())
-  database.read(request, state => {
+  midnight.read(request, (state, today) => {
     loaded = fleet.load(state)
     assess(loaded, loaded.credential_names.find(name), asked.day(today), today)
   })
@@ -83,12 +83,25 @@ data Refusal is Json { error: Text, message: Text, impact: Assessment }
 fn save_plan(edit state: State, name: Str, on: Day, today: Day) -> Assessment {
   spec was = (old state).credentials.row(name)
   claim succeeds
-    == (today <= on and was is some(credential) and not credential.is_withdrawn_by(today))
-  claim identical(state, State { ..old state, credentials: state.credentials })
+    == (today <= on
+      and was is some(credential)
+      and not credential.is_withdrawn_by(today)
+      and (old state).took_effect.row(name) is none)
+  claim identical(state, State {
+    ..old state,
+    credentials: state.credentials,
+    took_effect: state.took_effect,
+    lapsed: state.lapsed,
+  })
+
   claim if succeeds and result.is_allowed {
     state.credentials.differs_only_at(old state.credentials, name)
       and was is some(credential)
       and state.credentials.row(name) == Credential { ..credential, retired_on: on }
+      and state.took_effect.differs_only_at(old state.took_effect, name)
+      and (state.took_effect.row(name) is not none) == (on == today)
+      and state.lapsed.differs_only_at(old state.lapsed, name)
+      and state.lapsed.row(name) is none
   } else {
     identical(state, old state)
   }
@@ -96,12 +109,15 @@ fn save_plan(edit state: State, name: Str, on: Day, today: Day) -> Assessment {
   // The harm, in terms of the stored rows alone.
   claim on_record.keeps_paths(old state, state)
 
+  if state.took_effect.has(name) { fail refusals.already_withdrawn() }
   loaded = fleet.load(state)
   at = loaded.credential_names.find(name)
   impact = assess(loaded, at, on, today)
   if not impact.is_allowed { return impact }
 
   _ = state.credentials.update(name, credential => { credential.retired_on = on })
+  if on == today { state.took_effect.put(name, ()) }
+  state.lapsed.remove(name)
   spec retired = planning.retiring(loaded.credentials, at, on)
   proof on_record.paths_are_kept(loaded, old state, retired, state)
   impact
@@ -110,7 +126,7 @@ fn save_plan(edit state: State, name: Str, on: Day, today: Day) -> Assessment {
 // The test and the save are one change, so two plans can't each rely on the other's credential.
 fn plan(caller: SignedIn<Text>, request: Request, name: Name, body: Plan) -> Response {
   on = body.on.day_number()
-  database.write(request, caller, (state, tx) => {
+  midnight.write(request, caller, (state, tx) => {
     impact = save_plan(edit state, name, on, day_of(tx.now))
     if impact.is_allowed { return http.json_of(200, impact) }
 
@@ -120,11 +136,18 @@ fn plan(caller: SignedIn<Text>, request: Request, name: Name, body: Plan) -> Res
 }
 
 fn cancel(caller: SignedIn<Text>, request: Request, name: Name) -> Response {
-  database.write(request, caller, (state, tx) => {
+  midnight.write(request, caller, (state, tx) => {
     credential = error.found(state.credentials.get(name))
-    if credential.retired_on is none { fail error.not_found("no retirement is planned") }
-    if credential.is_withdrawn_by(day_of(tx.now)) { fail refusals.already_withdrawn() }
+    if credential.retired_on is none and not state.lapsed.has(name) {
+      fail error.not_found("no retirement is planned")
+    }
+
+    if credential.is_withdrawn_by(day_of(tx.now)) or state.took_effect.has(name) {
+      fail refusals.already_withdrawn()
+    }
+
     _ = state.credentials.update(name, row => { row.retired_on = none })
+    state.lapsed.remove(name)
     http.empty(204)
   })
 }
@@ -136,7 +159,8 @@ data PendingPlan is Json {
   earliest_allowed: time.Date,
 }
 
-data PendingPlans is Json { retirements: List<PendingPlan> }
+data LapsedPlan is Json { credential: Text, on: time.Date }
+data Plans is Json { retirements: List<PendingPlan>, lapsed: List<LapsedPlan> }
 
 // A later record or revocation can make a plan unsafe, so this tests each one again.
 fn test_again(fleet: Fleet, at: Size, on: Day, today: Day) -> PendingPlan {
@@ -194,9 +218,11 @@ fn pending_plans(fleet: Fleet, today: Day) -> List<PendingPlan> {
   plans
 }
 
-fn list_pending(_: SignedIn<Text>, request: Request) -> PendingPlans {
-  today = day_of(Clock.now())
-  database.read(request, state => PendingPlans {
+fn list_pending(_: SignedIn<Text>, request: Request) -> Plans {
+  midnight.read(request, (state, today) => Plans {
     retirements: pending_plans(fleet.load(state), today),
+    lapsed: state.lapsed.all()
+      .to_list()
+      .map(((credential, on)) => LapsedPlan { credential, on: date_of(on) }),
   })
 }

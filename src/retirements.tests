@@ -210,3 +210,39 @@ test "a plan that was unsafe at the last moment lapses, whatever is recorded nex
     expect lapsed() == `[{"credential":"old","on":"2030-01-01"}]`
   })
 }
+
+test "a plan is judged once the verdicts of earlier days are in place" {
+  with_lot_7(() => {
+    _ = post_credential("spare", expiry: "2054-01-01")
+    _ = put_firmware("1.0", "2018-01-01", ["old", "spare"])
+    _ = post_upgrade("1.0", "2.0", "spare")
+    support_lot_7("2029-12-31")
+    expect retire("spare", "2030-01-02").status() == 200
+    make_stale_plans(["old"])
+    expect engineer().get("/retirements").json_at("retirements.1.is_safe") == "false"
+
+    send_sigterm()
+    wait_until("2030-02-01T12:00:00Z")
+    start([])
+    expect lapsed() == `[{"credential":"old","on":"2030-01-01"}]`
+    expect engineer().delete("/credentials/spare/retirement").status() == 409
+  })
+}
+
+test "a lapse outlasts a refused plan, and goes when its credential is revoked or removed" {
+  with_lot_7(() => {
+    ann = engineer()
+    make_stale_plans(["old", "mid", "new"])
+    expect scenes.revoke("new").status() == 201
+    wait_until("2030-01-01T12:00:00Z")
+    expect retire("old", "2031-01-01").status() == 409
+    expect ann.get("/retirements").int_at("lapsed.size") == 2
+
+    expect scenes.revoke("old").status() == 201
+    expect lapsed() == `[{"credential":"mid","on":"2030-01-01"}]`
+
+    _ = ann.delete("/upgrades/2.0/3.0/mid")
+    _ = put_firmware("2.0", "2020-01-01", [])
+    expect ann.delete("/credentials/mid").status() == 204 and lapsed() == "[]"
+  })
+}

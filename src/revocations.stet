@@ -8,6 +8,7 @@ import server/rules
 import server/verbs { Verbs }
 import ./endings { Ending, Impact }
 import ./fleet { Fleet }
+import ./midnight
 import ./on_record
 import ./paths { is_valid }
 import ./planning
@@ -194,6 +195,7 @@ fn save_revocation(edit state: State, name: Str, now: Moment, by: Str) -> Revoca
 
   state.credentials.put(name, loaded.credentials[at])
   state.revocations.insert(name, revocation)
+  state.lapsed.remove(name)
 
   // The rest carries what `revoke` claims of the fleet over to the rows.
   prove loaded.mirrors(state)
@@ -260,7 +262,7 @@ fn report(name: Str, revocation: Revocation) -> Report {
 
 // A repeat gets the first report, so this needs no idempotency key, and a reused one can't stop it.
 fn create(caller: SignedIn<Text>, request: Request, name: Name) -> Response {
-  database.write(request, rules.caller(caller).ignore_idempotency_key(), (state, tx) => {
+  midnight.write(request, rules.caller(caller).ignore_idempotency_key(), (state, tx) => {
     if state.revocations.get(name) is some(first) { return http.json_of(200, report(name, first)) }
 
     tx.allow_when_full()

@@ -23,6 +23,11 @@ pub type State {
   pub upgrades: store.Table<UpgradeKey, (), store.InMemory, UpgradeIndexes> = store.Table(),
   pub batches: store.Table<Text, Batch, store.InMemory, BatchIndexes> = store.Table(),
   pub revocations: store.Table<Text, Revocation> = store.Table(),  // by credential
+
+  // The verdicts on plans whose day has come, by credential. One that lapsed has its day.
+  pub took_effect: store.Table<Text, ()> = store.Table(),
+  pub lapsed: store.Table<Text, Day> = store.Table(),
+  pub judges_plans: Bool = false,  // It's false until the first start of a release that does.
 }
 
 pub State is store.Tables
@@ -72,10 +77,57 @@ pub fn State.mentions_firmware(self, name: Str) -> Bool {
   @upgrades.count_by(it => it.firmware, name) > 0 or @batches.count_by(it => it.firmware, name) > 0
 }
 
+// The day of the credential's plan, if that has come and the plan has no verdict yet.
+pub fn State.due_plan(self, name: Str, today: Day) -> Day? {
+  credential = try @credentials.get(name)
+  on = try credential.retired_on
+  is_open = @judges_plans and credential.revoked_on is none and not @took_effect.has(name)
+  if is_open and on <= today { on } else { none }
+}
+
+pub fn State.first_due_day(self, today: Day) -> Day? {
+  claim every name: Text {
+    if @due_plan(name, today) is some(on) { result is some(first) and first <= on }
+  }
+
+  claim if result is some(first) {
+    any name: Text { @due_plan(name, today) == first }
+  }
+
+  var first: Day? = none
+  for row in @credentials.all() {
+    // Every request asks this, so it skips most rows without looking them up.
+    on = row.value().retired_on else continue
+    if on <= (first else today) and @due_plan(row.key(), today) is not none { first = on }
+  }
+
+  first
+}
+
+// Whether a plan would be judged on the same records in both.
+pub fn State.has_records_of(self, other: State) -> Bool {
+  @credentials.all_changes(other.credentials, (_, _, _) => false) and @has_devices_of(other)
+}
+
+fn State.has_devices_of(self, other: State) -> Bool {
+  @firmware.all_changes(other.firmware, (_, _, _) => false)
+    and @upgrades.all_changes(other.upgrades, (_, _, _) => false)
+    and @batches.all_changes(other.batches, (_, _, _) => false)
+}
+
 pub State is saved_state.Stored {
   fn rules(before: State, after: State, edit tx: Tx) {
     // A new table won't compile until it's listed here.
-    State { credentials, firmware, upgrades, batches, revocations } = after
+    State {
+      credentials,
+      firmware,
+      upgrades,
+      batches,
+      revocations,
+      took_effect,
+      lapsed,
+      judges_plans,
+    } = after
 
     // A table that's over its quota mustn't hold up a revocation, so this only stops growth.
     within_quotas = credentials.size() <= max(max_credentials, before.credentials.size())
@@ -109,9 +161,41 @@ pub State is saved_state.Stored {
     proved require kept_upgrades
 
     today = day_of(tx.now)
-    history_is_kept =
-      credentials.all_changes(before.credentials, (_, was, now) => keeps_history(was, now, today))
+    history_is_kept = credentials.all_changes(before.credentials, (name, was, now) => {
+      keeps_history(was, now, today) or is_lapse(before, after, name, today)
+    })
+
     tx.guard_rule("a credential's past is never rewritten", history_is_kept)
+
+    // This doesn't go by the clock, which may be set back.
+    retirements_stay = (judges_plans or not before.judges_plans)
+      and took_effect.all_old_rows(before.took_effect, _ => false)
+      and credentials.all_changes(before.credentials, (name, was, now) => {
+        not before.took_effect.has(name) or was?.retired_on == now?.retired_on
+      })
+
+    kept_retirements =
+      tx.keeps_rule("a retirement that took effect is never undone", retirements_stay)
+    proved require kept_retirements
+
+    verdicts_come_first = before.first_due_day(today) is none
+      or (after.has_devices_of(before)
+        and credentials.all_changes(
+          before.credentials,
+          (name, _, _) => is_lapse(before, after, name, today),
+        ))
+
+    kept_order =
+      tx.keeps_rule("no record changes while a plan awaits its verdict", verdicts_come_first)
+    proved require kept_order
+
+    lapses_are_current = credentials.all_changes(before.credentials, (name, was, _) => {
+      was is none or not lapsed.has(name) or is_lapse(before, after, name, today)
+    })
+
+    kept_lapses =
+      tx.keeps_rule("a lapse is only listed until its credential changes", lapses_are_current)
+    proved require kept_lapses
 
     reports_are_kept = revocations.all_old_rows(before.revocations, _ => false)
       and credentials.all_changes(
@@ -199,6 +283,14 @@ fn keeps_history(before: Credential?, after: Credential?, today: Day) -> Bool {
   now = after else return not was.is_withdrawn_by(today)
   retired_on = if was.is_withdrawn_by(today) { was.retired_on } else { now.retired_on }
   now == Credential { ..was, retired_on, revoked_on: was.revoked_on else now.revoked_on }
+}
+
+// A plan that was due has gone, and is listed as lapsed.
+fn is_lapse(before: State, after: State, name: Str, today: Day) -> Bool {
+  on = before.due_plan(name, today) else return false
+  was = before.credentials.get(name) else return false
+  after.credentials.get(name) == Credential { ..was, retired_on: none }
+    and after.lapsed.get(name) == on
 }
 
 // A reference can be broken by saving the row that has it, or by removing the row that it names.

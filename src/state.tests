@@ -102,3 +102,46 @@ test "a revocation has a report, and neither is ever undone" {
     before,
   )
 }
+
+// `spare` has a plan for this day, with no verdict yet.
+fn with_plan(on: records.Day) -> State {
+  var state = State { ..sample(), judges_plans: true }
+  retire(edit state, "spare", on)
+  state
+}
+
+fn lapse(edit state: State) {
+  retire(edit state, "spare", none)
+  state.lapsed.put("spare", today)
+}
+
+test "a plan that's due gets its verdict before any record changes" {
+  expect allows(lapse, with_plan(today))
+  expect allows(state => state.took_effect.put("spare", ()), with_plan(today))
+  expect not allows(state => retire(edit state, "spare", none), with_plan(today))
+
+  on = each(today, today + 1)
+  before = with_plan(on)
+  expect (on > today) == allows(state => state.batches.remove("b"), before)
+  expect (on > today) == allows(state => state.firmware.put("2.0", version), before)
+  expect (on > today) == allows(state => state.upgrades.put(("1.0", "1.0", "old"), ()), before)
+  expect (on > today) == allows(state => retire(edit state, "old", 501), before)
+}
+
+test "a retirement that took effect stays, whatever the clock says" {
+  var before = with_plan(each(today, today + 1))
+  before.took_effect.put("spare", ())
+  expect not allows(lapse, before)
+  expect not allows(state => retire(edit state, "spare", none), before)
+  expect not allows(state => state.credentials.remove("spare"), before)
+  expect not allows(state => state.took_effect.remove("spare"), before)
+  expect not allows(state => state.judges_plans = false, before)
+}
+
+test "a lapse is only listed until its credential changes" {
+  var before = with_plan(today)
+  lapse(edit before)
+  expect not allows(state => retire(edit state, "spare", today + 1), before)
+  expect not allows(state => revoke(edit state, "ann"), before)
+  expect not allows(state => state.credentials.remove("spare"), before)
+}

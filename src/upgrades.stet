@@ -4,6 +4,7 @@ import error
 import json { Json }
 import server/http { Request, Response, SignedIn }
 import server/verbs { Verbs }
+import ./midnight
 import ./records { Name }
 import ./refusals
 import ./state { database }
@@ -34,7 +35,7 @@ fn create(caller: SignedIn<Text>, request: Request, new: NewUpgrade) -> Response
     fail error.with_field(error.bad_request("must be another version"), "to")
   }
 
-  database.write(request, caller, (state, _) => {
+  midnight.write(request, caller, (state, _) => {
     installed = state.firmware.get(from) else fail refusals.unknown_name("from")
     target = state.firmware.get(to) else fail refusals.unknown_name("to")
     if not state.credentials.has(credential) { fail refusals.unknown_name("credential") }
@@ -55,7 +56,7 @@ fn withdraw(
   to: Name,
   credential: Name,
 ) -> Response {
-  database.write(request, caller, (state, _) => {
+  midnight.write(request, caller, (state, _) => {
     if not state.upgrades.has((from, to, credential)) { fail error.not_found() }
     state.upgrades.remove((from, to, credential))
     http.empty(204)
