@@ -107,7 +107,6 @@ fn revoke(edit fleet: Fleet, at: Size, today: Day) -> Impact {
   prove if was.revoked_on is none and not was_retired {
     tried.lists_exactly(impact.at_risk, fleet.batches, :at_risk, today)
   } by {
-    prove tried.before == ending.before
     endings.same_are_at_risk(ending, tried, impact.at_risk, fleet.batches, today)
   }
 

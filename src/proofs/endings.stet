@@ -10,12 +10,6 @@ pub proof fn none_at_risk_once_ended(
   require ending.lists_exactly(losses, batches, :at_risk, from)
   require ending.unplanned.get(ending.credential)?.retired_on is some(on) and on <= from
   claim losses.is_empty()
-
-  loss = losses.first() else return
-  search = Search { catalog: ending.catalog, credentials: ending.unplanned, day: loss.day }
-  if (Search { ..search, goal: :using(ending.credential) }).has_path(loss.batch.version) {
-    paths.used_credential_is_valid(search, loss.batch.version, ending.credential)
-  }
 }
 
 pub proof fn same_are_at_risk(

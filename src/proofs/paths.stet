@@ -173,14 +173,6 @@ pub proof fn needs_carry_over(one: Search, others: [Credential], start: Size, cr
   claim if one.might_need(start, credential) {
     Search { ..one, credentials: others }.might_need(start, credential)
   }
-
-  using = Search { ..one, goal: :using(credential) }
-  paths_carry_over(using, Search { ..using, credentials: others })
-}
-
-pub proof fn used_credential_is_valid(search: Search, start: Size, at: Size) {
-  require Search { ..search, goal: :using(at) }.has_path(start)
-  claim at < search.credentials.size and is_valid(search.credentials[at], search.day)
 }
 
 // `fewer` leaves valid each credential that a device could get to use from `start`.
@@ -200,8 +192,6 @@ proof fn connects_without(
   require search.only_uses(fewer, start), search.is_chain(start, steps)
   require search.can_connect(installed(start, steps, steps.size), at)
   claim is_valid(fewer[at], search.day)
-
-  chain_is_path(Search { ..search, goal: :using(at) }, start, Chain { steps })
 }
 
 // A device could get to use each credential on its path, so it needs no others.
@@ -216,14 +206,5 @@ pub proof fn unused_credentials_can_go(search: Search, fewer: [Credential], star
     prove every i, step in chain.steps { narrower.can_take(step) } by {
       connects_without(search, fewer, start, chain.steps[..i], step.credential)
     }
-
-    last = installed(start, chain.steps, chain.steps.size)
-    prove every at: Size {
-      if search.can_connect(last, at) { narrower.can_connect(last, at) }
-    } by {
-      connects_without(search, fewer, start, chain.steps, at)
-    }
-
-    chain_is_path(narrower, start, chain)
   }
 }

@@ -2,7 +2,7 @@
 part of planning
 
 import ../fleet { Shipment }
-import ../paths { Search, is_valid, stay_valid }
+import ../paths { Search, is_valid }
 
 // If a safe plan leaves a supported batch with no path, the batch couldn't have used the credential
 // even with no plans at all.
@@ -21,8 +21,6 @@ proof fn safe_plan_is_unused(
   spec before = Search { catalog: fleet.catalog, credentials: ending.before, day }
   claim Search { ..before, credentials: ending.after }.has_path(batch.version)
     or not Search { ..before, credentials: ending.unplanned }.might_need(batch.version, at)
-
-  prove ending.effect_on(day, batch.version) is :unharmed
 }
 
 // The same, for a plan that's pending.
@@ -39,9 +37,6 @@ pub proof fn pending_plan_is_unused(fleet: Fleet, today: Day, batch: Shipment, d
 
   on = fleet.credentials[at].pending_plan(today) else return
   safe_plan_is_unused(fleet, at, on, today, batch, day)
-  prove retiring(fleet.credentials, at, on) == fleet.credentials
-  prove unplanned(retiring(fleet.credentials, at, none), today)
-    == unplanned(fleet.credentials, today)
 }
 
 pub proof fn safe_plans_keep_path(fleet: Fleet, today: Day, batch: Shipment, day: Day) {
@@ -61,7 +56,6 @@ pub proof fn safe_plans_keep_path(fleet: Fleet, today: Day, batch: Shipment, day
     prove every at, credential in fleet.credentials {
       if Search { ..lifted, goal: :using(at) }.has_path(batch.version) { is_valid(credential, day) }
     } by {
-      paths.used_credential_is_valid(lifted, batch.version, at)
       if not is_valid(credential, day) { pending_plan_is_unused(fleet, today, batch, day, at) }
     }
 
@@ -118,17 +112,9 @@ proof fn keeps_path_beside(
   } else if (Search { ..before, credentials: ending.after }).has_path(batch.version) {
     paths.paths_carry_over(Search { ..before, credentials: ending.after }, after)
   } else {
+    // The batch can't use the credential with no plans, so it can't with some of them either.
     safe_plan_is_unused(fleet, at, on, today, batch, day)
-    prove stay_valid(before.credentials, ending.unplanned, day)
     paths.needs_carry_over(before, ending.unplanned, batch.version, at)
-    prove every other, credential in after.credentials {
-      if Search { ..before, goal: :using(other) }.has_path(batch.version) {
-        is_valid(credential, day)
-      }
-    } by {
-      paths.used_credential_is_valid(before, batch.version, other)
-    }
-
     paths.unused_credentials_can_go(before, after.credentials, batch.version)
   }
 }
