@@ -81,8 +81,8 @@ rows and just those paths.
   for that day would get. If they're all safe, then together they take no path from a supported batch.
 - **A plan's day.** The plans that are picked to lapse are just those for that day which were unsafe
   the day before. Saving the verdicts drops those plans, and makes the others that are due final.
-  Passing the right day and records from the one step to the other is only tested.
-- **Reports.** A retirement's or a revocation's list has every batch that loses a path by it and no
+  Telling which plans are due, and giving both steps the right day and records, is only tested.
+- **Reports.** A retirement or a revocation lists as lost every batch that loses a path by it and no
   other, each once, with the first day that it does. That's compared with having no pending plan for
   that credential. The totals are the sums of those rows.
 - **Revocations.** Nothing that one cuts off can get it refused. The credential isn't valid from that
