@@ -1,12 +1,7 @@
 # Notes
 
 ## Open questions about the spec
-1. **What of a plan whose day comes between stopping a release that judged no plans, and first
-   starting one that does?** The data doesn't say when the old one stopped, so it's taken as already
-   in effect, even if it was unsafe. The alternative is to judge every past plan, which could undo a
-   retirement.
-2. **Should an answer about a later day suppose that an unsafe plan will lapse?** Taken as no. Paths,
-   stranded units and other plans are worked out with every pending plan in place.
+None.
 
 ## Rules that must always hold
 1. Every step of a path uses a credential that's valid that day and that the installed firmware
@@ -26,6 +21,10 @@
 10. A plan takes effect only if it was safe at the last moment before its day, in UTC. Otherwise it
     lapses. No later record changes either outcome.
 11. A retirement that has taken effect is never undone.
+12. The forecast lists a batch exactly when it has no path on some remaining day of its support.
+13. Following the rescue wins back every day that can be won back, and costs no batch a path.
+14. A renewal changes no path on an earlier day, and never brings back a retired or revoked
+    credential.
 
 ## Other rules
 - Current firmware is the latest release of the same product on that day, leaving out bridges.
@@ -40,7 +39,8 @@
 - The advice takes endpoints as one if they only differ by `https://`, a final dot on the host, the
   usual port or a path, and lists them without those. Another port or scheme is another endpoint.
   Other replies show them as written.
-- A credential's endpoint and dates can't be edited. One that's retired or revoked can't be removed.
+- A credential's endpoint and `valid_from` can't be edited, and its expiry only moves by a renewal.
+  One that's retired or revoked can't be removed.
 - A product has at most one release on a day, bridges aside.
 - An upgrade may go to an older version. One under a credential that the installed firmware doesn't
   trust is recorded, and never used.
@@ -48,6 +48,10 @@
 - A retirement can't be dated in the past. One dated today takes effect at once, and is final.
 - A retirement that only strands batches which are out of support is allowed, and still counts them.
 - Facts are never refused for being bad news. Support dates can be corrected in either direction.
+- An answer about a later day never supposes that an unsafe plan will lapse. Paths, stranded units,
+  the forecast and other plans are worked out with every pending plan in place.
+- A plan whose day came before the first start of a release that judges plans is in effect, even if
+  it was unsafe, and even if that day passed while the server was down for the upgrade.
 - A revoked credential's plan is never judged, so it isn't listed as lapsed.
 - Once a plan's day has come, changes, and questions about credentials or paths, wait until its
   verdict is saved. With 100 plans due on the slowest fleet that takes about 30 s, and a request other
@@ -65,3 +69,8 @@
   stand-in's endpoint may be kept open so that an older credential can go, though that one's endpoint
   stays open for another. To close the stand-in instead, plan its retirement. If the old endpoint has
   to stay and current firmware trusts it too, it's the newest that's advised to close.
+- Plans and the advice go by the expiries on record, and suppose no renewal. So a credential that the
+  rescue lists may be allowed to retire, or its endpoint advised to close. Renew it first.
+- An entry's `units` suppose that the other entries are followed through their dates and no longer.
+- No credential can expire after 9999-12-31, so no rescue wins back that day.
+- An outage is never shortened. If the clock is set back into one, no rescue wins back its days.
