@@ -14,6 +14,8 @@ pub fn add_routes(edit router: http.Router<Text>) {
   router.write("DELETE /credentials/:name", remove)
 }
 
+data OutageView is Json { from: time.Date, through: time.Date }
+
 data CredentialView is Json {
   name: Text,
   endpoint: Text,
@@ -21,6 +23,7 @@ data CredentialView is Json {
   expires_on: time.Date,
   retired_on: time.Date?,
   revoked_on: time.Date?,
+  outages: List<OutageView>,
 }
 
 fn view(name: Str, credential: Credential) -> CredentialView {
@@ -31,6 +34,10 @@ fn view(name: Str, credential: Credential) -> CredentialView {
     expires_on: date_of(credential.expires_on),
     retired_on: credential.retired_on.map(date_of),
     revoked_on: credential.revoked_on.map(date_of),
+    outages: credential.outages.map(it => OutageView {
+      from: date_of(it.from),
+      through: date_of(it.through),
+    }),
   }
 }
 

@@ -7,6 +7,7 @@ test "a credential survives a crash, and its name can't be used again" {
   with_server(() => {
     created = post_credential("old", "2015-01-01", "2035-06-30")
     expect created.status() == 201 and created.text_at("expires_on") == "2035-06-30"
+    expect created.json_at("outages") == "[]"
     kill()
     start([])
     expect post_credential("old").text_at("error") == "name_taken"

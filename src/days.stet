@@ -1,5 +1,5 @@
-// Paths only change on a day when a credential starts or ends, or firmware is released. So one
-// search answers for all of the days between two of those.
+// Paths only change on a day when a credential or its outage starts or ends, or firmware is
+// released. So one search answers for all of the days between two of those.
 import ./catalog { Catalog }
 import ./paths { Search, is_valid }
 import ./records { Credential, Day, last_day }
@@ -20,6 +20,11 @@ fn last_alike_day(catalog: Catalog, credentials: [Credential], day: Day) -> Day 
     if day < credential.valid_from <= last { last = credential.valid_from - 1 }
     end = credential.ends_on()
     if day < end <= last { last = end - 1 }
+
+    for outage in credential.outages {
+      if day < outage.from <= last { last = outage.from - 1 }
+      if day <= outage.through < last { last = outage.through }
+    }
   }
 
   for version in catalog.versions {

@@ -22,6 +22,7 @@ pub spec fn is_valid(credential: Credential, day: Int) -> Bool {
     and day < credential.expires_on
     and not (credential.retired_on is some(retired) and retired <= day)
     and not (credential.revoked_on is some(revoked) and revoked <= day)
+    and every outage in credential.outages { day < outage.from or outage.through < day }
 }
 
 // A device can connect under a credential that's valid that day, and that its firmware trusts.

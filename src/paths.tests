@@ -1,4 +1,6 @@
 import ./catalog { Version }
+import ./days
+import ./records { Outage }
 
 // Credential 0 is valid on days 0 to 99, and credential 1 on days 50 to 199.
 const credentials: List<Credential> = [
@@ -61,4 +63,16 @@ test "a device with no path to current firmware may still get to use a credentia
   expect installs(catalog, 60) is none
   expect installs(catalog, 60, :using(0)) == [] and installs(catalog, 60, :using(1)) == [1]
   expect installs(catalog, 49, :using(1)) is none and installs(catalog, 100, :using(1)) is none
+}
+
+test "a credential gives no path during an outage, and a search holds only up to its edges" {
+  catalog = Catalog([version(0, [0])], [])
+  outages: List<Outage> = [Outage { from: 10, through: 19 }, Outage { from: 30, through: 30 }]
+  renewed = [Credential { ..credentials[0], outages }]
+  for (first, last, has_path) in [(0, 9, true), (10, 19, false), (20, 29, true), (30, 30, false)] {
+    for day in first..=last {
+      search = Search { catalog, credentials: renewed, day }
+      expect (search.find_path(0) is not none) == has_path and days.holds_through(search) == last
+    }
+  }
 }

@@ -37,6 +37,9 @@ pub fn day_of(moment: Moment) -> Day {
 
 pub fn date_of(day: Day) -> time.Date { time.Date.from_day_number(day) }
 
+// The days between a credential's expiry and its late renewal, on which it stays invalid.
+pub data Outage { from: Day, through: Day }
+
 // A certificate or a key, by which an endpoint proves to devices that it's the maker's.
 pub data Credential {
   endpoint: Endpoint,
@@ -44,6 +47,7 @@ pub data Credential {
   expires_on: Day,          // The first day on which it's no longer valid.
   retired_on: Day? = none,  // The same, by an engineer's plan.
   revoked_on: Day? = none,  // The same, in an emergency.
+  outages: List<Outage> = [],
 } where valid_from < expires_on
 
 // Its endpoint's host, spelled as for every other credential that's presented there.
@@ -68,7 +72,9 @@ pub fn Credential.pending_plan(self, today: Day) -> Day? {
   if on <= today or (@revoked_on is some(revoked) and revoked <= today) { none } else { on }
 }
 
-pub fn Credential.is_valid_on(self, day: Int) -> Bool { @valid_from <= day < @ends_on() }
+pub fn Credential.is_valid_on(self, day: Int) -> Bool {
+  @valid_from <= day < @ends_on() and not @outages.any(it => it.from <= day <= it.through)
+}
 
 // On any day, a product's current firmware is its latest release that isn't a bridge.
 pub data Firmware {
