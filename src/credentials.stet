@@ -14,9 +14,9 @@ pub fn add_routes(edit router: http.Router<Text>) {
   router.write("DELETE /credentials/:name", remove)
 }
 
-data OutageView is Json { from: time.Date, through: time.Date }
+pub data OutageView is Json { from: time.Date, through: time.Date }
 
-data CredentialView is Json {
+pub data CredentialView is Json {
   name: Text,
   endpoint: Text,
   valid_from: time.Date,
@@ -26,7 +26,7 @@ data CredentialView is Json {
   outages: List<OutageView>,
 }
 
-fn view(name: Str, credential: Credential) -> CredentialView {
+pub fn view(name: Str, credential: Credential) -> CredentialView {
   CredentialView {
     name,
     endpoint: credential.endpoint,
@@ -57,7 +57,7 @@ data NewCredential is Json {
   expires_on: time.Date,
 }
 
-// A credential can't be edited, since an earlier expiry would be a retirement that nobody tested.
+// A credential can't be replaced, since an earlier expiry would be a retirement that nobody tested.
 fn create(caller: SignedIn<Text>, request: Request, new: NewCredential) -> Response {
   (valid_from, expires_on) = (new.valid_from.day_number(), new.expires_on.day_number())
   if expires_on <= valid_from {

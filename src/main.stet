@@ -16,6 +16,7 @@ import ./batches
 import ./outlook
 import ./retirements
 import ./revocations
+import ./renewals
 import ./endpoints
 import ./midnight
 import ./queries
@@ -34,6 +35,7 @@ fn add_routes(edit router: http.Router<Text>) {
   outlook.add_routes(edit router)
   retirements.add_routes(edit router)
   revocations.add_routes(edit router)
+  renewals.add_routes(edit router)
   endpoints.add_routes(edit router)
   router.background(midnight.run_clerk)
   router.health("/healthz", () => true)

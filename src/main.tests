@@ -17,6 +17,7 @@ fn set_up(name: Str) -> Customer {
   _ = put_batch(name, first, 2, "2027-03-05")
   _ = scenes.retire(spare, "2030-01-01")
   _ = scenes.revoke("{name}-lost")
+  _ = scenes.renew(key, "2046-01-01")
   Customer { people: [engineer("ann"), engineer("bo")] }
 }
 

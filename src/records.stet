@@ -76,6 +76,18 @@ pub fn Credential.is_valid_on(self, day: Int) -> Bool {
   @valid_from <= day < @ends_on() and not @outages.any(it => it.from <= day <= it.through)
 }
 
+// If it has expired, it's only valid again from today.
+pub fn Credential.renewed(self, expires_on: Day, today: Day) -> Credential {
+  require @expires_on <= expires_on
+
+  var renewed = Credential { ..self, expires_on }
+  if @expires_on < today {
+    renewed.outages.push(Outage { from: @expires_on, through: today - 1 })
+  }
+
+  renewed
+}
+
 // On any day, a product's current firmware is its latest release that isn't a bridge.
 pub data Firmware {
   product: Name,

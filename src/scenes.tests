@@ -2,7 +2,7 @@
 // starts on 2027-03-01.
 import json
 import time
-import server/scenarios { Reply, TestClient, as_user, wait }
+import server/scenarios { Reply, TestClient, as_user, move_clock, wait }
 import ./main
 
 pub fn with_server(scene: fn()) {
@@ -104,6 +104,27 @@ pub fn with_lot_7(scene: fn()) {
   })
 }
 
+// The cameras again, but `old` expires three years before lot-7's support ends.
+pub fn with_early_expiry(scene: fn()) {
+  with_server(() => {
+    replies = [
+      post_credential("old", "2015-01-01", "2033-01-01"),
+      post_credential("mid", "2019-01-01", "2040-01-01"),
+      post_credential("new", "2024-01-01", "2054-01-01"),
+      put_firmware("1.0", "2018-01-01", ["old"]),
+      put_firmware("2.0", "2020-01-01", ["mid"]),
+      put_firmware("3.0", "2025-01-01", ["new"]),
+      post_upgrade("1.0", "2.0", "old"),
+      post_upgrade("2.0", "3.0", "mid"),
+      put_batch("lot-7", "1.0", 4_000, "2035-12-31"),
+      put_batch("lot-8", "2.0", 300, "2030-12-31"),
+    ]
+
+    expect replies.all(reply => reply.status() == 201)
+    scene()
+  })
+}
+
 pub fn support_lot_7(through: Str) {
   expect put_batch("lot-7", "1.0", 4_000, through).status() == 200
 }
@@ -120,10 +141,20 @@ pub fn wait_until(moment: Str) {
   wait((time.parse(moment) else panic("it's a time")) - Clock.now())
 }
 
+// Unlike waiting, this gives the clerk no time to judge a plan before the next request.
+pub fn jump_to(moment: Str) {
+  move_clock((time.parse(moment) else panic("it's a time")) - Clock.now())
+}
+
 pub fn retire(credential: Str, on: Str) -> Reply {
   engineer().put("/credentials/{credential}/retirement", json.object().put("on", on).finish())
 }
 
 pub fn revoke(credential: Str) -> Reply {
   engineer().post("/credentials/{credential}/revocation", "")
+}
+
+pub fn renew(credential: Str, expiry: Str) -> Reply {
+  body = json.object().put("expires_on", expiry)
+  engineer().post("/credentials/{credential}/renewal", body.finish())
 }

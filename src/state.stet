@@ -77,6 +77,11 @@ pub fn State.mentions_firmware(self, name: Str) -> Bool {
   @upgrades.count_by(it => it.firmware, name) > 0 or @batches.count_by(it => it.firmware, name) > 0
 }
 
+// Whether the credential is retired or revoked, even if the clock has been set back since.
+pub fn State.is_withdrawn(self, name: Str, today: Day) -> Bool {
+  @took_effect.has(name) or (@credentials.get(name) is some(it) and it.is_withdrawn_by(today))
+}
+
 // The day of the credential's plan, if that has come and the plan has no verdict yet.
 pub fn State.due_plan(self, name: Str, today: Day) -> Day? {
   credential = try @credentials.get(name)
@@ -162,7 +167,9 @@ pub State is saved_state.Stored {
 
     today = day_of(tx.now)
     history_is_kept = credentials.all_changes(before.credentials, (name, was, now) => {
-      keeps_history(was, now, today) or is_lapse(before, after, name, today)
+      keeps_history(was, now, today)
+        or is_lapse(before, after, name, today)
+        or is_renewal(before, after, name, today)
     })
 
     tx.guard_rule("a credential's past is never rewritten", history_is_kept)
@@ -190,11 +197,16 @@ pub State is saved_state.Stored {
     proved require kept_order
 
     lapses_are_current = credentials.all_changes(before.credentials, (name, was, _) => {
-      was is none or not lapsed.has(name) or is_lapse(before, after, name, today)
+      was is none
+        or not lapsed.has(name)
+        or is_lapse(before, after, name, today)
+        or is_renewal(before, after, name, today)
     })
 
-    kept_lapses =
-      tx.keeps_rule("a lapse is only listed until its credential changes", lapses_are_current)
+    kept_lapses = tx.keeps_rule(
+      "a lapse outlasts no change to its credential but a renewal",
+      lapses_are_current,
+    )
     proved require kept_lapses
 
     reports_are_kept = revocations.all_old_rows(before.revocations, _ => false)
@@ -277,7 +289,8 @@ fn State.may_retire(self, name: Str, on: Day, today: Day) -> Bool {
   planning.judge(loaded, loaded.credential_names.position(name), on, today).is_allowed
 }
 
-// A credential can be revoked once, and a plan can change until it takes effect. The rest is fixed.
+// A credential can be revoked once, and a plan can change until it takes effect. Renewals and
+// lapses aside, the rest is fixed.
 fn keeps_history(before: Credential?, after: Credential?, today: Day) -> Bool {
   was = before else return true
   now = after else return not was.is_withdrawn_by(today)
@@ -291,6 +304,17 @@ fn is_lapse(before: State, after: State, name: Str, today: Day) -> Bool {
   was = before.credentials.get(name) else return false
   after.credentials.get(name) == Credential { ..was, retired_on: none }
     and after.lapsed.get(name) == on
+}
+
+// A credential that isn't withdrawn has a later expiry, and keeps its plan or its lapse.
+fn is_renewal(before: State, after: State, name: Str, today: Day) -> Bool {
+  was = before.credentials.get(name) else return false
+  now = after.credentials.get(name) else return false
+  not before.is_withdrawn(name, today)
+    and was.expires_on <= now.expires_on
+    and today < now.expires_on
+    and now == was.renewed(now.expires_on, today)
+    and after.lapsed.get(name) == before.lapsed.get(name)
 }
 
 // A reference can be broken by saving the row that has it, or by removing the row that it names.

@@ -138,10 +138,38 @@ test "a retirement that took effect stays, whatever the clock says" {
   expect not allows(state => state.judges_plans = false, before)
 }
 
-test "a lapse is only listed until its credential changes" {
+test "a lapse outlasts no change to its credential but a renewal" {
   var before = with_plan(today)
   lapse(edit before)
   expect not allows(state => retire(edit state, "spare", today + 1), before)
   expect not allows(state => revoke(edit state, "ann"), before)
   expect not allows(state => state.credentials.remove("spare"), before)
+  expect allows(state => renew(edit state, 901), before)
+}
+
+fn renew(edit state: State, expires_on: Day, outages: List<records.Outage> = []) {
+  _ = state.credentials.update("spare", it => { it = Credential { ..it, expires_on, outages } })
+}
+
+test "a renewal covers no earlier day, and no credential that's retired or revoked" {
+  var expired = sample()
+  renew(edit expired, today - 5)
+  outage = records.Outage { from: today - 5, through: today - 1 }
+  expect allows(state => renew(edit state, today + 1, [outage]), expired)
+  expect not allows(state => renew(edit state, today, [outage]), expired)
+  expect not allows(state => renew(edit state, today + 1), expired)
+
+  renew(edit expired, 900, [outage])
+  expect not allows(state => renew(edit state, 901), expired)
+  expect not allows(state => renew(edit state, 900, [outage]))
+
+  var before = with_plan(today + 1)
+  expect allows(state => renew(edit state, 901), before)
+  match each(0..3) {
+    0 => before = with_plan(today)
+    1 => before.took_effect.put("spare", ())
+    else => revoke(edit before, "ann")
+  }
+
+  expect not allows(state => renew(edit state, 901), before)
 }
