@@ -24,6 +24,7 @@ data Key {
   expires: Int,
   ends: Int = no_end,
   is_revoked: Bool = false,
+  missed: List<Int> = [],  // The days that went by before a late renewal.
 }
 
 data Release { product: Int, on: Int, is_bridge: Bool, trusts: List<Int> }
@@ -41,8 +42,9 @@ data World {
 fn numbers(from: Int, to: Int) -> List<Int> { List.filled_by(max(to - from, 0), i => from + i) }
 
 fn World.works(self, release: Int, key: Int, day: Int) -> Bool {
-  Key { from, expires, ends, .. } = @keys[key]
-  from <= day and day < expires and day < ends and @releases[release].trusts.has(key)
+  Key { from, expires, ends, missed, .. } = @keys[key]
+  is_valid = from <= day and day < expires and day < ends and not missed.has(day)
+  is_valid and @releases[release].trusts.has(key)
 }
 
 fn World.allows(self, link: Link, day: Int) -> Bool {
@@ -397,6 +399,30 @@ fn World.revoke(edit self, key: Int, today: Int) {
   _ = @lapsed.swap_remove(key)
 }
 
+fn World.renew(edit self, id: Int, expires: Int, today: Int) {
+  past = numbers(-5, today).map(day => engineer().get("/stranded?on={date(day)}").body)
+  reply = scenes.renew("k{id}", date(expires))
+  key = @keys[id]
+  if key.ends <= today {
+    expect reply.text_at("error") == "already_withdrawn"
+  } else if expires < key.expires or expires <= today {
+    expect reply.text_at("error") == "not_later"
+  } else {
+    @keys[id] = Key { ..key, expires, missed: key.missed + numbers(key.expires, today) }
+    var missed = List<Int>()
+    for i in 0..reply.int_at("outages.size") {
+      (from, through) = (reply.text_at("outages.{i}.from"), reply.text_at("outages.{i}.through"))
+      expect from <= through
+      missed += numbers(0, days).filter(day => from <= date(day) <= through)
+    }
+
+    expect reply.text_at("expires_on") == date(expires) and missed == @keys[id].missed
+  }
+
+  // The harm: it rewrites the past.
+  expect past == numbers(-5, today).map(day => engineer().get("/stranded?on={date(day)}").body)
+}
+
 // Tomorrow's plans are all judged on the last moment of today.
 fn World.end_day(edit self, today: Int) {
   last_moment = copy self
@@ -521,9 +547,9 @@ test "the server agrees with a model that tries every day" (seed: u32) with scen
     var world = record_random_world(edit rng)
     world.check_paths(-1 - rng.below(5))
 
-    for _ in 0..16 {
+    for _ in 0..19 {
       key = pick(edit rng, world.keys.keys())
-      match rng.below(20) {
+      match rng.below(23) {
         0 | 1 | 16 | 17 => {
           count = min(1 + rng.below(3), days - today)
           world.pass_days(edit rng, today, count)
@@ -542,6 +568,7 @@ test "the server agrees with a model that tries every day" (seed: u32) with scen
         18 | 19 => for id, lot in copy world.lots {
           world.put_lot(id, Lot { ..lot, through: lot.through + 3 })
         }
+        20..=22 => world.renew(key, min(today + rng.below(9), days), today)
         else => world.retire(key, today + rng.below(8), today)
       }
 
