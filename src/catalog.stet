@@ -72,6 +72,15 @@ pub fn Catalog.is_current(self, at: Size, day: Int) -> Bool {
   not version.is_bridge and version.released_on <= day and not is_replaced
 }
 
+// Returns the position of the product's current firmware, if it has any yet.
+pub fn Catalog.current_of(self, product: Str, day: Int) -> Size? {
+  for at, version in @versions {
+    if @is_current(at, day) and version.product == product { return at }
+  }
+
+  none
+}
+
 pub spec fn is_latest_release(versions: [Version], version: Version, day: Int) -> Bool {
   not version.is_bridge and version.released_on <= day and every other in versions {
     if replaces(other, version) { day < other.released_on }

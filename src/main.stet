@@ -14,6 +14,7 @@ import ./firmware
 import ./upgrades
 import ./batches
 import ./outlook
+import ./forecast
 import ./retirements
 import ./revocations
 import ./renewals
@@ -33,6 +34,7 @@ fn add_routes(edit router: http.Router<Text>) {
   upgrades.add_routes(edit router)
   batches.add_routes(edit router)
   outlook.add_routes(edit router)
+  forecast.add_routes(edit router)
   retirements.add_routes(edit router)
   revocations.add_routes(edit router)
   renewals.add_routes(edit router)

@@ -20,6 +20,7 @@ test "whichever question comes first on a plan's day, its answer has the verdict
     path = each(
       "/credentials",
       "/batches/lot-7/path",
+      "/batches/lot-7/forecast",
       "/stranded",
       "/credentials/old/impact",
       "/retirements",

@@ -540,6 +540,32 @@ fn World.check_endpoints(self, today: Int) {
   }
 }
 
+fn World.cause(self, lot: Lot, day: Int) -> Text? {
+  if @has_path(lot, day) { return none }
+  current = @current(@releases[lot.release].product, day) else return "no_release"
+  if not @keys.any((key, _) => @works(lot.release, key, day)) { return "cannot_connect" }
+  if not @keys.any((key, _) => @works(current, key, day)) { return "current_cannot_connect" }
+  "no_chain"
+}
+
+fn World.check_gaps(self, today: Int) {
+  for i, lot in @lots {
+    var rows = List<Text>(), from = today
+    for day in today..=lot.through {
+      cause = @cause(lot, day)
+      if day < lot.through and @cause(lot, day + 1) == cause { continue }
+      if cause is some(why) {
+        row = json.object().put("from", date(from)).put("through", date(day)).put("cause", why)
+        rows.push(row.finish())
+      }
+
+      from = day + 1
+    }
+
+    expect engineer().get("/batches/b{i}/forecast").json_at("gaps") == "[{rows.join(",")}]"
+  }
+}
+
 test "the server agrees with a model that tries every day" (seed: u32) with scenarios {
   set_time_limit(5m)
   with_server(() => {
@@ -575,6 +601,7 @@ test "the server agrees with a model that tries every day" (seed: u32) with scen
       world.check_paths(today + rng.below(8))
       world.check_plans(today)
       world.check_endpoints(today)
+      world.check_gaps(today)
     }
   })
 }
