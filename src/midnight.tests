@@ -21,6 +21,7 @@ test "whichever question comes first on a plan's day, its answer has the verdict
       "/credentials",
       "/batches/lot-7/path",
       "/batches/lot-7/forecast",
+      "/forecast",
       "/stranded",
       "/credentials/old/impact",
       "/retirements",

@@ -566,6 +566,29 @@ fn World.check_gaps(self, today: Int) {
   }
 }
 
+fn World.lost_days(self, lot: Lot, today: Int) -> List<Int> {
+  numbers(today, lot.through + 1).filter(day => not @has_path(lot, day))
+}
+
+fn World.check_forecast(self, today: Int) {
+  var rows = List<(Int, Int, Text)>(), units = 0
+  for i, lot in @lots {
+    lost = @lost_days(lot, today)
+    from = lost.first() else continue
+    row = json.object()
+      .put("batch", "b{i}")
+      .put("units", lot.units)
+      .put("from", date(from))
+      .put("days", lost.size)
+    rows.push((from, i, row.finish()))
+    units += lot.units
+  }
+
+  reply = engineer().get("/forecast")
+  expect reply.int_at("units") == units
+  expect reply.json_at("batches") == "[{rows.sorted().map(row => row.2).join(",")}]"
+}
+
 test "the server agrees with a model that tries every day" (seed: u32) with scenarios {
   set_time_limit(5m)
   with_server(() => {
@@ -602,6 +625,7 @@ test "the server agrees with a model that tries every day" (seed: u32) with scen
       world.check_plans(today)
       world.check_endpoints(today)
       world.check_gaps(today)
+      world.check_forecast(today)
     }
   })
 }
