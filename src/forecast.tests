@@ -1,6 +1,6 @@
 import server/scenarios { kill, start }
 import ./scenes {
-  engineer, post_credential, post_upgrade, put_batch, put_firmware, renew, retire, support_lot_7,
+  engineer, post_credential, post_upgrade, put_batch, put_firmware, retire, support_lot_7,
   wait_until, with_early_expiry,
 }
 
@@ -15,64 +15,89 @@ fn expect_gaps(batch: Str, rows: List<Text>) {
     == "\{\"batch\":\"{batch}\",\"gaps\":[{rows.join(",")}]}"
 }
 
-fn lost(batch: Str, units: Int, from: Str, days: Int) -> Text {
-  json.object().put("batch", batch).put("units", units).put("from", from).put("days", days).finish()
+fn lost(batch: Str, units: Int, from: Str, days: Int, days_after_rescue: Int = 0) -> Text {
+  json.object()
+    .put("batch", batch)
+    .put("units", units)
+    .put("from", from)
+    .put("days", days)
+    .put("days_after_rescue", days_after_rescue)
+    .finish()
 }
 
-fn expect_forecast(units: Int, batches: List<Text>) {
+fn keep(
+  credential: Str,
+  through: Str = "2035-12-31",
+  units: Int = 4_000,
+  renew: Bool = true,
+  replan: Bool = false,
+) -> Text {
+  json.object()
+    .put("credential", credential)
+    .put("through", through)
+    .put("renew", renew)
+    .put("replan", replan)
+    .put("units", units)
+    .finish()
+}
+
+fn expect_forecast(units: Int, batches: List<Text>, entries: List<Text>) {
   expect engineer().get("/forecast").body
-    == "\{\"units\":{units},\"batches\":[{batches.join(",")}]}"
+    == "\{\"units\":{units},\"batches\":[{batches.join(",")}],\"rescue\":[{entries.join(",")}]}"
 }
 
 test "a credential that expires during a batch's support loses it the remaining days" {
   with_early_expiry(() => {
     expect_gaps("lot-7", [gap("2033-01-01", "2035-12-31", "cannot_connect")])
     expect_gaps("lot-8", [])
-    expect_forecast(4_000, [lost("lot-7", 4_000, "2033-01-01", 1095)])
+    expect_forecast(4_000, [lost("lot-7", 4_000, "2033-01-01", 1095)], [keep("old")])
     refused = engineer().get("/forecast?on=2030-01-01")
     expect refused.status() == 400 and refused.text_at("field") == "on"
     expect engineer().get("/batches/lot-9/forecast").status() == 404
 
     support_lot_7("2032-12-31")
     expect_gaps("lot-7", [])
-    expect_forecast(0, [])
+    expect_forecast(0, [], [])
     support_lot_7("2033-01-01")
     expect_gaps("lot-7", [gap("2033-01-01", "2033-01-01", "cannot_connect")])
-    expect_forecast(4_000, [lost("lot-7", 4_000, "2033-01-01", 1)])
+    expect_forecast(4_000, [lost("lot-7", 4_000, "2033-01-01", 1)], [keep("old", "2033-01-01")])
   })
 }
 
 test "a renewal has to reach past the last day of support" {
   with_early_expiry(() => {
-    expect renew("old", "2035-12-31").status() == 200
-    expect_forecast(4_000, [lost("lot-7", 4_000, "2035-12-31", 1)])
-    expect renew("old", "2036-01-01").status() == 200
+    expect scenes.renew("old", "2035-12-31").status() == 200
+    expect_forecast(4_000, [lost("lot-7", 4_000, "2035-12-31", 1)], [keep("old")])
+    expect scenes.renew("old", "2036-01-01").status() == 200
     kill()
     start([])
-    expect_forecast(0, [])
+    expect_forecast(0, [], [])
   })
 }
 
 test "days that have already been lost aren't counted" {
   with_early_expiry(() => {
     wait_until("2033-03-01T12:00:00Z")
-    expect_forecast(4_000, [lost("lot-7", 4_000, "2033-03-01", 1036)])
-    expect renew("old", "2036-01-01").status() == 200
+    expect_forecast(4_000, [lost("lot-7", 4_000, "2033-03-01", 1036)], [keep("old")])
+    expect scenes.renew("old", "2036-01-01").status() == 200
     kill()
     start([])
-    expect_forecast(0, [])
+    expect_forecast(0, [], [])
   })
 }
 
 test "a pending plan counts, even once a renewal has made it unsafe" {
   with_early_expiry(() => {
     expect retire("mid", "2033-01-01").status() == 200
-    expect renew("old", "2036-01-01").status() == 200
+    replan = keep("mid", renew: false, replan: true)
+    expect_forecast(4_000, [lost("lot-7", 4_000, "2033-01-01", 1095)], [replan, keep("old")])
+
+    expect scenes.renew("old", "2036-01-01").status() == 200
     expect_gaps("lot-7", [gap("2033-01-01", "2035-12-31", "no_chain")])
-    expect_forecast(4_000, [lost("lot-7", 4_000, "2033-01-01", 1095)])
+    expect_forecast(4_000, [lost("lot-7", 4_000, "2033-01-01", 1095)], [replan])
 
     wait_until("2033-01-01T00:00:01Z")
-    expect_forecast(0, [])
+    expect_forecast(0, [], [])
   })
 }
 
@@ -82,10 +107,11 @@ test "a release with no upgrade to it loses days that no rescue wins back" {
     _ = put_batch("lot-9", "3.0", 50, "2034-12-31")
     expect_gaps("lot-9", [gap("2034-01-01", "2034-12-31", "no_chain")])
     expect_gaps("lot-7", [gap("2033-01-01", "2035-12-31", "cannot_connect")])
-    expect_forecast(4_050, [
-      lost("lot-7", 4_000, "2033-01-01", 1095),
-      lost("lot-9", 50, "2034-01-01", 365),
-    ])
+    expect_forecast(
+      4_050,
+      [lost("lot-7", 4_000, "2033-01-01", 1095, 730), lost("lot-9", 50, "2034-01-01", 365, 365)],
+      [keep("old", "2033-12-31")],
+    )
   })
 }
 
@@ -103,10 +129,65 @@ test "each gap has the first cause that applies" {
       gap("2033-01-01", "2035-12-31", "cannot_connect"),
     ])
 
-    expect_forecast(4_310, [
-      lost("lot-h", 10, "2027-03-01", 672),
-      lost("lot-7", 4_000, "2029-01-01", 2556),
-      lost("lot-8", 300, "2029-01-01", 730),
-    ])
+    expect_forecast(
+      4_310,
+      [
+        lost("lot-h", 10, "2027-03-01", 672, 672),
+        lost("lot-7", 4_000, "2029-01-01", 2556),
+        lost("lot-8", 300, "2029-01-01", 730),
+      ],
+      [keep("old"), keep("short", units: 4_300)],
+    )
+  })
+}
+
+test "a credential whose plan took effect is beyond rescue, even if the clock is set back" {
+  with_early_expiry(() => {
+    expect retire("mid", "2033-01-01").status() == 200
+    scenes.jump_to("2033-01-01T00:00:01Z")
+    expect scenes.renew("old", "2036-01-01").status() == 200
+    for _ in 0..2 {
+      expect_forecast(4_000, [lost("lot-7", 4_000, "2033-01-01", 1095, 1095)], [])
+      scenarios.move_clock(-24h)
+    }
+  })
+}
+
+fn add_stand_in(name: Str, valid_from: Str) {
+  _ = post_credential(name, valid_from, "2034-01-01")
+  _ = put_firmware("1.0", "2018-01-01", ["old", name])
+  _ = post_upgrade("1.0", "2.0", name)
+}
+
+test "of two credentials that would do, the rescue lets the older end, unless the other is revoked" {
+  with_early_expiry(() => {
+    add_stand_in("alt", "2016-01-01")
+    expect_forecast(4_000, [lost("lot-7", 4_000, "2034-01-01", 730)], [keep("alt")])
+
+    report = scenes.revoke("alt")
+    expect report.json_at("cut_off_later") == scenes.only_lot_7("2033-01-01")
+    expect_forecast(4_000, [lost("lot-7", 4_000, "2033-01-01", 1095)], [keep("old")])
+    expect scenes.renew("alt", "2036-01-01").status() == 409
+    expect scenes.renew("old", "2036-01-01").status() == 200
+    expect engineer().get("/credentials/alt/revocation").body == report.body
+  })
+}
+
+test "of two that are as old, the first by name ends" {
+  (name, kept) = each(("alt", "old"), ("other", "other"))
+  with_early_expiry(() => {
+    add_stand_in(name, "2015-01-01")
+    expect_forecast(4_000, [lost("lot-7", 4_000, "2034-01-01", 730)], [keep(kept)])
+  })
+}
+
+test "no rescue wins back the last day of the calendar" {
+  with_early_expiry(() => {
+    support_lot_7("9999-12-31")
+    expect_forecast(
+      4_000,
+      [lost("lot-7", 4_000, "2033-01-01", 2_909_886, 1)],
+      [keep("mid", "9999-12-30"), keep("new", "9999-12-30"), keep("old", "9999-12-30")],
+    )
   })
 }

@@ -570,7 +570,34 @@ fn World.lost_days(self, lot: Lot, today: Int) -> List<Int> {
   numbers(today, lot.through + 1).filter(day => not @has_path(lot, day))
 }
 
+// Each of these keys is kept valid through the day that's given for it.
+fn World.keeping(self, through: Map<Int, Int>) -> World {
+  var kept = copy self
+  for k, last in through {
+    kept.keys[k].expires = max(@keys[k].expires, last + 1)
+    kept.keys[k].ends = max(@keys[k].ends, last + 1)
+  }
+
+  kept
+}
+
+// Starts with every key that can be kept, for good. Then each in turn ends as soon as it can.
+fn World.rescue(self, today: Int) -> Map<Int, Int> {
+  keys = @keys.keys().filter(k => today < @keys[k].ends).sorted_by(k => (@keys[k].from, k))
+  var through = Map.of(keys, k => (k, no_end))
+  best = @keeping(through)
+  for k in keys {
+    through[k] = today - 1
+    while not best.keeps_paths_in(@keeping(through), today) { through[k] += 1 }
+  }
+
+  through.retain((_, last) => today <= last)
+  through
+}
+
 fn World.check_forecast(self, today: Int) {
+  rescue = @rescue(today)
+  rescued = @keeping(rescue)
   var rows = List<(Int, Int, Text)>(), units = 0
   for i, lot in @lots {
     lost = @lost_days(lot, today)
@@ -580,6 +607,7 @@ fn World.check_forecast(self, today: Int) {
       .put("units", lot.units)
       .put("from", date(from))
       .put("days", lost.size)
+      .put("days_after_rescue", rescued.lost_days(lot, today).size)
     rows.push((from, i, row.finish()))
     units += lot.units
   }
@@ -587,6 +615,20 @@ fn World.check_forecast(self, today: Int) {
   reply = engineer().get("/forecast")
   expect reply.int_at("units") == units
   expect reply.json_at("batches") == "[{rows.sorted().map(row => row.2).join(",")}]"
+
+  entries = rescue.keys().sorted().map(k => {
+    others = @keeping(Map.of(rescue.keys().filter(it => it != k), it => (it, rescue[it])))
+    hit = @lots.values().filter(it => others.lost_days(it, today) != rescued.lost_days(it, today))
+    json.object()
+      .put("credential", "k{k}")
+      .put("through", date(rescue[k]))
+      .put("renew", @keys[k].expires <= rescue[k])
+      .put("replan", @keys[k].ends <= rescue[k])
+      .put("units", hit.sum(lot => lot.units))
+      .finish()
+  })
+
+  expect reply.json_at("rescue") == "[{entries.join(",")}]"
 }
 
 test "the server agrees with a model that tries every day" (seed: u32) with scenarios {
