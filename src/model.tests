@@ -671,3 +671,41 @@ test "the server agrees with a model that tries every day" (seed: u32) with scen
     }
   })
 }
+
+// The harm: an engineer does just what the rescue says, and is left with other days than it
+// promised.
+test "following the rescue leaves just the days that it said" (seed: u32) with scenarios {
+  set_time_limit(5m)
+  with_server(() => {
+    var rng = random.new(seed)
+    var world = record_random_world(edit rng)
+    for key in world.keys.keys() { world.retire(key, world.earliest_allowed(key, 0), 0) }
+    for id, lot in copy world.lots {
+      world.put_lot(id, Lot { ..lot, through: 3 + rng.below(days - 3) })
+    }
+
+    today = rng.below(7)
+    world.pass_days(edit rng, 0, today)
+    world.check_forecast(today)
+
+    before = copy world
+    forecast = engineer().get("/forecast")
+    for i in 0..forecast.int_at("rescue.size") {
+      key = number_at(forecast, "rescue.{i}.credential")
+      through = forecast.text_at("rescue.{i}.through")
+      last =
+        numbers(today, no_end).first_where(day => date(day) == through) else panic("it's a day")
+      if forecast.json_at("rescue.{i}.renew") == "true" { world.renew(key, last + 1, today) }
+      if forecast.json_at("rescue.{i}.replan") == "true" { world.cancel_plan(key) }
+    }
+
+    expect before.keeps_paths_in(world, today)
+    for i in 0..forecast.int_at("batches.size") {
+      lot = world.lots[number_at(forecast, "batches.{i}.batch")]
+      expect world.lost_days(lot, today).size == forecast.int_at("batches.{i}.days_after_rescue")
+    }
+
+    world.check_forecast(today)
+    expect engineer().get("/forecast").json_at("rescue") == "[]"
+  })
+}
