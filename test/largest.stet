@@ -71,6 +71,9 @@ fn main() {
 
   check(get(api, "/retirements").at("retirements").items().count() == 99, "a plan is missing")
 
+  // Only the batches on the first version have a path before theirs is released.
+  check(get(api, "/forecast").at("batches").items().count() == 19_980, "the forecast is wrong")
+
   _ = tasks.map_index(2, i => {
     if i == 0 {
       check(get(api, "/endpoints").at("endpoints").items().count() == 100, "an endpoint is missing")
