@@ -11,21 +11,30 @@ spec fn is_alike(catalog: Catalog, credentials: [Credential], one: Int, other: I
     })
 }
 
+// Through the day that this returns, the credential stays valid, or stays invalid.
+fn last_steady_day(credential: Credential, day: Day) -> Day {
+  claim result >= day
+  claim every later in day..=result { is_valid(credential, later) == is_valid(credential, day) }
+
+  var last: Day = last_day
+  if day < credential.valid_from { last = credential.valid_from - 1 }
+  end = credential.ends_on()
+  if day < end <= last { last = end - 1 }
+
+  for outage in credential.outages {
+    if day < outage.from <= last { last = outage.from - 1 }
+    if day <= outage.through < last { last = outage.through }
+  }
+
+  last
+}
+
 fn last_alike_day(catalog: Catalog, credentials: [Credential], day: Day) -> Day {
   claim result >= day
   claim every later in day..=result { is_alike(catalog, credentials, day, later) }
 
   var last: Day = last_day
-  for credential in credentials {
-    if day < credential.valid_from <= last { last = credential.valid_from - 1 }
-    end = credential.ends_on()
-    if day < end <= last { last = end - 1 }
-
-    for outage in credential.outages {
-      if day < outage.from <= last { last = outage.from - 1 }
-      if day <= outage.through < last { last = outage.through }
-    }
-  }
+  for credential in credentials { last = min(last, last_steady_day(credential, day)) }
 
   for version in catalog.versions {
     if day < version.released_on <= last { last = version.released_on - 1 }

@@ -71,6 +71,15 @@ pub spec fn keeps_paths(before: State, after: State) -> Bool {
   }
 }
 
+// Before today, just the same chains are paths in both.
+pub spec fn has_same_past(before: State, after: State, today: Day) -> Bool {
+  every day: Day, shipped: Text, chain: NamedChain {
+    if day < today {
+      is_path(before, day, shipped, chain.steps) == is_path(after, day, shipped, chain.steps)
+    }
+  }
+}
+
 // The harm: a path is said to end at current firmware, but that's another product's.
 pub proof fn path_stays_in_its_product(state: State, day: Day, shipped: Text, steps: [Step]) {
   require state.keeps_products_apart(), is_path(state, day, shipped, steps)

@@ -79,6 +79,16 @@ pub fn Credential.is_valid_on(self, day: Int) -> Bool {
 // If it has expired, it's only valid again from today.
 pub fn Credential.renewed(self, expires_on: Day, today: Day) -> Credential {
   require @expires_on <= expires_on
+  claim result == Credential { ..self, expires_on, outages: result.outages }
+  claim if today <= @expires_on { result.outages == @outages }
+  claim every day: Int {
+    result.is_valid_on(day)
+      == if day < today {
+        @is_valid_on(day)
+      } else {
+        Credential { ..self, expires_on }.is_valid_on(day)
+      }
+  }
 
   var renewed = Credential { ..self, expires_on }
   if @expires_on < today {

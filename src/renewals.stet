@@ -6,6 +6,7 @@ import server/http { Request, Response, SignedIn }
 import server/verbs { Verbs }
 import ./credentials
 import ./midnight
+import ./on_record
 import ./records { Credential, Day, Name, day_of }
 import ./refusals
 import ./state { State }
@@ -16,6 +17,28 @@ pub fn add_routes(edit router: http.Router<Text>) {
 
 // A renewal is a fact, so it isn't tested against the plans.
 fn save_renewal(edit state: State, name: Str, expires_on: Day, today: Day) -> Credential {
+  spec was = (old state).credentials.row(name)
+  claim succeeds
+    == (was is some(credential)
+      and credential.revoked_on is none
+      and not (credential.retired_on is some(on) and on <= today)
+      and (old state).took_effect.row(name) is none
+      and credential.expires_on <= expires_on
+      and today < expires_on)
+
+  claim identical(state, State { ..old state, credentials: state.credentials })
+  claim if succeeds {
+    state.credentials.differs_only_at(old state.credentials, name)
+      and state.credentials.row(name) == result
+      and was is some(credential)
+      and result == credential.renewed(expires_on, today)
+  } else {
+    identical(state, old state)
+  }
+
+  // The harm, in terms of the stored rows alone.
+  claim on_record.has_same_past(old state, state, today)
+
   credential = error.found(state.credentials.get(name))
   if state.is_withdrawn(name, today) { fail refusals.already_withdrawn() }
   if expires_on < credential.expires_on or expires_on <= today {

@@ -227,6 +227,9 @@ pub State is saved_state.Stored {
     if not tx.skips_proof {
       // The guard on plans loads and judges as the route does. This is about the rows themselves.
       proved require if has_new_plan(before, after) { on_record.keeps_paths(before, after) }
+      proved require if has_new_expiry(before, after) {
+        on_record.has_same_past(before, after, today)
+      }
 
       proved require if before.has_its_reports() { history_is_kept }
       proved require if before.has_its_reports() { reports_are_kept }
@@ -281,6 +284,14 @@ spec fn has_new_plan(before: State, after: State) -> Bool {
   any name: Text {
     after.credentials.row(name)?.retired_on is some(on)
       and before.credentials.row(name)?.retired_on != on
+  }
+}
+
+spec fn has_new_expiry(before: State, after: State) -> Bool {
+  any name: Text {
+    before.credentials.row(name) is some(was)
+      and after.credentials.row(name) is some(now)
+      and now.expires_on != was.expires_on
   }
 }
 
