@@ -4,7 +4,7 @@ import ./catalog { Catalog }
 import ./paths { Search, is_valid }
 import ./records { Credential, Day, last_day }
 
-spec fn is_alike(catalog: Catalog, credentials: [Credential], one: Int, other: Int) -> Bool {
+pub spec fn is_alike(catalog: Catalog, credentials: [Credential], one: Int, other: Int) -> Bool {
   (every credential in credentials { is_valid(credential, one) == is_valid(credential, other) })
     and (every version in catalog.versions {
       (version.released_on <= one) == (version.released_on <= other)

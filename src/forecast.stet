@@ -4,10 +4,11 @@ import json { Json }
 import time
 import server/http { Request, SignedIn }
 import server/verbs { Verbs }
-import ./fleet { Fleet }
+import ./fleet { Shipment }
 import ./gaps { Cause }
-import ./lost_days { Period }
+import ./lost_days { Future }
 import ./midnight
+import ./on_record
 import ./records { Day, Name, Units, date_of }
 import ./reports
 import ./rescue
@@ -43,17 +44,51 @@ data BrokenPromise is Json {
   days_after_rescue: Int,
 }
 
-// `now` and `after` are the timelines without the rescue and with it.
-fn broken_promises(fleet: Fleet, now: [Period], after: [Period]) -> List<BrokenPromise> {
+spec fn BrokenPromise.is_about(self, batch: Shipment, now: Future, rescued: Future) -> Bool {
+  @batch == batch.name
+    and @units == batch.units
+    and now.is_lost(batch, @from.day_number())
+    and (every day: Day {
+      if now.is_lost(batch, day) { @from.day_number() <= day }
+    })
+    and @days == now.count_before(batch, batch.supported_through + 1)
+    and @days_after_rescue == rescued.count_before(batch, batch.supported_through + 1)
+}
+
+// The rows are of just the batches that have a lost day, each once.
+spec fn lists_exactly(
+  rows: [BrokenPromise],
+  batches: [Shipment],
+  now: Future,
+  rescued: Future,
+) -> Bool {
+  (every row in rows {
+    any batch in batches { row.is_about(batch, now, rescued) }
+  })
+    and (every batch in batches {
+      every day: Day {
+        if now.is_lost(batch, day) {
+          any row in rows { row.batch == batch.name }
+        }
+      }
+    })
+}
+
+fn broken_promises(batches: [Shipment], now: Future, rescued: Future) -> List<BrokenPromise> {
+  claim lists_exactly(result, batches, now, rescued)
+
+  (periods, rescued_periods) = (now.timeline(), rescued.timeline())
   var rows = List<BrokenPromise>()
-  for batch in fleet.batches {
-    from = lost_days.first(now, batch) else continue
+  for done, batch in batches {
+    invariant lists_exactly(rows, batches[..done], now, rescued)
+
+    from = now.first_lost(periods, batch) else continue
     rows.push(BrokenPromise {
       batch: batch.name,
       units: batch.units,
       from: date_of(from),
-      days: lost_days.count(now, batch),
-      days_after_rescue: lost_days.count(after, batch),
+      days: now.count_lost(periods, batch),
+      days_after_rescue: rescued.count_lost(rescued_periods, batch),
     })
   }
 
@@ -65,11 +100,22 @@ data Entry is Json { credential: Text, through: time.Date, renew: Bool, replan: 
 data Forecast is Json { units: Int, batches: List<BrokenPromise>, rescue: List<Entry> }
 
 fn forecast(state: State, today: Day) -> Forecast {
+  spec stored = state.batches.entries()
+
+  // The harm: a promise will break and nobody is warned, or a warning is false.
+  claim every (name, batch) in stored {
+    result.batches.any(row => row.batch == name) == any day: Day {
+      today <= day <= batch.supported_through and not on_record.has_path(state, day, batch.firmware)
+    }
+  }
+
   loaded = fleet.load(state)
   is_withdrawn = loaded.credential_names.names.map(name => state.is_withdrawn(name, today))
   last_days = rescue.last_days(loaded, is_withdrawn, today)
-  rescued = rescue.follow(loaded.credentials, last_days)
-  after = lost_days.timeline(loaded, rescued, today)
+  followed = rescue.follow(loaded.credentials, last_days)
+  now = Future { catalog: loaded.catalog, credentials: loaded.credentials, today }
+  rescued = Future { ..now, credentials: followed }
+  periods = rescued.timeline()
 
   var entries = List<Entry>()
   for at, credential in loaded.credentials {
@@ -79,11 +125,24 @@ fn forecast(state: State, today: Day) -> Forecast {
       through: date_of(through),
       renew: credential.expires_on <= through,
       replan: credential.pending_plan(today) is some(on) and on <= through,
-      units: rescue.units_that_need(loaded, rescued, after, at),
+      units: rescue.units_that_need(loaded, followed, periods, at),
     })
   }
 
-  batches = broken_promises(loaded, lost_days.timeline(loaded, loaded.credentials, today), after)
+  batches = broken_promises(loaded.batches, now, rescued)
+  proof on_record.paths_agree(loaded, state)
+  prove every j in 0..stored.size {
+    every i in 0..j { stored[i].0 != stored[j].0 }
+  }
+
+  prove every i, batch in loaded.batches {
+    batch.name == stored[i].0 and every day: Day {
+      now.is_lost(batch, day)
+        == (today <= day <= stored[i].1.supported_through
+          and not on_record.has_path(state, day, stored[i].1.firmware))
+    }
+  }
+
   Forecast { units: batches.sum(row => Int(row.units)), batches, rescue: entries }
 }
 

@@ -11,6 +11,8 @@ pub data Gap { from: Day, through: Day, cause: Cause }
 
 // Returns the first cause that applies, or none if the version has a path.
 fn cause_of(search: Search, version: Size) -> Cause? {
+  claim (result is none) == search.has_path(version)
+
   if search.next_moves()[version] is not :stranded { return none }
 
   product = search.catalog.versions[version].product
@@ -20,9 +22,24 @@ fn cause_of(search: Search, version: Size) -> Cause? {
   :no_chain
 }
 
+// Before the day `end`, the gaps have just the days from today on when the version has no path.
+spec fn covers_exactly(gaps: [Gap], fleet: Fleet, version: Size, today: Day, end: Int) -> Bool {
+  (every gap in gaps { today <= gap.from <= gap.through < end }) and every day: Day {
+    if today <= day < end {
+      gaps.any(gap => gap.from <= day <= gap.through) == not fleet.search(day).has_path(version)
+    }
+  }
+}
+
 pub fn find(fleet: Fleet, batch: Shipment, today: Day) -> List<Gap> {
+  claim covers_exactly(result, fleet, batch.version, today, batch.supported_through + 1)
+  claim terminates
+
   var gaps = List<Gap>(), next: Int = today
   while next <= batch.supported_through {
+    invariant today <= next <= max(today, batch.supported_through + 1)
+    invariant covers_exactly(gaps, fleet, batch.version, today, next)
+
     search = fleet.search(next)
     through = min(days.holds_through(search), batch.supported_through)
     if cause_of(search, batch.version) is some(cause) {
