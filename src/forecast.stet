@@ -4,14 +4,14 @@ import json { Json }
 import time
 import server/http { Request, SignedIn }
 import server/verbs { Verbs }
-import ./fleet { Shipment }
+import ./fleet { Fleet, Shipment }
 import ./gaps { Cause }
 import ./lost_days { Future }
 import ./midnight
 import ./on_record
 import ./records { Day, Name, Units, date_of }
 import ./reports
-import ./rescue
+import ./rescue { Rescue }
 import ./state { State }
 
 pub fn add_routes(edit router: http.Router<Text>) {
@@ -99,6 +99,37 @@ fn broken_promises(batches: [Shipment], now: Future, rescued: Future) -> List<Br
 data Entry is Json { credential: Text, through: time.Date, renew: Bool, replan: Bool, units: Int }
 data Forecast is Json { units: Int, batches: List<BrokenPromise>, rescue: List<Entry> }
 
+fn entries(fleet: Fleet, found: Rescue, today: Day) -> List<Entry> {
+  claim every at, through in found.through {
+    if through is some(day) and at < fleet.credentials.size {
+      any row in result { row.is_about(fleet, at, day) }
+    }
+  }
+
+  claim every row in result {
+    any at, through in found.through { through is some(day) and row.is_about(fleet, at, day) }
+  }
+
+  periods = Future { catalog: fleet.catalog, credentials: found.credentials, today }.timeline()
+  var rows = List<Entry>()
+  for at, credential in fleet.credentials {
+    through = found.through[at] else continue
+    rows.push(Entry {
+      credential: fleet.credential_names.name_at(at),
+      through: date_of(through),
+      renew: credential.expires_on <= through,
+      replan: credential.pending_plan(today) is some(on) and on <= through,
+      units: rescue.units_that_need(fleet, found.credentials, periods, at),
+    })
+  }
+
+  rows
+}
+
+spec fn Entry.is_about(self, fleet: Fleet, at: Size, through: Day) -> Bool {
+  fleet.credential_names.is_at(@credential, at) and @through.day_number() == through
+}
+
 fn forecast(state: State, today: Day) -> Forecast {
   spec stored = state.batches.entries()
 
@@ -109,26 +140,14 @@ fn forecast(state: State, today: Day) -> Forecast {
     }
   }
 
+  claim result.units == result.batches.sum(row => row.units)
+  claim every entry in result.rescue { not state.is_withdrawn(entry.credential, today) }
+
   loaded = fleet.load(state)
   is_withdrawn = loaded.credential_names.names.map(name => state.is_withdrawn(name, today))
-  last_days = rescue.last_days(loaded, is_withdrawn, today)
-  followed = rescue.follow(loaded.credentials, last_days)
+  found = rescue.find(loaded, is_withdrawn, today)
   now = Future { catalog: loaded.catalog, credentials: loaded.credentials, today }
-  rescued = Future { ..now, credentials: followed }
-  periods = rescued.timeline()
-
-  var entries = List<Entry>()
-  for at, credential in loaded.credentials {
-    through = last_days[at] else continue
-    entries.push(Entry {
-      credential: loaded.credential_names.name_at(at),
-      through: date_of(through),
-      renew: credential.expires_on <= through,
-      replan: credential.pending_plan(today) is some(on) and on <= through,
-      units: rescue.units_that_need(loaded, followed, periods, at),
-    })
-  }
-
+  rescued = Future { ..now, credentials: found.credentials }
   batches = broken_promises(loaded.batches, now, rescued)
   proof on_record.paths_agree(loaded, state)
   prove every j in 0..stored.size {
@@ -143,7 +162,11 @@ fn forecast(state: State, today: Day) -> Forecast {
     }
   }
 
-  Forecast { units: batches.sum(row => Int(row.units)), batches, rescue: entries }
+  Forecast {
+    units: batches.sum(row => Int(row.units)),
+    batches,
+    rescue: entries(loaded, found, today),
+  }
 }
 
 fn show(_: SignedIn<Text>, request: Request) -> Forecast {
