@@ -38,7 +38,6 @@ pub fn find(fleet: Fleet, batch: Shipment, today: Day) -> List<Gap> {
   var gaps = List<Gap>(), next: Int = today
   while next <= batch.supported_through {
     invariant today <= next <= max(today, batch.supported_through + 1)
-    invariant covers_exactly(gaps, fleet, batch.version, today, next)
 
     search = fleet.search(next)
     through = min(days.holds_through(search), batch.supported_through)

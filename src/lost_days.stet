@@ -57,9 +57,6 @@ pub fn Future.timeline(self) -> List<Period> {
   var periods = List<Period>(), next: Int = @today
   while next <= last_day {
     invariant @today <= next and next == @day_after(periods, periods.size)
-    invariant every i, period in periods {
-      period.first == @day_after(periods, i) and @is_told_by(period)
-    }
 
     search = Search { catalog: @catalog, credentials: @credentials, day: next }
     is_stranded = search.next_moves().map(move => move is :stranded)

@@ -99,15 +99,7 @@ pub fn find(fleet: Fleet, is_withdrawn: [Bool], today: Day) -> Rescue {
   })
 
   through = last_days(fleet, best, today)
-  prove every at, it in through {
-    if it is some(day) and is_withdrawn[at] {
-      kept_on(fleet, best, through.with_item_at(at, none), day)
-        == kept_on(fleet, best, through, day)
-    }
-  }
-
   rescue = Rescue { credentials: follow(fleet.credentials, through), through }
-  proof paths.paths_need_only_validity(fleet.catalog, fleet.credentials, rescue.credentials)
   proof rescue_is_best(fleet, is_withdrawn, best, rescue, today)
   rescue
 }
@@ -131,14 +123,13 @@ fn last_days(fleet: Fleet, best: [Credential], today: Day) -> List<Day?> {
   deciding = deciding_days(fleet, best, ends, today)
   var through: List<Day?> = List.filled(best.size, none), kept = copy fleet.credentials
   for left, day in reverse deciding {
-    invariant through.size == best.size and are_needed(fleet, best, through)
-    invariant every it in through {
-      if it is some(last) { left < deciding.size and deciding[left] <= last }
-    }
-
-    invariant kept == kept_on(fleet, best, through, today)
+    // The later days are won, and listing a credential through this one changes nothing on them.
     invariant every i in left..deciding.size {
       is_enough(fleet, best, kept_on(fleet, best, through, deciding[i]), deciding[i])
+    }
+
+    invariant every it in through {
+      if it is some(last) { left < deciding.size and deciding[left] <= last }
     }
 
     wanted = served_versions(Search { catalog: fleet.catalog, credentials: best, day }, ends)
@@ -147,7 +138,6 @@ fn last_days(fleet: Fleet, best: [Credential], today: Day) -> List<Day?> {
 
     spec before = through
     kept = list_needed(fleet, best, day, wanted, edit through)
-    prove kept == kept_on(fleet, best, through, today)
     prove every i in left + 1..deciding.size {
       kept_on(fleet, best, through, deciding[i]) == kept_on(fleet, best, before, deciding[i])
     }
@@ -193,7 +183,6 @@ fn list_needed(
 
   positions = List.filled_by(best.size, at => Size(at))
   oldest_first = positions.sorted_by(at => (best[at].valid_from, at))  // Positions go by name.
-  prove every at in 0..best.size { oldest_first.has(at) }
 
   var kept = copy best
   for done, at in oldest_first {
@@ -205,6 +194,7 @@ fn list_needed(
         == if i < done and through[other] is none { fleet.credentials[other] } else { best[other] }
     }
 
+    // What's kept only shrinks, so a credential that was needed when it was tried still is.
     invariant is_enough(fleet, best, kept, day)
     invariant every i, it in through {
       if it == day {
@@ -214,7 +204,6 @@ fn list_needed(
 
     if through[at] is not none { continue }
     spec before = kept
-    prove before[at] == best[at]
     kept[at] = fleet.credentials[at]
     prove every i, it in through {
       if it == day {
@@ -256,9 +245,7 @@ fn ends_of_support(fleet: Fleet) -> List<Day?> {
   claim are_ends(result, fleet.catalog.versions.size, fleet.batches)
 
   var ends: List<Day?> = List.filled(fleet.catalog.versions.size, none)
-  for done, batch in fleet.batches {
-    invariant are_ends(ends, fleet.catalog.versions.size, fleet.batches[..done])
-
+  for batch in fleet.batches {
     through = batch.supported_through
     ends[batch.version] = max(ends[batch.version] else through, through)
   }
@@ -302,10 +289,6 @@ fn deciding_days(fleet: Fleet, best: [Credential], ends: [Day?], today: Day) -> 
       }
 
       if end is some(through) and next <= through < last { last = through }
-    }
-
-    prove every day: Day {
-      if next <= day <= last { decides(fleet, best, last, day) }
     }
 
     found.push(last)

@@ -8,8 +8,5 @@ proof fn count_adds_a_run(future: Future, batch: Shipment, first: Day, end: Int,
     == future.count_before(batch, first) + if is_lost { end - first } else { 0 }
   decreases end - first
 
-  if first < end {
-    count_adds_a_run(future, batch, first, end - 1, is_lost)
-    prove range_list(future.today, end) == range_list(future.today, end - 1) + [end - 1]
-  }
+  if first < end { count_adds_a_run(future, batch, first, end - 1, is_lost) }
 }

@@ -115,7 +115,6 @@ proof fn rescue_is_best(
       is_enough(fleet, remedy.credentials, rescue.credentials, day)
     }
   } by {
-    prove paths.stay_valid(remedy.credentials, best, day)
     paths.paths_need_only_validity(fleet.catalog, remedy.credentials, best)
     more_is_enough(fleet, best, kept_on(fleet, best, rescue.through, day), rescue.credentials, day)
   }
