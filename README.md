@@ -3,6 +3,7 @@ An HTTP service that decides when an old server credential can be retired, given
 need a chain of updates before they trust the new one. Engineers record credentials, firmware,
 upgrades and production batches. The service finds each batch's path to current firmware on any
 date, refuses retirements that would strand supported units, and reports what a revocation cuts off.
+It also forecasts which promises of support will break, and which renewals would keep them.
 SPEC.md is the brief, and NOTES.md has the decisions that it left open.
 
 ## Running it
@@ -33,11 +34,13 @@ can't be removed, so at the quota a revoked credential's replacement can't be re
 
 ## Routes
 Dates are days in UTC, and `?on=` is today if it's left out. A credential is valid from `valid_from`
-up to the day before it expires, is retired or is revoked. Support includes `supported_through`.
+up to the day before it expires, is retired or is revoked, except during its `outages`. Support
+includes `supported_through`.
 
 | Route | What it does |
 |-|-|
 | `POST /credentials` | Records a credential, and the endpoint that presents it |
+| `POST /credentials/:name/renewal` | Records a later `expires_on`, and gives the credential. One that's retired or revoked gets 409 `already_withdrawn`. A date that's before its expiry, or isn't after today, gets 422 `not_later` |
 | `PUT /firmware/:name` | Records or corrects a version. With `"is_bridge":true` it's only a step on the way, and never current |
 | `POST /upgrades` | Records an upgrade, once for each credential that it's served under |
 | `PUT /batches/:name` | Records or corrects a batch |
@@ -45,6 +48,8 @@ up to the day before it expires, is retired or is revoked. Support includes `sup
 | `DELETE /credentials/:name`, `/firmware/:name`, `/batches/:name`, `/upgrades/:from/:to/:credential` | Removes a record that no other mentions |
 | `GET /batches/:name/path?on=` | Gives a shortest path to current firmware, or null |
 | `GET /stranded?on=` | Lists the batches that have no path, and counts their units |
+| `GET /forecast` | Lists the `batches` that will lose days of their support, soonest first, with their total `units` and the `rescue`. Each has its first lost day in `from`, and counts its `days` and `days_after_rescue` |
+| `GET /batches/:name/forecast` | Gives a batch's lost days as `gaps`, each with `from`, `through` and a `cause` |
 | `GET /credentials/:name/impact?on=` | Tries a retirement out. It gives `is_allowed`, `earliest_allowed`, and the batches that are `stranded` or `at_risk`, each with its first such day |
 | `PUT /credentials/:name/retirement` | Plans or moves a retirement, or answers 409 `still_needed` with its `impact` |
 | `DELETE /credentials/:name/retirement` | Cancels one that hasn't taken effect, or clears one that lapsed |
@@ -61,6 +66,22 @@ credential gets a new plan, is revoked or removed, or its retirement is deleted.
 A batch that has no path on a day is `at_risk` if, with every pending plan canceled, the credential
 is valid that day, and either the batch could get to use it, or the batch's firmware can still
 connect and a version of its product that's no older, bridge or not, trusts it.
+
+A batch's lost days are those from today through its last day of support on which it has no path,
+with every pending plan in place. A gap is a longest run of them with one cause, which is the first
+of these that applies: `no_release` (its product has no current firmware), `cannot_connect` (its
+firmware trusts no valid credential), `current_cannot_connect` (current firmware trusts none) and
+`no_chain`.
+
+The rescue lists, by name, each `credential` that has to stay valid `through` a later day than it
+will. `renew` says that it expires by then, and `replan` that it has a pending plan by then. `units`
+counts the batches that would lose a day if that entry alone weren't followed. Where there's a
+choice, the credential with the earliest `valid_from`, and then the first by name, ends as soon as it
+can. With every quota full, the slowest fleets take 20 to 40 s, and the limit is 120 s.
+
+A credential that's renewed after it has expired is valid again from that day, and the days between
+are added to its `outages`. A renewal leaves plans, lapses and reports as they are, and is accepted
+even if it makes a plan unsafe.
 
 Every route but `GET /healthz` needs a token. An error has a code in `error`, and a `message`.
 A query parameter that a route doesn't take, or an empty `on`, gets 400 with its name in `field`, and
@@ -92,16 +113,28 @@ rows and just those paths.
   supported batch. That holds if the pending plans are canceled, or if they're all safe and still
   stand. It's also safe to retire each credential after its last need, in place of its plan. Showing
   that day as `needed_through` is only tested.
+- **The forecast.** It lists a batch exactly when it has no path on some remaining day of its
+  support. A row has the first such day and their number, and `units` is the rows' sum. A batch's
+  gaps cover just those days.
+- **The rescue.** Following it takes no path from a supported batch, and wins back every day that
+  any renewals and canceled plans could. No entry could be dropped or end a day sooner, the others
+  staying, and none is retired or revoked.
+- **Renewals.** One is saved exactly when the credential isn't retired or revoked, and the date is
+  after today and no earlier than its expiry. It changes only that expiry and the outages, and from
+  today on the credential goes by the new expiry.
 - **Days.** From 1970 through 9999, a day runs from midnight to midnight in UTC.
-- **The searches come to an end,** for a path, a retirement, a revocation and the advice.
+- **The searches come to an end,** for a path, a retirement, a revocation, the advice, a batch's gaps
+  and the rescue's dates.
 
 These are proved of every route, including any that's added later. All but the last are also
 checked before each change is saved.
 - No change that makes or moves a plan takes a path from a supported batch.
 - A revocation and its report are never undone, nor is a retirement that's saved as having taken
   effect.
+- No change to an expiry changes a path on an earlier day, or is made to a credential that's retired
+  or revoked.
 - From the day of a plan until its verdict is saved, no record changes, except that plans lapse.
-- A lapse is no longer listed once its credential is changed or removed.
+- A lapse is no longer listed once its credential is removed, or changed other than by a renewal.
 - Every name that a record mentions exists.
 - A version never moves to another product, and an upgrade stays within one.
 - Every route but `GET /healthz` is one that requires signing in.
@@ -119,8 +152,8 @@ checked before each change is saved.
 
 ## What's only tested, or checked as it runs
 The tests compare the server with a plain model that tries every day, in small random fleets whose
-credentials may share endpoints. Between plans and revocations it adds, corrects and removes records,
-cuts the power, and lets days pass with the server up or down. These are only tested:
+credentials may share endpoints. Between plans, renewals and revocations it adds, corrects and removes
+records, cuts the power, and lets days pass with the server up or down. These are only tested:
 - What lies around the proved functions: reading a request, passing on today's date, saving a
   record as it was sent, and sending the answer as JSON with the right status.
 - That every route refuses a query parameter that it doesn't take.
@@ -130,6 +163,11 @@ cuts the power, and lets days pass with the server up or down. These are only te
 - That the advice keeps nothing open for longer than its credentials are needed, and that no
   credential could go sooner given the others' dates. A whole endpoint sometimes could, as
   NOTES.md says.
+- A gap's cause, that each gap is as long as it can be, and the order of the forecast's lists, with
+  each batch in it once.
+- Which credential the rescue picks where there's a choice, an entry's `renew`, `replan` and `units`,
+  and that `days_after_rescue` is counted with that rescue in place.
+- How a credential's outages are split into runs and shown.
 - Which spellings are the same endpoint, and which credentials are listed under each.
 - `under_support` and `supported_units` in `GET /stranded`, and `under_support` beside a path.
 - That a revocation always goes through: at every quota, behind a queue of other changes, and across
