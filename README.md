@@ -77,7 +77,8 @@ The rescue lists, by name, each `credential` that has to stay valid `through` a 
 will. `renew` says that it expires by then, and `replan` that it has a pending plan by then. `units`
 counts the batches that would lose a day if that entry alone weren't followed. Where there's a
 choice, the credential with the earliest `valid_from`, and then the first by name, ends as soon as it
-can. With every quota full, the slowest fleets take 20 to 40 s, and the limit is 120 s.
+can. With every quota full, it takes 1 to 6 s, or about 20 s for a fleet that's made to be slow. The
+limit is 120 s.
 
 A credential that's renewed after it has expired is valid again from that day, and the days between
 are added to its `outages`. A renewal leaves plans, lapses and reports as they are, and is accepted

@@ -110,7 +110,7 @@ fn entries(fleet: Fleet, found: Rescue, today: Day) -> List<Entry> {
     any at, through in found.through { through is some(day) and row.is_about(fleet, at, day) }
   }
 
-  periods = Future { catalog: fleet.catalog, credentials: found.credentials, today }.timeline()
+  units = found.units_at_stake(fleet, today)
   var rows = List<Entry>()
   for at, credential in fleet.credentials {
     through = found.through[at] else continue
@@ -119,7 +119,7 @@ fn entries(fleet: Fleet, found: Rescue, today: Day) -> List<Entry> {
       through: date_of(through),
       renew: credential.expires_on <= through,
       replan: credential.pending_plan(today) is some(on) and on <= through,
-      units: rescue.units_that_need(fleet, found.credentials, periods, at),
+      units: units[at],
     })
   }
 

@@ -191,3 +191,21 @@ test "no rescue wins back the last day of the calendar" {
     )
   })
 }
+
+test "an entry counts a batch that only comes to need it by way of another's firmware" {
+  with_early_expiry(() => {
+    // Until `direct` expires, lot-7 can skip 2.0, and so doesn't need `brief`.
+    _ = post_credential("brief", "2019-01-01", "2029-01-01")
+    _ = put_firmware("2.0", "2020-01-01", ["brief"])
+    _ = post_upgrade("2.0", "3.0", "brief")
+    _ = post_credential("direct", "2015-01-01", "2030-01-01")
+    _ = put_firmware("1.0", "2018-01-01", ["old", "direct"])
+    _ = post_upgrade("1.0", "3.0", "direct")
+    support_lot_7("2030-12-31")
+    expect_forecast(
+      4_300,
+      [lost("lot-8", 300, "2029-01-01", 730), lost("lot-7", 4_000, "2030-01-01", 365)],
+      [keep("brief", "2030-12-31", 4_300)],
+    )
+  })
+}

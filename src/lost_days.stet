@@ -30,10 +30,9 @@ pub spec fn Future.is_told_by(self, period: Period) -> Bool {
     and period.is_stranded.size == @catalog.versions.size
     and every day: Day {
       if period.first <= day <= period.last {
-        days.is_alike(@catalog, @credentials, period.first, day)
-          and every version in 0..period.is_stranded.size {
-            period.is_stranded[version] == not @has_path(version, day)
-          }
+        every version in 0..period.is_stranded.size {
+          period.is_stranded[version] == not @has_path(version, day)
+        }
       }
     }
 }

@@ -4,8 +4,7 @@ part proofs/rescue
 
 import ./days
 import ./fleet { Fleet }
-import ./lost_days { Period }
-import ./paths { Search, is_valid }
+import ./paths { Move, Search, is_valid }
 import ./records { Credential, Day, last_day }
 
 // The day through which each credential has to be kept valid, or none if it can stay as it is, and
@@ -340,25 +339,51 @@ fn follow(credentials: [Credential], through: List<Day?>) -> List<Credential> {
   })
 }
 
-// Counts the units of the batches that would lose a day if this credential alone weren't rescued.
-// `periods` is the timeline of the rescued credentials.
-pub fn units_that_need(fleet: Fleet, rescued: [Credential], periods: [Period], at: Size) -> Int {
-  var others = copy rescued
-  others[at] = fleet.credentials[at]
+// Returns, for each credential, the units of the batches that would lose a day if it alone weren't
+// rescued.
+pub fn Rescue.units_at_stake(self, fleet: Fleet, today: Day) -> List<Int> {
+  unhit: List<Day?> = List.filled(fleet.catalog.versions.size, none)
+  var first_lost = List.filled(fleet.credentials.size, unhit), next: Int = today
+  while next <= last_day {
+    rescued = Search { catalog: fleet.catalog, credentials: @credentials, day: next }
+    (moves, last) = (rescued.next_moves(), days.holds_through(rescued))
+    for at, credential in fleet.credentials {
+      day = max(next, credential.ends_on())
+      if last < day or not @credentials[at].is_valid_on(day) { continue }
+      edit lost = first_lost[at]
+      if not may_hit_more(moves, at, lost) { continue }
 
-  var first_lost: List<Day?> = List.filled(fleet.catalog.versions.size, none)
-  for period in periods {
-    day = max(period.first, others[at].ends_on())
-    if period.last < day or not rescued[at].is_valid_on(day) { continue }
-    for version, move in Search { catalog: fleet.catalog, credentials: others, day }.next_moves() {
-      if move is :stranded and not period.is_stranded[version] and first_lost[version] is none {
-        first_lost[version] = day
+      var others = copy @credentials
+      others[at] = credential
+      for version, move in Search { ..rescued, credentials: others, day }.next_moves() {
+        if move is :stranded and moves[version] is not :stranded and lost[version] is none {
+          lost[version] = day
+        }
+      }
+    }
+
+    next = last + 1
+  }
+
+  first_lost.map(lost => fleet.batches.sum(batch => {
+    is_hit = lost[batch.version] is some(day) and day <= batch.supported_through
+    if is_hit { Int(batch.units) } else { 0 }
+  }))
+}
+
+// This spares most searches. If the versions that haven't lost a day yet only move among
+// themselves, and never under this credential, then none of their paths depends on it.
+fn may_hit_more(moves: [Move], credential: Size, lost: [Day?]) -> Bool {
+  for version, move in moves {
+    if lost[version] is not none { continue }
+    match move {
+      :stranded => {}
+      :connect(used) => if used == credential { return true }
+      :take_step(step, _) => if step.credential == credential or lost[step.to] is not none {
+        return true
       }
     }
   }
 
-  fleet.batches.sum(batch => {
-    is_hit = first_lost[batch.version] is some(day) and day <= batch.supported_through
-    if is_hit { Int(batch.units) } else { 0 }
-  })
+  false
 }
