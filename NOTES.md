@@ -1,7 +1,11 @@
 # Notes
 
 ## Open questions about the spec
-None.
+1. **Which `still_needed` should an endpoint's retirement give, if its credentials are only needed
+   between them?** Of two that stand in for each other, neither's own plan would be refused, but
+   rule 3 refuses the pair. Taken as: it names the first by name that a supported batch would need
+   once they'd all gone. Its `impact` is that of the credential's own plan if that would be refused
+   too. Otherwise it lists the batches that the whole call would strand.
 
 ## Rules that must always hold
 1. Every step of a path uses a credential that's valid that day and that the installed firmware
@@ -25,6 +29,9 @@ None.
 13. Following the rescue wins back every day that can be won back, and costs no batch a path.
 14. A renewal changes no path on an earlier day, and never brings back a retired or revoked
     credential.
+15. An endpoint's retirement plans all of its credentials that aren't retired or revoked, or changes
+    nothing. Rule 3 holds of those plans together.
+16. An endpoint's retirement changes no credential of another endpoint.
 
 ## Other rules
 - Current firmware is the latest release of the same product on that day, leaving out bridges.
@@ -74,3 +81,7 @@ None.
 - An entry's `units` suppose that the other entries are followed through their dates and no longer.
 - No credential can expire after 9999-12-31, so no rescue wins back that day.
 - An outage is never shortened. If the clock is set back into one, no rescue wins back its days.
+- An endpoint's retirement judges a plan again even if it already has that day, so sending it again
+  may be refused. Its refusals come in the order 404, `already_withdrawn`, `past_date`, `still_needed`.
+- The `earliest_allowed` in that refusal is about the credential that it names. Another of the
+  endpoint's may be needed for longer.
