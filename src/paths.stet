@@ -5,8 +5,8 @@ import ./catalog { Catalog, Upgrade, is_latest_release, is_trusted_ahead }
 import ./records { Credential, Day }
 
 // Where a device is trying to get to: current firmware that can still connect, or any firmware that
-// can connect under the credential at this position.
-pub type Goal = current | using(Size)
+// can connect under the credential at this position, or under one of these.
+pub type Goal = current | using(Size) | using_any([Size])
 
 pub data Search {
   catalog: read Catalog,
@@ -45,6 +45,7 @@ pub spec fn Search.is_end(self, version: Int) -> Bool {
     :current => is_latest_release(@catalog.versions, @catalog.versions[version], @day)
       and any credential in 0..@credentials.size { @can_connect(version, credential) }
     :using(credential) => @can_connect(version, credential)
+    :using_any(group) => any credential in group { @can_connect(version, credential) }
   }
 }
 
@@ -117,6 +118,9 @@ fn Search.final_move(self, version: Size) -> Move {
       }
     }
     :using(credential) => if @connects(version, credential) { return :connect(credential) }
+    :using_any(group) => for credential in group {
+      if @connects(version, credential) { return :connect(credential) }
+    }
   }
 
   :stranded

@@ -3,8 +3,8 @@ import server/saved_state { Tx }
 import server/store
 import ./fleet
 import ./on_record
-import ./planning
 import ./records { Batch, Credential, Day, Firmware, Revocation, day_of }
+import ./together
 
 // A revocation works out its report as it's saved, and these quotas keep that quick.
 pub const max_credentials = 100
@@ -217,10 +217,8 @@ pub State is saved_state.Stored {
 
     tx.guard_rule("each revocation has a report, which never changes", reports_are_kept)
 
-    plans_are_safe = credentials.all_changes(before.credentials, (name, was, now) => {
-      on = now?.retired_on else return true
-      was?.retired_on == on or (today <= on and after.may_retire(name, on, today))
-    })
+    plans_are_safe = new_plans(before, after)
+      .all((on, names) => { today <= on and after.may_retire(names, on, today) })
 
     tx.guard_rule("a planned retirement strands no batch that's under support", plans_are_safe)
 
@@ -295,9 +293,24 @@ spec fn has_new_expiry(before: State, after: State) -> Bool {
   }
 }
 
-fn State.may_retire(self, name: Str, on: Day, today: Day) -> Bool {
+// The credentials whose plans are new or have moved, by their day.
+fn new_plans(before: State, after: State) -> Map<Day, List<Text>> {
+  var plans = Map<Day, List<Text>>()
+  _ = after.credentials.all_changes(before.credentials, (name, was, now) => {
+    if now?.retired_on is some(on) and was?.retired_on != on {
+      plans.get_or_insert(on, []).push(name)
+    }
+
+    true
+  })
+
+  plans
+}
+
+fn State.may_retire(self, names: [Text], on: Day, today: Day) -> Bool {
   loaded = fleet.load(self)
-  planning.judge(loaded, loaded.credential_names.position(name), on, today).is_allowed
+  group = names.map(name => loaded.credential_names.position(name))
+  together.first_needed(loaded, group, on, today) is none
 }
 
 // A credential can be revoked once, and a plan can change until it takes effect. Renewals and

@@ -68,6 +68,16 @@ test "a retirement strands no supported batch, and isn't backdated" {
   expect not allows(state => retire(edit state, "spare", today - 1))
 }
 
+test "plans that are made in one change are judged together" {
+  var before = sample()
+  before.firmware.put("1.0", Firmware { ..version, is_bridge: false, trusts: ["old", "spare"] })
+  (first, second) = (each(today, 500, 501), each(today, 500, 501))
+  expect (first == 501 or second == 501) == allows(state => {
+    retire(edit state, "old", first)
+    retire(edit state, "spare", second)
+  }, before)
+}
+
 test "a credential's facts are fixed, and so is a retirement that has taken effect" {
   expect not allows(state => state.credentials.put("spare", Credential {
     ..credential,
