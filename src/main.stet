@@ -19,6 +19,7 @@ import ./retirements
 import ./revocations
 import ./renewals
 import ./endpoints
+import ./endpoint_plans
 import ./midnight
 import ./queries
 import ./state { database }
@@ -39,6 +40,7 @@ fn add_routes(edit router: http.Router<Text>) {
   revocations.add_routes(edit router)
   renewals.add_routes(edit router)
   endpoints.add_routes(edit router)
+  endpoint_plans.add_routes(edit router)
   router.background(midnight.run_clerk)
   router.health("/healthz", () => true)
 }

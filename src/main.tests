@@ -16,6 +16,7 @@ fn set_up(name: Str) -> Customer {
   _ = post_upgrade(first, second, key)
   _ = put_batch(name, first, 2, "2027-03-05")
   _ = scenes.retire(spare, "2030-01-01")
+  _ = scenes.retire_endpoint("{spare}.example.com", "2031-01-01")
   _ = scenes.revoke("{name}-lost")
   _ = scenes.renew(key, "2046-01-01")
   Customer { people: [engineer("ann"), engineer("bo")] }

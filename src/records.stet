@@ -22,6 +22,11 @@ pub type Endpoint = Text
   where it.size <= 255 and is_word(it, endpoint_bytes),
     "must be a host name in lower case, which may have a port and a path"
 
+// An endpoint as it's written or as it's listed. Without its https://, it may start with a _.
+pub type EndpointSpelling = Text
+  where 1 <= it.size <= 255 and it.bytes.all(byte => endpoint_bytes.has(byte)),
+    "must be a host name in lower case, which may have a port and a path"
+
 // A day in UTC.
 pub type Day = time.DayNumber
 

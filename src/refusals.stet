@@ -13,3 +13,7 @@ pub fn in_use() -> error.Error { error.conflict("another record mentions it", co
 pub fn already_withdrawn() -> error.Error {
   error.conflict("the credential is already retired or revoked", code: "already_withdrawn")
 }
+
+pub fn past_date() -> error.Error {
+  error.with_field(error.new(422, "is in the past", code: "past_date"), "on")
+}

@@ -23,7 +23,7 @@ pub fn add_routes(edit router: http.Router<Text>) {
   router.with(reports.for_every_credential, group => group.read("GET /retirements", list_pending))
 }
 
-data Assessment is Json {
+pub data Assessment is Json {
   credential: Text,
   on: time.Date,
   is_allowed: Bool,
@@ -32,7 +32,7 @@ data Assessment is Json {
   at_risk: Tally,
 }
 
-fn assess(fleet: Fleet, at: Size, on: Day, today: Day) -> Assessment {
+pub fn assess(fleet: Fleet, at: Size, on: Day, today: Day) -> Assessment {
   claim succeeds == (today <= on and not fleet.credentials[at].is_withdrawn_by(today))
   claim if succeeds {
     result.is_allowed == planning.may_retire(fleet, at, on, today)
@@ -54,9 +54,7 @@ fn assess(fleet: Fleet, at: Size, on: Day, today: Day) -> Assessment {
   }
 
   if fleet.credentials[at].is_withdrawn_by(today) { fail refusals.already_withdrawn() }
-  if on < today {
-    fail error.with_field(error.new(422, "is in the past", code: "past_date"), "on")
-  }
+  if on < today { fail refusals.past_date() }
 
   verdict = planning.judge(fleet, at, on, today)
   Assessment {
@@ -78,6 +76,11 @@ fn try_out(_: SignedIn<Text>, request: Request, name: Name, asked: OnDay) -> Ass
 
 data Plan is Json { on: time.Date }
 data Refusal is Json { error: Text, message: Text, impact: Assessment }
+
+pub fn still_needed(take impact: Assessment) -> Response {
+  message = "a batch that's under support still needs this credential"
+  http.json(409, json.encode(Refusal { error: "still_needed", message, impact }))
+}
 
 // Saves the plan if it's allowed.
 fn save_plan(edit state: State, name: Str, on: Day, today: Day) -> Assessment {
@@ -128,10 +131,7 @@ fn plan(caller: SignedIn<Text>, request: Request, name: Name, body: Plan) -> Res
   on = body.on.day_number()
   midnight.write(request, caller, (state, tx) => {
     impact = save_plan(edit state, name, on, day_of(tx.now))
-    if impact.is_allowed { return http.json_of(200, impact) }
-
-    message = "a batch that's under support still needs this credential"
-    http.json(409, json.encode(Refusal { error: "still_needed", message, impact }))
+    if impact.is_allowed { http.json_of(200, impact) } else { still_needed(impact) }
   })
 }
 

@@ -150,6 +150,11 @@ pub fn retire(credential: Str, on: Str) -> Reply {
   engineer().put("/credentials/{credential}/retirement", json.object().put("on", on).finish())
 }
 
+pub fn retire_endpoint(endpoint: Str, on: Str) -> Reply {
+  body = json.object().put("endpoint", endpoint).put("on", on)
+  engineer().post("/endpoints/retirement", body.finish())
+}
+
 pub fn revoke(credential: Str) -> Reply {
   engineer().post("/credentials/{credential}/revocation", "")
 }

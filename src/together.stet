@@ -3,6 +3,7 @@
 // plans in place would take too long for one change, so this searches for all of them at once.
 import ./catalog { Catalog }
 import ./days
+import ./endings { Ending, Impact }
 import ./fleet { Fleet, Shipment }
 import ./paths { Search }
 import ./planning
@@ -70,4 +71,17 @@ pub fn first_needed(fleet: Fleet, group: [Size], on: Day, today: Day) -> Size? {
   }
 
   group.get(free)
+}
+
+// Returns the batches that retiring the whole group would strand, and those at risk for the
+// credential at this position. Its second part is the first day from `on` with no such harm.
+pub fn impact(fleet: Fleet, group: [Size], at: Size, on: Day, today: Day) -> (Impact, Day) {
+  before = with_retirements(fleet.credentials, group, none)
+  after = with_retirements(fleet.credentials, group, on)
+  lifted = planning.without_pending_plans(before, today)
+  ending = Ending { catalog: fleet.catalog, credential: at, before, after, unplanned: lifted }
+  (
+    ending.impact(fleet.batches, on),
+    planning.first_free_day(ending.last_need(fleet.batches, on), on),
+  )
 }

@@ -1,0 +1,151 @@
+import server/scenarios { anonymous, power_loss, start }
+import ./scenes {
+  engineer, post_credential, post_upgrade, put_batch, put_firmware, retire, retire_endpoint, revoke,
+  support_lot_7, wait_until, with_server,
+}
+
+with scenarios
+
+// lot-7 takes two steps to current firmware, both at old.example.com.
+fn with_shared_host(scene: fn()) {
+  with_server(() => {
+    replies = [
+      post_credential("old"),
+      post_credential("old-b", "2016-01-01", host: "old", spelling: "https://*/fw"),
+      post_credential("new", "2024-01-01", "2054-01-01"),
+      put_firmware("1.0", "2018-01-01", ["old"]),
+      put_firmware("2.0", "2020-01-01", ["old-b"]),
+      put_firmware("3.0", "2025-01-01", ["new"]),
+      post_upgrade("1.0", "2.0", "old"),
+      post_upgrade("2.0", "3.0", "old-b"),
+      put_batch("lot-7", "1.0", 4_000, "2035-12-31"),
+    ]
+
+    expect replies.all(reply => reply.status() == 201)
+    scene()
+  })
+}
+
+const both_planned =
+  `{"endpoint":"old.example.com","on":"2036-01-01","credentials":["old","old-b"]}`
+
+// Each pending plan's credential and day. They all have to be safe.
+fn plans() -> List<Text> {
+  reply = engineer().get("/retirements")
+  List.filled_by(reply.int_at("retirements.size"), i => {
+    expect reply.json_at("retirements.{i}.is_safe") == "true"
+    "{reply.text_at("retirements.{i}.credential")} {reply.text_at("retirements.{i}.on")}"
+  })
+}
+
+test "one call plans each of an endpoint's credentials, and can be sent again" {
+  with_shared_host(() => {
+    for _ in 0..2 {
+      reply = retire_endpoint("old.example.com", "2036-01-01")
+      expect reply.status() == 200 and reply.body == both_planned
+    }
+
+    power_loss()
+    start([])
+    expect plans() == ["old 2036-01-01", "old-b 2036-01-01"]
+    expect engineer().get("/batches/lot-7/path?on=2035-12-31").int_at("path.steps.size") == 2
+    expect engineer().get("/batches/lot-7/path?on=2036-01-01").json_at("path") == "null"
+  })
+}
+
+test "an endpoint may be spelled in any way, but another port is another endpoint" {
+  with_shared_host(() => {
+    expect post_credential("alt", "2020-01-01", host: "old", spelling: "*:8443").status() == 201
+    expect retire_endpoint("https://old.example.com.:443/v2", "2036-01-01").body == both_planned
+    expect plans() == ["old 2036-01-01", "old-b 2036-01-01"]
+    expect retire_endpoint("gone.example.com", "2036-01-01").status() == 404
+  })
+}
+
+test "an endpoint can be retired as it's listed, even if it couldn't be recorded that way" {
+  with_server(() => {
+    expect post_credential("odd", spelling: "https://_*").status() == 201
+    listed = engineer().get("/endpoints").text_at("endpoints.0.endpoint")
+    expect retire_endpoint(listed, "2036-01-01").text_at("endpoint") == "_odd.example.com"
+  })
+}
+
+test "earlier and later plans move to the day, and are ordinary plans afterward" {
+  with_shared_host(() => {
+    expect retire("old", "2037-01-01").status() == 200
+    expect retire("old-b", "2040-01-01").status() == 200
+    expect retire_endpoint("old.example.com", "2038-01-01").status() == 200
+    expect plans() == ["old 2038-01-01", "old-b 2038-01-01"]
+
+    expect engineer().delete("/credentials/old/retirement").status() == 204
+    expect post_credential("late", host: "old").status() == 201
+    expect plans() == ["old-b 2038-01-01"]
+  })
+}
+
+test "expired and future credentials are planned, and a revoked one is left alone" {
+  with_shared_host(() => {
+    expect post_credential("ended", "2010-01-01", "2020-01-01", "old").status() == 201
+    expect post_credential("next", "2040-01-01", "2050-01-01", "old").status() == 201
+    expect post_credential("spare", "2020-01-01", "2045-01-01", "old").status() == 201
+    report = revoke("spare")
+
+    expect retire_endpoint("old.example.com", "2036-01-01").json_at("credentials")
+      == `["ended","next","old","old-b"]`
+    spare = engineer().get("/credentials").json_at("credentials.5")
+    expect spare.contains(`"spare"`) and not spare.contains("retired_on")
+    expect engineer().get("/credentials/spare/revocation").body == report.body
+  })
+}
+
+test "an endpoint that's retired today goes at once, and for good" {
+  with_shared_host(() => {
+    support_lot_7("2026-12-31")
+    expect retire_endpoint("old.example.com", "2027-03-01").json_at("credentials")
+      == `["old","old-b"]`
+    expect plans().is_empty()
+    for name in ["old", "old-b"] {
+      expect engineer().delete("/credentials/{name}/retirement").status() == 409
+    }
+
+    for on in ["2027-03-01", "2036-01-01"] {
+      again = retire_endpoint("old.example.com", on)
+      expect again.status() == 409 and again.text_at("error") == "already_withdrawn"
+    }
+  })
+}
+
+test "a bad request plans nothing" {
+  with_shared_host(() => {
+    past = retire_endpoint("old.example.com", "2026-12-31")
+    expect past.status() == 422 and past.text_at("error") == "past_date"
+    expect past.text_at("field") == "on"
+
+    for reply in [
+      engineer().post("/endpoints/retirement", `{"on":"2036-01-01"}`),
+      retire_endpoint("", "2036-01-01"),
+      retire_endpoint("OLD.example.com", "2036-01-01"),
+      retire_endpoint("new.example.com@old.example.com", "2036-01-01"),
+    ] {
+      expect reply.status() == 400 and reply.text_at("field") == "endpoint"
+    }
+
+    body = `{"endpoint":"old.example.com","on":"2036-01-01"}`
+    expect engineer().post("/endpoints/retirement?dry_run=true", body).status() == 400
+    expect anonymous().post("/endpoints/retirement", body).status() == 401
+    expect plans().is_empty()
+  })
+}
+
+test "an endpoint's retirement clears a lapse" {
+  with_shared_host(() => {
+    expect retire("old", "2036-01-01").status() == 200
+    support_lot_7("2036-12-31")
+    wait_until("2036-01-01T12:00:00Z")
+    expect engineer().get("/retirements").text_at("lapsed.0.credential") == "old"
+
+    expect retire_endpoint("old.example.com", "2037-01-01").json_at("credentials")
+      == `["old","old-b"]`
+    expect engineer().get("/retirements").json_at("lapsed") == "[]"
+  })
+}
