@@ -1,7 +1,8 @@
+import tasks
 import server/scenarios { anonymous, power_loss, start }
 import ./scenes {
   engineer, post_credential, post_upgrade, put_batch, put_firmware, retire, retire_endpoint, revoke,
-  support_lot_7, wait_until, with_server,
+  support_lot_7, wait_until, with_lot_7, with_server,
 }
 
 with scenarios
@@ -147,5 +148,82 @@ test "an endpoint's retirement clears a lapse" {
     expect retire_endpoint("old.example.com", "2037-01-01").json_at("credentials")
       == `["old","old-b"]`
     expect engineer().get("/retirements").json_at("lapsed") == "[]"
+  })
+}
+
+test "if a credential is still needed, the first by name gets its own plan's refusal" {
+  with_shared_host(() => {
+    expect post_credential("idle", host: "old").status() == 201
+    expect put_batch("lot-8", "2.0", 300, "2040-12-31").status() == 201
+    expect retire("idle", "2050-01-01").status() == 200
+
+    (on, name) = each(("2027-03-01", "old"), ("2035-12-31", "old"), ("2036-01-01", "old-b"))
+    rows = scenarios.stored_rows()
+    refused = retire_endpoint("old.example.com", on)
+    expect refused.status() == 409 and refused.body == retire(name, on).body
+    expect scenarios.stored_rows() == rows
+  })
+}
+
+// Lets lot-7 take its first step under another credential, which is at this host.
+fn add_stand_in(host: Str) {
+  expect post_credential("spare", host: host).status() == 201
+  expect put_firmware("1.0", "2018-01-01", ["old", "spare"]).status() == 200
+  expect post_upgrade("1.0", "2.0", "spare").status() == 201
+}
+
+test "credentials that stand in for each other can't go with their endpoint" {
+  with_lot_7(() => {
+    add_stand_in("old")
+    on = each("2027-03-01", "2030-01-01")
+    for name in ["old", "spare"] {
+      expect engineer().get("/credentials/{name}/impact?on={on}").json_at("is_allowed") == "true"
+    }
+
+    refused = retire_endpoint("old.example.com", on)
+    expect refused.status() == 409 and refused.text_at("error") == "still_needed"
+    expect refused.text_at("impact.credential") == "old"
+    expect refused.json_at("impact.is_allowed") == "false"
+    expect refused.json_at("impact.stranded") == scenes.only_lot_7(on)
+    expect refused.text_at("impact.earliest_allowed") == "2036-01-01"
+    expect not engineer().get("/credentials").contains("retired_on")
+  })
+}
+
+test "a plan that already has the day is judged again" {
+  with_shared_host(() => {
+    expect retire_endpoint("old.example.com", "2036-01-01").status() == 200
+    support_lot_7("2036-01-01")
+    expect retire_endpoint("old.example.com", "2036-01-01").text_at("error") == "still_needed"
+  })
+}
+
+test "of two endpoints that stand in for each other, only one can be retired" {
+  with_lot_7(() => {
+    add_stand_in("spare")
+    hosts = ["old.example.com", "spare.example.com"]
+    statuses = simulate(
+      only: [],
+      () => tasks.map_index(2, i => retire_endpoint(hosts[i], "2030-01-01").status()),
+    )
+    expect statuses.has(200) and statuses.has(409)
+  })
+}
+
+test "whatever fails, all of the plans are saved or none is" {
+  with_shared_host(() => {
+    reply = simulate(() => retire_endpoint("old.example.com", "2036-01-01"))
+    saved = plans()
+    expect saved == ["old 2036-01-01", "old-b 2036-01-01"]
+      or (saved.is_empty() and reply.end is not :status(200))
+  })
+}
+
+test "a retirement that took effect is left alone, even if the clock is set back" {
+  with_shared_host(() => {
+    expect post_credential("idle", host: "old").status() == 201
+    expect retire("idle", "2027-03-01").status() == 200
+    scenarios.move_clock(-24h)
+    expect retire_endpoint("old.example.com", "2036-01-01").body == both_planned
   })
 }
