@@ -178,9 +178,9 @@ fn random_spelling(edit rng: random.Rng) -> Text {
   spelling
 }
 
-fn random_key(edit rng: random.Rng) -> Key {
+fn random_key(edit rng: random.Rng, endpoints: Int = key_ids) -> Key {
   Key {
-    endpoint: rng.below(key_ids),
+    endpoint: rng.below(endpoints),
     spelling: random_spelling(edit rng),
     from: rng.below(8) - 5,
     expires: days - rng.below(10),
@@ -285,9 +285,9 @@ fn World.cancel_plan(edit self, key: Int) {
   _ = @lapsed.swap_remove(key)
 }
 
-fn record_random_world(edit rng: random.Rng) -> World {
+fn record_random_world(edit rng: random.Rng, endpoints: Int = key_ids) -> World {
   var world = World {}
-  for id in first_ids(edit rng, key_ids) { world.add_key(id, random_key(edit rng)) }
+  for id in first_ids(edit rng, key_ids) { world.add_key(id, random_key(edit rng, endpoints)) }
 
   var release_days = numbers(-6, 5)
   rng.shuffle(edit release_days)
@@ -375,6 +375,66 @@ fn World.retire(edit self, key: Int, on: Int, today: Int) {
     self = after
     _ = @lapsed.swap_remove(key)
   }
+}
+
+// All of these keys end on that day, in place of any plans.
+fn World.ending_all(self, keys: [Int], on: Int) -> World {
+  var changed = copy self
+  for key in keys { changed.keys[key].ends = on }
+  changed
+}
+
+// Checks the refusal of a call that would have retired these keys on that day.
+fn World.check_refusal(self, reply: Reply, keys: [Int], on: Int, today: Int) {
+  (before, after) = (@ending_all(keys, no_end), @ending_all(keys, on))
+  unplanned = @without_plans(today)
+  key = keys.first_where(k => @lots.any((_, lot) => numbers(on, lot.through + 1).any(day => {
+    not after.has_path(lot, day) and unplanned.might_need(k, lot, day)
+  }))) else panic("one of them is needed")
+
+  expect reply.status() == 409 and reply.text_at("error") == "still_needed"
+  if not @ending(key, no_end).may_retire(key, on, today) {
+    expect reply.body == scenes.retire("k{key}", date(on)).body
+    return
+  }
+
+  expect number_at(reply, "impact.credential") == key
+  expect reply.json_at("impact.stranded")
+    == @tally(on, days, (lot, day) => before.is_stranded_in(after, lot, day))
+  expect reply.json_at("impact.at_risk")
+    == @tally(on, days, (lot, day) => before.is_at_risk(key, lot, day, today))
+}
+
+// It's accepted just if planning each by hand would be.
+fn World.retire_endpoint(edit self, endpoint: Int, spelling: Str, on: Int, today: Int) {
+  host = "e{endpoint}.example.com"
+  reply = scenes.retire_endpoint(spelling.replace("*", host), date(on))
+  there = @keys.keys().sorted().filter(key => @keys[key].endpoint == endpoint)
+  keys = there.filter(key => today < @keys[key].ends)
+  if keys.is_empty() {
+    expect reply.text_at("error")
+      == if there.is_empty() { "not_found" } else { "already_withdrawn" }
+    return
+  }
+
+  var by_hand = copy self
+  for key in keys {
+    if not by_hand.ending(key, no_end).may_retire(key, on, today) {
+      return @check_refusal(reply, keys, on, today)
+    }
+
+    by_hand.keys[key].ends = on
+    _ = by_hand.lapsed.swap_remove(key)
+  }
+
+  names = keys.map(key => "k{key}")
+  expect reply.body
+    == json.object().put("endpoint", host).put("on", date(on)).put("credentials", names).finish()
+
+  // The harm: between them they strand a supported lot, or one shows as unsafe at once.
+  expect @ending_all(keys, no_end).keeps_paths_in(by_hand, today)
+  expect on == today or keys.all(key => by_hand.is_plan_safe(key, today))
+  self = by_hand
 }
 
 // A plan that hasn't taken effect could have been canceled, so the days after it are lost too.
@@ -638,9 +698,9 @@ test "the server agrees with a model that tries every day" (seed: u32) with scen
     var world = record_random_world(edit rng)
     world.check_paths(-1 - rng.below(5))
 
-    for _ in 0..19 {
+    for _ in 0..21 {
       key = pick(edit rng, world.keys.keys())
-      match rng.below(23) {
+      match rng.below(26) {
         0 | 1 | 16 | 17 => {
           count = min(1 + rng.below(3), days - today)
           world.pass_days(edit rng, today, count)
@@ -660,6 +720,10 @@ test "the server agrees with a model that tries every day" (seed: u32) with scen
           world.put_lot(id, Lot { ..lot, through: lot.through + 3 })
         }
         20..=22 => world.renew(key, min(today + rng.below(9), days), today)
+        23..=25 => {
+          on = today + rng.below(8)
+          world.retire_endpoint(world.keys[key].endpoint, random_spelling(edit rng), on, today)
+        }
         else => world.retire(key, today + rng.below(8), today)
       }
 
@@ -707,5 +771,22 @@ test "following the rescue leaves just the days that it said" (seed: u32) with s
 
     world.check_forecast(today)
     expect engineer().get("/forecast").json_at("rescue") == "[]"
+  })
+}
+
+test "endpoints with many credentials are retired as the model says" (seed: u32) with scenarios {
+  set_time_limit(5m)
+  with_server(() => {
+    var rng = random.new(seed)
+    var world = record_random_world(edit rng, endpoints: 2)
+    for key in world.keys.keys() {
+      if rng.below(3) == 0 { world.retire(key, 1 + rng.below(days), 0) }
+    }
+
+    for id, lot in copy world.lots { world.put_lot(id, Lot { ..lot, through: rng.below(days) }) }
+    for on in reverse 0..days {
+      world.retire_endpoint(rng.below(3), random_spelling(edit rng), on, 0)
+      world.check_plans(0)
+    }
   })
 }
