@@ -15,7 +15,7 @@ import ./state { State }
 import ./together
 
 pub fn add_routes(edit router: http.Router<Text>) {
-  // The largest fleet takes a second or two, but a slow machine mustn't stop it.
+  // The largest fleet takes a few seconds, and a slow machine mustn't stop it.
   router.with(http.Options { cpu: 30s }, group => group.write("POST /endpoints/retirement", plan))
 }
 
