@@ -7,22 +7,44 @@ import server/verbs { Verbs }
 import ./addresses
 import ./fleet { Fleet }
 import ./midnight
-import ./records { Day, EndpointSpelling, date_of, day_of }
+import ./on_record
+import ./records { Credential, Day, EndpointSpelling, date_of, day_of }
 import ./refusals
 import ./reports
 import ./retirements { Assessment }
 import ./state { State }
 import ./together
+import ./verdicts
 
 pub fn add_routes(edit router: http.Router<Text>) {
   // The largest fleet takes a few seconds, and a slow machine mustn't stop it.
   router.with(http.Options { cpu: 30s }, group => group.write("POST /endpoints/retirement", plan))
 }
 
-// Returns the names of the credentials at this address that aren't retired or revoked, in order.
+// The credential is at this address, and isn't retired or revoked.
+spec fn is_to_plan(state: State, name: Text, address: Str, today: Day) -> Bool {
+  state.credentials.row(name) is some(credential)
+    and credential.address() == address
+    and not credential.is_withdrawn_by(today)
+    and state.took_effect.row(name) is none
+}
+
+// Returns the names of those credentials, in order.
 fn names_to_plan(state: State, address: Str, today: Day) -> List<Text> {
+  claim succeeds == any name: Text { is_to_plan(state, name, address, today) }
+  claim if succeeds {
+    every name: Text { result.has(name) == is_to_plan(state, name, address, today) }
+  }
+
   var names = List<Text>(), is_known = false
-  for name in state.credentials.all().keys() {
+  all_names = state.credentials.all().keys()
+  for done, name in all_names {
+    invariant is_known or names.is_empty()
+    invariant every other: Text {
+      names.has(other)
+        == (all_names[..done].has(other) and is_to_plan(state, other, address, today))
+    }
+
     if state.credentials.get(name)?.address() != address { continue }
     is_known = true
     if not state.is_withdrawn(name, today) { names.push(name) }
@@ -49,8 +71,41 @@ fn explain(fleet: Fleet, group: [Size], at: Size, on: Day, today: Day) -> Assess
   }
 }
 
+// The credential has just gained a plan for that day, which is final if that's today, and no lapse.
+spec fn is_planned(before: State, after: State, name: Text, on: Day, today: Day) -> Bool {
+  before.credentials.row(name) is some(was)
+    and after.credentials.row(name) == Credential { ..was, retired_on: on }
+    and after.took_effect.row(name)
+      == (if on == today { some(()) } else { before.took_effect.row(name) })
+    and after.lapsed.row(name) is none
+}
+
 fn put_plans(edit state: State, names: [Text], on: Day, today: Day) {
-  for name in names {
+  proved require every name in names { state.credentials.row(name) is not none }
+  claim identical(state, State {
+    ..old state,
+    credentials: state.credentials,
+    took_effect: state.took_effect,
+    lapsed: state.lapsed,
+  })
+
+  claim every name: Text {
+    if names.has(name) {
+      is_planned(old state, state, name, on, today)
+    } else {
+      verdicts.is_untouched(old state, state, name)
+    }
+  }
+
+  for done, name in names {
+    invariant every other: Text {
+      if names[..done].has(other) {
+        is_planned(old state, state, other, on, today)
+      } else {
+        verdicts.is_untouched(old state, state, other)
+      }
+    }
+
     _ = state.credentials.update(name, credential => { credential.retired_on = on })
     if on == today { state.took_effect.put(name, ()) }
     state.lapsed.remove(name)
@@ -61,16 +116,58 @@ type Outcome = planned(List<Text>) | refused(Assessment)
 
 // Saves the plans if they're allowed all together.
 fn save_plans(edit state: State, address: Str, on: Day, today: Day) -> Outcome {
+  claim succeeds == (today <= on and any name: Text { is_to_plan(old state, name, address, today) })
+  claim identical(state, State {
+    ..old state,
+    credentials: state.credentials,
+    took_effect: state.took_effect,
+    lapsed: state.lapsed,
+  })
+
+  // It plans and lists all of them and no other, or changes nothing.
+  claim if succeeds and result is :planned(names) {
+    every name: Text {
+      if is_to_plan(old state, name, address, today) {
+        names.has(name) and is_planned(old state, state, name, on, today)
+      } else {
+        not names.has(name) and verdicts.is_untouched(old state, state, name)
+      }
+    }
+  } else {
+    identical(state, old state)
+  }
+
+  // It's refused just if a supported batch would need one of them.
+  claim if succeeds
+      and fleet.load(old state) returns stored
+      and names_to_plan(old state, address, today) returns names
+      and stored.credential_names.positions_of(names) returns group {
+    (result is :planned(_)) == together.may_retire(stored, group, on, today)
+  }
+
+  // The harms, in terms of the stored rows alone: it changes another endpoint's credential, or
+  // strands a supported batch.
+  claim every name: Text {
+    if (old state).credentials.row(name)?.address() != address {
+      verdicts.is_untouched(old state, state, name)
+    }
+  }
+
+  claim on_record.keeps_paths(old state, state)
+
   names = names_to_plan(state, address, today)
   if on < today { fail refusals.past_date() }
 
   loaded = fleet.load(state)
-  group = names.map(name => loaded.credential_names.position(name))
+  group = loaded.credential_names.positions_of(names)
   if together.first_needed(loaded, group, on, today) is some(at) {
     return :refused(explain(loaded, group, at, on, today))
   }
 
   put_plans(edit state, names, on, today)
+  prove every at, name in loaded.credential_names.names { group.has(at) == names.has(name) }
+  spec retired = together.retiring(loaded.credentials, group, on)
+  proof on_record.paths_are_kept(loaded, old state, retired, state)
   :planned(names)
 }
 

@@ -75,6 +75,12 @@ pub fn Names.position(self, name: Str) -> Size {
   @positions.get(name) else panic("State.rules keeps every name that a record mentions")
 }
 
+pub fn Names.positions_of(self, names: [Text]) -> List<Size> {
+  claim result.size == names.size and every i, name in names { @is_at(name, result[i]) }
+
+  names.map(name => @position(name))
+}
+
 // The fleet has each stored record as it's stored, and nothing else.
 pub spec fn Fleet.mirrors(self, state: State) -> Bool {
   @has_credentials_of(state)

@@ -309,8 +309,7 @@ fn new_plans(before: State, after: State) -> Map<Day, List<Text>> {
 
 fn State.may_retire(self, names: [Text], on: Day, today: Day) -> Bool {
   loaded = fleet.load(self)
-  group = names.map(name => loaded.credential_names.position(name))
-  together.first_needed(loaded, group, on, today) is none
+  together.first_needed(loaded, loaded.credential_names.positions_of(names), on, today) is none
 }
 
 // A credential can be revoked once, and a plan can change until it takes effect. Renewals and

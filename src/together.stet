@@ -1,16 +1,32 @@
 // Decides whether several credentials may all be retired on one day. Judging each alone won't do:
 // of two that stand in for each other, either can go, but not both. Judging each with the others'
 // plans in place would take too long for one change, so this searches for all of them at once.
-import ./catalog { Catalog }
+part proofs/together
+
+import ./catalog { Catalog, is_trusted_ahead }
 import ./days
 import ./endings { Ending, Impact }
 import ./fleet { Fleet, Shipment }
-import ./paths { Search }
+import ./paths { Search, is_valid }
 import ./planning
 import ./records { Credential, Day, last_day }
 
+pub spec fn retiring(credentials: [Credential], group: [Size], on: Day?) -> [Credential] {
+  claim result.size == credentials.size
+  claim every at, credential in credentials {
+    is_member = any member in group { member == at }
+    result[at] == if is_member { Credential { ..credential, retired_on: on } } else { credential }
+  }
+
+  at = group.last() else return credentials
+  planning.retiring(retiring(credentials, group[..group.size - 1], on), at, on)
+}
+
 // Returns the credentials with the whole group's retirements moved to another day, or lifted.
-pub fn with_retirements(credentials: [Credential], group: [Size], on: Day?) -> List<Credential> {
+fn with_retirements(credentials: [Credential], group: [Size], on: Day?) -> List<Credential> {
+  claim result == retiring(credentials, group, on)
+  claim every at in group { at < credentials.size }
+
   var changed = copy credentials
   for at in group { changed[at].retired_on = on }
   changed
@@ -24,15 +40,34 @@ data Outcome {
   unplanned: [Credential],
 }
 
-// Whether a batch that's supported that day has no path, and might need one of these credentials.
-// `trusted_ahead` has a list for each of them.
+// A batch that's supported that day has no path, and might need the credential.
+spec fn Outcome.needs(self, at: Size, day: Day) -> Bool {
+  after = Search { catalog: @catalog, credentials: @after, day }
+  any batch in @batches {
+    day <= batch.supported_through
+      and not after.has_path(batch.version)
+      and Search { ..after, credentials: @unplanned }.might_need(batch.version, at)
+  }
+}
+
+// `trusted_ahead` has a list for each of the group.
 fn Outcome.needs_any(self, group: [Size], trusted_ahead: [List<Bool>], day: Day) -> Bool {
+  proved require are_trusted_ahead(@catalog, group, trusted_ahead)
+  claim result == any at in group { @needs(at, day) }
+
   after = Search { catalog: @catalog, credentials: @after, day }
   using = Search { ..after, credentials: @unplanned, goal: :using_any(group) }
   (moves_after, moves_to_use) = (after.next_moves(), using.next_moves())
 
   var is_ahead = List.filled(@catalog.versions.size, false)
   for i, at in group {
+    invariant is_ahead.size == @catalog.versions.size
+    invariant every v in 0..is_ahead.size {
+      is_ahead[v] == any j in 0..i {
+        group[j] < @unplanned.size and is_valid(@unplanned[group[j]], day) and trusted_ahead[j][v]
+      }
+    }
+
     if not @unplanned[at].is_valid_on(day) { continue }
     for version in 0..is_ahead.size {
       if trusted_ahead[i][version] { is_ahead[version] = true }
@@ -45,43 +80,122 @@ fn Outcome.needs_any(self, group: [Size], trusted_ahead: [List<Bool>], day: Day)
         or (is_ahead[version] and using.is_online(version)))
   })
 
+  proof uses_one_of(using, group)
+  prove every version in 0..is_in_need.size {
+    is_in_need[version]
+      == (not after.has_path(version) and any at in group {
+        Search { ..after, credentials: @unplanned }.might_need(version, at)
+      })
+  }
+
   @batches.any(batch => day <= batch.supported_through and is_in_need[batch.version])
 }
 
-// Returns the first of the group that a supported batch would need, if they were all retired on the
-// day `on`, in place of any plans that they have.
+spec fn outcome_of(fleet: Fleet, group: [Size], on: Day, today: Day) -> Outcome {
+  Outcome {
+    catalog: fleet.catalog,
+    batches: fleet.batches,
+    after: retiring(fleet.credentials, group, on),
+    unplanned: planning.unplanned(retiring(fleet.credentials, group, none), today),
+  }
+}
+
+// A supported batch would need the credential, if the whole group were retired on the day `on`, in
+// place of any plans that they have.
+pub spec fn is_needed(fleet: Fleet, group: [Size], at: Size, on: Day, today: Day) -> Bool {
+  any day: Day {
+    on <= day and outcome_of(fleet, group, on, today).needs(at, day)
+  }
+}
+
+pub spec fn may_retire(fleet: Fleet, group: [Size], on: Day, today: Day) -> Bool {
+  every at in group { not is_needed(fleet, group, at, on, today) }
+}
+
+// Returns the first of the group that's needed.
 pub fn first_needed(fleet: Fleet, group: [Size], on: Day, today: Day) -> Size? {
+  claim (result is none) == may_retire(fleet, group, on, today)
+  claim if result is some(first) {
+    any i, at in group {
+      at == first
+        and is_needed(fleet, group, at, on, today)
+        and every j in 0..i { not is_needed(fleet, group, group[j], on, today) }
+    }
+  }
+
+  claim terminates
+
+  // The harm: between them they take a path from a supported batch, or a plan that was just
+  // accepted shows as unsafe.
+  spec planned = Fleet { ..fleet, credentials: retiring(fleet.credentials, group, on) }
+  claim if result is none { fleet.keeps_paths(planned.credentials) }
+  claim if result is none {
+    every at in group { planning.may_retire(planned, at, on, today) }
+  }
+
+  // Nor is a later day refused for nothing: that credential's plan would show as unsafe.
+  claim if result is some(at) and today < on { not planning.may_retire(planned, at, on, today) }
+
   after = with_retirements(fleet.credentials, group, on)
   lifted = planning.without_pending_plans(with_retirements(fleet.credentials, group, none), today)
   outcome = Outcome { catalog: fleet.catalog, batches: fleet.batches, after, unplanned: lifted }
   trusted_ahead = group.map(at => fleet.catalog.trusted_ahead(at))
 
-  // The first `free` of them aren't needed on any day before `next`.
   var free = group.size, next: Int = on
   while free > 0 and next <= last_day {
+    // The first `free` of them aren't needed on any day before `next`, and the one after them is.
+    invariant 0 <= free <= group.size and on <= next
+    invariant every i in 0..free {
+      every day: Day {
+        if on <= day < next { not outcome.needs(group[i], day) }
+      }
+    }
+
+    invariant free == group.size or any day: Day {
+      on <= day and any i in 0..=free { outcome.needs(group[i], day) }
+    }
+
+    decreases free + last_day + 1 - next
+
     if outcome.needs_any(group[..free], trusted_ahead[..free], next) {
       free -= 1
     } else {
       search = Search { catalog: fleet.catalog, credentials: after, day: next }
-      next = min(
+      last = min(
         days.holds_through(search),
         days.holds_through(Search { ..search, credentials: lifted }),
-      ) + 1
+      )
+
+      proof no_new_needs(outcome, next, last)
+      next = last + 1
     }
   }
 
-  group.get(free)
+  proof free_group_keeps_paths(fleet, group, on, today)
+  proof free_group_is_safe(fleet, group, on, today)
+  if free == group.size { return none }
+  proof needed_plan_is_unsafe(fleet, group, group[free], on, today)
+  group[free]
 }
 
 // Returns the batches that retiring the whole group would strand, and those at risk for the
 // credential at this position. Its second part is the first day from `on` with no such harm.
 pub fn impact(fleet: Fleet, group: [Size], at: Size, on: Day, today: Day) -> (Impact, Day) {
+  spec whole = Ending {
+    catalog: fleet.catalog,
+    credential: at,
+    before: retiring(fleet.credentials, group, none),
+    after: retiring(fleet.credentials, group, on),
+    unplanned: planning.unplanned(retiring(fleet.credentials, group, none), today),
+  }
+
+  claim whole.lists_exactly(result.0.stranded, fleet.batches, :stranded, on)
+  claim whole.lists_exactly(result.0.at_risk, fleet.batches, :at_risk, on)
+
   before = with_retirements(fleet.credentials, group, none)
   after = with_retirements(fleet.credentials, group, on)
   lifted = planning.without_pending_plans(before, today)
   ending = Ending { catalog: fleet.catalog, credential: at, before, after, unplanned: lifted }
-  (
-    ending.impact(fleet.batches, on),
-    planning.first_free_day(ending.last_need(fleet.batches, on), on),
-  )
+  need = ending.last_need(fleet.batches, on)
+  (ending.impact(fleet.batches, on), planning.first_free_day(need, on))
 }

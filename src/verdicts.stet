@@ -33,7 +33,7 @@ pub fn unsafe_plans(fleet: Fleet, eve: Day) -> Set<Text> {
   names
 }
 
-spec fn is_untouched(before: State, after: State, name: Text) -> Bool {
+pub spec fn is_untouched(before: State, after: State, name: Text) -> Bool {
   after.credentials.row(name) == before.credentials.row(name)
     and after.took_effect.row(name) == before.took_effect.row(name)
     and after.lapsed.row(name) == before.lapsed.row(name)

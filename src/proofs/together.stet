@@ -1,0 +1,171 @@
+// Why one search answers for a whole group, and why a group that isn't needed is safe to retire.
+part of together
+
+import ../paths { Chain }
+
+spec fn are_trusted_ahead(catalog: Catalog, group: [Size], lists: [List<Bool>]) -> Bool {
+  lists.size == group.size and every i, list in lists {
+    list.size == catalog.versions.size and every at, version in catalog.versions {
+      list[at] == is_trusted_ahead(catalog.versions, version, group[i])
+    }
+  }
+}
+
+proof fn uses_one_of(search: Search, group: [Size]) {
+  require search.goal == :using_any(group)
+  claim every start: Size {
+    search.has_path(start)
+      == any at in group { Search { ..search, goal: :using(at) }.has_path(start) }
+  }
+}
+
+// Among days that are alike, a credential that's needed on one is needed on the first.
+proof fn no_new_needs(outcome: Outcome, first: Day, last: Day) {
+  require every day in first..=last {
+    days.is_alike(outcome.catalog, outcome.after, first, day)
+      and days.is_alike(outcome.catalog, outcome.unplanned, first, day)
+  }
+
+  claim every at: Size, day: Day {
+    if first <= day <= last and outcome.needs(at, day) { outcome.needs(at, first) }
+  } by {
+    after = Search { catalog: outcome.catalog, credentials: outcome.after, day }
+    using = Search { ..after, credentials: outcome.unplanned, goal: :using(at) }
+    if first <= day <= last {
+      paths.paths_carry_over(Search { ..after, day: first }, after)
+      paths.paths_carry_over(using, Search { ..using, day: first })
+    }
+  }
+}
+
+// A batch that's left with no path couldn't have used any of the group, so it had none before.
+proof fn free_group_keeps_path(
+  fleet: Fleet,
+  group: [Size],
+  on: Day,
+  today: Day,
+  batch: Shipment,
+  day: Day,
+) {
+  require may_retire(fleet, group, on, today)
+  require fleet.batches.has(batch), day <= batch.supported_through
+  require fleet.search(day).has_path(batch.version)
+
+  spec outcome = outcome_of(fleet, group, on, today)
+  spec after = Search { catalog: fleet.catalog, credentials: outcome.after, day }
+  claim after.has_path(batch.version)
+
+  before = fleet.search(day)
+  if day < on {
+    paths.paths_need_only_validity(fleet.catalog, fleet.credentials, outcome.after)
+  } else if not after.has_path(batch.version) {
+    prove every at, credential in outcome.after {
+      if Search { ..before, goal: :using(at) }.has_path(batch.version) { is_valid(credential, day) }
+    } by {
+      paths.needs_carry_over(before, outcome.unplanned, batch.version, at)
+      prove if group.has(at) { not outcome.needs(at, day) }
+    }
+
+    paths.unused_credentials_can_go(before, outcome.after, batch.version)
+  }
+}
+
+proof fn free_group_keeps_paths(fleet: Fleet, group: [Size], on: Day, today: Day) {
+  spec after = retiring(fleet.credentials, group, on)
+  claim if may_retire(fleet, group, on, today) { fleet.keeps_paths(after) }
+
+  if may_retire(fleet, group, on, today) {
+    prove every batch in fleet.batches {
+      every day: Day {
+        if day <= batch.supported_through and fleet.search(day).has_path(batch.version) {
+          Search { catalog: fleet.catalog, credentials: after, day }.has_path(batch.version)
+        }
+      }
+    } by {
+      free_group_keeps_path(fleet, group, on, today, batch, day)
+    }
+  }
+}
+
+proof fn free_credential_harms_none(
+  fleet: Fleet,
+  group: [Size],
+  at: Size,
+  on: Day,
+  today: Day,
+  batch: Shipment,
+  day: Day,
+) {
+  require group.has(at), at < fleet.credentials.size, not is_needed(fleet, group, at, on, today)
+  require fleet.batches.has(batch), on <= day <= batch.supported_through
+
+  spec outcome = outcome_of(fleet, group, on, today)
+  spec ending = planning.retirement(Fleet { ..fleet, credentials: outcome.after }, at, on, today)
+  claim ending.effect_on(day, batch.version) is :unharmed
+
+  before = Search { catalog: fleet.catalog, credentials: ending.before, day }
+  after = Search { ..before, credentials: outcome.after }
+  prove ending.after == outcome.after
+  prove not outcome.needs(at, day)
+  if after.has_path(batch.version) {
+    paths.paths_carry_over(after, before)
+  } else {
+    paths.needs_carry_over(
+      Search { ..before, credentials: ending.unplanned },
+      outcome.unplanned,
+      batch.version,
+      at,
+    )
+    paths.needs_carry_over(before, outcome.unplanned, batch.version, at)
+    if before.has_path(batch.version) {
+      paths.unused_credentials_can_go(before, outcome.after, batch.version)
+    }
+  }
+}
+
+proof fn free_group_is_safe(fleet: Fleet, group: [Size], on: Day, today: Day) {
+  require every at in group { at < fleet.credentials.size }
+
+  spec planned = Fleet { ..fleet, credentials: retiring(fleet.credentials, group, on) }
+  claim if may_retire(fleet, group, on, today) {
+    every at in group { planning.may_retire(planned, at, on, today) }
+  }
+
+  if may_retire(fleet, group, on, today) {
+    prove every at in group {
+      every batch in fleet.batches {
+        every day: Day {
+          if on <= day <= batch.supported_through {
+            planning.retirement(planned, at, on, today).effect_on(day, batch.version) is :unharmed
+          }
+        }
+      }
+    } by {
+      free_credential_harms_none(fleet, group, at, on, today, batch, day)
+    }
+  }
+}
+
+proof fn needed_plan_is_unsafe(fleet: Fleet, group: [Size], at: Size, on: Day, today: Day) {
+  require group.has(at), at < fleet.credentials.size, is_needed(fleet, group, at, on, today)
+
+  spec planned = Fleet { ..fleet, credentials: retiring(fleet.credentials, group, on) }
+  claim if today < on { not planning.may_retire(planned, at, on, today) }
+
+  if today < on {
+    outcome = outcome_of(fleet, group, on, today)
+    ending = planning.retirement(planned, at, on, today)
+    prove ending.after == outcome.after
+    prove every batch in fleet.batches {
+      every day: Day {
+        lifted = Search { catalog: fleet.catalog, credentials: outcome.unplanned, day }
+        if on <= day and lifted.might_need(batch.version, at) {
+          Search { ..lifted, credentials: ending.unplanned }.might_need(batch.version, at)
+        }
+      }
+    } by {
+      search = Search { catalog: fleet.catalog, credentials: outcome.unplanned, day }
+      paths.needs_carry_over(search, ending.unplanned, batch.version, at)
+    }
+  }
+}
