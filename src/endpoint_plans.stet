@@ -97,15 +97,7 @@ fn put_plans(edit state: State, names: [Text], on: Day, today: Day) {
     }
   }
 
-  for done, name in names {
-    invariant every other: Text {
-      if names[..done].has(other) {
-        is_planned(old state, state, other, on, today)
-      } else {
-        verdicts.is_untouched(old state, state, other)
-      }
-    }
-
+  for name in names {
     _ = state.credentials.update(name, credential => { credential.retired_on = on })
     if on == today { state.took_effect.put(name, ()) }
     state.lapsed.remove(name)
@@ -165,7 +157,6 @@ fn save_plans(edit state: State, address: Str, on: Day, today: Day) -> Outcome {
   }
 
   put_plans(edit state, names, on, today)
-  prove every at, name in loaded.credential_names.names { group.has(at) == names.has(name) }
   spec retired = together.retiring(loaded.credentials, group, on)
   proof on_record.paths_are_kept(loaded, old state, retired, state)
   :planned(names)

@@ -61,7 +61,6 @@ fn Outcome.needs_any(self, group: [Size], trusted_ahead: [List<Bool>], day: Day)
 
   var is_ahead = List.filled(@catalog.versions.size, false)
   for i, at in group {
-    invariant is_ahead.size == @catalog.versions.size
     invariant every v in 0..is_ahead.size {
       is_ahead[v] == any j in 0..i {
         group[j] < @unplanned.size and is_valid(@unplanned[group[j]], day) and trusted_ahead[j][v]

@@ -63,7 +63,6 @@ proof fn free_group_keeps_path(
       if Search { ..before, goal: :using(at) }.has_path(batch.version) { is_valid(credential, day) }
     } by {
       paths.needs_carry_over(before, outcome.unplanned, batch.version, at)
-      prove if group.has(at) { not outcome.needs(at, day) }
     }
 
     paths.unused_credentials_can_go(before, outcome.after, batch.version)
@@ -106,7 +105,6 @@ proof fn free_credential_harms_none(
   before = Search { catalog: fleet.catalog, credentials: ending.before, day }
   after = Search { ..before, credentials: outcome.after }
   prove ending.after == outcome.after
-  prove not outcome.needs(at, day)
   if after.has_path(batch.version) {
     paths.paths_carry_over(after, before)
   } else {
