@@ -34,3 +34,9 @@ test "no path makes another place" (picks: List<u8>) {
 test "any text that an endpoint can hold has a spelling" (picks: List<u8>) {
   expect not plain("a" + any_text(picks)).is_empty()
 }
+
+// An endpoint is retired by the spelling that's listed, which has to lead back to it.
+test "the shared spelling is one of the ways to write its place" (picks: List<u8>) {
+  listed = plain(each("a", "https://", "http://") + any_text(picks))
+  expect plain(listed) == listed
+}
