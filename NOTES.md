@@ -83,5 +83,5 @@
 - An outage is never shortened. If the clock is set back into one, no rescue wins back its days.
 - An endpoint's retirement judges a plan again even if it already has that day, so sending it again
   may be refused. Its refusals come in the order 404, `already_withdrawn`, `past_date`, `still_needed`.
-- The `earliest_allowed` in that refusal is about the credential that it names. Another of the
-  endpoint's may be needed for longer.
+- The call may be refused again on the `earliest_allowed` day of its refusal, since another of the
+  endpoint's credentials may be needed for longer than the one that's named.

@@ -55,6 +55,7 @@ includes `supported_through`.
 | `DELETE /credentials/:name/retirement` | Cancels one that hasn't taken effect, or clears one that lapsed |
 | `GET /retirements` | Tests each pending plan against today's records, and lists those that have `lapsed` |
 | `GET /endpoints` | Gives each endpoint's `keep_open_through`, or null if it can close today. The dates are safe to follow all together |
+| `POST /endpoints/retirement` | Plans all of an `endpoint`'s credentials for the day `on`, or none of them. It gives the `endpoint` as it's listed, `on`, and the sorted names of the `credentials` |
 | `POST /credentials/:name/revocation` | Revokes it today. It reports the batches that are `cut_off` now, and those `cut_off_later`, when their other way runs out. `at_risk` is what `impact` would have listed for today, or empty if it was already retired |
 | `GET /credentials/:name/revocation` | Gives that report again. `at_risk` is null in one from before that list was kept |
 
@@ -62,6 +63,14 @@ A plan takes effect only if `GET /retirements` would have shown it as safe at th
 its day, even if the server was stopped then. One day's plans are all judged on that same moment.
 Otherwise it lapses, and the credential stays valid, with no plan. It's listed in `lapsed` until the
 credential gets a new plan, is revoked or removed, or its retirement is deleted.
+
+An endpoint's retirement takes any spelling of the endpoint. It leaves alone the credentials that are
+retired or revoked, and gives each of the others an ordinary plan, in place of any plan or lapse. An
+endpoint with no credential gets 404, and one with none left to plan gets 409 `already_withdrawn`.
+The plans are judged together, so two credentials that stand in for each other can't both go. The 409
+`still_needed` names the first that a supported batch would need. Its `impact` is that of the
+credential's own plan if that would be refused too, and otherwise lists the batches that the whole
+call would strand. With every quota full and 100 credentials at one endpoint, it takes up to 4 s.
 
 A batch that has no path on a day is `at_risk` if, with every pending plan canceled, the credential
 is valid that day, and either the batch could get to use it, or the batch's firmware can still
@@ -99,14 +108,19 @@ rows and just those paths.
 - **Retirements.** One is allowed exactly when no batch is stranded or at risk from then through its
   last day of support. `earliest_allowed` is the first such day from today on. One that's allowed
   takes no path from a supported batch, whichever of the other pending plans are dropped.
+- **An endpoint's retirement.** It plans and lists all of the endpoint's credentials that aren't
+  retired or revoked, or changes nothing. It changes no other credential. It gets `still_needed`
+  exactly when, with them all retired, a supported batch would have no path on some day from then on,
+  and might need one of them. One that's accepted takes no path from a supported batch, and each of
+  its plans is safe with the others in place.
 - **Pending plans.** `GET /retirements` lists them all, and `is_safe` is the verdict that a new plan
   for that day would get. If they're all safe, then together they take no path from a supported batch.
 - **A plan's day.** The plans that are picked to lapse are just those for that day which were unsafe
   the day before. Saving the verdicts drops those plans, and makes the others that are due final.
   Telling which plans are due, and giving both steps the right day and records, is only tested.
-- **Reports.** A retirement or a revocation lists as lost every batch that loses a path by it and no
-  other, each once, with the first day that it does. That's compared with having no pending plan for
-  that credential. The totals are the sums of those rows.
+- **Reports.** A credential's retirement or a revocation lists as lost every batch that loses a path
+  by it and no other, each once, with the first day that it does. That's compared with having no
+  pending plan for that credential. The totals are the sums of those rows.
 - **Revocations.** Nothing that one cuts off can get it refused. The credential isn't valid from that
   day on. The batches at risk are those that a retirement for today would have listed. Saving that
   list with the report is only tested.
@@ -170,6 +184,8 @@ records, cuts the power, and lets days pass with the server up or down. These ar
   and that `days_after_rescue` is counted with that rescue in place.
 - How a credential's outages are split into runs and shown.
 - Which spellings are the same endpoint, and which credentials are listed under each.
+- The order of the names in an endpoint's retirement, which of the other errors it gets, and the
+  `impact` that's sent with its refusal.
 - `under_support` and `supported_units` in `GET /stranded`, and `under_support` beside a path.
 - That a revocation always goes through: at every quota, behind a queue of other changes, and across
   crashes. It does need room to work. With no memory or disk left it gets 503 or 507, saves nothing,
