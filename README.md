@@ -98,29 +98,31 @@ A query parameter that a route doesn't take, or an empty `on`, gets 400 with its
 changes nothing. `GET /healthz` and making a revocation are exempt.
 
 ## What's proved
-These hold for any records and any day, of the functions that work out each reply. A path is defined
-on the stored rows, in src/on_record.stet, and the fleet that's searched is proved to have just those
-rows and just those paths.
+These are proved of the functions that work out each reply, for any records and any day. They're
+about paths through the stored records, as src/on_record.stet defines them. "Where the proofs stop",
+below, lists what they leave out.
 - **Paths.** Every step is a recorded upgrade to released firmware, under a credential that's valid
   that day and trusted by the installed firmware. The path ends at current firmware of the same
   product, which can connect. One is found whenever there is one, and none is shorter.
 - **Stranded units.** `GET /stranded` lists the batches that have no path, and counts each unit once.
-- **Retirements.** One is allowed exactly when no batch is stranded or at risk from then through its
-  last day of support. `earliest_allowed` is the first such day from today on. One that's allowed
-  takes no path from a supported batch, whichever of the other pending plans are dropped.
+- **Retirements.** One is allowed exactly when, from its day on, no supported batch would lose its
+  path by it or be `at_risk`. `earliest_allowed` is the first day, from today on, for which it's
+  allowed. One that's allowed takes no path from a supported batch, even if other pending plans are
+  canceled or lapse.
 - **An endpoint's retirement.** It plans and lists all of the endpoint's credentials that aren't
   retired or revoked, or changes nothing. It changes no other credential. It gets `still_needed`
-  exactly when, with them all retired, a supported batch would have no path on some day from then on,
-  and might need one of them. One that's accepted takes no path from a supported batch, and each of
-  its plans is safe with the others in place.
+  exactly when retiring them all would take a path from a supported batch, or leave one `at_risk` for
+  any of them, from that day on. When it's accepted, each of its plans is safe with the others in
+  place.
 - **Pending plans.** `GET /retirements` lists them all, and `is_safe` is the verdict that a new plan
   for that day would get. If they're all safe, then together they take no path from a supported batch.
-- **A plan's day.** The plans that are picked to lapse are just those for that day which were unsafe
-  the day before. Saving the verdicts drops those plans, and makes the others that are due final.
-  Telling which plans are due, and giving both steps the right day and records, is only tested.
-- **Reports.** A credential's retirement or a revocation lists as lost every batch that loses a path
-  by it and no other, each once, with the first day that it does. That's compared with having no
-  pending plan for that credential. The totals are the sums of those rows.
+- **A plan's day.** Of a day's plans, those that were unsafe the day before lapse, and the others
+  become final. Telling which plans are due, and judging them on the right day and records, is only
+  tested.
+- **Reports.** The batches that a credential's `impact` lists as `stranded`, or a revocation as cut
+  off, are exactly those that lose a path by it. Each is listed once, with the first day that it does.
+  They suppose that this credential had no pending plan, and that all other plans stand. The totals
+  are the sums of those rows.
 - **Revocations.** Nothing that one cuts off can get it refused. The credential isn't valid from that
   day on. The batches at risk are those that a retirement for today would have listed. Saving that
   list with the report is only tested.
@@ -133,7 +135,8 @@ rows and just those paths.
   gaps cover just those days.
 - **The rescue.** Following it takes no path from a supported batch, and wins back every day that
   any renewals and canceled plans could. No entry could be dropped or end a day sooner, the others
-  staying, and none is retired or revoked.
+  staying, and none is retired or revoked. That it overlooks no credential that could still be
+  renewed is only tested.
 - **Renewals.** One is saved exactly when the credential isn't retired or revoked, and the date is
   after today and no earlier than its expiry. It changes only that expiry and the outages, and from
   today on the credential goes by the new expiry.
@@ -157,11 +160,18 @@ checked before each change is saved.
 ### Where the proofs stop
 - They take the store's word for what its tables do, and assume that only this program wrote its files.
 - They're about calls that return, and don't rule out a panic, or running out of memory or time.
+- They take the program's word for which spellings are the same endpoint, which is only tested. If
+  one host is listed under two spellings, the advice may close it while it's needed, and an
+  endpoint's retirement misses the other spelling's credentials. That happens with
+  `mqtts://a.example` and `mqtts://a.example:8883`, so write each host in one way.
 - They go by the machine's clock. If it's set back to before the day of a retirement or a
   revocation, the credential is valid again until that day, and the retirement shows as pending,
   though it can't be canceled or moved. If it runs ahead, plans are judged early, and for good.
 - They only protect paths that the records show. A batch that has none, as when an upgrade isn't
   entered yet, only holds back a retirement, or shows in a revocation's report, if it's at risk.
+- Retirements and the advice suppose no renewal. If a batch's credentials have expired, one that its
+  rescue depends on may be retired for good, even one that the rescue doesn't list. Follow the rescue
+  before you retire or close anything.
 - The advice isn't proved safe while an unsafe plan stands. Plans are judged on the records, which
   don't show that an endpoint was closed, so retire its credentials before you close it.
 
