@@ -90,36 +90,46 @@ pub spec fn Search.might_need(self, start: Size, credential: Size) -> Bool {
 // What a device does next. At the end of its path, it connects under the credential that's given.
 pub type Move = stranded | take_step(step: Upgrade, steps_left: ProofOnly<Int>) | connect(Size)
 
-fn Search.connects(self, version: Size, credential: Size) -> Bool {
+// `valid` says which of the credentials are valid that day, so that a search only asks each once.
+spec fn Search.is_told_by(self, valid: [Bool]) -> Bool {
+  valid.size == @credentials.size
+    and every at, credential in @credentials { valid[at] == is_valid(credential, @day) }
+}
+
+fn Search.validity(self) -> List<Bool> {
+  claim @is_told_by(result)
+
+  @credentials.map(credential => credential.is_valid_on(@day))
+}
+
+fn Search.connects(self, valid: [Bool], version: Size, credential: Size) -> Bool {
+  proved require @is_told_by(valid)
   claim result == @can_connect(version, credential)
 
-  @credentials[credential].is_valid_on(@day) and @catalog.versions[version].trusts.has(credential)
+  valid[credential] and @catalog.versions[version].trusts.has(credential)
 }
 
 pub fn Search.is_online(self, version: Size) -> Bool {
   claim result == any credential in 0..@credentials.size { @can_connect(version, credential) }
 
-  for credential in 0..@credentials.size {
-    if @connects(version, credential) { return true }
-  }
-
-  false
+  @catalog.versions[version].trusts.any(credential => @credentials[credential].is_valid_on(@day))
 }
 
-fn Search.final_move(self, version: Size) -> Move {
+fn Search.final_move(self, valid: [Bool], version: Size) -> Move {
+  proved require @is_told_by(valid)
   claim (result is not :stranded) == @is_end(version)
   claim result is not :take_step(_, _)
   claim if result is :connect(credential) { @can_connect(version, credential) }
 
   match @goal {
     :current => if @catalog.is_current(version, @day) {
-      for credential in 0..@credentials.size {
-        if @connects(version, credential) { return :connect(credential) }
+      for credential in @catalog.versions[version].trusts {
+        if valid[credential] { return :connect(credential) }
       }
     }
-    :using(credential) => if @connects(version, credential) { return :connect(credential) }
+    :using(credential) => if @connects(valid, version, credential) { return :connect(credential) }
     :using_any(group) => for credential in group {
-      if @connects(version, credential) { return :connect(credential) }
+      if @connects(valid, version, credential) { return :connect(credential) }
     }
   }
 
@@ -135,13 +145,14 @@ pub fn Search.next_moves(self) -> List<Move> {
   claim every version in 0..result.size { @needs_at_least(version, distance(result[version])) }
   claim terminates
 
+  valid = @validity()
   var moves = List<Move>(), queue = List<Size>()
   for version in 0..@catalog.versions.size {
     invariant moves.size == version
     invariant every v in 0..version { (moves[v] is not :stranded) == @is_end(v) }
     invariant every v in 0..version { moves[v] is not :take_step(_, _) }
 
-    move = @final_move(version)
+    move = @final_move(valid, version)
     moves.push(move)
     if move is not :stranded { queue.push(version) }
   }
@@ -172,7 +183,7 @@ pub fn Search.next_moves(self) -> List<Move> {
       invariant moves.count(move => move is :stranded) + queue.size == work
 
       if moves[step.from] is not :stranded or @day < @catalog.versions[to].released_on { continue }
-      if not @connects(step.from, step.credential) { continue }
+      if not @connects(valid, step.from, step.credential) { continue }
       proof step_extends_path(self, step)
       moves[step.from] = :take_step(step, proof_only(distance(moves[to]) + 1))
       queue.push(step.from)
