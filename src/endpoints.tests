@@ -1,20 +1,10 @@
 import server/scenarios
 import ./scenes {
-  engineer, post_credential, post_upgrade, put_batch, put_firmware, retire, with_cameras,
+  advice, engineer, post_credential, post_upgrade, put_batch, put_firmware, retire, with_cameras,
   with_lot_7,
 }
 
 with scenarios
-
-// Each endpoint's first word, and the last day that it has to be open.
-fn advice() -> List<Text> {
-  reply = engineer().get("/endpoints")
-  List.filled_by(reply.int_at("endpoints.size"), i => {
-    endpoint = reply.text_at("endpoints.{i}.endpoint")
-    through = reply.json_at("endpoints.{i}.keep_open_through")
-    "{endpoint.trim_suffix(".example.com")} {through.trim_chars(`"`)}"
-  })
-}
 
 // Gives the first batch a second way to take its first step.
 fn add_spare() {

@@ -125,6 +125,23 @@ pub fn with_early_expiry(scene: fn()) {
   })
 }
 
+// lot-7 takes one step under `old`, to firmware that trusts `new`.
+pub fn with_pair(old_expiry: Str, scene: fn()) {
+  with_server(() => {
+    replies = [
+      post_credential("old", expiry: old_expiry),
+      post_credential("new"),
+      put_firmware("1.0", "2018-01-01", ["old"]),
+      put_firmware("2.0", "2025-01-01", ["new"]),
+      post_upgrade("1.0", "2.0", "old"),
+      put_batch("lot-7", "1.0", 4_000, "2035-12-31"),
+    ]
+
+    expect replies.all(reply => reply.status() == 201)
+    scene()
+  })
+}
+
 pub fn support_lot_7(through: Str) {
   expect put_batch("lot-7", "1.0", 4_000, through).status() == 200
 }
@@ -136,6 +153,16 @@ pub fn only_lot_7(on: Str) -> Text {
 }
 
 pub const no_batches = `{"units":0,"supported_units":0,"batches":[]}`
+
+// Each endpoint, with no .example.com at its end, and the last day that it has to be open.
+pub fn advice() -> List<Text> {
+  reply = engineer().get("/endpoints")
+  List.filled_by(reply.int_at("endpoints.size"), i => {
+    endpoint = reply.text_at("endpoints.{i}.endpoint")
+    through = reply.json_at("endpoints.{i}.keep_open_through")
+    "{endpoint.trim_suffix(".example.com")} {through.trim_chars(`"`)}"
+  })
+}
 
 pub fn wait_until(moment: Str) {
   wait((time.parse(moment) else panic("it's a time")) - Clock.now())
