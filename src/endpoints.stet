@@ -117,6 +117,11 @@ fn advise(fleet: Fleet, today: Day) -> Endpoints {
   claim result.is_safe_with(fleet, unplanned(fleet.credentials, today), today)
   claim if plans_are_safe(fleet, today) { result.is_safe_with(fleet, fleet.credentials, today) }
 
+  // Nor does it cost one a day that a rescue could have won back.
+  spec renewed = fleet.renewed()
+  claim result.is_safe_with(renewed, planning.at_best(fleet, today), today)
+  claim if plans_are_safe(fleet, today) { result.is_safe_with(renewed, renewed.credentials, today) }
+
   closings = schedule.earliest_closings(fleet, today)
   var names = List<Text>()
   for credential in fleet.credentials { names.push_unique(credential.address()) }

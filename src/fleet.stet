@@ -2,7 +2,7 @@
 import error
 import ./catalog { Catalog, Upgrade, Version }
 import ./paths { Goal, Search }
-import ./records { Credential, Day, Firmware, Units }
+import ./records { Credential, Day, Firmware, Units, last_day }
 import ./state { State, UpgradeKey }
 
 // A batch, with its name and the position of the firmware that it shipped with.
@@ -11,6 +11,7 @@ pub data Shipment { name: Text, version: Size, units: Units, supported_through: 
 pub data Fleet {
   catalog: Catalog,
   credentials: List<Credential>,
+  can_renew: List<Bool>,  // A credential can't be, once it's revoked or its retirement took effect.
   batches: List<Shipment>,
   credential_names: Names,
   version_names: Names,
@@ -18,6 +19,24 @@ pub data Fleet {
 
 pub fn Fleet.search(self, day: Day, goal: Goal = :current) -> Search {
   Search { catalog: @catalog, credentials: @credentials, day, goal }
+}
+
+// The credentials as they'd be from today on, if each were renewed as far as can be. Plans stay.
+pub spec fn all_renewed(credentials: [Credential], can_renew: [Bool]) -> [Credential] {
+  claim result.size == credentials.size
+  claim every at, it in credentials {
+    result[at] == if can_renew.get(at) == true { Credential { ..it, expires_on: last_day } } else { it }
+  }
+
+  range_list(0, credentials.size).map(at => if can_renew.get(at) == true {
+    Credential { ..credentials[at], expires_on: last_day }
+  } else {
+    credentials[at]
+  })
+}
+
+pub spec fn Fleet.renewed(self) -> Fleet {
+  Fleet { ..self, credentials: all_renewed(@credentials, @can_renew) }
 }
 
 // Every batch that has a path on a day of its support still has one with these credentials.
@@ -154,6 +173,11 @@ fn version_of(firmware: Firmware, credential_names: Names) -> Version {
 
 pub fn load(state: State) -> Fleet {
   claim result.mirrors(state)
+  claim result.can_renew.size == result.credentials.size
+  claim every at, name in result.credential_names.names {
+    result.can_renew[at]
+      == (result.credentials[at].revoked_on is none and state.took_effect.row(name) is none)
+  }
 
   spec credential_rows = state.credentials.entries()
   spec firmware_rows = state.firmware.entries()
@@ -183,9 +207,14 @@ pub fn load(state: State) -> Fleet {
     supported_through: batch.supported_through,
   })
 
+  can_renew = List.filled_by(credentials.size, at => {
+    credentials[at].revoked_on is none and not state.took_effect.has(credential_names.names[at])
+  })
+
   Fleet {
     catalog: Catalog(versions, upgrades),
     credentials,
+    can_renew,
     batches,
     credential_names,
     version_names,

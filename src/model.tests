@@ -347,9 +347,11 @@ fn World.check_paths(self, day: Int) {
   }
 }
 
-// The harm: a retirement strands a supported lot, whichever of the pending plans are canceled.
+// The harm: a retirement strands a supported lot, or costs it a day that the rescue could have won
+// back, whichever of the pending plans are canceled.
 fn World.check_harmless(self, key: Int, on: Int, today: Int) {
   expect @keeps_paths_in(@ending(key, on), today)
+  expect @at_best(today).keeps_paths_in(@at_best(today).ending(key, on), today)
   for other in @planned_keys(today) { @ending(other, no_end).check_harmless(key, on, today) }
 }
 
@@ -431,8 +433,9 @@ fn World.retire_endpoint(edit self, endpoint: Int, spelling: Str, on: Int, today
   expect reply.body
     == json.object().put("endpoint", host).put("on", date(on)).put("credentials", names).finish()
 
-  // The harm: between them they strand a supported lot, or one shows as unsafe at once.
+  // The harm: between them they strand a supported lot or end its rescue, or one shows as unsafe.
   expect @ending_all(keys, no_end).keeps_paths_in(by_hand, today)
+  expect @at_best(today).keeps_paths_in(@at_best(today).ending_all(keys, on), today)
   expect on == today or keys.all(key => by_hand.is_plan_safe(key, today))
   self = by_hand
 }
@@ -593,6 +596,10 @@ fn World.check_endpoints(self, today: Int) {
     expect end == today or not retired.may_retire(k, end - 1, today)
   }
 
+  // The harm: following it costs a lot a day that the rescue could have won back.
+  best = @at_best(today)
+  expect best.keeps_paths_in(best.ending_by(k => key_ends[k]), today)
+
   // If the plans are all safe, it asks for none to be moved, and is safe to follow beside them.
   if @planned_keys(today).all(key => @is_plan_safe(key, today)) {
     expect key_ends.all((k, end) => end == today or end <= @keys[k].ends)
@@ -641,11 +648,16 @@ fn World.keeping(self, through: Map<Int, Int>) -> World {
   kept
 }
 
+// Every key that isn't retired or revoked is kept for good.
+fn World.at_best(self, today: Int) -> World {
+  @keeping(Map.of(@keys.keys().filter(k => today < @keys[k].ends), k => (k, no_end)))
+}
+
 // Starts with every key that can be kept, for good. Then each in turn ends as soon as it can.
 fn World.rescue(self, today: Int) -> Map<Int, Int> {
   keys = @keys.keys().filter(k => today < @keys[k].ends).sorted_by(k => (@keys[k].from, k))
   var through = Map.of(keys, k => (k, no_end))
-  best = @keeping(through)
+  best = @at_best(today)
   for k in keys {
     through[k] = today - 1
     while not best.keeps_paths_in(@keeping(through), today) { through[k] += 1 }

@@ -78,6 +78,25 @@ pub proof fn safe_plan_relies_on_no_other(
   }
 }
 
+// The most that a rescue could make of the credentials, by renewals and canceled plans.
+pub spec fn at_best(fleet: Fleet, today: Day) -> [Credential] {
+  unplanned(fleet.renewed().credentials, today)
+}
+
+// The harm: a plan that's accepted, or that takes effect, costs a supported batch a day that a
+// rescue could have won back. It doesn't, whichever of the other plans stand.
+pub proof fn safe_plan_ends_no_rescue(
+  fleet: Fleet,
+  at: Size,
+  on: Day,
+  today: Day,
+  later: [Credential],
+) {
+  require may_retire(fleet, at, on, today), at < fleet.credentials.size
+  require drops_some_plans(fleet.renewed().credentials, later, today)
+  claim fleet.keeps_paths_of(retiring(later, at, none), retiring(later, at, on))
+}
+
 // Returns the credentials with one's retirement moved to another day, or lifted.
 pub fn with_retirement(credentials: [Credential], at: Size, on: Day?) -> List<Credential> {
   claim at < credentials.size and result == retiring(credentials, at, on)

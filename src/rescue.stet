@@ -5,6 +5,7 @@ part proofs/rescue
 import ./days
 import ./fleet { Fleet }
 import ./paths { Move, Search, is_valid }
+import ./planning
 import ./records { Credential, Day, last_day }
 
 // The day through which each credential has to be kept valid, or none if it can stay as it is, and
@@ -25,6 +26,18 @@ pub spec fn Remedy.is_possible(self, credentials: [Credential], is_withdrawn: [B
         and every outage in was.outages { now.outages.has(outage) }
     }
   }
+}
+
+// So a retirement that keeps the paths of `planning.at_best` keeps those of any remedy.
+pub proof fn no_remedy_beats_best(fleet: Fleet, is_withdrawn: [Bool], remedy: Remedy, today: Day) {
+  require remedy.is_possible(fleet.credentials, is_withdrawn)
+  require every at, it in fleet.credentials {
+    is_withdrawn[at] or (fleet.can_renew.get(at) == true and not it.is_withdrawn_by(today))
+  }
+
+  claim fleet.keeps_paths_of(remedy.credentials, planning.at_best(fleet, today))
+
+  paths.paths_need_only_validity(fleet.catalog, remedy.credentials, planning.at_best(fleet, today))
 }
 
 // On that day, each supported batch that would have a path with `best` has one with `credentials`.

@@ -132,6 +132,10 @@ pub fn first_needed(fleet: Fleet, group: [Size], on: Day, today: Day) -> Size? {
     every at in group { planning.may_retire(planned, at, on, today) }
   }
 
+  // Nor do they cost it a day that a rescue could have won back.
+  spec best = planning.at_best(fleet, today)
+  claim if result is none { fleet.keeps_paths_of(best, retiring(best, group, on)) }
+
   // Nor is a later day refused for nothing: that credential's plan would show as unsafe.
   claim if result is some(at) and today < on { not planning.may_retire(planned, at, on, today) }
 
