@@ -32,6 +32,8 @@
 15. An endpoint's retirement plans all of its credentials that aren't retired or revoked, or changes
     nothing. Rule 3 holds of those plans together.
 16. An endpoint's retirement changes no credential of another endpoint.
+17. No retirement that takes effect, and no closing as advised, costs a supported batch a day that
+    the rescue could have won back.
 
 ## Other rules
 - Current firmware is the latest release of the same product on that day, leaving out bridges.
@@ -76,8 +78,8 @@
   stand-in's endpoint may be kept open so that an older credential can go, though that one's endpoint
   stays open for another. To close the stand-in instead, plan its retirement. If the old endpoint has
   to stay and current firmware trusts it too, it's the newest that's advised to close.
-- Plans and the advice go by the expiries on record, and suppose no renewal. So a credential that the
-  rescue lists may be allowed to retire, or its endpoint advised to close. Renew it first.
+- A credential that the rescue lists may be retired if renewing another would do as well. The rescue
+  then lists that one. A path that a batch has on record is never given up for such a renewal.
 - An entry's `units` suppose that the other entries are followed through their dates and no longer.
 - No credential can expire after 9999-12-31, so no rescue wins back that day.
 - An outage is never shortened. If the clock is set back into one, no rescue wins back its days.

@@ -74,7 +74,10 @@ call would strand. With every quota full and 100 credentials at one endpoint, it
 
 A batch that has no path on a day is `at_risk` if, with every pending plan canceled, the credential
 is valid that day, and either the batch could get to use it, or the batch's firmware can still
-connect and a version of its product that's no older, bridge or not, trusts it.
+connect and a version of its product that's no older, bridge or not, trusts it. On a day of its
+support it's also `at_risk` if the retirement would strand it or put it at risk, supposing that every
+credential which isn't retired or revoked were renewed as far as can be. Other pending plans stay in
+place for that. So an expired credential may be needed, and `needed_through` may follow its expiry.
 
 A batch's lost days are those from today through its last day of support on which it has no path,
 with every pending plan in place. A gap is a longest run of them with one cause, which is the first
@@ -108,12 +111,12 @@ below, lists what they leave out.
 - **Retirements.** One is allowed exactly when, from its day on, no supported batch would lose its
   path by it or be `at_risk`. `earliest_allowed` is the first day, from today on, for which it's
   allowed. One that's allowed takes no path from a supported batch, even if other pending plans are
-  canceled or lapse.
+  canceled or lapse. Nor does it take a day that renewals and canceled plans could have won back.
 - **An endpoint's retirement.** It plans and lists all of the endpoint's credentials that aren't
   retired or revoked, or changes nothing. It changes no other credential. It gets `still_needed`
   exactly when retiring them all would take a path from a supported batch, or leave one `at_risk` for
   any of them, from that day on. When it's accepted, each of its plans is safe with the others in
-  place.
+  place, and together they take no day that a rescue could have won back.
 - **Pending plans.** `GET /retirements` lists them all, and `is_safe` is the verdict that a new plan
   for that day would get. If they're all safe, then together they take no path from a supported batch.
 - **A plan's day.** Of a day's plans, those that were unsafe the day before lapse, and the others
@@ -127,9 +130,9 @@ below, lists what they leave out.
   day on. The batches at risk are those that a retirement for today would have listed. Saving that
   list with the report is only tested.
 - **Closing endpoints.** Closing them all, each after its `keep_open_through`, takes no path from a
-  supported batch. That holds if the pending plans are canceled, or if they're all safe and still
-  stand. It's also safe to retire each credential after its last need, in place of its plan. Showing
-  that day as `needed_through` is only tested.
+  supported batch, nor a day that renewals could have won back. That holds if the pending plans are
+  canceled, or if they're all safe and still stand. It's also safe to retire each credential after
+  its last need, in place of its plan. Showing that day as `needed_through` is only tested.
 - **The forecast.** It lists a batch exactly when it has no path on some remaining day of its
   support. A row has the first such day and their number, and `units` is the rows' sum. A batch's
   gaps cover just those days.
@@ -169,9 +172,8 @@ checked before each change is saved.
   though it can't be canceled or moved. If it runs ahead, plans are judged early, and for good.
 - They only protect paths that the records show. A batch that has none, as when an upgrade isn't
   entered yet, only holds back a retirement, or shows in a revocation's report, if it's at risk.
-- Retirements and the advice suppose no renewal. If a batch's credentials have expired, one that its
-  rescue depends on may be retired for good, even one that the rescue doesn't list. Follow the rescue
-  before you retire or close anything.
+- They suppose that any credential which isn't retired or revoked can be renewed. If one can't be, as
+  when its key is lost, revoke it, or it may count as a stand-in for one that could.
 - The advice isn't proved safe while an unsafe plan stands. Plans are judged on the records, which
   don't show that an endpoint was closed, so retire its credentials before you close it.
 

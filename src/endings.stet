@@ -3,7 +3,7 @@ part proofs/endings
 
 import ./catalog { Catalog, is_trusted_ahead }
 import ./days
-import ./fleet { Shipment }
+import ./fleet { Shipment, all_renewed, with_renewals }
 import ./paths { Search }
 import ./records { Credential, Day, last_day }
 
@@ -14,13 +14,15 @@ pub data Ending {
   before: [Credential],
   after: [Credential],
   unplanned: [Credential],  // The same as `before`, with every pending plan canceled.
+  can_renew: [Bool],
 }
 
 // A device is `stranded` if it had a path and now has none. It's `at_risk` if it had none anyway,
 // but might need the credential once the plans or the records are mended.
 pub type Effect = unharmed | stranded | at_risk
 
-pub spec fn Ending.effect_on(self, day: Day, version: Size) -> Effect {
+// This goes by the expiries as they are.
+pub spec fn Ending.plain_effect(self, day: Day, version: Size) -> Effect {
   before = Search { catalog: @catalog, credentials: @before, day }
   if before.has_path(version) {
     if Search { ..before, credentials: @after }.has_path(version) { :unharmed } else { :stranded }
@@ -33,38 +35,65 @@ pub spec fn Ending.effect_on(self, day: Day, version: Size) -> Effect {
   }
 }
 
-// The effect on each version, which is the same on all of these days.
-pub data Period { first: Day, last: Day, effects: List<Effect> }
-
-pub spec fn Ending.is_told_by(self, period: Period) -> Bool {
-  period.first <= period.last and period.effects.size == @catalog.versions.size and every day: Day {
-    if period.first <= day <= period.last {
-      every version in 0..period.effects.size {
-        period.effects[version] == @effect_on(day, version)
-      }
-    }
+pub spec fn Ending.renewed(self) -> Ending {
+  Ending {
+    ..self,
+    before: all_renewed(@before, @can_renew),
+    after: all_renewed(@after, @can_renew),
+    unplanned: all_renewed(@unplanned, @can_renew),
   }
 }
 
-fn Ending.period_from(self, first: Day, trusted_ahead: [Bool]) -> Period {
-  proved require trusted_ahead.size == @catalog.versions.size
-  proved require every at, version in @catalog.versions {
-    trusted_ahead[at] == is_trusted_ahead(@catalog.versions, version, @credential)
+// A supported device that has no path is also at risk if it would be harmed after every renewal.
+pub spec fn Ending.effect_in_support(self, day: Day, version: Size) -> Effect {
+  has_path = Search { catalog: @catalog, credentials: @before, day }.has_path(version)
+  if not has_path and @renewed().plain_effect(day, version) is not :unharmed {
+    :at_risk
+  } else {
+    @plain_effect(day, version)
   }
+}
 
-  claim result.first == first and @is_told_by(result)
+pub spec fn Ending.effect_on(self, day: Day, batch: Shipment) -> Effect {
+  if day <= batch.supported_through {
+    @effect_in_support(day, batch.version)
+  } else {
+    @plain_effect(day, batch.version)
+  }
+}
 
-  before = Search { catalog: @catalog, credentials: @before, day: first }
+// The effect on each version, under support and after it, which is the same on all of these days.
+pub data Period { first: Day, last: Day, in_support: List<Effect>, after_support: List<Effect> }
+
+pub spec fn Ending.is_told_by(self, period: Period) -> Bool {
+  period.first <= period.last
+    and period.in_support.size == period.after_support.size == @catalog.versions.size
+    and every day: Day {
+      if period.first <= day <= period.last {
+        every version in 0..@catalog.versions.size {
+          period.in_support[version] == @effect_in_support(day, version)
+            and period.after_support[version] == @plain_effect(day, version)
+        }
+      }
+    }
+}
+
+fn Ending.plain_effects(self, day: Day, trusted_ahead: [Bool]) -> List<Effect> {
+  proved require @is_trusted_ahead_of(trusted_ahead)
+  claim result.size == @catalog.versions.size
+  claim every version, effect in result { effect == @plain_effect(day, version) }
+
+  before = Search { catalog: @catalog, credentials: @before, day }
   after = Search { ..before, credentials: @after }
   using = Search { ..before, credentials: @unplanned, goal: :using(@credential) }
   (moves_before, moves_after, moves_to_use) =
     (before.next_moves(), after.next_moves(), using.next_moves())
 
-  is_valid = @unplanned[@credential].is_valid_on(first)
+  is_valid = @unplanned[@credential].is_valid_on(day)
   var effects = List<Effect>()
   for version in 0..@catalog.versions.size {
     invariant effects.size == version
-    invariant every v in 0..version { effects[v] == @effect_on(first, v) }
+    invariant every v in 0..version { effects[v] == @plain_effect(day, v) }
 
     if moves_before[version] is not :stranded {
       effects.push(if moves_after[version] is :stranded { :stranded } else { :unharmed })
@@ -75,8 +104,59 @@ fn Ending.period_from(self, first: Day, trusted_ahead: [Bool]) -> Period {
     }
   }
 
-  last = min(days.holds_through(before), min(days.holds_through(after), days.holds_through(using)))
-  Period { first, last, effects }
+  effects
+}
+
+// Returns the last day through which the plain effects are sure to stay as they are on the first.
+fn Ending.holds_through(self, first: Day) -> Day {
+  claim first <= result
+  claim every day: Day, version: Size {
+    if first <= day <= result { @plain_effect(day, version) == @plain_effect(first, version) }
+  }
+
+  before = Search { catalog: @catalog, credentials: @before, day: first }
+  after = Search { ..before, credentials: @after }
+  using = Search { ..before, credentials: @unplanned, goal: :using(@credential) }
+  min(days.holds_through(before), min(days.holds_through(after), days.holds_through(using)))
+}
+
+fn are_alike(one: [Credential], other: [Credential], day: Day) -> Bool {
+  require one.size == other.size
+  claim result == paths.are_alike(one, other, day)
+
+  for at, credential in one {
+    if credential.is_valid_on(day) != other[at].is_valid_on(day) { return false }
+  }
+
+  true
+}
+
+fn Ending.period_from(self, first: Day, renewed: Ending, trusted_ahead: [Bool]) -> Period {
+  proved require identical(renewed, @renewed()) and @is_trusted_ahead_of(trusted_ahead)
+  claim result.first == first and @is_told_by(result)
+
+  plain = @plain_effects(first, trusted_ahead)
+  var in_support = copy plain
+  proof renewal_only_adds_risk(self)
+  proof effects_agree(self, renewed, first)
+
+  // Until a credential expires, this spares half of the searches.
+  if not (are_alike(@before, renewed.before, first)
+      and are_alike(@after, renewed.after, first)
+      and are_alike(@unplanned, renewed.unplanned, first)) {
+    if_renewed = renewed.plain_effects(first, trusted_ahead)
+    in_support =
+      List.filled_by(plain.size, version => with_risk(plain[version], if_renewed[version]))
+  }
+
+  last = min(@holds_through(first), renewed.holds_through(first))
+  Period { first, last, in_support, after_support: plain }
+}
+
+table with_risk(plain: Effect, if_renewed: Effect) -> Effect {
+  :stranded | _         => :stranded
+  :unharmed | :unharmed => :unharmed
+  _         | _         => :at_risk
 }
 
 // The periods are right, and cover just the days from `from` on.
@@ -92,9 +172,14 @@ pub fn Ending.timeline(self, from: Day) -> List<Period> {
   claim @is_timeline(result, from)
 
   trusted_ahead = @catalog.trusted_ahead(@credential)
+  before = with_renewals(@before, @can_renew)
+  after = with_renewals(@after, @can_renew)
+  unplanned = with_renewals(@unplanned, @can_renew)
+  renewed = Ending { ..self, before, after, unplanned }
+
   var periods = List<Period>(), next: Int = from
   while next <= last_day {
-    period = @period_from(next, trusted_ahead)
+    period = @period_from(next, renewed, trusted_ahead)
     next = period.last + 1
     periods.push(period)
   }
@@ -107,8 +192,8 @@ pub data Loss { batch: Shipment, day: Day }
 
 pub fn Loss.is_under_support(self) -> Bool { @day <= @batch.supported_through }
 
-pub spec fn Ending.ever_has(self, effect: Effect, version: Size, from: Day) -> Bool {
-  any day: Day { from <= day and @effect_on(day, version) == effect }
+pub spec fn Ending.ever_has(self, effect: Effect, batch: Shipment, from: Day) -> Bool {
+  any day: Day { from <= day and @effect_on(day, batch) == effect }
 }
 
 // `losses` has just the batches that suffer the effect on some day from `from` on, each once and
@@ -120,18 +205,18 @@ pub spec fn Ending.lists_exactly(
   effect: Effect,
   from: Day,
 ) -> Bool {
-  losses.map(loss => loss.batch) == batches.filter(batch => @ever_has(effect, batch.version, from))
+  losses.map(loss => loss.batch) == batches.filter(batch => @ever_has(effect, batch, from))
     and (every loss in losses {
       batches.has(loss.batch)
         and from <= loss.day
-        and @effect_on(loss.day, loss.batch.version) == effect
+        and @effect_on(loss.day, loss.batch) == effect
         and every day: Day {
-          if from <= day < loss.day { @effect_on(day, loss.batch.version) != effect }
+          if from <= day < loss.day { @effect_on(day, loss.batch) != effect }
         }
     })
     and every batch in batches {
       every day: Day {
-        if from <= day and @effect_on(day, batch.version) == effect {
+        if from <= day and @effect_on(day, batch) == effect {
           any loss in losses { loss.batch == batch and loss.day <= day }
         }
       }
@@ -146,7 +231,7 @@ pub fn Ending.impact(self, batches: [Shipment], from: Day) -> Impact {
 
   // The harm: a unit is counted twice, or not at all.
   claim result.stranded.sum(loss => loss.batch.units)
-    == batches.filter(batch => @ever_has(:stranded, batch.version, from)).sum(batch => batch.units)
+    == batches.filter(batch => @ever_has(:stranded, batch, from)).sum(batch => batch.units)
 
   periods = @timeline(from)
   Impact {
@@ -162,37 +247,44 @@ fn Ending.losses(
   batches: [Shipment],
   effect: Effect,
 ) -> List<Loss> {
-  proved require @is_timeline(periods, from)
+  proved require @is_timeline(periods, from) and effect is not :unharmed
   claim @lists_exactly(result, batches, effect, from)
 
   var losses = List<Loss>()
   for batch in batches {
-    if @first_day(periods, from, batch.version, effect) is some(day) {
-      losses.push(Loss { batch, day })
-    }
+    if @first_day(periods, from, batch, effect) is some(day) { losses.push(Loss { batch, day }) }
   }
 
   losses
 }
 
-fn Ending.first_day(self, periods: [Period], from: Day, version: Size, effect: Effect) -> Day? {
-  require version < @catalog.versions.size
-  proved require @is_timeline(periods, from)
-  claim (result is not none) == @ever_has(effect, version, from)
-  claim if result is some(first) { from <= first and @effect_on(first, version) == effect }
+// No harm begins within a period, since the end of support only takes some away.
+fn Period.first_effect(self, batch: Shipment) -> Effect {
+  if @first <= batch.supported_through {
+    @in_support[batch.version]
+  } else {
+    @after_support[batch.version]
+  }
+}
+
+fn Ending.first_day(self, periods: [Period], from: Day, batch: Shipment, effect: Effect) -> Day? {
+  require batch.version < @catalog.versions.size
+  proved require @is_timeline(periods, from) and effect is not :unharmed
+  claim (result is not none) == @ever_has(effect, batch, from)
+  claim if result is some(first) { from <= first and @effect_on(first, batch) == effect }
   claim every day: Day {
-    if from <= day and @effect_on(day, version) == effect { result is some(first) and first <= day }
+    if from <= day and @effect_on(day, batch) == effect { result is some(first) and first <= day }
   }
 
   var earliest: Day? = none
   for done, period in periods {
     invariant every i in 0..done {
-      if periods[i].effects[version] == effect {
+      if @effect_on(periods[i].first, batch) == effect {
         earliest is some(first) and first <= periods[i].first
       }
     }
 
-    if period.effects[version] == effect {
+    if period.first_effect(batch) == effect {
       earliest = min(earliest else period.first, period.first)
     }
   }
@@ -207,8 +299,7 @@ pub data Need { batch: Shipment, through: Day }
 pub spec fn Ending.is_last_need(self, need: Need?, batches: [Shipment], from: Day) -> Bool {
   (if need is some(last) { @is_real_need(last, batches, from) }) and every batch in batches {
     every day: Day {
-      if from <= day <= batch.supported_through
-          and @effect_on(day, batch.version) is not :unharmed {
+      if from <= day <= batch.supported_through and @effect_on(day, batch) is not :unharmed {
         need is some(last) and day <= last.through
       }
     }
@@ -218,7 +309,7 @@ pub spec fn Ending.is_last_need(self, need: Need?, batches: [Shipment], from: Da
 spec fn Ending.is_real_need(self, need: Need, batches: [Shipment], from: Day) -> Bool {
   batches.has(need.batch)
     and from <= need.through <= need.batch.supported_through
-    and @effect_on(need.through, need.batch.version) is not :unharmed
+    and @effect_on(need.through, need.batch) is not :unharmed
 }
 
 pub fn Ending.last_need(self, batches: [Shipment], from: Day) -> Need? {
@@ -234,7 +325,7 @@ pub fn Ending.last_need(self, batches: [Shipment], from: Day) -> Need? {
       invariant every i in 0..done {
         every day: Day {
           if from <= day <= batches[i].supported_through
-              and @effect_on(day, batches[i].version) is not :unharmed {
+              and @effect_on(day, batches[i]) is not :unharmed {
             latest is some(last) and day <= last.through
           }
         }
@@ -242,13 +333,13 @@ pub fn Ending.last_need(self, batches: [Shipment], from: Day) -> Need? {
 
       invariant every i in 0..seen {
         if periods[i].first <= batch.supported_through
-            and periods[i].effects[batch.version] is not :unharmed {
+            and periods[i].in_support[batch.version] is not :unharmed {
           latest is some(last) and min(periods[i].last, batch.supported_through) <= last.through
         }
       }
 
       through = min(period.last, batch.supported_through)
-      if through < period.first or period.effects[batch.version] is :unharmed { continue }
+      if through < period.first or period.in_support[batch.version] is :unharmed { continue }
       if latest is some(last) and through <= last.through { continue }
       latest = Need { batch, through }
     }

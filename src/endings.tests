@@ -16,7 +16,15 @@ fn impact_if_other_is_valid(from: Day, expiry: Day) -> (Day?, Day?) {
   before = [credential(0, 500), credential(from, expiry), credential(0, 400)]
   after = [Credential { ..before[0], retired_on: 100 }, before[1], before[2]]
   batch = Shipment { name: "b", version: 0, units: 1, supported_through: 300 }
-  impact = Ending { catalog, credential: 0, before, after, unplanned: before }.impact([batch], 100)
+  impact = Ending {
+    catalog,
+    credential: 0,
+    before,
+    after,
+    unplanned: before,
+    can_renew: [false, false, false],
+  }.impact([batch], 100)
+
   (impact.stranded.first()?.day, impact.at_risk.first()?.day)
 }
 

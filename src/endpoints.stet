@@ -6,7 +6,7 @@ import time
 import server/http { Request, SignedIn }
 import server/verbs { Verbs }
 import ./endings { Need }
-import ./fleet { Fleet }
+import ./fleet { Fleet, all_renewed }
 import ./midnight
 import ./paths { Search, is_valid }
 import ./planning { plans_are_safe, unplanned }
@@ -129,27 +129,11 @@ fn advise(fleet: Fleet, today: Day) -> Endpoints {
   prove every credential in fleet.credentials { names.has(credential.address()) }
   advice = Endpoints { endpoints: names.map(name => endpoint_view(fleet, closings.needs, name)) }
 
-  spec lifted = unplanned(fleet.credentials, today)
-  prove every day: Day {
-    every at, credential in closings.credentials {
-      if is_valid(credential, day) { advice.is_open(fleet.credentials[at].address(), today, day) }
-    }
-  }
-
-  prove every day: Day {
-    paths.stay_valid(closings.credentials, advice.followed(lifted, today, day), day)
-  }
-
-  prove if plans_are_safe(fleet, today) {
-    every day: Day {
-      paths.stay_valid(closings.credentials, advice.followed(fleet.credentials, today, day), day)
-    }
-  }
-
-  proof covering_is_safe(advice, fleet, closings.credentials, lifted, today)
-
-  // Safe plans end nothing before the schedule does, so the same goes with them in place.
-  proof covering_is_safe(advice, fleet, closings.credentials, fleet.credentials, today)
+  prove advice.covers(fleet, closings.needs)
+  spec are_safe = plans_are_safe(fleet, today)
+  spec rescued = all_renewed(closings.credentials, fleet.can_renew)
+  proof following_is_safe(advice, fleet, closings.credentials, closings.needs, are_safe, today)
+  proof following_is_safe(advice, renewed, rescued, closings.needs, are_safe, today)
   advice
 }
 

@@ -25,7 +25,8 @@ pub fn Fleet.search(self, day: Day, goal: Goal = :current) -> Search {
 pub spec fn all_renewed(credentials: [Credential], can_renew: [Bool]) -> [Credential] {
   claim result.size == credentials.size
   claim every at, it in credentials {
-    result[at] == if can_renew.get(at) == true { Credential { ..it, expires_on: last_day } } else { it }
+    result[at]
+      == if can_renew.get(at) == true { Credential { ..it, expires_on: last_day } } else { it }
   }
 
   range_list(0, credentials.size).map(at => if can_renew.get(at) == true {
@@ -33,6 +34,17 @@ pub spec fn all_renewed(credentials: [Credential], can_renew: [Bool]) -> [Creden
   } else {
     credentials[at]
   })
+}
+
+pub fn with_renewals(credentials: [Credential], can_renew: [Bool]) -> List<Credential> {
+  claim result == all_renewed(credentials, can_renew)
+
+  var renewed = copy credentials
+  for at in 0..renewed.size {
+    if can_renew[at] { renewed[at].expires_on = last_day }
+  }
+
+  renewed
 }
 
 pub spec fn Fleet.renewed(self) -> Fleet {

@@ -86,9 +86,11 @@ test "days that have already been lost aren't counted" {
   })
 }
 
-test "a pending plan counts, even once a renewal has made it unsafe" {
+test "a pending plan counts, even once it's unsafe" {
   with_early_expiry(() => {
+    support_lot_7("2032-12-31")
     expect retire("mid", "2033-01-01").status() == 200
+    support_lot_7("2035-12-31")
     replan = keep("mid", renew: false, replan: true)
     expect_forecast(4_000, [lost("lot-7", 4_000, "2033-01-01", 1095)], [replan, keep("old")])
 
@@ -143,8 +145,10 @@ test "each gap has the first cause that applies" {
 
 test "a credential whose plan took effect is beyond rescue, even if the clock is set back" {
   with_early_expiry(() => {
+    support_lot_7("2032-12-31")
     expect retire("mid", "2033-01-01").status() == 200
     scenes.jump_to("2033-01-01T00:00:01Z")
+    support_lot_7("2035-12-31")
     expect scenes.renew("old", "2036-01-01").status() == 200
     for _ in 0..2 {
       expect_forecast(4_000, [lost("lot-7", 4_000, "2033-01-01", 1095, 1095)], [])

@@ -103,21 +103,46 @@ fn World.might_need(self, key: Int, lot: Lot, day: Int) -> Bool {
   could_use or (can_connect and is_ahead)
 }
 
-fn World.is_at_risk(self, key: Int, lot: Lot, day: Int, today: Int) -> Bool {
-  not @has_path(lot, day) and @without_plans(today).might_need(key, lot, day)
+// Every key that isn't retired or revoked is renewed as far as can be. The plans stay.
+fn World.renewed(self, today: Int) -> World {
+  var renewed = copy self
+  for id, key in @keys {
+    if today < key.ends { renewed.keys[id].expires = no_end }
+  }
+
+  renewed
+}
+
+// `after` is the world once the key has ended.
+fn World.is_at_risk(self, after: World, key: Int, lot: Lot, day: Int, today: Int) -> Bool {
+  if @has_path(lot, day) { return false }
+  if @without_plans(today).might_need(key, lot, day) { return true }
+  if lot.through < day { return false }
+
+  renewed = @renewed(today)
+  if renewed.has_path(lot, day) {
+    not after.renewed(today).has_path(lot, day)
+  } else {
+    renewed.without_plans(today).might_need(key, lot, day)
+  }
+}
+
+// From this day on, every key has expired and every lot is out of support.
+fn World.horizon(self) -> Int {
+  max(days, (@lots.map((_, lot) => lot.through).max() else 0) + 1)
 }
 
 fn World.may_retire(self, key: Int, on: Int, today: Int) -> Bool {
   after = @ending(key, on)
-  @lots.all((_, lot) => numbers(on, days).all(day => {
-    day > lot.through or not (@is_stranded_in(after, lot, day) or @is_at_risk(key, lot, day, today))
+  @lots.all((_, lot) => numbers(on, lot.through + 1).all(day => {
+    not (@is_stranded_in(after, lot, day) or @is_at_risk(after, key, lot, day, today))
   }))
 }
 
 fn World.earliest_allowed(self, key: Int, today: Int) -> Int {
   unplanned = @ending(key, no_end)
-  numbers(today, days + 1).first_where(day => unplanned.may_retire(key, day, today))
-    else panic("all keys expire")
+  numbers(today, @horizon() + 1).first_where(day => unplanned.may_retire(key, day, today))
+    else panic("all support ends")
 }
 
 fn World.planned_keys(self, today: Int) -> List<Int> {
@@ -371,7 +396,7 @@ fn World.retire(edit self, key: Int, on: Int, today: Int) {
   stranded = @tally(on, days, (lot, day) => before.is_stranded_in(after, lot, day))
   expect reply.json_at("{prefix}stranded") == stranded
   expect reply.json_at("{prefix}at_risk")
-    == @tally(on, days, (lot, day) => before.is_at_risk(key, lot, day, today))
+    == @tally(on, @horizon(), (lot, day) => before.is_at_risk(after, key, lot, day, today))
   expect reply.text_at("{prefix}earliest_allowed") == date(@earliest_allowed(key, today))
   if is_allowed {
     self = after
@@ -389,9 +414,10 @@ fn World.ending_all(self, keys: [Int], on: Int) -> World {
 // Checks the refusal of a call that would have retired these keys on that day.
 fn World.check_refusal(self, reply: Reply, keys: [Int], on: Int, today: Int) {
   (before, after) = (@ending_all(keys, no_end), @ending_all(keys, on))
-  unplanned = @without_plans(today)
+  (unplanned, renewed) = (@without_plans(today), after.renewed(today))
   key = keys.first_where(k => @lots.any((_, lot) => numbers(on, lot.through + 1).any(day => {
-    not after.has_path(lot, day) and unplanned.might_need(k, lot, day)
+    (not after.has_path(lot, day) and unplanned.might_need(k, lot, day))
+      or (not renewed.has_path(lot, day) and unplanned.renewed(today).might_need(k, lot, day))
   }))) else panic("one of them is needed")
 
   expect reply.status() == 409 and reply.text_at("error") == "still_needed"
@@ -404,7 +430,7 @@ fn World.check_refusal(self, reply: Reply, keys: [Int], on: Int, today: Int) {
   expect reply.json_at("impact.stranded")
     == @tally(on, days, (lot, day) => before.is_stranded_in(after, lot, day))
   expect reply.json_at("impact.at_risk")
-    == @tally(on, days, (lot, day) => before.is_at_risk(key, lot, day, today))
+    == @tally(on, @horizon(), (lot, day) => before.is_at_risk(after, key, lot, day, today))
 }
 
 // It's accepted just if planning each by hand would be.
@@ -448,7 +474,7 @@ fn World.revoke(edit self, key: Int, today: Int) {
   reply = scenes.revoke("k{key}")
   expect reply.status() == 201
   expect reply.json_at("at_risk")
-    == @tally(today, days, (lot, day) => before.is_at_risk(key, lot, day, today))
+    == @tally(today, @horizon(), (lot, day) => before.is_at_risk(after, key, lot, day, today))
   expect reply.json_at("at_risk")
     == if @keys[key].ends <= today { scenes.no_batches } else { impact.json_at("at_risk") }
   expect reply.json_at("cut_off")
@@ -544,7 +570,7 @@ fn World.check_plans(self, today: Int) {
 // The day after the date at this path, or today if it's null.
 fn closing_day(reply: Reply, path: Str, today: Int) -> Int {
   through = reply.json_at(path)
-  last = numbers(today, days).first_where(day => through == "\"{date(day)}\"")
+  last = numbers(today, no_end).first_where(day => through == "\"{date(day)}\"")
   expect (last is none) == (through == "null")
   (last else today - 1) + 1
 }

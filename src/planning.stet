@@ -19,6 +19,7 @@ pub spec fn retirement(fleet: Fleet, at: Size, on: Day, today: Day) -> Ending {
     before: retiring(fleet.credentials, at, none),
     after: retiring(fleet.credentials, at, on),
     unplanned: unplanned(retiring(fleet.credentials, at, none), today),
+    can_renew: fleet.can_renew,
   }
 }
 
@@ -27,7 +28,7 @@ pub spec fn may_retire(fleet: Fleet, at: Size, on: Day, today: Day) -> Bool {
   ending = retirement(fleet, at, on, today)
   every batch in fleet.batches {
     every day: Day {
-      if on <= day <= batch.supported_through { ending.effect_on(day, batch.version) is :unharmed }
+      if on <= day <= batch.supported_through { ending.effect_on(day, batch) is :unharmed }
     }
   }
 }
@@ -66,16 +67,8 @@ pub proof fn safe_plan_relies_on_no_other(
   require drops_some_plans(fleet.credentials, later, today)
   claim fleet.keeps_paths_of(retiring(later, at, none), retiring(later, at, on))
 
-  prove every batch in fleet.batches {
-    every day: Day {
-      before = Search { catalog: fleet.catalog, credentials: retiring(later, at, none), day }
-      if day <= batch.supported_through and before.has_path(batch.version) {
-        Search { ..before, credentials: retiring(later, at, on) }.has_path(batch.version)
-      }
-    }
-  } by {
-    keeps_path_beside(fleet, at, on, today, later, batch, day)
-  }
+  judged_both_ways(fleet, at, on, today)
+  keeps_paths_beside(fleet, at, on, today, later)
 }
 
 // The most that a rescue could make of the credentials, by renewals and canceled plans.
@@ -95,6 +88,9 @@ pub proof fn safe_plan_ends_no_rescue(
   require may_retire(fleet, at, on, today), at < fleet.credentials.size
   require drops_some_plans(fleet.renewed().credentials, later, today)
   claim fleet.keeps_paths_of(retiring(later, at, none), retiring(later, at, on))
+
+  judged_both_ways(fleet, at, on, today)
+  keeps_paths_beside(fleet.renewed(), at, on, today, later)
 }
 
 // Returns the credentials with one's retirement moved to another day, or lifted.
@@ -139,13 +135,14 @@ pub fn judge(fleet: Fleet, at: Size, on: Day, today: Day) -> Verdict {
     before,
     after,
     unplanned: lifted,
+    can_renew: fleet.can_renew,
   }.impact(fleet.batches, on)
 
   is_refused = impact.stranded.any(loss => loss.is_under_support())
     or impact.at_risk.any(loss => loss.is_under_support())
 
-  proof paths.paths_need_only_validity(fleet.catalog, fleet.credentials, before)
-  proof paths.paths_need_only_validity(fleet.catalog, before, after)
+  proof judged_both_ways(fleet, at, on, today)
+  proof harmless_keeps_paths(fleet, at, on, today)
   Verdict { is_allowed: not is_refused, impact }
 }
 
@@ -153,29 +150,35 @@ pub fn judge(fleet: Fleet, at: Size, on: Day, today: Day) -> Verdict {
 pub fn last_need(fleet: Fleet, at: Size, today: Day) -> Need? {
   spec ending = retirement(fleet, at, today, today)
   claim ending.is_last_need(result, fleet.batches, today)
-  claim fleet.keeps_paths(retiring(fleet.credentials, at, first_free_day(result, today)))
+  claim every first: Day {
+    if is_day_after(result, today, first) {
+      is_first_allowed(fleet, at, today, first)
+        and fleet.keeps_paths(retiring(fleet.credentials, at, first))
+        and fleet.renewed().keeps_paths(retiring(fleet.renewed().credentials, at, first))
+    }
+  } by {
+    allowed_after_last_need(fleet, at, today, result, first)
+    judged_both_ways(fleet, at, first, today)
+    harmless_keeps_paths(fleet, at, first, today)
+    harmless_keeps_paths(fleet.renewed(), at, first, today)
+  }
 
   before = with_retirement(fleet.credentials, at, none)
   after = with_retirement(fleet.credentials, at, today)
   lifted = without_pending_plans(before, today)
-  need = Ending {
+  Ending {
     catalog: fleet.catalog,
     credential: at,
     before,
     after,
     unplanned: lifted,
+    can_renew: fleet.can_renew,
   }.last_need(fleet.batches, today)
-
-  spec retired = retiring(fleet.credentials, at, first_free_day(need, today))
-  proof paths.paths_need_only_validity(fleet.catalog, fleet.credentials, before)
-  proof paths.paths_need_only_validity(fleet.catalog, before, retired)
-  proof paths.paths_need_only_validity(fleet.catalog, after, retired)
-  need
 }
 
 pub fn first_free_day(need: Need?, today: Day) -> Day {
   last = need else return today
-  Day.of(last.through + 1) else panic("a credential is only needed before the day that it expires")
+  Day.of(last.through + 1) else panic("no credential can be valid on the calendar's last day")
 }
 
 // From today on, the credential may be retired on the day `first` or any later one, and no other.
@@ -189,22 +192,5 @@ pub fn earliest_allowed(fleet: Fleet, at: Size, today: Day) -> Day {
   claim terminates
   claim is_first_allowed(fleet, at, today, result)
 
-  need = last_need(fleet, at, today)
-  earliest = first_free_day(need, today)
-  prove every on: Day {
-    if on >= today { may_retire(fleet, at, on, today) == (earliest <= on) }
-  } by {
-    paths.paths_need_only_validity(
-      fleet.catalog,
-      retiring(fleet.credentials, at, today),
-      retiring(fleet.credentials, at, on),
-    )
-    paths.paths_need_only_validity(
-      fleet.catalog,
-      retiring(fleet.credentials, at, on),
-      retiring(fleet.credentials, at, today),
-    )
-  }
-
-  earliest
+  first_free_day(last_need(fleet, at, today), today)
 }

@@ -80,9 +80,17 @@ test "each late renewal adds an outage, unless it's on the day of the expiry" {
   })
 }
 
+// lot-7 could be rescued without `mid`, by renewing this.
+fn add_direct_way() {
+  expect scenes.post_credential("skip", expiry: "2033-01-01").status() == 201
+  expect scenes.put_firmware("1.0", "2018-01-01", ["old", "skip"]).status() == 200
+  expect scenes.post_upgrade("1.0", "3.0", "skip").status() == 201
+}
+
 test "a renewal can make a plan unsafe, and leaves plans and lapses as they are" {
   with_early_expiry(() => {
     ann = engineer()
+    add_direct_way()
     expect retire("mid", "2033-01-01").status() == 200
     expect renew("old", "2036-01-01").status() == 200
     expect renew("mid", "2041-01-01").text_at("retired_on") == "2033-01-01"
@@ -96,6 +104,7 @@ test "a renewal can make a plan unsafe, and leaves plans and lapses as they are"
 
 test "a plan whose day has come is judged without the renewal" {
   with_early_expiry(() => {
+    add_direct_way()
     expect retire("mid", "2033-01-01").status() == 200
     scenes.jump_to("2033-01-01T00:00:01Z")
     reply = renew("old", "2036-01-01")

@@ -56,6 +56,7 @@ fn revoke(edit fleet: Fleet, at: Size, today: Day) -> Impact {
     before: lifted,
     after: fleet.credentials,
     unplanned: planning.unplanned(lifted, today),
+    can_renew: old fleet.can_renew,
   }.lists_exactly(result.stranded, old fleet.batches, :stranded, today)
 
   // Those at risk are the ones that trying a retirement out for today would have listed.
@@ -95,6 +96,7 @@ fn revoke(edit fleet: Fleet, at: Size, today: Day) -> Impact {
     before,
     after: fleet.credentials,
     unplanned,
+    can_renew: fleet.can_renew,
   }
 
   impact = ending.impact(fleet.batches, today)
@@ -206,12 +208,13 @@ fn save_revocation(edit state: State, name: Str, now: Moment, by: Str) -> Revoca
     before: before.credentials,
     after: loaded.credentials,
     unplanned: planning.unplanned(before.credentials, today),
+    can_renew: before.can_renew,
   }
 
   spec stored = state.batches.entries()
   prove every i, batch in before.batches {
     every day: Day {
-      (ending.effect_on(day, batch.version) is :stranded)
+      (ending.effect_on(day, batch) is :stranded)
         == is_cut_off(unplanned, state, day, stored[i].1.firmware)
     }
   }

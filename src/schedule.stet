@@ -2,7 +2,7 @@
 // each alone won't do: of two that stand in for each other, either can go, but not both.
 part proofs/schedule
 
-import ./fleet { Fleet }
+import ./fleet { Fleet, all_renewed }
 import ./paths { is_valid }
 import ./planning { unplanned }
 import ./records { Credential, Day }
@@ -24,6 +24,12 @@ pub fn earliest_closings(fleet: Fleet, today: Day) -> Schedule {
     ends_after(credential, result.needs[at], today)
   }
 
+  // Nor does it end a rescue: the same goes with every renewal made.
+  spec renewed = all_renewed(result.credentials, fleet.can_renew)
+  claim fleet.keeps_paths_of(planning.at_best(fleet, today), renewed)
+  claim every at, credential in renewed { ends_after(credential, result.needs[at], today) }
+  claim every day: Day { stay_valid(renewed, planning.at_best(fleet, today), day) }
+
   // It revives nothing that has ended, and it undoes no plan if they're all safe.
   claim every day: Day {
     stay_valid(result.credentials, unplanned(fleet.credentials, today), day)
@@ -41,13 +47,16 @@ pub fn earliest_closings(fleet: Fleet, today: Day) -> Schedule {
   closing.credentials = planning.without_pending_plans(fleet.credentials, today)
   spec start = unplanned(fleet.credentials, today)
   proof paths.paths_need_only_validity(fleet.catalog, fleet.credentials, closing.credentials)
+  proof planning.unplanning_commutes(fleet.credentials, fleet.can_renew, today)
 
   order = closing_order(fleet.credentials)
   for done, at in order {
     // Each closing is tested with the earlier ones in place, so they're safe together.
     invariant fleet.keeps_paths_of(start, closing.credentials)
+    invariant fleet.keeps_paths_of(planning.at_best(fleet, today), closing.renewed().credentials)
 
     // Only those that came earlier have closed, and their plans are earlier too.
+    invariant only_adds_retirements(start, closing.credentials)
     invariant every other in 0..start.size {
       closing.credentials[other] == start[other] or any i in 0..done { order[i] == other }
     }
@@ -63,17 +72,24 @@ pub fn earliest_closings(fleet: Fleet, today: Day) -> Schedule {
 
     invariant needs.size == fleet.credentials.size and closing.credentials.size == needs.size
     invariant every i in 0..done {
-      ends_after(closing.credentials[order[i]], needs[order[i]], today)
+      is_closed_after(closing.credentials[order[i]], needs[order[i]], today)
     }
 
-    if closing.credentials[at].ends_on() <= today { continue }
+    // One that has expired may still be needed, for a rescue.
+    if has_been_ended(closing.credentials[at], today) { continue }
     needs[at] = planning.last_need(closing, at, today)
     proof need_ends_before_plan(fleet, today, closing.credentials, at, needs[at])
-    closing.credentials =
-      planning.with_retirement(closing.credentials, at, planning.first_free_day(needs[at], today))
+    on = planning.first_free_day(needs[at], today)
+    proof planning.retiring_commutes(closing.credentials, fleet.can_renew, at, on)
+    closing.credentials = planning.with_retirement(closing.credentials, at, on)
   }
 
   Schedule { needs, credentials: closing.credentials }
+}
+
+fn has_been_ended(credential: Credential, today: Day) -> Bool {
+  (credential.retired_on is some(retired) and retired <= today)
+    or (credential.revoked_on is some(revoked) and revoked <= today)
 }
 
 // From today on, the credential is only valid through the day of its need.

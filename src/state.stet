@@ -218,7 +218,7 @@ pub State is saved_state.Stored {
     tx.guard_rule("each revocation has a report, which never changes", reports_are_kept)
 
     plans_are_safe = new_plans(before, after)
-      .all((on, names) => { today <= on and after.may_retire(names, on, today) })
+      .all((on, names) => { today <= on and may_retire(before, after, names, on, today) })
 
     tx.guard_rule("a planned retirement strands no batch that's under support", plans_are_safe)
 
@@ -307,8 +307,9 @@ fn new_plans(before: State, after: State) -> Map<Day, List<Text>> {
   plans
 }
 
-fn State.may_retire(self, names: [Text], on: Day, today: Day) -> Bool {
-  loaded = fleet.load(self)
+fn may_retire(before: State, after: State, names: [Text], on: Day, today: Day) -> Bool {
+  // Until this change, a credential that it retires today could have been renewed.
+  loaded = fleet.load(State { ..copy after, took_effect: copy before.took_effect })
   together.first_needed(loaded, loaded.credential_names.positions_of(names), on, today) is none
 }
 

@@ -68,6 +68,17 @@ test "a retirement strands no supported batch, and isn't backdated" {
   expect not allows(state => retire(edit state, "spare", today - 1))
 }
 
+test "a retirement ends no rescue, even if it takes effect at once" {
+  var before = sample()
+  renew(edit before, today - 5)
+  before.firmware.put("1.0", Firmware { ..version, is_bridge: false, trusts: ["spare"] })
+  on = each(today, 500, 501)
+  expect (on == 501) == allows(state => {
+    _ = state.credentials.update("spare", it => { it.retired_on = on })
+    if on == today { state.took_effect.put("spare", ()) }
+  }, before)
+}
+
 test "plans that are made in one change are judged together" {
   var before = sample()
   before.firmware.put("1.0", Firmware { ..version, is_bridge: false, trusts: ["old", "spare"] })

@@ -6,7 +6,7 @@ part proofs/together
 import ./catalog { Catalog, is_trusted_ahead }
 import ./days
 import ./endings { Ending, Impact }
-import ./fleet { Fleet, Shipment }
+import ./fleet { Fleet, Shipment, with_renewals }
 import ./paths { Search, is_valid }
 import ./planning
 import ./records { Credential, Day, last_day }
@@ -100,11 +100,16 @@ spec fn outcome_of(fleet: Fleet, group: [Size], on: Day, today: Day) -> Outcome 
 }
 
 // A supported batch would need the credential, if the whole group were retired on the day `on`, in
-// place of any plans that they have.
-pub spec fn is_needed(fleet: Fleet, group: [Size], at: Size, on: Day, today: Day) -> Bool {
+// place of any plans that they have. This goes by the expiries that the fleet has.
+spec fn is_plainly_needed(fleet: Fleet, group: [Size], at: Size, on: Day, today: Day) -> Bool {
   any day: Day {
     on <= day and outcome_of(fleet, group, on, today).needs(at, day)
   }
+}
+
+pub spec fn is_needed(fleet: Fleet, group: [Size], at: Size, on: Day, today: Day) -> Bool {
+  is_plainly_needed(fleet, group, at, on, today)
+    or is_plainly_needed(fleet.renewed(), group, at, on, today)
 }
 
 pub spec fn may_retire(fleet: Fleet, group: [Size], on: Day, today: Day) -> Bool {
@@ -139,8 +144,29 @@ pub fn first_needed(fleet: Fleet, group: [Size], on: Day, today: Day) -> Size? {
   // Nor is a later day refused for nothing: that credential's plan would show as unsafe.
   claim if result is some(at) and today < on { not planning.may_retire(planned, at, on, today) }
 
-  after = with_retirements(fleet.credentials, group, on)
-  lifted = planning.without_pending_plans(with_retirements(fleet.credentials, group, none), today)
+  renewed = with_renewals(fleet.credentials, fleet.can_renew)
+  free = min(
+    count_free(fleet, fleet.credentials, group, on, today),
+    count_free(fleet, renewed, group, on, today),
+  )
+
+  proof free_group_is_safe(fleet, group, on, today)
+  if free == group.size { return none }
+  proof needed_plan_is_unsafe(fleet, group, group[free], on, today)
+  group[free]
+}
+
+// Counts those of the group that come before the first that's needed, if the fleet had these
+// credentials.
+fn count_free(fleet: Fleet, credentials: [Credential], group: [Size], on: Day, today: Day) -> Size {
+  spec supposed = Fleet { ..fleet, credentials }
+  claim result <= group.size and every at in group { at < credentials.size }
+  claim every i in 0..result { not is_plainly_needed(supposed, group, group[i], on, today) }
+  claim result == group.size or is_plainly_needed(supposed, group, group[result], on, today)
+  claim terminates
+
+  after = with_retirements(credentials, group, on)
+  lifted = planning.without_pending_plans(with_retirements(credentials, group, none), today)
   outcome = Outcome { catalog: fleet.catalog, batches: fleet.batches, after, unplanned: lifted }
   trusted_ahead = group.map(at => fleet.catalog.trusted_ahead(at))
 
@@ -174,11 +200,7 @@ pub fn first_needed(fleet: Fleet, group: [Size], on: Day, today: Day) -> Size? {
     }
   }
 
-  proof free_group_keeps_paths(fleet, group, on, today)
-  proof free_group_is_safe(fleet, group, on, today)
-  if free == group.size { return none }
-  proof needed_plan_is_unsafe(fleet, group, group[free], on, today)
-  group[free]
+  free
 }
 
 // Returns the batches that retiring the whole group would strand, and those at risk for the
@@ -190,6 +212,7 @@ pub fn impact(fleet: Fleet, group: [Size], at: Size, on: Day, today: Day) -> (Im
     before: retiring(fleet.credentials, group, none),
     after: retiring(fleet.credentials, group, on),
     unplanned: planning.unplanned(retiring(fleet.credentials, group, none), today),
+    can_renew: fleet.can_renew,
   }
 
   claim whole.lists_exactly(result.0.stranded, fleet.batches, :stranded, on)
@@ -198,7 +221,15 @@ pub fn impact(fleet: Fleet, group: [Size], at: Size, on: Day, today: Day) -> (Im
   before = with_retirements(fleet.credentials, group, none)
   after = with_retirements(fleet.credentials, group, on)
   lifted = planning.without_pending_plans(before, today)
-  ending = Ending { catalog: fleet.catalog, credential: at, before, after, unplanned: lifted }
+  ending = Ending {
+    catalog: fleet.catalog,
+    credential: at,
+    before,
+    after,
+    unplanned: lifted,
+    can_renew: fleet.can_renew,
+  }
+
   need = ending.last_need(fleet.batches, on)
   (ending.impact(fleet.batches, on), planning.first_free_day(need, on))
 }

@@ -1,5 +1,6 @@
 // Asks the built server for its forecast with every quota full, when every batch will lose days and
-// every credential has to be renewed. Then it follows the rescue.
+// every credential has to be renewed. Nothing that the rescue needs may go. Then it follows the
+// rescue.
 import exec
 import json
 import tasks
@@ -56,6 +57,16 @@ fn main() {
   forecast = get(api, "/forecast")
   check(forecast.at("units").int() == 20_000 * 1_000_000_000, "a batch is missing")
   check(forecast.at("rescue").items().count() == 100, "a credential is missing")
+
+  plan = json.object().put("on", date(today, 500)).finish()
+  request = web.Request { method: "PUT", body: :bytes("application/json", plan) }
+  refusal = api.send("/credentials/c99/retirement", request)
+  check(refusal is :response(reply) and reply.status == 409, "a plan ended the rescue")
+
+  // The endpoints are listed by their spelling, so they're in another order than the entries.
+  open = get(api, "/endpoints").at("endpoints").items().map(it => it.at("keep_open_through").text())
+  needed = forecast.at("rescue").items().map(entry => entry.at("through").text())
+  check(open.sorted() == needed.sorted(), "the advice ends the rescue")
 
   var units = 0
   for at, entry in forecast.at("rescue").items().list() {

@@ -154,7 +154,21 @@ pub spec fn stay_valid(one: [Credential], other: [Credential], day: Int) -> Bool
   }
 }
 
-// The same, for all days at once.
+pub spec fn are_alike(one: [Credential], other: [Credential], day: Int) -> Bool {
+  stay_valid(one, other, day) and stay_valid(other, one, day)
+}
+
+pub proof fn same_paths(one: Search, others: [Credential]) {
+  require are_alike(one.credentials, others, one.day)
+  claim every start: Size {
+    one.has_path(start) == Search { ..one, credentials: others }.has_path(start)
+  }
+
+  paths_carry_over(one, Search { ..one, credentials: others })
+  paths_carry_over(Search { ..one, credentials: others }, one)
+}
+
+// No path is lost on any day when every credential that was valid still is.
 pub proof fn paths_need_only_validity(catalog: Catalog, one: [Credential], other: [Credential]) {
   claim every day: Day {
     if stay_valid(one, other, day) {

@@ -3,7 +3,7 @@ part of schedule
 
 import ../endings { Ending }
 import ../paths { Search, stay_valid }
-import ../planning { plans_are_safe, retiring }
+import ../planning { plans_are_harmless, plans_are_safe, retiring }
 
 // `closing` is `start`, with retirements added to some credentials that had none.
 spec fn only_adds_retirements(start: [Credential], closing: [Credential]) -> Bool {
@@ -13,20 +13,26 @@ spec fn only_adds_retirements(start: [Credential], closing: [Credential]) -> Boo
   }
 }
 
+// Whatever its expiry, the credential isn't valid after the day of its need.
+spec fn is_closed_after(credential: Credential, need: Need?, today: Day) -> Bool {
+  end = if need is some(last) { max(last.through + 1, today) } else { Int(today) }
+  (credential.retired_on is some(retired) and retired <= end)
+    or (credential.revoked_on is some(revoked) and revoked <= end)
+}
+
+spec fn closure(fleet: Fleet, closing: [Credential], at: Size, today: Day) -> Ending {
+  planning.retirement(Fleet { ..fleet, credentials: closing }, at, today, today)
+}
+
 proof fn is_not_needed(fleet: Fleet, today: Day, closing: [Credential], at: Size, need: Need) {
-  require plans_are_safe(fleet, today),
+  require plans_are_harmless(fleet, today),
     only_adds_retirements(unplanned(fleet.credentials, today), closing)
   require at < closing.size,
     fleet.credentials[at].pending_plan(today) is some(on) and on <= need.through
   require stay_valid(fleet.credentials, retiring(closing, at, today), need.through)
   require fleet.batches.has(need.batch), need.through <= need.batch.supported_through
-  claim Ending {
-    catalog: fleet.catalog,
-    credential: at,
-    before: retiring(closing, at, none),
-    after: retiring(closing, at, today),
-    unplanned: unplanned(retiring(closing, at, none), today),
-  }.effect_on(need.through, need.batch.version) is :unharmed
+  claim closure(fleet, closing, at, today).plain_effect(need.through, need.batch.version)
+    is :unharmed
 
   (day, version) = (need.through, need.batch.version)
   planned = fleet.search(day)
@@ -57,17 +63,16 @@ proof fn need_ends_before_plan(
   need: Need?,
 ) {
   require only_adds_retirements(unplanned(fleet.credentials, today), closing), at < closing.size
-  require Ending {
-    catalog: fleet.catalog,
-    credential: at,
-    before: retiring(closing, at, none),
-    after: retiring(closing, at, today),
-    unplanned: unplanned(retiring(closing, at, none), today),
-  }.is_last_need(need, fleet.batches, today)
+  require closure(fleet, closing, at, today).is_last_need(need, fleet.batches, today)
 
   require every day: Day {
     if fleet.credentials[at].pending_plan(today) is some(on) and on <= day {
       stay_valid(fleet.credentials, retiring(closing, at, today), day)
+        and stay_valid(
+          fleet.renewed().credentials,
+          retiring(all_renewed(closing, fleet.can_renew), at, today),
+          day,
+        )
     }
   }
 
@@ -80,6 +85,10 @@ proof fn need_ends_before_plan(
   on = fleet.credentials[at].pending_plan(today) else return
   last = need else return
   if plans_are_safe(fleet, today) and on <= last.through {
+    planning.safe_plans_are_harmless(fleet, today)
+    planning.renewal_commutes(Fleet { ..fleet, credentials: closing }, at, today, today)
+    planning.unplanning_commutes(fleet.credentials, fleet.can_renew, today)
     is_not_needed(fleet, today, closing, at, last)
+    is_not_needed(fleet.renewed(), today, all_renewed(closing, fleet.can_renew), at, last)
   }
 }

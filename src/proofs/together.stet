@@ -38,51 +38,66 @@ proof fn no_new_needs(outcome: Outcome, first: Day, last: Day) {
   }
 }
 
+spec fn is_free(fleet: Fleet, group: [Size], on: Day, today: Day) -> Bool {
+  every at in group { not is_plainly_needed(fleet, group, at, on, today) }
+}
+
+// `start` is the credentials with any of their pending plans canceled.
 // A batch that's left with no path couldn't have used any of the group, so it had none before.
 proof fn free_group_keeps_path(
   fleet: Fleet,
+  start: [Credential],
   group: [Size],
   on: Day,
   today: Day,
   batch: Shipment,
   day: Day,
 ) {
-  require may_retire(fleet, group, on, today)
-  require fleet.batches.has(batch), day <= batch.supported_through
-  require fleet.search(day).has_path(batch.version)
+  spec before = Search { catalog: fleet.catalog, credentials: start, day }
+  spec after = Search { ..before, credentials: retiring(start, group, on) }
 
-  spec outcome = outcome_of(fleet, group, on, today)
-  spec after = Search { catalog: fleet.catalog, credentials: outcome.after, day }
+  require is_free(fleet, group, on, today),
+    planning.drops_some_plans(fleet.credentials, start, today)
+  require fleet.batches.has(batch), day <= batch.supported_through, before.has_path(batch.version)
+
   claim after.has_path(batch.version)
 
-  before = fleet.search(day)
+  outcome = outcome_of(fleet, group, on, today)
   if day < on {
-    paths.paths_need_only_validity(fleet.catalog, fleet.credentials, outcome.after)
-  } else if not after.has_path(batch.version) {
-    prove every at, credential in outcome.after {
+    paths.paths_carry_over(before, after)
+  } else if (Search { ..before, credentials: outcome.after }).has_path(batch.version) {
+    paths.paths_carry_over(Search { ..before, credentials: outcome.after }, after)
+  } else {
+    prove every at, credential in after.credentials {
       if Search { ..before, goal: :using(at) }.has_path(batch.version) { is_valid(credential, day) }
     } by {
       paths.needs_carry_over(before, outcome.unplanned, batch.version, at)
     }
 
-    paths.unused_credentials_can_go(before, outcome.after, batch.version)
+    paths.unused_credentials_can_go(before, after.credentials, batch.version)
   }
 }
 
-proof fn free_group_keeps_paths(fleet: Fleet, group: [Size], on: Day, today: Day) {
-  spec after = retiring(fleet.credentials, group, on)
-  claim if may_retire(fleet, group, on, today) { fleet.keeps_paths(after) }
+proof fn free_group_keeps_paths(
+  fleet: Fleet,
+  start: [Credential],
+  group: [Size],
+  on: Day,
+  today: Day,
+) {
+  require is_free(fleet, group, on, today),
+    planning.drops_some_plans(fleet.credentials, start, today)
+  claim fleet.keeps_paths_of(start, retiring(start, group, on))
 
-  if may_retire(fleet, group, on, today) {
-    prove every batch in fleet.batches {
-      every day: Day {
-        if day <= batch.supported_through and fleet.search(day).has_path(batch.version) {
-          Search { catalog: fleet.catalog, credentials: after, day }.has_path(batch.version)
-        }
+  prove every batch in fleet.batches {
+    every day: Day {
+      before = Search { catalog: fleet.catalog, credentials: start, day }
+      if day <= batch.supported_through and before.has_path(batch.version) {
+        Search { ..before, credentials: retiring(start, group, on) }.has_path(batch.version)
       }
-    } by {
-      free_group_keeps_path(fleet, group, on, today, batch, day)
     }
+  } by {
+    free_group_keeps_path(fleet, start, group, on, today, batch, day)
   }
 }
 
@@ -95,12 +110,14 @@ proof fn free_credential_harms_none(
   batch: Shipment,
   day: Day,
 ) {
-  require group.has(at), at < fleet.credentials.size, not is_needed(fleet, group, at, on, today)
+  require group.has(at),
+    at < fleet.credentials.size,
+    not is_plainly_needed(fleet, group, at, on, today)
   require fleet.batches.has(batch), on <= day <= batch.supported_through
 
   spec outcome = outcome_of(fleet, group, on, today)
   spec ending = planning.retirement(Fleet { ..fleet, credentials: outcome.after }, at, on, today)
-  claim ending.effect_on(day, batch.version) is :unharmed
+  claim ending.plain_effect(day, batch.version) is :unharmed
 
   before = Search { catalog: fleet.catalog, credentials: ending.before, day }
   after = Search { ..before, credentials: outcome.after }
@@ -121,38 +138,85 @@ proof fn free_credential_harms_none(
   }
 }
 
+spec fn with_plans(fleet: Fleet, group: [Size], on: Day) -> Fleet {
+  Fleet { ..fleet, credentials: retiring(fleet.credentials, group, on) }
+}
+
+proof fn free_credential_is_harmless(fleet: Fleet, group: [Size], at: Size, on: Day, today: Day) {
+  require group.has(at), at < fleet.credentials.size, is_free(fleet, group, on, today)
+  claim planning.is_harmless(with_plans(fleet, group, on), at, on, today)
+
+  ending = planning.retirement(with_plans(fleet, group, on), at, on, today)
+  prove every batch in fleet.batches {
+    every day: Day {
+      if on <= day <= batch.supported_through {
+        ending.plain_effect(day, batch.version) is :unharmed
+      }
+    }
+  } by {
+    free_credential_harms_none(fleet, group, at, on, today, batch, day)
+  }
+}
+
+proof fn judged_both_ways(fleet: Fleet, group: [Size], at: Size, on: Day, today: Day) {
+  claim planning.may_retire(with_plans(fleet, group, on), at, on, today)
+    == (planning.is_harmless(with_plans(fleet, group, on), at, on, today)
+      and planning.is_harmless(with_plans(fleet.renewed(), group, on), at, on, today))
+
+  prove with_plans(fleet, group, on).renewed().credentials
+    == with_plans(fleet.renewed(), group, on).credentials
+
+  planning.judged_both_ways(with_plans(fleet, group, on), at, on, today)
+}
+
 proof fn free_group_is_safe(fleet: Fleet, group: [Size], on: Day, today: Day) {
   require every at in group { at < fleet.credentials.size }
 
-  spec planned = Fleet { ..fleet, credentials: retiring(fleet.credentials, group, on) }
+  spec best = planning.at_best(fleet, today)
   claim if may_retire(fleet, group, on, today) {
-    every at in group { planning.may_retire(planned, at, on, today) }
+    fleet.keeps_paths(retiring(fleet.credentials, group, on))
+      and fleet.keeps_paths_of(best, retiring(best, group, on))
+      and every at in group {
+        planning.may_retire(with_plans(fleet, group, on), at, on, today)
+      }
   }
 
   if may_retire(fleet, group, on, today) {
+    free_group_keeps_paths(fleet, fleet.credentials, group, on, today)
+    free_group_keeps_paths(fleet.renewed(), best, group, on, today)
     prove every at in group {
-      every batch in fleet.batches {
-        every day: Day {
-          if on <= day <= batch.supported_through {
-            planning.retirement(planned, at, on, today).effect_on(day, batch.version) is :unharmed
-          }
-        }
-      }
+      planning.may_retire(with_plans(fleet, group, on), at, on, today)
     } by {
-      free_credential_harms_none(fleet, group, at, on, today, batch, day)
+      free_credential_is_harmless(fleet, group, at, on, today)
+      free_credential_is_harmless(fleet.renewed(), group, at, on, today)
+      judged_both_ways(fleet, group, at, on, today)
     }
   }
 }
 
 proof fn needed_plan_is_unsafe(fleet: Fleet, group: [Size], at: Size, on: Day, today: Day) {
   require group.has(at), at < fleet.credentials.size, is_needed(fleet, group, at, on, today)
+  claim if today < on {
+    not planning.may_retire(with_plans(fleet, group, on), at, on, today)
+  }
 
-  spec planned = Fleet { ..fleet, credentials: retiring(fleet.credentials, group, on) }
-  claim if today < on { not planning.may_retire(planned, at, on, today) }
+  judged_both_ways(fleet, group, at, on, today)
+  if is_plainly_needed(fleet, group, at, on, today) {
+    needed_plan_harms(fleet, group, at, on, today)
+  } else {
+    needed_plan_harms(fleet.renewed(), group, at, on, today)
+  }
+}
+
+proof fn needed_plan_harms(fleet: Fleet, group: [Size], at: Size, on: Day, today: Day) {
+  require group.has(at), at < fleet.credentials.size, is_plainly_needed(fleet, group, at, on, today)
+  claim if today < on {
+    not planning.is_harmless(with_plans(fleet, group, on), at, on, today)
+  }
 
   if today < on {
     outcome = outcome_of(fleet, group, on, today)
-    ending = planning.retirement(planned, at, on, today)
+    ending = planning.retirement(with_plans(fleet, group, on), at, on, today)
     prove ending.after == outcome.after
     prove every batch in fleet.batches {
       every day: Day {
