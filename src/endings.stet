@@ -313,13 +313,24 @@ spec fn Ending.is_real_need(self, need: Need, batches: [Shipment], from: Day) ->
 }
 
 pub fn Ending.last_need(self, batches: [Shipment], from: Day) -> Need? {
+  require every batch in batches { batch.version < @catalog.versions.size }
   claim @is_last_need(result, batches, from)
 
-  periods = @timeline(from)
+  periods = @timeline(from).filter(period => period.in_support.any(it => it is not :unharmed))
+  prove every period in periods { from <= period.first and @is_told_by(period) }
+  prove every day: Day {
+    every version in 0..@catalog.versions.size {
+      if from <= day and @effect_in_support(day, version) is not :unharmed {
+        any period in periods { period.first <= day <= period.last }
+      }
+    }
+  }
+
   var latest: Need? = none
   for done, batch in batches {
     invariant @is_last_need(latest, batches[..done], from)
 
+    if latest is some(last) and batch.supported_through <= last.through { continue }
     for seen, period in periods {
       invariant if latest is some(last) { @is_real_need(last, batches[..done + 1], from) }
       invariant every i in 0..done {
