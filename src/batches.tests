@@ -1,5 +1,6 @@
+import tasks
 import server/scenarios
-import ./scenes { engineer, put_batch, put_firmware, with_cameras }
+import ./scenes { engineer, put_batch, put_firmware, with_cameras, with_pair }
 
 with scenarios
 
@@ -23,5 +24,32 @@ test "a batch needs recorded firmware and a sensible count" {
     expect put_batch("b", "9.0", 1, "2030-01-01").status() == 422
     expect put_batch("b", "1.0", 0, "2030-01-01").text_at("field") == "units"
     expect put_batch("b", "1.0", 1_000_000_001, "2030-01-01").text_at("field") == "units"
+  })
+}
+
+test "another product's batch can't take a name until it's free" {
+  with_pair("2045-01-01", () => {
+    expect put_firmware("bell-1.0", "2025-01-01", ["new"], "bell").status() == 201
+    rows = scenarios.stored_rows()
+    refused = put_batch("lot-7", "bell-1.0", 50, "2035-12-31")
+    expect refused.status() == 409 and refused.text_at("error") == "name_taken"
+    expect scenarios.stored_rows() == rows
+    expect scenes.retire("old", "2027-03-01").status() == 409
+
+    expect put_batch("lot-7", "2.0", 4_000, "2035-12-31").status() == 200
+    expect engineer().delete("/batches/lot-7").status() == 204
+    expect put_batch("lot-7", "bell-1.0", 50, "2035-12-31").status() == 201
+  })
+}
+
+test "of two products that record a new name at once, only one gets it" {
+  with_pair("2045-01-01", () => {
+    expect put_firmware("bell-1.0", "2025-01-01", ["new"], "bell").status() == 201
+    firmware = ["1.0", "bell-1.0"]
+    statuses = simulate(
+      only: [],
+      () => tasks.map_index(2, i => put_batch("lot-8", firmware[i], 50, "2035-12-31").status()),
+    )
+    expect statuses.has(201) and statuses.has(409)
   })
 }
