@@ -268,6 +268,12 @@ fn World.add_link(edit self, link: Link) {
 
 fn World.put_lot(edit self, id: Int, lot: Lot) {
   reply = put_batch("b{id}", "r{lot.release}", lot.units, date(lot.through))
+  if @lots.get(id) is some(was)
+      and @releases[was.release].product != @releases[lot.release].product {
+    expect reply.status() == 409 and reply.text_at("error") == "name_taken"
+    return
+  }
+
   expect reply.status() == if @lots.has(id) { 200 } else { 201 }
   @lots[id] = lot
 }

@@ -77,6 +77,8 @@ pub fn State.mentions_firmware(self, name: Str) -> Bool {
   @upgrades.count_by(it => it.firmware, name) > 0 or @batches.count_by(it => it.firmware, name) > 0
 }
 
+pub fn State.product_of(self, firmware: Str) -> Text? { @firmware.get(firmware)?.product }
+
 // Whether the credential is retired or revoked, even if the clock has been set back since.
 pub fn State.is_withdrawn(self, name: Str, today: Day) -> Bool {
   @took_effect.has(name) or (@credentials.get(name) is some(it) and it.is_withdrawn_by(today))
@@ -164,6 +166,15 @@ pub State is saved_state.Stored {
 
     kept_upgrades = tx.keeps_rule("an upgrade stays within one product", upgrades_fit)
     proved require kept_upgrades
+
+    batches_stay = batches.all_changes(before.batches, (_, was, now) => {
+      earlier = was else return true
+      later = now else return true
+      before.product_of(earlier.firmware) == after.product_of(later.firmware)
+    })
+
+    kept_batches = tx.keeps_rule("a batch never moves to another product", batches_stay)
+    proved require kept_batches
 
     today = day_of(tx.now)
     history_is_kept = credentials.all_changes(before.credentials, (name, was, now) => {

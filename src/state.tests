@@ -57,6 +57,15 @@ test "a version never moves to another product, and an upgrade stays within one"
   }
 }
 
+test "a batch never moves to another product" {
+  product = each("cam", "lock")
+  var before = sample()
+  before.firmware.insert("2.0", Firmware { ..version, product })
+  moved = Batch { ..batch, firmware: "2.0" }
+  expect (product == "cam") == allows(state => state.batches.put("b", moved), before)
+  expect allows(state => state.batches.put("c", moved), before)
+}
+
 fn retire(edit state: State, name: Str, on: records.Day?) {
   state.credentials.put(name, Credential { ..credential, retired_on: on })
 }
