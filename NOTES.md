@@ -34,6 +34,7 @@
 16. An endpoint's retirement changes no credential of another endpoint.
 17. No retirement that takes effect, and no closing as advised, costs a supported batch a day that
     the rescue could have won back.
+18. A correction never moves a batch to another product.
 
 ## Other rules
 - Current firmware is the latest release of the same product on that day, leaving out bridges.

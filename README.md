@@ -43,7 +43,7 @@ includes `supported_through`.
 | `POST /credentials/:name/renewal` | Records a later `expires_on`, and gives the credential. One that's retired or revoked gets 409 `already_withdrawn`. A date that's before its expiry, or isn't after today, gets 422 `not_later` |
 | `PUT /firmware/:name` | Records or corrects a version. With `"is_bridge":true` it's only a step on the way, and never current |
 | `POST /upgrades` | Records an upgrade, once for each credential that it's served under |
-| `PUT /batches/:name` | Records or corrects a batch |
+| `PUT /batches/:name` | Records or corrects a batch. If another product's batch has the name, it gets 409 `name_taken`, until that one is removed |
 | `GET /credentials`, `/firmware`, `/upgrades`, `/batches` | Lists the records |
 | `DELETE /credentials/:name`, `/firmware/:name`, `/batches/:name`, `/upgrades/:from/:to/:credential` | Removes a record that no other mentions |
 | `GET /batches/:name/path?on=` | Gives a shortest path to current firmware, or null |
@@ -157,7 +157,7 @@ checked before each change is saved.
 - From the day of a plan until its verdict is saved, no record changes, except that plans lapse.
 - A lapse is no longer listed once its credential is removed, or changed other than by a renewal.
 - Every name that a record mentions exists.
-- A version never moves to another product, and an upgrade stays within one.
+- A version or a batch never moves to another product, and an upgrade stays within one.
 - Every route but `GET /healthz` is one that requires signing in.
 
 ### Where the proofs stop

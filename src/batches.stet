@@ -38,9 +38,14 @@ fn save(caller: SignedIn<Text>, request: Request, name: Name, body: BatchBody) -
 
   midnight.write(request, caller, (state, _) => {
     if not state.firmware.has(batch.firmware) { fail refusals.unknown_name("firmware") }
-    is_new = not state.batches.has(name)
+
+    earlier = state.batches.get(name)
+    if earlier is some(was) and state.product_of(was.firmware) != state.product_of(batch.firmware) {
+      fail error.conflict("another product has a batch of that name", code: "name_taken")
+    }
+
     state.batches.put(name, batch)
-    http.json_of(if is_new { 201 } else { 200 }, view(name, batch))
+    http.json_of(if earlier is none { 201 } else { 200 }, view(name, batch))
   })
 }
 
