@@ -32,6 +32,10 @@ pub fn post_credential(
   engineer().post("/credentials", body.finish())
 }
 
+pub fn post_endpoint(credential: Str, endpoint: Str) -> Reply {
+  post_credential(credential, spelling: endpoint)
+}
+
 pub fn put_firmware(
   name: Str,
   released_on: Str,
