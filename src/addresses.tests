@@ -1,3 +1,4 @@
+import random
 import server/scenarios
 import ./scenes { engineer, post_endpoint, retire_endpoint, with_server }
 
@@ -78,6 +79,81 @@ test "an unusual endpoint is recorded, and retired as it's written or listed" wi
     expect engineer().get("/endpoints").text_at("endpoints.0.endpoint") == listed
     for spelling in [written, listed] {
       expect retire_endpoint(spelling, "2036-01-01").json_at("credentials") == `["odd"]`
+    }
+  })
+}
+
+const usual_ports = Map.of_pairs([
+  ("https", 443),
+  ("wss", 443),
+  ("http", 80),
+  ("ws", 80),
+  ("mqtt", 1883),
+  ("mqtts", 8883),
+  ("coap", 5683),
+  ("coaps", 5684),
+])
+
+// The host and the port, if these parts are each what README.md says.
+fn place_of_parts(scheme: Str, host: Str, port: Str, path: Str) -> (Text, Int)? {
+  (scheme_name, name) = (scheme.trim_suffix("://"), host.strip_suffix(".") else host)
+  if scheme != "" and (scheme_name == "" or scheme != "{scheme_name}://") { return none }
+  if [scheme_name, name].any(it => it.has(':') or it.has('/')) { return none }
+  if ".{name}.".contains("..") or usual_ports.has(name) { return none }
+  if path != "" and not path.starts_with("/") { return none }
+  if port == "" {
+    return (name, if scheme == "" { 443 } else { try usual_ports.get(scheme_name) })
+  }
+
+  number = try (try port.strip_prefix(":")).to_int()
+  if 1 <= number <= 65_535 { (name, number) } else { none }
+}
+
+// A slow model, which tries every way to cut a text into four parts.
+fn place_of(text: Str) -> (Text, Int)? {
+  for i in 0..=text.size {
+    if i > 0 and not text[..i].ends_with("://") { continue }
+    for j in i..=text.size {
+      for k in j..=text.size {
+        if place_of_parts(text[..i], text[i..j], text[j..k], text[k..]) is some(it) { return it }
+      }
+    }
+  }
+
+  none
+}
+
+// About half have a slip or two.
+fn random_endpoint(edit rng: random.Rng) -> Text {
+  schemes = (usual_ports.keys() + ["amqps"]).map(scheme => "{scheme}://")
+  parts: List<List<Text>> = [
+    schemes + ["", "", ""],
+    ["a.example", "a.example", "10.0.0.1", "010.0.0.1", "0x7f.1", "a_-", "ws", "mqtt"],
+    ["", "", "."],
+    ["", "", "", "", ":443", ":80", ":080", ":1883", ":8883", ":5683", ":5684", ":1", ":65535"],
+    ["", "", "/", "/fw", "/a://b:1"],
+  ]
+
+  var text = parts.map(it => rng.choice(it) else panic("there's always one")).join("")
+  while rng.below(2) == 0 and text.size > 1 {
+    at = 1 + rng.below(text.size - 1)
+    text = text[..at] + ["", ".", ":", "/", "6", "-"][rng.below(6)] + text[at + rng.below(2)..]
+  }
+
+  text
+}
+
+test "just the well-formed endpoints can be recorded and retired" (seed: u32) with scenarios {
+  with_server(() => {
+    var rng = random.new(seed)
+    for i in 0..40 {
+      endpoint = random_endpoint(edit rng)
+      if place_of(endpoint) is none {
+        expect_refused(endpoint)
+      } else {
+        expect post_endpoint("c{i}", endpoint).status() == 201
+        expect retire_endpoint(endpoint, "2036-01-01").contains("\"c{i}\"")
+      }
     }
   })
 }
