@@ -45,7 +45,9 @@
 - The quotas are 100 credentials, 1,000 firmware versions, 5,000 upgrades and 20,000 batches. One
   more gets 409. A batch has 1 to 1,000,000,000 units.
 - A name has 1 to 64 letters, digits or `.-_+`, and starts with a letter or a digit. Firmware names
-  are unique across products. An endpoint is written in lower case.
+  are unique across products.
+- An endpoint has up to 255 lower-case letters, digits or `.-_:/`. In a new credential it starts with
+  a letter or a digit, so a host like `_ota.example.com` needs its scheme there.
 - The advice takes endpoints as one if they only differ by `https://`, a final dot on the host, the
   usual port or a path, and lists them without those. Another port or scheme is another endpoint.
   Other replies show them as written.

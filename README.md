@@ -59,6 +59,13 @@ includes `supported_through`.
 | `POST /credentials/:name/revocation` | Revokes it today. It reports the batches that are `cut_off` now, and those `cut_off_later`, when their other way runs out. `at_risk` is what `impact` would have listed for today, or empty if it was already retired |
 | `GET /credentials/:name/revocation` | Gives that report again. `at_risk` is null in one from before that list was kept |
 
+An endpoint is an optional `scheme://`, a host, an optional `:port` from 1 to 65535, and an optional
+path. A host is nonempty labels with dots between them, and perhaps a final dot. The known schemes are
+`https` and `wss` (port 443, as with no scheme), `http` and `ws` (80), `mqtt` (1883), `mqtts` (8883),
+`coap` (5683) and `coaps` (5684). A host can't be the name of one, and any other scheme needs a port.
+All else gets 400, in a new credential or an endpoint's retirement. A malformed endpoint that an
+earlier release recorded is listed as it was then, and its credentials can be planned one by one.
+
 A plan takes effect only if `GET /retirements` would have shown it as safe at the last moment before
 its day, even if the server was stopped then. One day's plans are all judged on that same moment.
 Otherwise it lapses, and the credential stays valid, with no plan. It's listed in `lapsed` until the

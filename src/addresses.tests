@@ -1,5 +1,6 @@
 import random
 import server/scenarios
+import ./records
 import ./scenes { engineer, post_endpoint, retire_endpoint, with_server }
 
 test "the ways to write one place share a spelling" {
@@ -43,6 +44,20 @@ test "any text that an endpoint can hold has a spelling" (picks: List<u8>) {
 test "the shared spelling is one of the ways to write its place" (picks: List<u8>) {
   listed = plain(each("a", "https://", "http://") + any_text(picks))
   expect plain(listed) == listed
+}
+
+test "a malformed endpoint that's on record is listed as it always was" {
+  for (written, listed) in [
+    ("https:/old.example.com/fw", "https"),
+    ("https:old.example.com", "https:old.example.com"),
+    ("https:///old.example.com", "https://"),
+    ("htps://old.example.com./fw", "htps://old.example.com"),
+    ("https://old..example.com:443", "old..example.com"),
+    ("old.example.com:", "old.example.com"),
+    ("old.example.com:0", "old.example.com:0"),
+  ] {
+    expect records.Endpoint.of(written) is not none and plain(written) == listed
+  }
 }
 
 fn expect_refused(endpoint: Str) {

@@ -5,7 +5,7 @@ import time
 import server/http { Created, Reply, Request, Response, SignedIn }
 import server/verbs { Verbs }
 import ./midnight
-import ./records { Credential, Endpoint, Name, date_of, day_of }
+import ./records { Credential, Name, NewEndpoint, date_of, day_of }
 import ./refusals
 
 pub fn add_routes(edit router: http.Router<Text>) {
@@ -52,7 +52,7 @@ fn list(_: SignedIn<Text>, request: Request) -> CredentialList {
 
 data NewCredential is Json {
   name: Name,
-  endpoint: Endpoint,
+  endpoint: NewEndpoint,
   valid_from: time.Date,
   expires_on: time.Date,
 }

@@ -17,15 +17,22 @@ pub type Name = Text
   where it.size <= 64 and is_word(it, name_bytes),
     "must be 1 to 64 letters, digits or .-_+ and start with a letter or a digit"
 
-// One place has several spellings, so compare endpoints by `Credential.address`.
+// One place has several spellings, so compare endpoints by `Credential.address`. One that's on
+// record may be malformed.
 pub type Endpoint = Text
   where it.size <= 255 and is_word(it, endpoint_bytes),
     "must be a host name in lower case, which may have a port and a path"
 
-// An endpoint as it's written or as it's listed. Without its https://, it may start with a _.
+pub type NewEndpoint = Endpoint
+  where addresses.is_well_formed(it),
+    "must be [scheme://]host[:port][/path], with a port unless the scheme has a usual one"
+
+// An endpoint as it's written or as it's listed. Without its scheme, it may start with a _.
 pub type EndpointSpelling = Text
-  where 1 <= it.size <= 255 and it.bytes.all(byte => endpoint_bytes.has(byte)),
-    "must be a host name in lower case, which may have a port and a path"
+  where it.size <= 255
+      and it.bytes.all(byte => endpoint_bytes.has(byte))
+      and addresses.is_well_formed(it),
+    "must be [scheme://]host[:port][/path] in lower case, with a port unless the scheme has a usual one"
 
 // A day in UTC.
 pub type Day = time.DayNumber
