@@ -1,7 +1,7 @@
 import server/scenarios
 import ./scenes {
   advice, engineer, post_credential, post_upgrade, put_batch, put_firmware, retire, with_cameras,
-  with_lot_7,
+  with_lot_7, post_endpoint, retire_endpoint, with_server,
 }
 
 with scenarios
@@ -96,5 +96,61 @@ test "the paths on a host are one endpoint, and another port is another" {
       expect listed.text_at("credentials.{3 + i}.endpoint")
         == spelling.replace("*", "old.example.com")
     }
+  })
+}
+
+test "a scheme's usual port is the same endpoint as that port written out" {
+  with_server(() => {
+    replies = [
+      post_endpoint("old", "mqtts://old.example.com"),
+      post_endpoint("spare", "mqtts://old.example.com:8883"),
+      post_endpoint("web", "old.example.com"),
+      put_firmware("1.0", "2018-01-01", ["old"]),
+      put_batch("lot-7", "1.0", 4_000, "2035-12-31"),
+    ]
+
+    expect replies.all(reply => reply.status() == 201)
+    expect advice() == ["old null", "old.example.com:8883 2035-12-31"]
+    expect listed_credentials() == [["web"], ["old", "spare"]]
+
+    expect retire_endpoint("mqtts://old.example.com:8883", "2027-03-01").status() == 409
+    expect retire_endpoint("mqtts://old.example.com", "2036-01-01").body
+      == `{"endpoint":"old.example.com:8883","on":"2036-01-01","credentials":["old","spare"]}`
+    expect engineer().get("/retirements").int_at("retirements.size") == 2
+  })
+}
+
+fn listed_credentials() -> List<List<Text>> {
+  reply = engineer().get("/endpoints")
+  List.filled_by(reply.int_at("endpoints.size"), i => {
+    rows = "endpoints.{i}.credentials"
+    List.filled_by(reply.int_at("{rows}.size"), j => reply.text_at("{rows}.{j}.name"))
+  })
+}
+
+test "an endpoint is listed by its host and port, and shown elsewhere as it's written" {
+  spellings = [
+    "wss://a.example",
+    "wss://a.example:443",
+    "a.example",
+    "http://a.example",
+    "a.example:80",
+    "10.0.0.1",
+    "10.0.0.1.",
+    "192.168.001.010",
+    "https://192.168.001.010",
+    "192.168.001.010:443",
+  ]
+
+  with_server(() => {
+    for i, spelling in spellings {
+      expect post_endpoint("c{i}", spelling).status() == 201
+      expect engineer().get("/credentials").text_at("credentials.{i}.endpoint") == spelling
+    }
+
+    expect advice()
+      == ["10.0.0.1 null", "192.168.001.010 null", "a.example null", "a.example:80 null"]
+    expect listed_credentials()
+      == [["c5", "c6"], ["c7", "c8", "c9"], ["c0", "c1", "c2"], ["c3", "c4"]]
   })
 }
