@@ -1,3 +1,4 @@
+import json
 import random
 import server/scenarios
 import ./records
@@ -86,8 +87,11 @@ test "a mistyped endpoint can't be recorded or retired" with scenarios {
 }
 
 test "an unusual endpoint is recorded, and retired as it's written or listed" with scenarios {
-  (written, listed) =
-    each(("update_eu", "update_eu"), ("https://_ota.example.com/fw", "_ota.example.com"))
+  (written, listed) = each(
+    ("update_eu", "update_eu"),
+    ("https://_ota.example.com/fw", "_ota.example.com"),
+    ("amqps://old.example.com:5671", "old.example.com:5671"),
+  )
 
   with_server(() => {
     expect post_endpoint("odd", written).status() == 201
@@ -169,6 +173,31 @@ test "just the well-formed endpoints can be recorded and retired" (seed: u32) wi
         expect post_endpoint("c{i}", endpoint).status() == 201
         expect retire_endpoint(endpoint, "2036-01-01").contains("\"c{i}\"")
       }
+    }
+  })
+}
+
+test "spellings are listed and retired together just if they have one host and port" (seed: u32)
+    with scenarios {
+  with_server(() => {
+    var rng = random.new(seed), there = Map<Text, List<Text>>()
+    for i in 10..90 {
+      endpoint = random_endpoint(edit rng)
+      (host, port) = place_of(endpoint) else continue
+      listed: Text = if port == 443 { host } else { "{host}:{port}" }
+      there.get_or_insert(listed, []).push("c{i}")
+      expect post_endpoint("c{i}", endpoint).status() == 201
+
+      reply = retire_endpoint(endpoint, "2036-01-01")
+      expect reply.text_at("endpoint") == listed
+      expect reply.json_at("credentials") == json.encode(there[listed])
+    }
+
+    advice = engineer().get("/endpoints")
+    expect advice.int_at("endpoints.size") == there.size
+    for i, listed in there.keys().sorted() {
+      expect advice.text_at("endpoints.{i}.endpoint") == listed
+      expect advice.int_at("endpoints.{i}.credentials.size") == there[listed].size
     }
   })
 }

@@ -195,9 +195,11 @@ fn first_ids(edit rng: random.Rng, count: Int) -> List<Int> {
 
 // One of the ways to write a host, *, that all lead to the same place.
 fn random_spelling(edit rng: random.Rng) -> Text {
-  var spelling = ""
-  for part in ["https://", "*", ".", ":443", "/", "/fw", "/v2/", "/a://b"] {
-    if part == "*" or rng.below(3) == 0 { spelling.add(part) }
+  scheme = ["", "", "https://", "wss://", "mqtts://", "amqps://"][rng.below(6)]
+  needs_port = scheme == "mqtts://" or scheme == "amqps://"
+  var spelling = "{scheme}*"
+  for part in [".", ":443", "/", "/fw", "/v2/", "/a://b"] {
+    if (part == ":443" and needs_port) or rng.below(3) == 0 { spelling.add(part) }
   }
 
   spelling
