@@ -6,6 +6,10 @@
    rule 3 refuses the pair. Taken as: it names the first by name that a supported batch would need
    once they'd all gone. Its `impact` is that of the credential's own plan if that would be refused
    too. Otherwise it lists the batches that the whole call would strand.
+2. **Where should a recorded endpoint with an empty port, such as `http://a.example:`, be listed?**
+   It's malformed, so it would stay under `http://a.example`. But that's now a spelling of
+   `a.example:80`, and the advice could close it under one name while it's needed under the other,
+   against rule 6. Taken as: it's listed with that place, as `a.example:80`.
 
 ## Rules that must always hold
 1. Every step of a path uses a credential that's valid that day and that the installed firmware
@@ -35,6 +39,7 @@
 17. No retirement that takes effect, and no closing as advised, costs a supported batch a day that
     the rescue could have won back.
 18. A correction never moves a batch to another product.
+19. Two well-formed spellings are one endpoint exactly when they have the same host and port.
 
 ## Other rules
 - Current firmware is the latest release of the same product on that day, leaving out bridges.
@@ -48,9 +53,8 @@
   are unique across products.
 - An endpoint has up to 255 lower-case letters, digits or `.-_:/`. In a new credential it starts with
   a letter or a digit, so a host like `_ota.example.com` needs its scheme there.
-- The advice takes endpoints as one if they only differ by `https://`, a final dot on the host, the
-  usual port or a path, and lists them without those. Another port or scheme is another endpoint.
-  Other replies show them as written.
+- A malformed endpoint that's on record belongs to the endpoint that it's listed under, so retiring
+  `a.example` also plans a credential at `a.example:`.
 - A credential's endpoint and `valid_from` can't be edited, and its expiry only moves by a renewal.
   One that's retired or revoked can't be removed.
 - A product has at most one release on a day, bridges aside.

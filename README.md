@@ -63,8 +63,13 @@ An endpoint is an optional `scheme://`, a host, an optional `:port` from 1 to 65
 path. A host is nonempty labels with dots between them, and perhaps a final dot. The known schemes are
 `https` and `wss` (port 443, as with no scheme), `http` and `ws` (80), `mqtt` (1883), `mqtts` (8883),
 `coap` (5683) and `coaps` (5684). A host can't be the name of one, and any other scheme needs a port.
-All else gets 400, in a new credential or an endpoint's retirement. A malformed endpoint that an
-earlier release recorded is listed as it was then, and its credentials can be planned one by one.
+All else gets 400, in a new credential or an endpoint's retirement.
+
+An endpoint is its host and port, whatever the scheme or the path. The advice and an endpoint's
+retirement list it as `host` if the port is 443, and else as `host:port`, without a final dot. Other
+replies show it as it was written. Two different names for one machine are two endpoints, so write
+each host in one way. A malformed endpoint that an earlier release recorded is listed as it was then,
+and its credentials can be planned one by one. NOTES.md has one exception.
 
 A plan takes effect only if `GET /retirements` would have shown it as safe at the last moment before
 its day, even if the server was stopped then. One day's plans are all judged on that same moment.
@@ -171,9 +176,8 @@ checked before each change is saved.
 - They take the store's word for what its tables do, and assume that only this program wrote its files.
 - They're about calls that return, and don't rule out a panic, or running out of memory or time.
 - They take the program's word for which spellings are the same endpoint, which is only tested. If
-  one host is listed under two spellings, the advice may close it while it's needed, and an
-  endpoint's retirement misses the other spelling's credentials. That happens with
-  `mqtts://a.example` and `mqtts://a.example:8883`, so write each host in one way.
+  one machine is recorded under two names, such as its address and its host name, the advice may close
+  one while the other is needed, and retiring one misses the other's credentials.
 - They go by the machine's clock. If it's set back to before the day of a retirement or a
   revocation, the credential is valid again until that day, and the retirement shows as pending,
   though it can't be canceled or moved. If it runs ahead, plans are judged early, and for good.
@@ -202,7 +206,8 @@ records, cuts the power, and lets days pass with the server up or down. These ar
 - Which credential the rescue picks where there's a choice, an entry's `renew`, `replan` and `units`,
   and that `days_after_rescue` is counted with that rescue in place.
 - How a credential's outages are split into runs and shown.
-- Which spellings are the same endpoint, and which credentials are listed under each.
+- Which spellings are well formed, which are the same endpoint, and which credentials are listed
+  under each.
 - The order of the names in an endpoint's retirement, which of the other errors it gets, and the
   `impact` that's sent with its refusal.
 - `under_support` and `supported_units` in `GET /stranded`, and `under_support` beside a path.

@@ -30,9 +30,16 @@ fn parse(endpoint: Str) -> Place? {
 
 pub fn is_well_formed(endpoint: Str) -> Bool { parse(endpoint) is not none }
 
-// Returns the spelling that all of those ways share, which has no path. A text that isn't an
-// address only loses its path.
+// Returns the spelling that all of those ways share, which has just the host and the port.
 pub fn plain(endpoint: Str) -> Text {
+  // Tidying may mend a malformed one, as in http://a.example:, and it then belongs with that place.
+  tidy: Text = if is_well_formed(endpoint) { endpoint } else { tidy_malformed(endpoint) }
+  Place { host, port } = parse(tidy) else return tidy
+  if port == 443 { host } else { "{host}:{port}" }
+}
+
+// Earlier releases recorded malformed endpoints, and listed them like this.
+fn tidy_malformed(endpoint: Str) -> Text {
   place = without_path(endpoint)
   whole: Text = if place.contains("://") { place } else { "https://{place}" }
   parts = url.parse(whole) else return place

@@ -7,13 +7,13 @@ import ./scenes { engineer, post_endpoint, retire_endpoint, with_server }
 test "the ways to write one place share a spelling" {
   host = each("a.example", "a.example.", "https://a.example", "a.example:443", "a.example.:0443")
   expect plain(host + each("", "/", "//", "/.", "/fw", "/fw/", "//fw", "/old/../fw")) == "a.example"
-  expect plain("http://a.example.:80/") == "http://a.example"
+  expect plain("http://a.example.:80/") == "a.example:80"
+  expect plain("http://a.example:443") == "a.example"
+  expect plain("mqtts://a.example:8883") == "a.example:8883"
 }
 
 const places: List<Text> = [
-  "http://a.example",
-  "http://a.example:443",
-  "mqtts://a.example:8883",
+  "a.example:8883",
   "a.example:80",
   "10.0.0.1:8443",
   "update_eu",
@@ -28,7 +28,7 @@ fn any_text(picks: [u8]) -> Text {
   picks.map(pick => parts[pick % parts.size]).join("")
 }
 
-test "another scheme or port is another place, and what isn't an address is left alone" {
+test "another port is another place, and what isn't an address is left alone" {
   for place in places { expect plain(place) == place }
 }
 
@@ -59,6 +59,11 @@ test "a malformed endpoint that's on record is listed as it always was" {
   ] {
     expect records.Endpoint.of(written) is not none and plain(written) == listed
   }
+}
+
+test "one that was listed under a well-formed spelling stays with that place" {
+  expect plain("http://a.example:") == plain("http://a.example")
+  expect plain("mqtts://a.example:/fw") == plain("mqtts://a.example")
 }
 
 fn expect_refused(endpoint: Str) {
