@@ -165,6 +165,19 @@ test "if a credential is still needed, the first by name gets its own plan's ref
   })
 }
 
+test "a refusal doesn't blame a credential whose own plan would be accepted" {
+  scenes.with_pair("2045-01-01", () => {
+    expect post_credential("backup", host: "old").status() == 201
+    expect put_firmware("2.0", "2025-01-01", ["new", "backup"]).status() == 200
+
+    refused = retire_endpoint("old.example.com", "2030-01-01")
+    expect refused.status() == 409 and refused.body == retire("old", "2030-01-01").body
+    expect refused.json_at("impact.stranded") == scenes.only_lot_7("2030-01-01")
+    expect refused.text_at("impact.earliest_allowed") == "2036-01-01"
+    expect plans().is_empty()
+  })
+}
+
 // Lets lot-7 take its first step under another credential, which is at this host.
 fn add_stand_in(host: Str) {
   expect post_credential("spare", host: host).status() == 201
