@@ -8,6 +8,7 @@ import ./addresses
 import ./fleet { Fleet }
 import ./midnight
 import ./on_record
+import ./planning
 import ./records { Credential, Day, EndpointSpelling, date_of, day_of }
 import ./refusals
 import ./reports
@@ -58,6 +59,16 @@ fn names_to_plan(state: State, address: Str, today: Day) -> List<Text> {
 // Says why the credential at this position can't go with its group. If it can't go alone either,
 // that's the answer that its own plan would get.
 fn explain(fleet: Fleet, group: [Size], at: Size, on: Day, today: Day) -> Assessment {
+  // It's the refusal of the first whose own plan would get one, if there's any such.
+  claim every i, first in group {
+    if succeeds
+        and not planning.may_retire(fleet, first, on, today)
+        and (every j in 0..i { planning.may_retire(fleet, group[j], on, today) })
+        and retirements.assess(fleet, first, on, today) returns own {
+      result == own
+    }
+  }
+
   alone = retirements.assess(fleet, at, on, today)
   if not alone.is_allowed { return alone }
 

@@ -421,18 +421,19 @@ fn World.ending_all(self, keys: [Int], on: Int) -> World {
 
 // Checks the refusal of a call that would have retired these keys on that day.
 fn World.check_refusal(self, reply: Reply, keys: [Int], on: Int, today: Int) {
+  expect reply.status() == 409 and reply.text_at("error") == "still_needed"
+  if keys.first_where(k => not @ending(k, no_end).may_retire(k, on, today)) is some(first) {
+    expect reply.body == scenes.retire("k{first}", date(on)).body
+    return
+  }
+
+  // They're only needed between them.
   (before, after) = (@ending_all(keys, no_end), @ending_all(keys, on))
   (unplanned, renewed) = (@without_plans(today), after.renewed(today))
   key = keys.first_where(k => @lots.any((_, lot) => numbers(on, lot.through + 1).any(day => {
     (not after.has_path(lot, day) and unplanned.might_need(k, lot, day))
       or (not renewed.has_path(lot, day) and unplanned.renewed(today).might_need(k, lot, day))
   }))) else panic("one of them is needed")
-
-  expect reply.status() == 409 and reply.text_at("error") == "still_needed"
-  if not @ending(key, no_end).may_retire(key, on, today) {
-    expect reply.body == scenes.retire("k{key}", date(on)).body
-    return
-  }
 
   expect number_at(reply, "impact.credential") == key
   expect reply.json_at("impact.stranded")
