@@ -1,12 +1,7 @@
 # Notes
 
 ## Open questions about the spec
-1. **Which `still_needed` should an endpoint's retirement give, if its credentials are only needed
-   between them?** Of two that stand in for each other, neither's own plan would be refused, but
-   rule 3 refuses the pair. Taken as: it names the first by name that a supported batch would need
-   once they'd all gone. Its `impact` is that of the credential's own plan if that would be refused
-   too. Otherwise it lists the batches that the whole call would strand.
-2. **Where should a recorded endpoint with an empty port, such as `http://a.example:`, be listed?**
+1. **Where should a recorded endpoint with an empty port, such as `http://a.example:`, be listed?**
    It's malformed, so it would stay under `http://a.example`. But that's now a spelling of
    `a.example:80`, and the advice could close it under one name while it's needed under the other,
    against rule 6. Taken as: it's listed with that place, as `a.example:80`.
@@ -70,7 +65,7 @@
   it was unsafe, and even if that day passed while the server was down for the upgrade.
 - A revoked credential's plan is never judged, so it isn't listed as lapsed.
 - Once a plan's day has come, changes, and questions about credentials or paths, wait until its
-  verdict is saved. With 100 plans due on the slowest fleet that takes about 30 s, and a request other
+  verdict is saved. With 100 plans due on the slowest fleet that takes up to 30 s, and a request other
   than a revocation may get 503. If the disk takes no writes at all, they get 507.
 - A revocation covers the whole of its day. It doesn't count a batch as cut off on days when it had
   no path anyway, even with the credential's own pending plan canceled. So a batch can be cut off

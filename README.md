@@ -80,9 +80,10 @@ An endpoint's retirement takes any spelling of the endpoint. It leaves alone the
 retired or revoked, and gives each of the others an ordinary plan, in place of any plan or lapse. An
 endpoint with no credential gets 404, and one with none left to plan gets 409 `already_withdrawn`.
 The plans are judged together, so two credentials that stand in for each other can't both go. The 409
-`still_needed` names the first that a supported batch would need. Its `impact` is that of the
-credential's own plan if that would be refused too, and otherwise lists the batches that the whole
-call would strand. With every quota full and 100 credentials at one endpoint, it takes up to 4 s.
+`still_needed` is the refusal of the first by name whose own plan for that day would be refused. If
+there's none, it names the first that a supported batch would need once they'd all gone, and lists the
+batches that the whole call would strand or put at risk. With every quota full and 100 credentials at
+one endpoint, the plans take up to 4 s. A refusal takes up to 12 s, but no change waits for that.
 
 A batch that has no path on a day is `at_risk` if, with every pending plan canceled, the credential
 is valid that day, and either the batch could get to use it, or the batch's firmware can still
@@ -128,7 +129,8 @@ below, lists what they leave out.
   retired or revoked, or changes nothing. It changes no other credential. It gets `still_needed`
   exactly when retiring them all would take a path from a supported batch, or leave one `at_risk` for
   any of them, from that day on. When it's accepted, each of its plans is safe with the others in
-  place, and together they take no day that a rescue could have won back.
+  place, and together they take no day that a rescue could have won back. If it's refused, and any of
+  their own plans would be, its `impact` is that of the first such in the list.
 - **Pending plans.** `GET /retirements` lists them all, and `is_safe` is the verdict that a new plan
   for that day would get. If they're all safe, then together they take no path from a supported batch.
 - **A plan's day.** Of a day's plans, those that were unsafe the day before lapse, and the others
@@ -208,8 +210,8 @@ records, cuts the power, and lets days pass with the server up or down. These ar
 - How a credential's outages are split into runs and shown.
 - Which spellings are well formed, which are the same endpoint, and which credentials are listed
   under each.
-- The order of the names in an endpoint's retirement, which of the other errors it gets, and the
-  `impact` that's sent with its refusal.
+- That an endpoint's retirement lists its credentials by name, which of the other errors it gets,
+  and the `impact` of its refusal when they're only needed between them.
 - `under_support` and `supported_units` in `GET /stranded`, and `under_support` beside a path.
 - That a revocation always goes through: at every quota, behind a queue of other changes, and across
   crashes. It does need room to work. With no memory or disk left it gets 503 or 507, saves nothing,

@@ -18,8 +18,12 @@ import ./together
 import ./verdicts
 
 pub fn add_routes(edit router: http.Router<Text>) {
-  // The largest fleet takes a few seconds, and a slow machine mustn't stop it.
-  router.with(http.Options { cpu: 30s }, group => group.write("POST /endpoints/retirement", plan))
+  // The largest fleet takes a few seconds, and a slow machine mustn't stop it. A refusal may have
+  // to test every credential.
+  router.with(
+    http.Options { ..reports.for_every_credential, cpu: 30s },
+    group => group.write("POST /endpoints/retirement", plan),
+  )
 }
 
 // The credential is at this address, and isn't retired or revoked.
@@ -56,30 +60,48 @@ fn names_to_plan(state: State, address: Str, today: Day) -> List<Text> {
   names
 }
 
-// Says why the credential at this position can't go with its group. If it can't go alone either,
-// that's the answer that its own plan would get.
-fn explain(fleet: Fleet, group: [Size], at: Size, on: Day, today: Day) -> Assessment {
+// Says why the group can't go, if it can't.
+fn explain(fleet: Fleet, group: [Size], on: Day, today: Day) -> Assessment? {
+  claim if succeeds {
+    (result is none) == together.may_retire(fleet, group, on, today)
+  }
+
   // It's the refusal of the first whose own plan would get one, if there's any such.
   claim every i, first in group {
     if succeeds
+        and result is some(refusal)
         and not planning.may_retire(fleet, first, on, today)
         and (every j in 0..i { planning.may_retire(fleet, group[j], on, today) })
         and retirements.assess(fleet, first, on, today) returns own {
-      result == own
+      refusal == own
     }
   }
 
-  alone = retirements.assess(fleet, at, on, today)
-  if not alone.is_allowed { return alone }
+  needed = try together.first_needed(fleet, group, on, today)
+  for at in group {
+    if on < planning.earliest_allowed(fleet, at, today) {
+      return retirements.assess(fleet, at, on, today)
+    }
+  }
 
-  (impact, earliest) = together.impact(fleet, group, at, on, today)
+  // They're only needed between them.
+  (impact, earliest) = together.impact(fleet, group, needed, on, today)
   Assessment {
-    ..alone,
+    credential: fleet.credential_names.name_at(needed),
+    on: date_of(on),
     is_allowed: false,
     earliest_allowed: date_of(earliest),
     stranded: reports.tally(reports.describe(impact.stranded)),
     at_risk: reports.tally(reports.describe(impact.at_risk)),
   }
+}
+
+fn find_refusal(state: State, address: Str, on: Day, today: Day) -> Assessment? {
+  names = names_to_plan(state, address, today)
+  if on < today { fail refusals.past_date() }
+
+  loaded = fleet.load(state)
+  explain(loaded, loaded.credential_names.positions_of(names), on, today)
 }
 
 // The credential has just gained a plan for that day, which is final if that's today, and no lapse.
@@ -115,7 +137,7 @@ fn put_plans(edit state: State, names: [Text], on: Day, today: Day) {
   }
 }
 
-type Outcome = planned(List<Text>) | refused(Assessment)
+type Outcome = planned(List<Text>) | refused
 
 // Saves the plans if they're allowed all together.
 fn save_plans(edit state: State, address: Str, on: Day, today: Day) -> Outcome {
@@ -163,9 +185,7 @@ fn save_plans(edit state: State, address: Str, on: Day, today: Day) -> Outcome {
 
   loaded = fleet.load(state)
   group = loaded.credential_names.positions_of(names)
-  if together.first_needed(loaded, group, on, today) is some(at) {
-    return :refused(explain(loaded, group, at, on, today))
-  }
+  if together.first_needed(loaded, group, on, today) is not none { return :refused }
 
   put_plans(edit state, names, on, today)
   spec retired = together.retiring(loaded.credentials, group, on)
@@ -176,12 +196,24 @@ fn save_plans(edit state: State, address: Str, on: Day, today: Day) -> Outcome {
 data EndpointPlan is Json { endpoint: EndpointSpelling, on: time.Date }
 data Planned is Json { endpoint: Text, on: time.Date, credentials: List<Text> }
 
+// A refusal is explained outside the change, so that no revocation has to wait for that.
 fn plan(caller: SignedIn<Text>, request: Request, body: EndpointPlan) -> Response {
-  (endpoint, on) = (addresses.plain(body.endpoint), body.on)
-  midnight.write(request, caller, (state, tx) => {
-    match save_plans(edit state, endpoint, on.day_number(), day_of(tx.now)) {
-      :planned(credentials) => http.json_of(200, Planned { endpoint, on, credentials })
-      :refused(impact) => retirements.still_needed(impact)
+  (endpoint, on) = (addresses.plain(body.endpoint), body.on.day_number())
+  loop {
+    return midnight.write(request, caller, (state, tx) => {
+      :planned(credentials) = save_plans(edit state, endpoint, on, day_of(tx.now)) else {
+        tx.rollback()
+        fail error.conflict("a credential is still needed", code: "still_needed")
+      }
+
+      http.json_of(200, Planned { endpoint, on: body.on, credentials })
+    }) catch e {
+      if e.client_code() != "still_needed" { fail e }
+
+      // The records may have changed since, so that the plans are now allowed.
+      impact = midnight.read(request, (state, today) => find_refusal(state, endpoint, on, today))
+        else continue
+      return retirements.still_needed(impact)
     }
-  })
+  }
 }

@@ -223,6 +223,36 @@ test "of two endpoints that stand in for each other, only one can be retired" {
   })
 }
 
+test "calls that race the correction which allows them are refused with a reason, or saved" {
+  with_shared_host(() => {
+    replies = simulate(only: [], () => tasks.map_index(6, i => if i < 5 {
+      retire_endpoint("old.example.com", "2030-01-01")
+    } else {
+      put_batch("lot-7", "1.0", 4_000, "2029-12-31")
+    }))
+
+    refused = replies[..5].filter(reply => reply.status() != 200)
+    for reply in refused {
+      expect reply.json_at("impact.stranded") == scenes.only_lot_7("2030-01-01")
+    }
+
+    expect plans() == if refused.size == 5 { [] } else { ["old 2030-01-01", "old-b 2030-01-01"] }
+  })
+}
+
+test "a refusal doesn't use up its idempotency key, and a repeat gets the first plans' answer" {
+  with_shared_host(() => {
+    ann = engineer().with_header("idempotency-key", "k")
+    body = `{"endpoint":"old.example.com","on":"2036-01-01"}`
+    support_lot_7("2036-01-01")
+    expect ann.post("/endpoints/retirement", body).text_at("impact.credential") == "old"
+    for through in ["2035-12-31", "2036-01-01"] {
+      support_lot_7(through)
+      expect ann.post("/endpoints/retirement", body).body == both_planned
+    }
+  })
+}
+
 test "whatever fails, all of the plans are saved or none is" {
   with_shared_host(() => {
     reply = simulate(() => retire_endpoint("old.example.com", "2036-01-01"))

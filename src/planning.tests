@@ -84,6 +84,21 @@ test "of two credentials that could each be renewed, only one can go" {
   })
 }
 
+test "an endpoint can't take both of them, though either could go alone" {
+  with_server(() => {
+    for name in ["a", "b"] {
+      expect post_credential(name, expiry: "2026-12-01", host: "old").status() == 201
+    }
+
+    expect put_firmware("1.0", "2018-01-01", ["a", "b"]).status() == 201
+    expect put_batch("lot-7", "1.0", 4_000, "2035-12-31").status() == 201
+    refused = retire_endpoint("old.example.com", today)
+    expect_at_risk(refused, today)
+    expect refused.text_at("impact.credential") == "a"
+    expect_harmless(retire("a", today))
+  })
+}
+
 test "one that's retired or revoked is no stand-in, even if the clock is set back" {
   with_stand_ins("2026-12-01", () => {
     support_lot_7("2027-02-28")
