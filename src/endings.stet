@@ -92,9 +92,6 @@ fn Ending.plain_effects(self, day: Day, trusted_ahead: [Bool]) -> List<Effect> {
   is_valid = @unplanned[@credential].is_valid_on(day)
   var effects = List<Effect>()
   for version in 0..@catalog.versions.size {
-    invariant effects.size == version
-    invariant every v in 0..version { effects[v] == @plain_effect(day, v) }
-
     if moves_before[version] is not :stranded {
       effects.push(if moves_after[version] is :stranded { :stranded } else { :unharmed })
     } else {
@@ -317,14 +314,6 @@ pub fn Ending.last_need(self, batches: [Shipment], from: Day) -> Need? {
   claim @is_last_need(result, batches, from)
 
   periods = @timeline(from).filter(period => period.in_support.any(it => it is not :unharmed))
-  prove every period in periods { from <= period.first and @is_told_by(period) }
-  prove every day: Day {
-    every version in 0..@catalog.versions.size {
-      if from <= day and @effect_in_support(day, version) is not :unharmed {
-        any period in periods { period.first <= day <= period.last }
-      }
-    }
-  }
 
   var latest: Need? = none
   for done, batch in batches {

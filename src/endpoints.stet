@@ -129,7 +129,6 @@ fn advise(fleet: Fleet, today: Day) -> Endpoints {
   prove every credential in fleet.credentials { names.has(credential.address()) }
   advice = Endpoints { endpoints: names.map(name => endpoint_view(fleet, closings.needs, name)) }
 
-  prove advice.covers(fleet, closings.needs)
   spec are_safe = plans_are_safe(fleet, today)
   spec rescued = all_renewed(closings.credentials, fleet.can_renew)
   proof following_is_safe(advice, fleet, closings.credentials, closings.needs, are_safe, today)

@@ -67,6 +67,7 @@ pub proof fn safe_plan_relies_on_no_other(
   require drops_some_plans(fleet.credentials, later, today)
   claim fleet.keeps_paths_of(retiring(later, at, none), retiring(later, at, on))
 
+  // A safe plan is harmless with the expiries as they are.
   judged_both_ways(fleet, at, on, today)
   keeps_paths_beside(fleet, at, on, today, later)
 }
@@ -141,7 +142,6 @@ pub fn judge(fleet: Fleet, at: Size, on: Day, today: Day) -> Verdict {
   is_refused = impact.stranded.any(loss => loss.is_under_support())
     or impact.at_risk.any(loss => loss.is_under_support())
 
-  proof judged_both_ways(fleet, at, on, today)
   proof harmless_keeps_paths(fleet, at, on, today)
   Verdict { is_allowed: not is_refused, impact }
 }
@@ -159,6 +159,8 @@ pub fn last_need(fleet: Fleet, at: Size, today: Day) -> Need? {
   } by {
     allowed_after_last_need(fleet, at, today, result, first)
     judged_both_ways(fleet, at, first, today)
+
+    // The paths are kept with the expiries as they are, and with every renewal made.
     harmless_keeps_paths(fleet, at, first, today)
     harmless_keeps_paths(fleet.renewed(), at, first, today)
   }

@@ -68,12 +68,6 @@ proof fn following_is_safe(
   claim if plans_stand { advice.is_safe_with(fleet, fleet.credentials, today) }
 
   prove every day: Day {
-    every at, credential in closed {
-      if is_valid(credential, day) { advice.is_open(fleet.credentials[at].address(), today, day) }
-    }
-  }
-
-  prove every day: Day {
     paths.stay_valid(closed, advice.followed(lifted, today, day), day)
   }
 

@@ -164,6 +164,7 @@ pub proof fn same_paths(one: Search, others: [Credential]) {
     one.has_path(start) == Search { ..one, credentials: others }.has_path(start)
   }
 
+  // Neither has a path that the other lacks.
   paths_carry_over(one, Search { ..one, credentials: others })
   paths_carry_over(Search { ..one, credentials: others }, one)
 }

@@ -38,6 +38,7 @@ pub proof fn renewal_commutes(fleet: Fleet, at: Size, on: Day, today: Day) {
     retirement(fleet.renewed(), at, on, today),
   )
 
+  // There's a step for each of the ending's three lists.
   retiring_commutes(fleet.credentials, fleet.can_renew, at, none)
   retiring_commutes(fleet.credentials, fleet.can_renew, at, on)
   unplanning_commutes(retiring(fleet.credentials, at, none), fleet.can_renew, today)
@@ -166,7 +167,6 @@ pub proof fn safe_plans_keep_paths(fleet: Fleet, today: Day) {
     fleet.keeps_paths_of(unplanned(fleet.credentials, today), fleet.credentials)
   }
 
-  safe_plans_are_harmless(fleet, today)
   if plans_are_safe(fleet, today) {
     prove every batch in fleet.batches {
       every day: Day {

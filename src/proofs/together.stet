@@ -200,6 +200,7 @@ proof fn needed_plan_is_unsafe(fleet: Fleet, group: [Size], at: Size, on: Day, t
     not planning.may_retire(with_plans(fleet, group, on), at, on, today)
   }
 
+  // It does harm with whichever expiries it's needed with.
   judged_both_ways(fleet, group, at, on, today)
   if is_plainly_needed(fleet, group, at, on, today) {
     needed_plan_harms(fleet, group, at, on, today)
