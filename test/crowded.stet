@@ -7,7 +7,7 @@ import time
 import web
 import ./support/built { check, client, date, put, start }
 
-const plans = 300
+const plans = 500
 const revocations = 4
 
 // The slowest fleet to search: each version is its own product's current firmware from a day of its
