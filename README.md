@@ -178,8 +178,8 @@ checked before each change is saved.
 - They take the store's word for what its tables do, and assume that only this program wrote its files.
 - They're about calls that return, and don't rule out a panic, or running out of memory or time.
 - They take the program's word for which spellings are the same endpoint, which is only tested. If
-  one machine is recorded under two names, such as its address and its host name, the advice may close
-  one while the other is needed, and retiring one misses the other's credentials.
+  one machine is recorded under two names, such as its address and its host name, the advice may
+  close one while the other is needed, and retiring one misses the other's credentials.
 - They go by the machine's clock. If it's set back to before the day of a retirement or a
   revocation, the credential is valid again until that day, and the retirement shows as pending,
   though it can't be canceled or moved. If it runs ahead, plans are judged early, and for good.

@@ -168,6 +168,7 @@ fn random_endpoint(edit rng: random.Rng) -> Text {
 }
 
 test "just the well-formed endpoints can be recorded and retired" (seed: u32) with scenarios {
+  set_time_limit(2m)
   with_server(() => {
     var rng = random.new(seed)
     for i in 0..40 {
@@ -184,6 +185,7 @@ test "just the well-formed endpoints can be recorded and retired" (seed: u32) wi
 
 test "spellings are listed and retired together just if they have one host and port" (seed: u32)
     with scenarios {
+  set_time_limit(2m)
   with_server(() => {
     var rng = random.new(seed), there = Map<Text, List<Text>>()
     for i in 10..90 {
