@@ -1,40 +1,28 @@
 # Notes
 
-## Open questions about the spec
-1. **Where should a recorded endpoint with an empty port, such as `http://a.example:`, be listed?**
-   It's malformed, so it would stay under `http://a.example`. But that's now a spelling of
-   `a.example:80`, and the advice could close it under one name while it's needed under the other,
-   against rule 6. Taken as: it's listed with that place, as `a.example:80`.
-
 ## Rules that must always hold
 1. Every step of a path uses a credential that's valid that day and that the installed firmware
    trusts, and the path ends at current firmware.
-2. A batch is called stranded only if it has no path at all.
-3. A planned retirement is refused if it strands a batch on any day while it's under support,
-   whatever becomes of the other pending plans.
-4. An emergency revocation always goes through, and is never undone.
-5. A revocation reports exactly the batches that it cuts off or puts at risk, each once in a list.
-   The report never changes.
-6. Closing endpoints as the service advises strands no batch that's under support, whether the
-   pending plans are canceled, or are all safe and still stand.
-7. Only the maker's engineers can read or change the records, and what's acknowledged is kept.
-8. A version never moves to another product, and an upgrade stays within one. So a path never ends
-   at another product's firmware.
-9. A pending plan shows as safe just if a new plan for that day would be accepted.
-10. A plan takes effect only if it was safe at the last moment before its day, in UTC. Otherwise it
-    lapses. No later record changes either outcome.
-11. A retirement that has taken effect is never undone.
-12. The forecast lists a batch exactly when it has no path on some remaining day of its support.
-13. Following the rescue wins back every day that can be won back, and costs no batch a path.
-14. A renewal changes no path on an earlier day, and never brings back a retired or revoked
-    credential.
-15. An endpoint's retirement plans all of its credentials that aren't retired or revoked, or changes
-    nothing. Rule 3 holds of those plans together.
-16. An endpoint's retirement changes no credential of another endpoint.
-17. No retirement that takes effect, and no closing as advised, costs a supported batch a day that
-    the rescue could have won back.
-18. A correction never moves a batch to another product.
-19. Two well-formed spellings are one endpoint exactly when they have the same host and port.
+2. A batch is called stranded on a day only if it has no path at all. The forecast lists it exactly
+   when that's so on some remaining day of its support.
+3. No retirement, and no closing of endpoints as advised, strands a batch on any day of its support,
+   or costs it a day that the rescue could have won back. A plan that would is refused, whatever
+   becomes of the other pending plans, and an endpoint's plans are judged together. The advice is
+   safe whether the pending plans are canceled, or are all safe and still stand.
+4. A pending plan shows as safe just if a new plan for that day would be accepted. It takes effect
+   only if it was safe at the last moment before its day, in UTC, and otherwise it lapses. No later
+   record changes either outcome.
+5. An endpoint's retirement plans all of its credentials that aren't retired or revoked, and no
+   other credential, or it changes nothing.
+6. Two well-formed spellings are one endpoint exactly when they have the same host and port.
+7. An emergency revocation always goes through. It reports exactly the batches that it cuts off or
+   puts at risk, each once in a list, and the report never changes.
+8. A revocation, or a retirement that has taken effect, is never undone, not even by a renewal.
+9. A renewal changes no path on an earlier day.
+10. Following the rescue wins back every day that can be won back, and costs no batch a path.
+11. Neither a version nor a batch ever moves to another product, and an upgrade stays within one. So
+    a path never ends at another product's firmware.
+12. Only the maker's engineers can read or change the records, and what's acknowledged is kept.
 
 ## Other rules
 - Current firmware is the latest release of the same product on that day, leaving out bridges.
@@ -49,7 +37,8 @@
 - An endpoint has up to 255 lower-case letters, digits or `.-_:/`. In a new credential it starts with
   a letter or a digit, so a host like `_ota.example.com` needs its scheme there.
 - A malformed endpoint that's on record belongs to the endpoint that it's listed under, so retiring
-  `a.example` also plans a credential at `a.example:`.
+  `a.example` also plans a credential at `a.example:`. One at `http://a.example:` is listed under
+  `a.example:80`.
 - A credential's endpoint and `valid_from` can't be edited, and its expiry only moves by a renewal.
   One that's retired or revoked can't be removed.
 - A product has at most one release on a day, bridges aside.
