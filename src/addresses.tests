@@ -2,7 +2,7 @@ import json
 import random
 import server/scenarios
 import ./records
-import ./scenes { engineer, post_endpoint, retire_endpoint, with_server }
+import ./scenes { engineer, post_credential, retire_endpoint, with_server }
 
 test "the ways to write one place share a spelling" {
   host = each("a.example", "a.example.", "https://a.example", "a.example:443", "a.example.:0443")
@@ -67,7 +67,10 @@ test "one that was listed under a well-formed spelling stays with that place" {
 }
 
 fn expect_refused(endpoint: Str) {
-  for reply in [post_endpoint("new", endpoint), retire_endpoint(endpoint, "2036-01-01")] {
+  for reply in [
+    post_credential("new", endpoint: endpoint),
+    retire_endpoint(endpoint, "2036-01-01"),
+  ] {
     expect reply.status() == 400 and reply.text_at("field") == "endpoint"
   }
 }
@@ -99,7 +102,7 @@ test "an unusual endpoint is recorded, and retired as it's written or listed" wi
   )
 
   with_server(() => {
-    expect post_endpoint("odd", written).status() == 201
+    expect post_credential("odd", endpoint: written).status() == 201
     expect engineer().get("/endpoints").text_at("endpoints.0.endpoint") == listed
     for spelling in [written, listed] {
       expect retire_endpoint(spelling, "2036-01-01").json_at("credentials") == `["odd"]`
@@ -176,7 +179,7 @@ test "just the well-formed endpoints can be recorded and retired" (seed: u32) wi
       if place_of(endpoint) is none {
         expect_refused(endpoint)
       } else {
-        expect post_endpoint("c{i}", endpoint).status() == 201
+        expect post_credential("c{i}", endpoint: endpoint).status() == 201
         expect retire_endpoint(endpoint, "2036-01-01").contains("\"c{i}\"")
       }
     }
@@ -193,7 +196,7 @@ test "spellings are listed and retired together just if they have one host and p
       (host, port) = place_of(endpoint) else continue
       listed: Text = if port == 443 { host } else { "{host}:{port}" }
       there.get_or_insert(listed, []).push("c{i}")
-      expect post_endpoint("c{i}", endpoint).status() == 201
+      expect post_credential("c{i}", endpoint: endpoint).status() == 201
 
       reply = retire_endpoint(endpoint, "2036-01-01")
       expect reply.text_at("endpoint") == listed

@@ -12,7 +12,7 @@ fn with_shared_host(scene: fn()) {
   with_server(() => {
     replies = [
       post_credential("old"),
-      post_credential("old-b", "2016-01-01", host: "old", spelling: "https://*/fw"),
+      post_credential("old-b", "2016-01-01", endpoint: "https://old.example.com/fw"),
       post_credential("new", "2024-01-01", "2054-01-01"),
       put_firmware("1.0", "2018-01-01", ["old"]),
       put_firmware("2.0", "2020-01-01", ["old-b"]),
@@ -56,7 +56,7 @@ test "one call plans each of an endpoint's credentials, and can be sent again" {
 
 test "an endpoint may be spelled in any way, but another port is another endpoint" {
   with_shared_host(() => {
-    expect post_credential("alt", "2020-01-01", host: "old", spelling: "*:8443").status() == 201
+    expect post_credential("alt", "2020-01-01", endpoint: "old.example.com:8443").status() == 201
     expect retire_endpoint("https://old.example.com.:443/v2", "2036-01-01").body == both_planned
     expect plans() == ["old 2036-01-01", "old-b 2036-01-01"]
     expect retire_endpoint("gone.example.com", "2036-01-01").status() == 404
@@ -65,7 +65,7 @@ test "an endpoint may be spelled in any way, but another port is another endpoin
 
 test "an endpoint can be retired as it's listed, even if it couldn't be recorded that way" {
   with_server(() => {
-    expect post_credential("odd", spelling: "https://_*").status() == 201
+    expect post_credential("odd", endpoint: "https://_odd.example.com").status() == 201
     listed = engineer().get("/endpoints").text_at("endpoints.0.endpoint")
     expect retire_endpoint(listed, "2036-01-01").text_at("endpoint") == "_odd.example.com"
   })
@@ -79,16 +79,16 @@ test "earlier and later plans move to the day, and are ordinary plans afterward"
     expect plans() == ["old 2038-01-01", "old-b 2038-01-01"]
 
     expect engineer().delete("/credentials/old/retirement").status() == 204
-    expect post_credential("late", host: "old").status() == 201
+    expect post_credential("late", endpoint: "old.example.com").status() == 201
     expect plans() == ["old-b 2038-01-01"]
   })
 }
 
 test "expired and future credentials are planned, and a revoked one is left alone" {
   with_shared_host(() => {
-    expect post_credential("ended", "2010-01-01", "2020-01-01", "old").status() == 201
-    expect post_credential("next", "2040-01-01", "2050-01-01", "old").status() == 201
-    expect post_credential("spare", "2020-01-01", "2045-01-01", "old").status() == 201
+    expect post_credential("ended", "2010-01-01", "2020-01-01", "old.example.com").status() == 201
+    expect post_credential("next", "2040-01-01", "2050-01-01", "old.example.com").status() == 201
+    expect post_credential("spare", "2020-01-01", "2045-01-01", "old.example.com").status() == 201
     report = revoke("spare")
 
     expect retire_endpoint("old.example.com", "2036-01-01").json_at("credentials")
@@ -153,7 +153,7 @@ test "an endpoint's retirement clears a lapse" {
 
 test "if a credential is still needed, the first by name gets its own plan's refusal" {
   with_shared_host(() => {
-    expect post_credential("idle", host: "old").status() == 201
+    expect post_credential("idle", endpoint: "old.example.com").status() == 201
     expect put_batch("lot-8", "2.0", 300, "2040-12-31").status() == 201
     expect retire("idle", "2050-01-01").status() == 200
 
@@ -167,7 +167,7 @@ test "if a credential is still needed, the first by name gets its own plan's ref
 
 test "a refusal doesn't blame a credential whose own plan would be accepted" {
   scenes.with_pair("2045-01-01", () => {
-    expect post_credential("backup", host: "old").status() == 201
+    expect post_credential("backup", endpoint: "old.example.com").status() == 201
     expect put_firmware("2.0", "2025-01-01", ["new", "backup"]).status() == 200
 
     refused = retire_endpoint("old.example.com", "2030-01-01")
@@ -180,7 +180,7 @@ test "a refusal doesn't blame a credential whose own plan would be accepted" {
 
 // Lets lot-7 take its first step under another credential, which is at this host.
 fn add_stand_in(host: Str) {
-  expect post_credential("spare", host: host).status() == 201
+  expect post_credential("spare", endpoint: "{host}.example.com").status() == 201
   expect put_firmware("1.0", "2018-01-01", ["old", "spare"]).status() == 200
   expect post_upgrade("1.0", "2.0", "spare").status() == 201
 }
@@ -264,7 +264,7 @@ test "whatever fails, all of the plans are saved or none is" {
 
 test "a retirement that took effect is left alone, even if the clock is set back" {
   with_shared_host(() => {
-    expect post_credential("idle", host: "old").status() == 201
+    expect post_credential("idle", endpoint: "old.example.com").status() == 201
     expect retire("idle", "2027-03-01").status() == 200
     scenarios.move_clock(-24h)
     expect retire_endpoint("old.example.com", "2036-01-01").body == both_planned

@@ -1,7 +1,7 @@
 import server/scenarios
 import ./scenes {
   advice, engineer, post_credential, post_upgrade, put_batch, put_firmware, retire, with_cameras,
-  with_lot_7, post_endpoint, retire_endpoint, with_server,
+  with_lot_7, retire_endpoint, with_server,
 }
 
 with scenarios
@@ -42,8 +42,7 @@ test "a plan doesn't hide a later need, and a revoked credential keeps nothing o
 
 test "an endpoint with two credentials stays open while either is needed" {
   with_cameras(() => {
-    renewal = `{"name":"old-2","endpoint":"old.example.com","valid_from":"2035-01-01","expires_on":"2045-01-01"}`
-    _ = engineer().post("/credentials", renewal)
+    _ = post_credential("old-2", "2035-01-01", endpoint: "old.example.com")
     _ = put_firmware("1.0", "2018-01-01", ["old", "old-2"])
     _ = post_upgrade("1.0", "2.0", "old-2")
     _ = put_batch("first", "1.0", 4_000, "2036-12-31")
@@ -56,7 +55,7 @@ test "an endpoint with two credentials stays open while either is needed" {
 test "a stand-in stays open for a credential that's advised to go, even if its endpoint stays" {
   with_cameras(() => {
     add_spare()
-    _ = post_credential("renewal", host: "old")
+    _ = post_credential("renewal", endpoint: "old.example.com")
     _ = put_firmware("3.0", "2025-01-01", ["renewal"])
     expect advice()[2..] == ["old 2035-12-31", "spare 2028-12-31"]
     expect engineer().get("/endpoints").json_at("endpoints.2.credentials.0.needed_through")
@@ -70,17 +69,22 @@ test "a stand-in stays open for a credential that's advised to go, even if its e
 
 test "a host that's needed isn't advised to close under another spelling" {
   with_cameras(() => {
-    expired = `{"name":"older","endpoint":"https://old.example.com/","valid_from":"2005-01-01","expires_on":"2015-01-01"}`
-    expect engineer().post("/credentials", expired).status() == 201
+    expired = post_credential("older", "2005-01-01", "2015-01-01", "https://old.example.com/")
+    expect expired.status() == 201
     expect advice() == ["mid 2030-12-31", "new 2035-12-31", "old 2028-12-31"]
   })
 }
 
 test "the paths on a host are one endpoint, and another port is another" {
   with_lot_7(() => {
-    spellings = [("p1", "*/fw"), ("p2", "https://*/v2/"), ("p3", "*:8443/fw")]
+    spellings = [
+      ("p1", "old.example.com/fw"),
+      ("p2", "https://old.example.com/v2/"),
+      ("p3", "old.example.com:8443/fw"),
+    ]
+
     for (name, spelling) in spellings {
-      expect post_credential(name, host: "old", spelling: spelling).status() == 201
+      expect post_credential(name, endpoint: spelling).status() == 201
     }
 
     expect advice()
@@ -93,8 +97,7 @@ test "the paths on a host are one endpoint, and another port is another" {
     }
 
     for i, (_, spelling) in spellings {
-      expect listed.text_at("credentials.{3 + i}.endpoint")
-        == spelling.replace("*", "old.example.com")
+      expect listed.text_at("credentials.{3 + i}.endpoint") == spelling
     }
   })
 }
@@ -102,9 +105,9 @@ test "the paths on a host are one endpoint, and another port is another" {
 test "a scheme's usual port is the same endpoint as that port written out" {
   with_server(() => {
     replies = [
-      post_endpoint("old", "mqtts://old.example.com"),
-      post_endpoint("spare", "mqtts://old.example.com:8883"),
-      post_endpoint("web", "old.example.com"),
+      post_credential("old", endpoint: "mqtts://old.example.com"),
+      post_credential("spare", endpoint: "mqtts://old.example.com:8883"),
+      post_credential("web", endpoint: "old.example.com"),
       put_firmware("1.0", "2018-01-01", ["old"]),
       put_batch("lot-7", "1.0", 4_000, "2035-12-31"),
     ]
@@ -144,7 +147,7 @@ test "an endpoint is listed by its host and port, and shown elsewhere as it's wr
 
   with_server(() => {
     for i, spelling in spellings {
-      expect post_endpoint("c{i}", spelling).status() == 201
+      expect post_credential("c{i}", endpoint: spelling).status() == 201
       expect engineer().get("/credentials").text_at("credentials.{i}.endpoint") == spelling
     }
 

@@ -193,11 +193,11 @@ fn first_ids(edit rng: random.Rng, count: Int) -> List<Int> {
   numbers(0, count).filter(id => id != unused)
 }
 
-// One of the ways to write a host, *, that all lead to the same place.
-fn random_spelling(edit rng: random.Rng) -> Text {
+// One of the ways to write this endpoint.
+fn random_spelling(edit rng: random.Rng, endpoint: Int) -> Text {
   scheme = ["", "", "https://", "wss://", "mqtts://", "amqps://"][rng.below(6)]
   needs_port = scheme == "mqtts://" or scheme == "amqps://"
-  var spelling = "{scheme}*"
+  var spelling = "{scheme}e{endpoint}.example.com"
   for part in [".", ":443", "/", "/fw", "/v2/", "/a://b"] {
     if (part == ":443" and needs_port) or rng.below(3) == 0 { spelling.add(part) }
   }
@@ -206,9 +206,10 @@ fn random_spelling(edit rng: random.Rng) -> Text {
 }
 
 fn random_key(edit rng: random.Rng, endpoints: Int = key_ids) -> Key {
+  endpoint = rng.below(endpoints)
   Key {
-    endpoint: rng.below(endpoints),
-    spelling: random_spelling(edit rng),
+    endpoint,
+    spelling: random_spelling(edit rng, endpoint),
     from: rng.below(8) - 5,
     expires: days - rng.below(10),
   }
@@ -238,7 +239,7 @@ fn World.random_lot(self, edit rng: random.Rng, id: Int) -> Lot {
 
 fn World.add_key(edit self, id: Int, key: Key) {
   (from, expiry) = (date(key.from), date(key.expires))
-  status = post_credential("k{id}", from, expiry, "e{key.endpoint}", key.spelling).status()
+  status = post_credential("k{id}", from, expiry, key.spelling).status()
   expect status == if @keys.has(id) { 409 } else { 201 }
   if status == 201 { @keys[id] = key }
 }
@@ -445,7 +446,7 @@ fn World.check_refusal(self, reply: Reply, keys: [Int], on: Int, today: Int) {
 // It's accepted just if planning each by hand would be.
 fn World.retire_endpoint(edit self, endpoint: Int, spelling: Str, on: Int, today: Int) {
   host = "e{endpoint}.example.com"
-  reply = scenes.retire_endpoint(spelling.replace("*", host), date(on))
+  reply = scenes.retire_endpoint(spelling, date(on))
   there = @keys.keys().sorted().filter(key => @keys[key].endpoint == endpoint)
   keys = there.filter(key => today < @keys[key].ends)
   if keys.is_empty() {
@@ -768,8 +769,8 @@ test "the server agrees with a model that tries every day" (seed: u32) with scen
         }
         20..=22 => world.renew(key, min(today + rng.below(9), days), today)
         23..=25 => {
-          on = today + rng.below(8)
-          world.retire_endpoint(world.keys[key].endpoint, random_spelling(edit rng), on, today)
+          (endpoint, on) = (world.keys[key].endpoint, today + rng.below(8))
+          world.retire_endpoint(endpoint, random_spelling(edit rng, endpoint), on, today)
         }
         else => world.retire(key, today + rng.below(8), today)
       }
@@ -832,7 +833,8 @@ test "endpoints with many credentials are retired as the model says" (seed: u32)
 
     for id, lot in copy world.lots { world.put_lot(id, Lot { ..lot, through: rng.below(days) }) }
     for on in reverse 0..days {
-      world.retire_endpoint(rng.below(3), random_spelling(edit rng), on, 0)
+      endpoint = rng.below(3)
+      world.retire_endpoint(endpoint, random_spelling(edit rng, endpoint), on, 0)
       world.check_plans(0)
     }
   })

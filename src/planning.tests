@@ -87,7 +87,8 @@ test "of two credentials that could each be renewed, only one can go" {
 test "an endpoint can't take both of them, though either could go alone" {
   with_server(() => {
     for name in ["a", "b"] {
-      expect post_credential(name, expiry: "2026-12-01", host: "old").status() == 201
+      expect post_credential(name, expiry: "2026-12-01", endpoint: "old.example.com").status()
+        == 201
     }
 
     expect put_firmware("1.0", "2018-01-01", ["a", "b"]).status() == 201

@@ -14,26 +14,20 @@ pub fn engineer(name: Str = "ann") -> TestClient {
   as_user(name).with_header("authorization", "Bearer {name}-token-0123456789")
 }
 
-// Unless a host is given, its endpoint is named after it, as in old.example.com. That takes the
-// place of the * in `spelling`.
+// Unless an endpoint is given, it's named after the credential, as in old.example.com.
 pub fn post_credential(
   name: Str,
   from: Str = "2015-01-01",
   expiry: Str = "2045-01-01",
-  host: Str? = none,
-  spelling: Str = "*",
+  endpoint: Str? = none,
 ) -> Reply {
   body = json.object()
     .put("name", name)
-    .put("endpoint", spelling.replace("*", "{host else name}.example.com"))
+    .put("endpoint", endpoint else "{name}.example.com")
     .put("valid_from", from)
     .put("expires_on", expiry)
 
   engineer().post("/credentials", body.finish())
-}
-
-pub fn post_endpoint(credential: Str, endpoint: Str) -> Reply {
-  post_credential(credential, spelling: endpoint)
 }
 
 pub fn put_firmware(
