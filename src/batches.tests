@@ -28,7 +28,7 @@ test "a batch needs recorded firmware and a sensible count" {
 }
 
 test "another product's batch can't take a name until it's free" {
-  with_pair("2045-01-01", () => {
+  with_pair(() => {
     expect put_firmware("bell-1.0", "2025-01-01", ["new"], "bell").status() == 201
     rows = scenarios.stored_rows()
     refused = put_batch("lot-7", "bell-1.0", 50, "2035-12-31")
@@ -43,7 +43,7 @@ test "another product's batch can't take a name until it's free" {
 }
 
 test "of two products that record a new name at once, only one gets it" {
-  with_pair("2045-01-01", () => {
+  with_pair(() => {
     expect put_firmware("bell-1.0", "2025-01-01", ["new"], "bell").status() == 201
     firmware = ["1.0", "bell-1.0"]
     statuses = simulate(

@@ -1,8 +1,8 @@
 import tasks
 import server/scenarios { anonymous, power_loss, start }
 import ./scenes {
-  engineer, post_credential, post_upgrade, put_batch, put_firmware, retire, retire_endpoint, revoke,
-  support_lot_7, wait_until, with_lot_7, with_server,
+  add_generations, add_lot_7, add_stand_in, engineer, expect_created, post_credential, put_batch,
+  put_firmware, retire, retire_endpoint, revoke, support_lot_7, wait_until, with_lot_7, with_server,
 }
 
 with scenarios
@@ -10,19 +10,14 @@ with scenarios
 // lot-7 takes two steps to current firmware, both at old.example.com.
 fn with_shared_host(scene: fn()) {
   with_server(() => {
-    replies = [
+    expect_created([
       post_credential("old"),
       post_credential("old-b", "2016-01-01", endpoint: "https://old.example.com/fw"),
       post_credential("new", "2024-01-01", "2054-01-01"),
-      put_firmware("1.0", "2018-01-01", ["old"]),
-      put_firmware("2.0", "2020-01-01", ["old-b"]),
-      put_firmware("3.0", "2025-01-01", ["new"]),
-      post_upgrade("1.0", "2.0", "old"),
-      post_upgrade("2.0", "3.0", "old-b"),
-      put_batch("lot-7", "1.0", 4_000, "2035-12-31"),
-    ]
+    ])
 
-    expect replies.all(reply => reply.status() == 201)
+    add_generations(second_trusts: "old-b")
+    add_lot_7()
     scene()
   })
 }
@@ -166,7 +161,7 @@ test "if a credential is still needed, the first by name gets its own plan's ref
 }
 
 test "a refusal doesn't blame a credential whose own plan would be accepted" {
-  scenes.with_pair("2045-01-01", () => {
+  scenes.with_pair(() => {
     expect post_credential("backup", endpoint: "old.example.com").status() == 201
     expect put_firmware("2.0", "2025-01-01", ["new", "backup"]).status() == 200
 
@@ -178,16 +173,9 @@ test "a refusal doesn't blame a credential whose own plan would be accepted" {
   })
 }
 
-// Lets lot-7 take its first step under another credential, which is at this host.
-fn add_stand_in(host: Str) {
-  expect post_credential("spare", endpoint: "{host}.example.com").status() == 201
-  expect put_firmware("1.0", "2018-01-01", ["old", "spare"]).status() == 200
-  expect post_upgrade("1.0", "2.0", "spare").status() == 201
-}
-
 test "credentials that stand in for each other can't go with their endpoint" {
   with_lot_7(() => {
-    add_stand_in("old")
+    add_stand_in(endpoint: "old.example.com")
     on = each("2027-03-01", "2030-01-01")
     for name in ["old", "spare"] {
       expect engineer().get("/credentials/{name}/impact?on={on}").json_at("is_allowed") == "true"
@@ -213,7 +201,7 @@ test "a plan that already has the day is judged again" {
 
 test "of two endpoints that stand in for each other, only one can be retired" {
   with_lot_7(() => {
-    add_stand_in("spare")
+    add_stand_in()
     hosts = ["old.example.com", "spare.example.com"]
     statuses = simulate(
       only: [],

@@ -1,17 +1,10 @@
 import server/scenarios
 import ./scenes {
-  advice, engineer, post_credential, post_upgrade, put_batch, put_firmware, retire, with_cameras,
-  with_lot_7, retire_endpoint, with_server,
+  add_lot_7, add_stand_in, advice, engineer, expect_created, post_credential, put_batch,
+  put_firmware, retire, retire_endpoint, with_cameras, with_lot_7, with_server,
 }
 
 with scenarios
-
-// Gives the first batch a second way to take its first step.
-fn add_spare() {
-  _ = post_credential("spare", from: "2016-01-01")
-  _ = put_firmware("1.0", "2018-01-01", ["old", "spare"])
-  _ = post_upgrade("1.0", "2.0", "spare")
-}
 
 test "an endpoint stays open until the last batch that needs it is out of support" {
   with_cameras(() => {
@@ -23,7 +16,7 @@ test "an endpoint stays open until the last batch that needs it is out of suppor
 
 test "of two endpoints that stand in for each other the older closes, unless the other is due to" {
   with_cameras(() => {
-    add_spare()
+    add_stand_in(from: "2016-01-01")
     expect advice()[2..] == ["old null", "spare 2028-12-31"]
     expect retire("spare", "2028-01-01").status() == 200
     expect advice()[2..] == ["old 2028-12-31", "spare null"]
@@ -42,9 +35,7 @@ test "a plan doesn't hide a later need, and a revoked credential keeps nothing o
 
 test "an endpoint with two credentials stays open while either is needed" {
   with_cameras(() => {
-    _ = post_credential("old-2", "2035-01-01", endpoint: "old.example.com")
-    _ = put_firmware("1.0", "2018-01-01", ["old", "old-2"])
-    _ = post_upgrade("1.0", "2.0", "old-2")
+    add_stand_in("old-2", "2035-01-01", endpoint: "old.example.com")
     _ = put_batch("first", "1.0", 4_000, "2036-12-31")
     expect advice() == ["mid 2036-12-31", "new 2036-12-31", "old 2036-12-31"]
     expect engineer().get("/endpoints").text_at("endpoints.2.credentials.0.needed_through")
@@ -54,7 +45,7 @@ test "an endpoint with two credentials stays open while either is needed" {
 
 test "a stand-in stays open for a credential that's advised to go, even if its endpoint stays" {
   with_cameras(() => {
-    add_spare()
+    add_stand_in(from: "2016-01-01")
     _ = post_credential("renewal", endpoint: "old.example.com")
     _ = put_firmware("3.0", "2025-01-01", ["renewal"])
     expect advice()[2..] == ["old 2035-12-31", "spare 2028-12-31"]
@@ -104,15 +95,14 @@ test "the paths on a host are one endpoint, and another port is another" {
 
 test "a scheme's usual port is the same endpoint as that port written out" {
   with_server(() => {
-    replies = [
+    expect_created([
       post_credential("old", endpoint: "mqtts://old.example.com"),
       post_credential("spare", endpoint: "mqtts://old.example.com:8883"),
       post_credential("web", endpoint: "old.example.com"),
       put_firmware("1.0", "2018-01-01", ["old"]),
-      put_batch("lot-7", "1.0", 4_000, "2035-12-31"),
-    ]
+    ])
 
-    expect replies.all(reply => reply.status() == 201)
+    add_lot_7()
     expect advice() == ["old null", "old.example.com:8883 2035-12-31"]
     expect listed_credentials() == [["web"], ["old", "spare"]]
 

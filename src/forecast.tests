@@ -1,7 +1,7 @@
 import server/scenarios { kill, start }
 import ./scenes {
-  engineer, post_credential, post_upgrade, put_batch, put_firmware, retire, support_lot_7,
-  wait_until, with_early_expiry,
+  add_stand_in, engineer, post_credential, post_upgrade, put_batch, put_firmware, retire,
+  support_lot_7, wait_until, with_early_expiry,
 }
 
 with scenarios
@@ -157,15 +157,9 @@ test "a credential whose plan took effect is beyond rescue, even if the clock is
   })
 }
 
-fn add_stand_in(name: Str, valid_from: Str) {
-  _ = post_credential(name, valid_from, "2034-01-01")
-  _ = put_firmware("1.0", "2018-01-01", ["old", name])
-  _ = post_upgrade("1.0", "2.0", name)
-}
-
 test "of two credentials that would do, the rescue lets the older end, unless the other is revoked" {
   with_early_expiry(() => {
-    add_stand_in("alt", "2016-01-01")
+    add_stand_in("alt", "2016-01-01", "2034-01-01")
     expect_forecast(4_000, [lost("lot-7", 4_000, "2034-01-01", 730)], [keep("alt")])
 
     report = scenes.revoke("alt")
@@ -180,7 +174,7 @@ test "of two credentials that would do, the rescue lets the older end, unless th
 test "of two that are as old, the first by name ends" {
   (name, kept) = each(("alt", "old"), ("other", "other"))
   with_early_expiry(() => {
-    add_stand_in(name, "2015-01-01")
+    add_stand_in(name, "2015-01-01", "2034-01-01")
     expect_forecast(4_000, [lost("lot-7", 4_000, "2034-01-01", 730)], [keep(kept)])
   })
 }
@@ -202,9 +196,7 @@ test "an entry counts a batch that only comes to need it by way of another's fir
     _ = post_credential("brief", "2019-01-01", "2029-01-01")
     _ = put_firmware("2.0", "2020-01-01", ["brief"])
     _ = post_upgrade("2.0", "3.0", "brief")
-    _ = post_credential("direct", "2015-01-01", "2030-01-01")
-    _ = put_firmware("1.0", "2018-01-01", ["old", "direct"])
-    _ = post_upgrade("1.0", "3.0", "direct")
+    add_stand_in("direct", expiry: "2030-01-01", to: "3.0")
     support_lot_7("2030-12-31")
     expect_forecast(
       4_300,

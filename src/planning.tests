@@ -1,8 +1,8 @@
 // A retirement mustn't end the rescue of a batch whose credentials expire.
 import server/scenarios { Reply }
 import ./scenes {
-  advice, engineer, no_batches, only_lot_7, post_credential, put_batch, put_firmware, retire,
-  retire_endpoint, support_lot_7, with_pair, with_server,
+  add_lot_7, advice, engineer, expect_created, no_batches, only_lot_7, post_credential,
+  put_firmware, retire, retire_endpoint, support_lot_7, with_pair, with_server,
 }
 
 with scenarios
@@ -59,14 +59,13 @@ test "a plan that has come to end a rescue shows as unsafe, and lapses" {
 // lot-7 can connect under `a` or `b`, until both expire.
 fn with_stand_ins(expiry: Str, scene: fn()) {
   with_server(() => {
-    replies = [
+    expect_created([
       post_credential("a", "2015-01-01", expiry),
       post_credential("b", "2016-01-01", expiry),
       put_firmware("1.0", "2018-01-01", ["a", "b"]),
-      put_batch("lot-7", "1.0", 4_000, "2035-12-31"),
-    ]
+    ])
 
-    expect replies.all(reply => reply.status() == 201)
+    add_lot_7()
     scene()
   })
 }
@@ -92,7 +91,7 @@ test "an endpoint can't take both of them, though either could go alone" {
     }
 
     expect put_firmware("1.0", "2018-01-01", ["a", "b"]).status() == 201
-    expect put_batch("lot-7", "1.0", 4_000, "2035-12-31").status() == 201
+    add_lot_7()
     refused = retire_endpoint("old.example.com", today)
     expect_at_risk(refused, today)
     expect refused.text_at("impact.credential") == "a"

@@ -1,6 +1,6 @@
 import tasks
 import server/scenarios { kill, move_clock, start, wait }
-import ./scenes { engineer, renew, retire, wait_until, with_early_expiry }
+import ./scenes { add_stand_in, engineer, renew, retire, wait_until, with_early_expiry }
 
 with scenarios
 
@@ -81,11 +81,7 @@ test "each late renewal adds an outage, unless it's on the day of the expiry" {
 }
 
 // lot-7 could be rescued without `mid`, by renewing this.
-fn add_direct_way() {
-  expect scenes.post_credential("skip", expiry: "2033-01-01").status() == 201
-  expect scenes.put_firmware("1.0", "2018-01-01", ["old", "skip"]).status() == 200
-  expect scenes.post_upgrade("1.0", "3.0", "skip").status() == 201
-}
+fn add_direct_way() { add_stand_in("skip", expiry: "2033-01-01", to: "3.0") }
 
 test "a renewal can make a plan unsafe, and leaves plans and lapses as they are" {
   with_early_expiry(() => {

@@ -1,7 +1,7 @@
 import tasks
 import server/scenarios { day, send_sigterm, start, wait }
 import ./scenes {
-  engineer, no_batches, only_lot_7, post_credential, post_upgrade, put_firmware, retire,
+  add_stand_in, engineer, no_batches, only_lot_7, post_credential, put_firmware, retire,
   support_lot_7, wait_until, with_cameras, with_lot_7,
 }
 
@@ -114,9 +114,7 @@ test "a plan is final from the first minute of its day in UTC" {
 
 test "of two credentials that stand in for each other, only one can be retired" {
   with_cameras(() => {
-    _ = post_credential("spare")
-    _ = put_firmware("1.0", "2018-01-01", ["old", "spare"])
-    _ = post_upgrade("1.0", "2.0", "spare")
+    add_stand_in()
     names = ["old", "spare"]
     statuses = simulate(
       only: [],
@@ -213,9 +211,7 @@ test "a plan that was unsafe at the last moment lapses, whatever is recorded nex
 
 test "a plan is judged once the verdicts of earlier days are in place" {
   with_lot_7(() => {
-    _ = post_credential("spare", expiry: "2054-01-01")
-    _ = put_firmware("1.0", "2018-01-01", ["old", "spare"])
-    _ = post_upgrade("1.0", "2.0", "spare")
+    add_stand_in(expiry: "2054-01-01")
     support_lot_7("2029-12-31")
     expect retire("spare", "2030-01-02").status() == 200
     make_stale_plans(["old"])

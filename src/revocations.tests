@@ -1,8 +1,8 @@
 import tasks
 import server/scenarios { day, power_loss, start, wait }
 import ./scenes {
-  engineer, no_batches, only_lot_7, post_credential, post_upgrade, put_batch, put_firmware, retire,
-  with_cameras, with_lot_7,
+  add_stand_in, engineer, no_batches, only_lot_7, post_credential, post_upgrade, put_batch,
+  put_firmware, retire, with_cameras, with_lot_7,
 }
 
 with scenarios
@@ -28,9 +28,7 @@ test "a revocation cuts off supported batches, and reports just those that it cu
 
 test "a batch that has another way is reported for the day that it runs out" {
   with_cameras(() => {
-    _ = post_credential("spare", expiry: "2029-01-01")
-    _ = put_firmware("1.0", "2018-01-01", ["old", "spare"])
-    _ = post_upgrade("1.0", "2.0", "spare")
+    add_stand_in(expiry: "2029-01-01")
     reply = scenes.revoke("old")
     expect reply.int_at("cut_off.units") == 0
     expect reply.json_at("cut_off_later.batches")
@@ -40,9 +38,7 @@ test "a batch that has another way is reported for the day that it runs out" {
 
 test "a credential's own pending plan hides no batch from its revocation's report" {
   with_cameras(() => {
-    _ = post_credential("spare", expiry: "2030-01-01")
-    _ = put_firmware("1.0", "2018-01-01", ["old", "spare"])
-    _ = post_upgrade("1.0", "2.0", "spare")
+    add_stand_in(expiry: "2030-01-01")
     expect retire("old", "2029-01-01").status() == 200
 
     // The plan could still be moved to save the batch, until the revocation rules that out.

@@ -60,82 +60,95 @@ pub fn put_batch(name: Str, firmware: Str, units: Int, supported_through: Str) -
   engineer().put("/batches/{name}", body.finish())
 }
 
-// Three generations of a camera, whose first needs two upgrades to reach the current firmware.
-pub fn with_cameras(scene: fn()) {
+pub fn expect_created(replies: [Reply]) { expect replies.all(reply => reply.status() == 201) }
+
+// Three generations of a camera, whose first needs two upgrades to reach the current firmware. Each
+// trusts one credential, which has to be recorded already.
+pub fn add_generations(second_trusts: Text = "mid") {
+  expect_created([
+    put_firmware("1.0", "2018-01-01", ["old"]),
+    put_firmware("2.0", "2020-01-01", [second_trusts]),
+    put_firmware("3.0", "2025-01-01", ["new"]),
+    post_upgrade("1.0", "2.0", "old"),
+    post_upgrade("2.0", "3.0", second_trusts),
+  ])
+}
+
+pub fn add_lot_7() {
+  expect_created([put_batch("lot-7", "1.0", 4_000, "2035-12-31")])
+}
+
+// Gives 1.0 a second way to upgrade, under a new credential that it trusts beside `old`.
+pub fn add_stand_in(
+  name: Text = "spare",
+  from: Str = "2015-01-01",
+  expiry: Str = "2045-01-01",
+  endpoint: Str? = none,
+  to: Str = "2.0",
+) {
+  expect post_credential(name, from, expiry, endpoint).status() == 201
+  expect put_firmware("1.0", "2018-01-01", ["old", name]).status() == 200
+  expect post_upgrade("1.0", to, name).status() == 201
+}
+
+// The generations, whose credentials start and expire in turn. There are no batches yet.
+fn with_staggered_credentials(old_expiry: Str, new_expiry: Str, scene: fn()) {
   with_server(() => {
-    replies = [
-      post_credential("old", "2015-01-01", "2035-01-01"),
+    expect_created([
+      post_credential("old", "2015-01-01", old_expiry),
       post_credential("mid", "2019-01-01", "2040-01-01"),
-      post_credential("new", "2024-01-01", "2045-01-01"),
-      put_firmware("1.0", "2018-01-01", ["old"]),
-      put_firmware("2.0", "2020-01-01", ["mid"]),
-      put_firmware("3.0", "2025-01-01", ["new"]),
-      post_upgrade("1.0", "2.0", "old"),
-      post_upgrade("2.0", "3.0", "mid"),
+      post_credential("new", "2024-01-01", new_expiry),
+    ])
+
+    add_generations()
+    scene()
+  })
+}
+
+// Each generation has a batch, and the older ones' support ends sooner.
+pub fn with_cameras(scene: fn()) {
+  with_staggered_credentials("2035-01-01", "2045-01-01", () => {
+    expect_created([
       put_batch("first", "1.0", 4_000, "2028-12-31"),
       put_batch("second", "2.0", 300, "2030-12-31"),
       put_batch("third", "3.0", 20, "2035-12-31"),
-    ]
+    ])
 
-    expect replies.all(reply => reply.status() == 201)
     scene()
   })
 }
 
-// The same cameras with just one batch, lot-7, whose credentials all outlast its support.
+// `old` expires three years before lot-7's support ends. lot-8 doesn't need it.
+pub fn with_early_expiry(scene: fn()) {
+  with_staggered_credentials("2033-01-01", "2054-01-01", () => {
+    add_lot_7()
+    expect_created([put_batch("lot-8", "2.0", 300, "2030-12-31")])
+    scene()
+  })
+}
+
+// The only batch is lot-7, and the credentials all outlast its support.
 pub fn with_lot_7(scene: fn()) {
   with_server(() => {
-    replies = [
-      post_credential("old", expiry: "2054-01-01"),
-      post_credential("mid", expiry: "2054-01-01"),
-      post_credential("new", expiry: "2054-01-01"),
-      put_firmware("1.0", "2018-01-01", ["old"]),
-      put_firmware("2.0", "2020-01-01", ["mid"]),
-      put_firmware("3.0", "2025-01-01", ["new"]),
-      post_upgrade("1.0", "2.0", "old"),
-      post_upgrade("2.0", "3.0", "mid"),
-      put_batch("lot-7", "1.0", 4_000, "2035-12-31"),
-    ]
-
-    expect replies.all(reply => reply.status() == 201)
+    expect_created(["old", "mid", "new"].map(name => post_credential(name, expiry: "2054-01-01")))
+    add_generations()
+    add_lot_7()
     scene()
   })
 }
 
-// The cameras again, but `old` expires three years before lot-7's support ends.
-pub fn with_early_expiry(scene: fn()) {
+// There are just two generations. lot-7 takes one step under `old`, to firmware that trusts `new`.
+pub fn with_pair(old_expiry: Str = "2045-01-01", scene: fn()) {
   with_server(() => {
-    replies = [
-      post_credential("old", "2015-01-01", "2033-01-01"),
-      post_credential("mid", "2019-01-01", "2040-01-01"),
-      post_credential("new", "2024-01-01", "2054-01-01"),
-      put_firmware("1.0", "2018-01-01", ["old"]),
-      put_firmware("2.0", "2020-01-01", ["mid"]),
-      put_firmware("3.0", "2025-01-01", ["new"]),
-      post_upgrade("1.0", "2.0", "old"),
-      post_upgrade("2.0", "3.0", "mid"),
-      put_batch("lot-7", "1.0", 4_000, "2035-12-31"),
-      put_batch("lot-8", "2.0", 300, "2030-12-31"),
-    ]
-
-    expect replies.all(reply => reply.status() == 201)
-    scene()
-  })
-}
-
-// lot-7 takes one step under `old`, to firmware that trusts `new`.
-pub fn with_pair(old_expiry: Str, scene: fn()) {
-  with_server(() => {
-    replies = [
+    expect_created([
       post_credential("old", expiry: old_expiry),
       post_credential("new"),
       put_firmware("1.0", "2018-01-01", ["old"]),
       put_firmware("2.0", "2025-01-01", ["new"]),
       post_upgrade("1.0", "2.0", "old"),
-      put_batch("lot-7", "1.0", 4_000, "2035-12-31"),
-    ]
+    ])
 
-    expect replies.all(reply => reply.status() == 201)
+    add_lot_7()
     scene()
   })
 }
