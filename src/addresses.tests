@@ -1,8 +1,12 @@
 import json
 import random
+import server/rules
+import server/saved_state
 import server/scenarios
+import ./main
 import ./records
-import ./scenes { engineer, post_credential, retire_endpoint, with_server }
+import ./state { database }
+import ./scenes { engineer, post_credential, retire, retire_endpoint, with_server }
 
 test "the ways to write one place share a spelling" {
   host = each("a.example", "a.example.", "https://a.example", "a.example:443", "a.example.:0443")
@@ -64,6 +68,49 @@ test "a malformed endpoint that's on record is listed as it always was" {
 test "one that was listed under a well-formed spelling stays with that place" {
   expect plain("http://a.example:") == plain("http://a.example")
   expect plain("mqtts://a.example:/fw") == plain("mqtts://a.example")
+}
+
+const malformed: List<(Text, records.Endpoint)> = [
+  ("a", "a.example:"),
+  ("b", "http://a.example:"),
+  ("c", "https:/c.example/fw"),
+]
+
+// Saves those as an earlier release could have.
+fn save_malformed() {
+  with saved_state.Store = database.open() {
+    database.change(
+      rules.no_caller(),
+      (state, _) => for (name, endpoint) in malformed {
+        state.credentials.put(name, records.Credential {
+          endpoint,
+          valid_from: 0,
+          expires_on: 30_000,
+        })
+      },
+    )
+
+    database.close()
+  }
+}
+
+fn serve_malformed() -> u8 {
+  save_malformed() catch e { panic("couldn't save them: {e}") }
+  main.main()
+}
+
+test "a malformed endpoint that's on record is retired as it's listed, or by its credentials"
+    with scenarios {
+  scenarios.run(serve_malformed, settings: [scenes.tokens], () => {
+    expect scenes.advice() == ["a.example null", "a.example:80 null", "https null"]
+    expect retire_endpoint("a.example", "2036-01-01").json_at("credentials") == `["a"]`
+    expect retire_endpoint("http://a.example", "2036-01-01").json_at("credentials") == `["b"]`
+    expect retire_endpoint("https:/c.example/fw", "2036-01-01").status() == 400
+    expect retire("c", "2036-01-01").status() == 200
+    for i, (_, endpoint) in malformed {
+      expect engineer().get("/credentials").text_at("credentials.{i}.endpoint") == endpoint
+    }
+  })
 }
 
 fn expect_refused(endpoint: Str) {

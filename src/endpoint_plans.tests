@@ -1,8 +1,9 @@
 import tasks
 import server/scenarios { anonymous, power_loss, start }
 import ./scenes {
-  add_generations, add_lot_7, add_stand_in, engineer, expect_created, post_credential, put_batch,
-  put_firmware, retire, retire_endpoint, revoke, support_lot_7, wait_until, with_lot_7, with_server,
+  add_generations, add_lot_7, add_stand_in, engineer, expect_created, expect_withdrawn,
+  post_credential, post_upgrade, put_batch, put_firmware, retire, retire_endpoint, revoke,
+  support_lot_7, wait_until, with_lot_7, with_pair, with_server,
 }
 
 with scenarios
@@ -256,5 +257,61 @@ test "a retirement that took effect is left alone, even if the clock is set back
     expect retire("idle", "2027-03-01").status() == 200
     scenarios.move_clock(-24h)
     expect retire_endpoint("old.example.com", "2036-01-01").body == both_planned
+  })
+}
+
+// Beside the pair, 1.5 gets to current firmware under another credential at old.example.com.
+fn add_second_way_in() {
+  expect_created([
+    post_credential("old-b", endpoint: "old.example.com"),
+    put_firmware("1.5", "2020-01-01", ["old-b"]),
+    post_upgrade("1.5", "2.0", "old-b"),
+  ])
+}
+
+fn add_lot_8() {
+  expect_created([put_batch("lot-8", "1.5", 300, "2040-12-31")])
+}
+
+test "a refusal's earliest day is for one credential, and another may be needed then" {
+  with_pair(() => {
+    add_second_way_in()
+    add_lot_8()
+    for (on, name, earliest) in [
+      ("2030-01-01", "old", "2036-01-01"),
+      ("2036-01-01", "old-b", "2041-01-01"),
+    ] {
+      refused = retire_endpoint("old.example.com", on)
+      expect refused.status() == 409 and refused.text_at("impact.credential") == name
+      expect refused.text_at("impact.earliest_allowed") == earliest
+    }
+
+    planned = retire_endpoint("old.example.com", "2041-01-01")
+    expect planned.status() == 200 and planned.json_at("credentials") == `["old","old-b"]`
+  })
+}
+
+test "an endpoint's plans lapse one by one" {
+  with_pair(() => {
+    support_lot_7("2029-12-31")
+    add_second_way_in()
+    expect retire_endpoint("old.example.com", "2030-01-01").status() == 200
+    add_lot_8()
+
+    wait_until("2030-01-01T12:00:00Z")
+    expect engineer().get("/retirements").body
+      == `{"retirements":[],"lapsed":[{"credential":"old-b","on":"2030-01-01"}]}`
+    expect engineer().get("/credentials").text_at("credentials.1.retired_on") == "2030-01-01"
+    expect_withdrawn([engineer().delete("/credentials/old/retirement")])
+  })
+}
+
+test "an unknown or a withdrawn endpoint is refused as that, even for a past date" {
+  with_pair(() => {
+    expect revoke("new").status() == 201
+    expect retire_endpoint("gone.example.com", "2026-12-31").status() == 404
+    expect_withdrawn([retire_endpoint("new.example.com", "2026-12-31")])
+    past = retire_endpoint("old.example.com", "2026-12-31")
+    expect past.status() == 422 and past.text_at("error") == "past_date"
   })
 }

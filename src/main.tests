@@ -3,7 +3,8 @@ import server/access_test { Customer }
 import server/request_search
 import server/scenarios { anonymous }
 import ./scenes {
-  engineer, post_credential, post_upgrade, put_batch, put_firmware, with_lot_7, with_server,
+  engineer, post_credential, post_upgrade, put_batch, put_firmware, with_lot_7, with_pair,
+  with_server,
 }
 
 // Takes a small fleet through each route that writes. All of the engineers share the records.
@@ -74,5 +75,18 @@ test "every route refuses a query parameter that it doesn't take" with scenarios
     expect anonymous().get("/healthz?probe=1&on=").status() == 200
     expect engineer().get("/batches?").status() == 200
     expect engineer().get("/nowhere?x=1").status() == 404
+  })
+}
+
+test "a body that's sent with a GET or a DELETE is ignored" with scenarios {
+  with_pair(() => {
+    ann = engineer()
+    today = ann.call("GET", "/stranded", `{"on":"2060-01-01"}`)
+    expect today.status() == 200 and today.int_at("units") == 0
+    expect ann.get("/stranded?on=2060-01-01").int_at("units") == 4_000
+
+    expect scenes.retire("old", "2036-01-01").status() == 200
+    expect ann.call("DELETE", "/credentials/old/retirement", `{"dry_run":true}`).status() == 204
+    expect ann.get("/retirements").json_at("retirements") == "[]"
   })
 }

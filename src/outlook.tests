@@ -1,5 +1,5 @@
 import server/scenarios
-import ./scenes { engineer, with_cameras }
+import ./scenes { engineer, expect_created, post_credential, put_firmware, with_cameras, with_pair }
 
 with scenarios
 
@@ -31,6 +31,17 @@ test "a path can be asked for on any date" {
 
     expect ann.get("/batches/first/path?on=soon").status() == 400
     expect ann.get("/batches/fourth/path").status() == 404
+  })
+}
+
+test "a path ends under the first credential by name that's valid" {
+  with_pair(() => {
+    expect_created([post_credential("zeta"), post_credential("alpha", expiry: "2030-01-01")])
+    expect put_firmware("2.0", "2025-01-01", ["zeta", "new", "alpha"]).status() == 200
+    for (on, name) in [("2029-12-31", "alpha"), ("2030-01-01", "new")] {
+      expect engineer().get("/batches/lot-7/path?on={on}").text_at("path.ends_at.credential")
+        == name
+    }
   })
 }
 

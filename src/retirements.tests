@@ -1,8 +1,8 @@
 import tasks
 import server/scenarios { day, send_sigterm, start, wait }
 import ./scenes {
-  add_stand_in, engineer, no_batches, only_lot_7, post_credential, put_firmware, retire,
-  support_lot_7, wait_until, with_cameras, with_lot_7,
+  add_stand_in, engineer, expect_withdrawn, jump_to, no_batches, only_lot_7, post_credential,
+  put_firmware, renew, retire, support_lot_7, wait_until, with_cameras, with_lot_7, with_pair,
 }
 
 with scenarios
@@ -240,5 +240,28 @@ test "a lapse outlasts a refused plan, and goes when its credential is revoked o
     _ = ann.delete("/upgrades/2.0/3.0/mid")
     _ = put_firmware("2.0", "2020-01-01", [])
     expect ann.delete("/credentials/mid").status() == 204 and lapsed() == "[]"
+  })
+}
+
+test "if the clock is set back, a retirement shows as pending, but stays withdrawn" {
+  with_pair(() => {
+    ann = engineer()
+    support_lot_7("2027-03-09")
+    jump_to("2027-03-10T12:00:00Z")
+    expect retire("old", "2027-03-10").status() == 200
+    jump_to("2027-03-04T12:00:00Z")
+
+    expect ann.get("/retirements").json_at("retirements")
+      == `[{"credential":"old","on":"2027-03-10","is_safe":true,"earliest_allowed":"2027-03-10"}]`
+    impact = ann.get("/credentials/old/impact")
+    expect impact.status() == 200 and impact.json_at("is_allowed") == "false"
+    expect impact.text_at("earliest_allowed") == "2027-03-10"
+
+    expect_withdrawn([
+      retire("old", "2036-01-01"),
+      ann.delete("/credentials/old/retirement"),
+      renew("old", "2050-01-01"),
+      ann.delete("/credentials/old"),
+    ])
   })
 }

@@ -1,8 +1,9 @@
 import tasks
 import server/scenarios { day, power_loss, start, wait }
 import ./scenes {
-  add_stand_in, engineer, no_batches, only_lot_7, post_credential, post_upgrade, put_batch,
-  put_firmware, retire, with_cameras, with_lot_7,
+  add_stand_in, advice, engineer, expect_withdrawn, jump_to, no_batches, only_lot_7,
+  post_credential, post_upgrade, put_batch, put_firmware, renew, retire, with_cameras, with_lot_7,
+  with_pair,
 }
 
 with scenarios
@@ -165,5 +166,27 @@ test "a revocation goes through while an import on a slow disk has the server tu
     scenarios.set_disk_fault(:ok)
     expect replies[..lots].any(reply => reply.status() == 503)
     expect replies[lots].status() == 201 and replies[lots].int_at("cut_off.units") == 4_000
+  })
+}
+
+test "if the clock is set back, a revoked credential is valid again, but stays withdrawn" {
+  with_pair(() => {
+    ann = engineer()
+    jump_to("2027-03-10T12:00:00Z")
+    expect scenes.revoke("old").status() == 201
+    jump_to("2027-03-04T12:00:00Z")
+
+    expect ann.get("/batches/lot-7/path").int_at("path.steps.size") == 1
+    expect advice() == ["new 2027-03-09", "old 2027-03-09"]
+    forecast = ann.get("/forecast")
+    expect forecast.text_at("batches.0.batch") == "lot-7"
+    expect forecast.text_at("batches.0.from") == "2027-03-10" and forecast.json_at("rescue") == "[]"
+
+    expect_withdrawn([
+      ann.get("/credentials/old/impact"),
+      retire("old", "2036-01-01"),
+      renew("old", "2050-01-01"),
+      ann.delete("/credentials/old"),
+    ])
   })
 }

@@ -5,10 +5,9 @@ import time
 import server/scenarios { Reply, TestClient, as_user, move_clock, wait }
 import ./main
 
-pub fn with_server(scene: fn()) {
-  tokens = "TOKENS=ann:ann-token-0123456789,bo:bo-token-0123456789"
-  scenarios.run(main.main, settings: [tokens], scene)
-}
+pub const tokens = "TOKENS=ann:ann-token-0123456789,bo:bo-token-0123456789"
+
+pub fn with_server(scene: fn()) { scenarios.run(main.main, settings: [tokens], scene) }
 
 pub fn engineer(name: Str = "ann") -> TestClient {
   as_user(name).with_header("authorization", "Bearer {name}-token-0123456789")
@@ -61,6 +60,12 @@ pub fn put_batch(name: Str, firmware: Str, units: Int, supported_through: Str) -
 }
 
 pub fn expect_created(replies: [Reply]) { expect replies.all(reply => reply.status() == 201) }
+
+pub fn expect_withdrawn(replies: [Reply]) {
+  for reply in replies {
+    expect reply.status() == 409 and reply.text_at("error") == "already_withdrawn"
+  }
+}
 
 // Three generations of a camera, whose first needs two upgrades to reach the current firmware. Each
 // trusts one credential, which has to be recorded already.
