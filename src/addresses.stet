@@ -30,8 +30,8 @@ fn parse(endpoint: Str) -> Place? {
 
 pub fn is_well_formed(endpoint: Str) -> Bool { parse(endpoint) is not none }
 
-// Returns the spelling that all of those ways share, which has just the host and the port.
-pub fn plain(endpoint: Str) -> Text {
+// Returns the spelling that all of those ways share: the host, and the port unless that's 443.
+pub fn listed_spelling(endpoint: Str) -> Text {
   // Tidying may mend a malformed one, as in http://a.example:, and it then belongs with that place.
   tidy: Text = if is_well_formed(endpoint) { endpoint } else { tidy_malformed(endpoint) }
   Place { host, port } = parse(tidy) else return tidy

@@ -10,10 +10,11 @@ import ./scenes { engineer, post_credential, retire, retire_endpoint, with_serve
 
 test "the ways to write one place share a spelling" {
   host = each("a.example", "a.example.", "https://a.example", "a.example:443", "a.example.:0443")
-  expect plain(host + each("", "/", "//", "/.", "/fw", "/fw/", "//fw", "/old/../fw")) == "a.example"
-  expect plain("http://a.example.:80/") == "a.example:80"
-  expect plain("http://a.example:443") == "a.example"
-  expect plain("mqtts://a.example:8883") == "a.example:8883"
+  expect listed_spelling(host + each("", "/", "//", "/.", "/fw", "/fw/", "//fw", "/old/../fw"))
+    == "a.example"
+  expect listed_spelling("http://a.example.:80/") == "a.example:80"
+  expect listed_spelling("http://a.example:443") == "a.example"
+  expect listed_spelling("mqtts://a.example:8883") == "a.example:8883"
 }
 
 const places: List<Text> = [
@@ -33,22 +34,22 @@ fn any_text(picks: [u8]) -> Text {
 }
 
 test "another port is another place, and what isn't an address is left alone" {
-  for place in places { expect plain(place) == place }
+  for place in places { expect listed_spelling(place) == place }
 }
 
 test "no path makes another place" (picks: List<u8>) {
-  for place in places { expect plain("{place}/{any_text(picks)}") == place }
+  for place in places { expect listed_spelling("{place}/{any_text(picks)}") == place }
 }
 
 // A credential can't be edited, so one odd endpoint mustn't stop the advice for good.
 test "any text that an endpoint can hold has a spelling" (picks: List<u8>) {
-  expect not plain("a" + any_text(picks)).is_empty()
+  expect not listed_spelling("a" + any_text(picks)).is_empty()
 }
 
 // An endpoint is retired by the spelling that's listed, which has to lead back to it.
 test "the shared spelling is one of the ways to write its place" (picks: List<u8>) {
-  listed = plain(each("a", "https://", "http://") + any_text(picks))
-  expect plain(listed) == listed
+  listed = listed_spelling(each("a", "https://", "http://") + any_text(picks))
+  expect listed_spelling(listed) == listed
 }
 
 test "a malformed endpoint that's on record is listed as it always was" {
@@ -61,13 +62,13 @@ test "a malformed endpoint that's on record is listed as it always was" {
     ("old.example.com:", "old.example.com"),
     ("old.example.com:0", "old.example.com:0"),
   ] {
-    expect records.Endpoint.of(written) is not none and plain(written) == listed
+    expect records.Endpoint.of(written) is not none and listed_spelling(written) == listed
   }
 }
 
 test "one that was listed under a well-formed spelling stays with that place" {
-  expect plain("http://a.example:") == plain("http://a.example")
-  expect plain("mqtts://a.example:/fw") == plain("mqtts://a.example")
+  expect listed_spelling("http://a.example:") == listed_spelling("http://a.example")
+  expect listed_spelling("mqtts://a.example:/fw") == listed_spelling("mqtts://a.example")
 }
 
 const malformed: List<(Text, records.Endpoint)> = [

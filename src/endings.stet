@@ -22,7 +22,7 @@ pub data Ending {
 pub type Effect = unharmed | stranded | at_risk
 
 // This goes by the expiries as they are.
-pub spec fn Ending.plain_effect(self, day: Day, version: Size) -> Effect {
+pub spec fn Ending.unrenewed_effect(self, day: Day, version: Size) -> Effect {
   before = Search { catalog: @catalog, credentials: @before, day }
   if before.has_path(version) {
     if Search { ..before, credentials: @after }.has_path(version) { :unharmed } else { :stranded }
@@ -47,10 +47,10 @@ pub spec fn Ending.renewed(self) -> Ending {
 // A supported device that has no path is also at risk if it would be harmed after every renewal.
 pub spec fn Ending.effect_in_support(self, day: Day, version: Size) -> Effect {
   has_path = Search { catalog: @catalog, credentials: @before, day }.has_path(version)
-  if not has_path and @renewed().plain_effect(day, version) is not :unharmed {
+  if not has_path and @renewed().unrenewed_effect(day, version) is not :unharmed {
     :at_risk
   } else {
-    @plain_effect(day, version)
+    @unrenewed_effect(day, version)
   }
 }
 
@@ -58,30 +58,35 @@ pub spec fn Ending.effect_on(self, day: Day, batch: Shipment) -> Effect {
   if day <= batch.supported_through {
     @effect_in_support(day, batch.version)
   } else {
-    @plain_effect(day, batch.version)
+    @unrenewed_effect(day, batch.version)
   }
 }
 
 // The effect on each version, under support and after it, which is the same on all of these days.
-pub data Period { first: Day, last: Day, in_support: List<Effect>, after_support: List<Effect> }
+pub data EffectPeriod {
+  first: Day,
+  last: Day,
+  in_support: List<Effect>,
+  after_support: List<Effect>,
+}
 
-pub spec fn Ending.is_told_by(self, period: Period) -> Bool {
+pub spec fn Ending.is_told_by(self, period: EffectPeriod) -> Bool {
   period.first <= period.last
     and period.in_support.size == period.after_support.size == @catalog.versions.size
     and every day: Day {
       if period.first <= day <= period.last {
         every version in 0..@catalog.versions.size {
           period.in_support[version] == @effect_in_support(day, version)
-            and period.after_support[version] == @plain_effect(day, version)
+            and period.after_support[version] == @unrenewed_effect(day, version)
         }
       }
     }
 }
 
-fn Ending.plain_effects(self, day: Day, trusted_ahead: [Bool]) -> List<Effect> {
+fn Ending.unrenewed_effects(self, day: Day, trusted_ahead: [Bool]) -> List<Effect> {
   proved require @is_trusted_ahead_of(trusted_ahead)
   claim result.size == @catalog.versions.size
-  claim every version, effect in result { effect == @plain_effect(day, version) }
+  claim every version, effect in result { effect == @unrenewed_effect(day, version) }
 
   before = Search { catalog: @catalog, credentials: @before, day }
   after = Search { ..before, credentials: @after }
@@ -104,11 +109,13 @@ fn Ending.plain_effects(self, day: Day, trusted_ahead: [Bool]) -> List<Effect> {
   effects
 }
 
-// Returns the last day through which the plain effects are sure to stay as they are on the first.
+// Returns the last day through which the unrenewed effects are sure to stay as on the first.
 fn Ending.holds_through(self, first: Day) -> Day {
   claim first <= result
   claim every day: Day, version: Size {
-    if first <= day <= result { @plain_effect(day, version) == @plain_effect(first, version) }
+    if first <= day <= result {
+      @unrenewed_effect(day, version) == @unrenewed_effect(first, version)
+    }
   }
 
   before = Search { catalog: @catalog, credentials: @before, day: first }
@@ -128,12 +135,12 @@ fn are_alike(one: [Credential], other: [Credential], day: Day) -> Bool {
   true
 }
 
-fn Ending.period_from(self, first: Day, renewed: Ending, trusted_ahead: [Bool]) -> Period {
+fn Ending.period_from(self, first: Day, renewed: Ending, trusted_ahead: [Bool]) -> EffectPeriod {
   proved require identical(renewed, @renewed()) and @is_trusted_ahead_of(trusted_ahead)
   claim result.first == first and @is_told_by(result)
 
-  plain = @plain_effects(first, trusted_ahead)
-  var in_support = copy plain
+  unrenewed = @unrenewed_effects(first, trusted_ahead)
+  var in_support = copy unrenewed
   proof renewal_only_adds_risk(self)
   proof effects_agree(self, renewed, first)
 
@@ -141,23 +148,23 @@ fn Ending.period_from(self, first: Day, renewed: Ending, trusted_ahead: [Bool]) 
   if not (are_alike(@before, renewed.before, first)
       and are_alike(@after, renewed.after, first)
       and are_alike(@unplanned, renewed.unplanned, first)) {
-    if_renewed = renewed.plain_effects(first, trusted_ahead)
+    if_renewed = renewed.unrenewed_effects(first, trusted_ahead)
     in_support =
-      List.filled_by(plain.size, version => with_risk(plain[version], if_renewed[version]))
+      List.filled_by(unrenewed.size, version => with_risk(unrenewed[version], if_renewed[version]))
   }
 
   last = min(@holds_through(first), renewed.holds_through(first))
-  Period { first, last, in_support, after_support: plain }
+  EffectPeriod { first, last, in_support, after_support: unrenewed }
 }
 
-table with_risk(plain: Effect, if_renewed: Effect) -> Effect {
+table with_risk(unrenewed: Effect, if_renewed: Effect) -> Effect {
   :stranded | _         => :stranded
   :unharmed | :unharmed => :unharmed
   _         | _         => :at_risk
 }
 
 // The periods are right, and cover just the days from `from` on.
-pub spec fn Ending.is_timeline(self, periods: [Period], from: Day) -> Bool {
+pub spec fn Ending.is_timeline(self, periods: [EffectPeriod], from: Day) -> Bool {
   (every period in periods { from <= period.first and @is_told_by(period) }) and every day: Day {
     if from <= day {
       any period in periods { period.first <= day <= period.last }
@@ -165,7 +172,7 @@ pub spec fn Ending.is_timeline(self, periods: [Period], from: Day) -> Bool {
   }
 }
 
-pub fn Ending.timeline(self, from: Day) -> List<Period> {
+pub fn Ending.timeline(self, from: Day) -> List<EffectPeriod> {
   claim @is_timeline(result, from)
 
   trusted_ahead = @catalog.trusted_ahead(@credential)
@@ -174,7 +181,7 @@ pub fn Ending.timeline(self, from: Day) -> List<Period> {
   unplanned = with_renewals(@unplanned, @can_renew)
   renewed = Ending { ..self, before, after, unplanned }
 
-  var periods = List<Period>(), next: Int = from
+  var periods = List<EffectPeriod>(), next: Int = from
   while next <= last_day {
     period = @period_from(next, renewed, trusted_ahead)
     next = period.last + 1
@@ -239,7 +246,7 @@ pub fn Ending.impact(self, batches: [Shipment], from: Day) -> Impact {
 
 fn Ending.losses(
   self,
-  periods: [Period],
+  periods: [EffectPeriod],
   from: Day,
   batches: [Shipment],
   effect: Effect,
@@ -256,7 +263,7 @@ fn Ending.losses(
 }
 
 // No harm begins within a period, since the end of support only takes some away.
-fn Period.first_effect(self, batch: Shipment) -> Effect {
+fn EffectPeriod.first_effect(self, batch: Shipment) -> Effect {
   if @first <= batch.supported_through {
     @in_support[batch.version]
   } else {
@@ -264,7 +271,13 @@ fn Period.first_effect(self, batch: Shipment) -> Effect {
   }
 }
 
-fn Ending.first_day(self, periods: [Period], from: Day, batch: Shipment, effect: Effect) -> Day? {
+fn Ending.first_day(
+  self,
+  periods: [EffectPeriod],
+  from: Day,
+  batch: Shipment,
+  effect: Effect,
+) -> Day? {
   require batch.version < @catalog.versions.size
   proved require @is_timeline(periods, from) and effect is not :unharmed
   claim (result is not none) == @ever_has(effect, batch, from)

@@ -198,7 +198,7 @@ data Planned is Json { endpoint: Text, on: time.Date, credentials: List<Text> }
 
 // A refusal is explained outside the change, so that no revocation has to wait for that.
 fn plan(caller: SignedIn<Text>, request: Request, body: EndpointPlan) -> Response {
-  (endpoint, on) = (addresses.plain(body.endpoint), body.on.day_number())
+  (endpoint, on) = (addresses.listed_spelling(body.endpoint), body.on.day_number())
   loop {
     return midnight.write(request, caller, (state, tx) => {
       :planned(credentials) = save_plans(edit state, endpoint, on, day_of(tx.now)) else {

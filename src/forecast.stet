@@ -55,7 +55,7 @@ spec fn BrokenPromise.is_about(self, batch: Shipment, now: Future, rescued: Futu
     and @days_after_rescue == rescued.count_before(batch, batch.supported_through + 1)
 }
 
-// The rows are of just the batches that have a lost day, each once.
+// The rows are of just the batches that have a lost day. That none is listed twice is only tested.
 spec fn lists_exactly(
   rows: [BrokenPromise],
   batches: [Shipment],

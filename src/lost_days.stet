@@ -23,9 +23,9 @@ pub spec fn Future.count_before(self, batch: Shipment, end: Int) -> Int {
 }
 
 // Which versions have no path, on all of these days.
-pub data Period { first: Day, last: Day, is_stranded: List<Bool> }
+pub data StrandingPeriod { first: Day, last: Day, is_stranded: List<Bool> }
 
-pub spec fn Future.is_told_by(self, period: Period) -> Bool {
+pub spec fn Future.is_told_by(self, period: StrandingPeriod) -> Bool {
   @today <= period.first <= period.last
     and period.is_stranded.size == @catalog.versions.size
     and every day: Day {
@@ -38,36 +38,36 @@ pub spec fn Future.is_told_by(self, period: Period) -> Bool {
 }
 
 // The day after the first `count` periods.
-pub spec fn Future.day_after(self, periods: [Period], count: Int) -> Int {
+pub spec fn Future.day_after(self, periods: [StrandingPeriod], count: Int) -> Int {
   if 0 < count <= periods.size { periods[count - 1].last + 1 } else { @today }
 }
 
 // The periods are right, and follow each other from today to the end of the calendar.
-pub spec fn Future.is_timeline(self, periods: [Period]) -> Bool {
+pub spec fn Future.is_timeline(self, periods: [StrandingPeriod]) -> Bool {
   @day_after(periods, periods.size) > last_day and every i, period in periods {
     period.first == @day_after(periods, i) and @is_told_by(period)
   }
 }
 
-pub fn Future.timeline(self) -> List<Period> {
+pub fn Future.timeline(self) -> List<StrandingPeriod> {
   claim @is_timeline(result)
   claim terminates
 
-  var periods = List<Period>(), next: Int = @today
+  var periods = List<StrandingPeriod>(), next: Int = @today
   while next <= last_day {
     invariant @today <= next and next == @day_after(periods, periods.size)
 
     search = Search { catalog: @catalog, credentials: @credentials, day: next }
     is_stranded = search.next_moves().map(move => move is :stranded)
     last = days.holds_through(search)
-    periods.push(Period { first: next, last, is_stranded })
+    periods.push(StrandingPeriod { first: next, last, is_stranded })
     next = last + 1
   }
 
   periods
 }
 
-pub fn Future.first_lost(self, periods: [Period], batch: Shipment) -> Day? {
+pub fn Future.first_lost(self, periods: [StrandingPeriod], batch: Shipment) -> Day? {
   proved require @is_timeline(periods)
   require batch.version < @catalog.versions.size
   claim if result is some(first) { @is_lost(batch, first) }
@@ -87,7 +87,7 @@ pub fn Future.first_lost(self, periods: [Period], batch: Shipment) -> Day? {
   none
 }
 
-pub fn Future.count_lost(self, periods: [Period], batch: Shipment) -> Int {
+pub fn Future.count_lost(self, periods: [StrandingPeriod], batch: Shipment) -> Int {
   proved require @is_timeline(periods)
   require batch.version < @catalog.versions.size
   claim result == @count_before(batch, batch.supported_through + 1)

@@ -62,8 +62,8 @@ pub data Credential {
   outages: List<Outage> = [],
 } where valid_from < expires_on
 
-// Its endpoint's host, spelled as for every other credential that's presented there.
-pub fn Credential.address(self) -> Text { addresses.plain(@endpoint) }
+// Its endpoint's host and port, spelled as for every other credential that's presented there.
+pub fn Credential.address(self) -> Text { addresses.listed_spelling(@endpoint) }
 
 // The first day on which it can no longer be used, for whatever reason.
 pub fn Credential.ends_on(self) -> Day {

@@ -132,7 +132,7 @@ test "an assessment says when the credential can go" {
     expect ann.get("/credentials/old/impact").text_at("earliest_allowed") == "2029-01-01"
     expect retire("mid", "2028-01-01").text_at("impact.earliest_allowed") == "2031-01-01"
 
-    // No promise keeps a credential past its expiry.
+    // No credential can be valid on the calendar's last day, so no promise keeps one past it.
     _ = post_credential("endless", expiry: "9999-12-31")
     _ = put_firmware("3.0", "2025-01-01", ["new", "endless"])
     _ = scenes.put_batch("heirloom", "3.0", 1, "9999-12-31")

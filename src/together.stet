@@ -33,7 +33,7 @@ fn with_retirements(credentials: [Credential], group: [Size], on: Day?) -> List<
 }
 
 // The credentials once the group is retired, and with every pending plan canceled instead.
-data Outcome {
+data Aftermath {
   catalog: read Catalog,
   batches: [Shipment],
   after: [Credential],
@@ -41,7 +41,7 @@ data Outcome {
 }
 
 // A batch that's supported that day has no path, and might need the credential.
-spec fn Outcome.needs(self, at: Size, day: Day) -> Bool {
+spec fn Aftermath.needs(self, at: Size, day: Day) -> Bool {
   after = Search { catalog: @catalog, credentials: @after, day }
   any batch in @batches {
     day <= batch.supported_through
@@ -51,7 +51,7 @@ spec fn Outcome.needs(self, at: Size, day: Day) -> Bool {
 }
 
 // `trusted_ahead` has a list for each of the group.
-fn Outcome.needs_any(self, group: [Size], trusted_ahead: [List<Bool>], day: Day) -> Bool {
+fn Aftermath.needs_any(self, group: [Size], trusted_ahead: [List<Bool>], day: Day) -> Bool {
   proved require are_trusted_ahead(@catalog, group, trusted_ahead)
   claim result == any at in group { @needs(at, day) }
 
@@ -90,8 +90,8 @@ fn Outcome.needs_any(self, group: [Size], trusted_ahead: [List<Bool>], day: Day)
   @batches.any(batch => day <= batch.supported_through and is_in_need[batch.version])
 }
 
-spec fn outcome_of(fleet: Fleet, group: [Size], on: Day, today: Day) -> Outcome {
-  Outcome {
+spec fn aftermath_of(fleet: Fleet, group: [Size], on: Day, today: Day) -> Aftermath {
+  Aftermath {
     catalog: fleet.catalog,
     batches: fleet.batches,
     after: retiring(fleet.credentials, group, on),
@@ -101,15 +101,15 @@ spec fn outcome_of(fleet: Fleet, group: [Size], on: Day, today: Day) -> Outcome 
 
 // A supported batch would need the credential, if the whole group were retired on the day `on`, in
 // place of any plans that they have. This goes by the expiries that the fleet has.
-spec fn is_plainly_needed(fleet: Fleet, group: [Size], at: Size, on: Day, today: Day) -> Bool {
+spec fn is_needed_unrenewed(fleet: Fleet, group: [Size], at: Size, on: Day, today: Day) -> Bool {
   any day: Day {
-    on <= day and outcome_of(fleet, group, on, today).needs(at, day)
+    on <= day and aftermath_of(fleet, group, on, today).needs(at, day)
   }
 }
 
 pub spec fn is_needed(fleet: Fleet, group: [Size], at: Size, on: Day, today: Day) -> Bool {
-  is_plainly_needed(fleet, group, at, on, today)
-    or is_plainly_needed(fleet.renewed(), group, at, on, today)
+  is_needed_unrenewed(fleet, group, at, on, today)
+    or is_needed_unrenewed(fleet.renewed(), group, at, on, today)
 }
 
 pub spec fn may_retire(fleet: Fleet, group: [Size], on: Day, today: Day) -> Bool {
@@ -161,13 +161,16 @@ pub fn first_needed(fleet: Fleet, group: [Size], on: Day, today: Day) -> Size? {
 fn count_free(fleet: Fleet, credentials: [Credential], group: [Size], on: Day, today: Day) -> Size {
   spec supposed = Fleet { ..fleet, credentials }
   claim result <= group.size and every at in group { at < credentials.size }
-  claim every i in 0..result { not is_plainly_needed(supposed, group, group[i], on, today) }
-  claim result == group.size or is_plainly_needed(supposed, group, group[result], on, today)
+  claim every i in 0..result {
+    not is_needed_unrenewed(supposed, group, group[i], on, today)
+  }
+
+  claim result == group.size or is_needed_unrenewed(supposed, group, group[result], on, today)
   claim terminates
 
   after = with_retirements(credentials, group, on)
   lifted = planning.without_pending_plans(with_retirements(credentials, group, none), today)
-  outcome = Outcome { catalog: fleet.catalog, batches: fleet.batches, after, unplanned: lifted }
+  aftermath = Aftermath { catalog: fleet.catalog, batches: fleet.batches, after, unplanned: lifted }
   trusted_ahead = group.map(at => fleet.catalog.trusted_ahead(at))
 
   var free = group.size, next: Int = on
@@ -176,17 +179,17 @@ fn count_free(fleet: Fleet, credentials: [Credential], group: [Size], on: Day, t
     invariant 0 <= free <= group.size and on <= next
     invariant every i in 0..free {
       every day: Day {
-        if on <= day < next { not outcome.needs(group[i], day) }
+        if on <= day < next { not aftermath.needs(group[i], day) }
       }
     }
 
     invariant free == group.size or any day: Day {
-      on <= day and any i in 0..=free { outcome.needs(group[i], day) }
+      on <= day and any i in 0..=free { aftermath.needs(group[i], day) }
     }
 
     decreases free + last_day + 1 - next
 
-    if outcome.needs_any(group[..free], trusted_ahead[..free], next) {
+    if aftermath.needs_any(group[..free], trusted_ahead[..free], next) {
       free -= 1
     } else {
       search = Search { catalog: fleet.catalog, credentials: after, day: next }
@@ -195,7 +198,7 @@ fn count_free(fleet: Fleet, credentials: [Credential], group: [Size], on: Day, t
         days.holds_through(Search { ..search, credentials: lifted }),
       )
 
-      proof no_new_needs(outcome, next, last)
+      proof no_new_needs(aftermath, next, last)
       next = last + 1
     }
   }

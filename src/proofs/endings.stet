@@ -20,7 +20,7 @@ pub spec fn Ending.is_like(self, other: Ending, day: Day) -> Bool {
 pub proof fn effects_agree(one: Ending, other: Ending, day: Day) {
   claim if one.is_like(other, day) {
     every version: Size {
-      one.plain_effect(day, version) == other.plain_effect(day, version)
+      one.unrenewed_effect(day, version) == other.unrenewed_effect(day, version)
     }
   }
 
@@ -38,11 +38,11 @@ pub proof fn effects_agree(one: Ending, other: Ending, day: Day) {
 pub proof fn renewal_only_adds_risk(ending: Ending) {
   claim every day: Day, version: Size {
     ending.effect_in_support(day, version)
-      == if ending.plain_effect(day, version) is :unharmed
-          and ending.renewed().plain_effect(day, version) is not :unharmed {
+      == if ending.unrenewed_effect(day, version) is :unharmed
+          and ending.renewed().unrenewed_effect(day, version) is not :unharmed {
             :at_risk
           } else {
-            ending.plain_effect(day, version)
+            ending.unrenewed_effect(day, version)
           }
   }
 

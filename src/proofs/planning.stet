@@ -10,7 +10,7 @@ pub spec fn is_harmless(fleet: Fleet, at: Size, on: Day, today: Day) -> Bool {
   every batch in fleet.batches {
     every day: Day {
       if on <= day <= batch.supported_through {
-        ending.plain_effect(day, batch.version) is :unharmed
+        ending.unrenewed_effect(day, batch.version) is :unharmed
       }
     }
   }

@@ -31,7 +31,7 @@ proof fn is_not_needed(fleet: Fleet, today: Day, closing: [Credential], at: Size
     fleet.credentials[at].pending_plan(today) is some(on) and on <= need.through
   require stay_valid(fleet.credentials, retiring(closing, at, today), need.through)
   require fleet.batches.has(need.batch), need.through <= need.batch.supported_through
-  claim closure(fleet, closing, at, today).plain_effect(need.through, need.batch.version)
+  claim closure(fleet, closing, at, today).unrenewed_effect(need.through, need.batch.version)
     is :unharmed
 
   (day, version) = (need.through, need.batch.version)

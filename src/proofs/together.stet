@@ -20,17 +20,17 @@ proof fn uses_one_of(search: Search, group: [Size]) {
 }
 
 // Among days that are alike, a credential that's needed on one is needed on the first.
-proof fn no_new_needs(outcome: Outcome, first: Day, last: Day) {
+proof fn no_new_needs(aftermath: Aftermath, first: Day, last: Day) {
   require every day in first..=last {
-    days.is_alike(outcome.catalog, outcome.after, first, day)
-      and days.is_alike(outcome.catalog, outcome.unplanned, first, day)
+    days.is_alike(aftermath.catalog, aftermath.after, first, day)
+      and days.is_alike(aftermath.catalog, aftermath.unplanned, first, day)
   }
 
   claim every at: Size, day: Day {
-    if first <= day <= last and outcome.needs(at, day) { outcome.needs(at, first) }
+    if first <= day <= last and aftermath.needs(at, day) { aftermath.needs(at, first) }
   } by {
-    after = Search { catalog: outcome.catalog, credentials: outcome.after, day }
-    using = Search { ..after, credentials: outcome.unplanned, goal: :using(at) }
+    after = Search { catalog: aftermath.catalog, credentials: aftermath.after, day }
+    using = Search { ..after, credentials: aftermath.unplanned, goal: :using(at) }
     if first <= day <= last {
       paths.paths_carry_over(Search { ..after, day: first }, after)
       paths.paths_carry_over(using, Search { ..using, day: first })
@@ -39,7 +39,7 @@ proof fn no_new_needs(outcome: Outcome, first: Day, last: Day) {
 }
 
 spec fn is_free(fleet: Fleet, group: [Size], on: Day, today: Day) -> Bool {
-  every at in group { not is_plainly_needed(fleet, group, at, on, today) }
+  every at in group { not is_needed_unrenewed(fleet, group, at, on, today) }
 }
 
 // `start` is the credentials with any of their pending plans canceled.
@@ -62,16 +62,16 @@ proof fn free_group_keeps_path(
 
   claim after.has_path(batch.version)
 
-  outcome = outcome_of(fleet, group, on, today)
+  aftermath = aftermath_of(fleet, group, on, today)
   if day < on {
     paths.paths_carry_over(before, after)
-  } else if (Search { ..before, credentials: outcome.after }).has_path(batch.version) {
-    paths.paths_carry_over(Search { ..before, credentials: outcome.after }, after)
+  } else if (Search { ..before, credentials: aftermath.after }).has_path(batch.version) {
+    paths.paths_carry_over(Search { ..before, credentials: aftermath.after }, after)
   } else {
     prove every at, credential in after.credentials {
       if Search { ..before, goal: :using(at) }.has_path(batch.version) { is_valid(credential, day) }
     } by {
-      paths.needs_carry_over(before, outcome.unplanned, batch.version, at)
+      paths.needs_carry_over(before, aftermath.unplanned, batch.version, at)
     }
 
     paths.unused_credentials_can_go(before, after.credentials, batch.version)
@@ -112,28 +112,28 @@ proof fn free_credential_harms_none(
 ) {
   require group.has(at),
     at < fleet.credentials.size,
-    not is_plainly_needed(fleet, group, at, on, today)
+    not is_needed_unrenewed(fleet, group, at, on, today)
   require fleet.batches.has(batch), on <= day <= batch.supported_through
 
-  spec outcome = outcome_of(fleet, group, on, today)
-  spec ending = planning.retirement(Fleet { ..fleet, credentials: outcome.after }, at, on, today)
-  claim ending.plain_effect(day, batch.version) is :unharmed
+  spec aftermath = aftermath_of(fleet, group, on, today)
+  spec ending = planning.retirement(Fleet { ..fleet, credentials: aftermath.after }, at, on, today)
+  claim ending.unrenewed_effect(day, batch.version) is :unharmed
 
   before = Search { catalog: fleet.catalog, credentials: ending.before, day }
-  after = Search { ..before, credentials: outcome.after }
-  prove ending.after == outcome.after
+  after = Search { ..before, credentials: aftermath.after }
+  prove ending.after == aftermath.after
   if after.has_path(batch.version) {
     paths.paths_carry_over(after, before)
   } else {
     paths.needs_carry_over(
       Search { ..before, credentials: ending.unplanned },
-      outcome.unplanned,
+      aftermath.unplanned,
       batch.version,
       at,
     )
-    paths.needs_carry_over(before, outcome.unplanned, batch.version, at)
+    paths.needs_carry_over(before, aftermath.unplanned, batch.version, at)
     if before.has_path(batch.version) {
-      paths.unused_credentials_can_go(before, outcome.after, batch.version)
+      paths.unused_credentials_can_go(before, aftermath.after, batch.version)
     }
   }
 }
@@ -150,7 +150,7 @@ proof fn free_credential_is_harmless(fleet: Fleet, group: [Size], at: Size, on: 
   prove every batch in fleet.batches {
     every day: Day {
       if on <= day <= batch.supported_through {
-        ending.plain_effect(day, batch.version) is :unharmed
+        ending.unrenewed_effect(day, batch.version) is :unharmed
       }
     }
   } by {
@@ -202,7 +202,7 @@ proof fn needed_plan_is_unsafe(fleet: Fleet, group: [Size], at: Size, on: Day, t
 
   // It does harm with whichever expiries it's needed with.
   judged_both_ways(fleet, group, at, on, today)
-  if is_plainly_needed(fleet, group, at, on, today) {
+  if is_needed_unrenewed(fleet, group, at, on, today) {
     needed_plan_harms(fleet, group, at, on, today)
   } else {
     needed_plan_harms(fleet.renewed(), group, at, on, today)
@@ -210,24 +210,26 @@ proof fn needed_plan_is_unsafe(fleet: Fleet, group: [Size], at: Size, on: Day, t
 }
 
 proof fn needed_plan_harms(fleet: Fleet, group: [Size], at: Size, on: Day, today: Day) {
-  require group.has(at), at < fleet.credentials.size, is_plainly_needed(fleet, group, at, on, today)
+  require group.has(at),
+    at < fleet.credentials.size,
+    is_needed_unrenewed(fleet, group, at, on, today)
   claim if today < on {
     not planning.is_harmless(with_plans(fleet, group, on), at, on, today)
   }
 
   if today < on {
-    outcome = outcome_of(fleet, group, on, today)
+    aftermath = aftermath_of(fleet, group, on, today)
     ending = planning.retirement(with_plans(fleet, group, on), at, on, today)
-    prove ending.after == outcome.after
+    prove ending.after == aftermath.after
     prove every batch in fleet.batches {
       every day: Day {
-        lifted = Search { catalog: fleet.catalog, credentials: outcome.unplanned, day }
+        lifted = Search { catalog: fleet.catalog, credentials: aftermath.unplanned, day }
         if on <= day and lifted.might_need(batch.version, at) {
           Search { ..lifted, credentials: ending.unplanned }.might_need(batch.version, at)
         }
       }
     } by {
-      search = Search { catalog: fleet.catalog, credentials: outcome.unplanned, day }
+      search = Search { catalog: fleet.catalog, credentials: aftermath.unplanned, day }
       paths.needs_carry_over(search, ending.unplanned, batch.version, at)
     }
   }
