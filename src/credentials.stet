@@ -78,11 +78,8 @@ fn create(caller: SignedIn<Text>, request: Request, new: NewCredential) -> Respo
 // This is for one that was entered by mistake.
 fn remove(caller: SignedIn<Text>, request: Request, name: Name) -> Response {
   midnight.write(request, caller, (state, tx) => {
-    credential = error.found(state.credentials.get(name))
-    if credential.is_withdrawn_by(day_of(tx.now)) or state.took_effect.has(name) {
-      fail refusals.already_withdrawn()
-    }
-
+    if not state.credentials.has(name) { fail error.not_found() }
+    if state.is_withdrawn(name, day_of(tx.now)) { fail refusals.already_withdrawn() }
     if state.mentions_credential(name) { fail refusals.in_use() }
     state.credentials.remove(name)
     state.lapsed.remove(name)

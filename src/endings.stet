@@ -14,7 +14,7 @@ pub data Ending {
   before: [Credential],
   after: [Credential],
   unplanned: [Credential],  // The same as `before`, with every pending plan canceled.
-  can_renew: [Bool],
+  is_withdrawn: [Bool],
 }
 
 // A device is `stranded` if it had a path and now has none. It's `at_risk` if it had none anyway,
@@ -38,9 +38,9 @@ pub spec fn Ending.unrenewed_effect(self, day: Day, version: Size) -> Effect {
 pub spec fn Ending.renewed(self) -> Ending {
   Ending {
     ..self,
-    before: all_renewed(@before, @can_renew),
-    after: all_renewed(@after, @can_renew),
-    unplanned: all_renewed(@unplanned, @can_renew),
+    before: all_renewed(@before, @is_withdrawn),
+    after: all_renewed(@after, @is_withdrawn),
+    unplanned: all_renewed(@unplanned, @is_withdrawn),
   }
 }
 
@@ -176,9 +176,9 @@ pub fn Ending.timeline(self, from: Day) -> List<EffectPeriod> {
   claim @is_timeline(result, from)
 
   trusted_ahead = @catalog.trusted_ahead(@credential)
-  before = with_renewals(@before, @can_renew)
-  after = with_renewals(@after, @can_renew)
-  unplanned = with_renewals(@unplanned, @can_renew)
+  before = with_renewals(@before, @is_withdrawn)
+  after = with_renewals(@after, @is_withdrawn)
+  unplanned = with_renewals(@unplanned, @is_withdrawn)
   renewed = Ending { ..self, before, after, unplanned }
 
   var periods = List<EffectPeriod>(), next: Int = from

@@ -22,7 +22,7 @@ fn impact_if_other_is_valid(from: Day, expiry: Day) -> (Day?, Day?) {
     before,
     after,
     unplanned: before,
-    can_renew: [false, false, false],
+    is_withdrawn: [true, true, true],
   }.impact([batch], 100)
 
   (impact.stranded.first()?.day, impact.at_risk.first()?.day)

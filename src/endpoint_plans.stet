@@ -30,8 +30,7 @@ pub fn add_routes(edit router: http.Router<Text>) {
 spec fn is_to_plan(state: State, name: Text, address: Str, today: Day) -> Bool {
   state.credentials.row(name) is some(credential)
     and credential.address() == address
-    and not credential.is_withdrawn_by(today)
-    and state.took_effect.row(name) is none
+    and not on_record.is_withdrawn(state, name, today)
 }
 
 // Returns the names of those credentials, in order.
@@ -100,7 +99,7 @@ fn find_refusal(state: State, address: Str, on: Day, today: Day) -> Assessment? 
   names = names_to_plan(state, address, today)
   if on < today { fail refusals.past_date() }
 
-  loaded = fleet.load(state)
+  loaded = fleet.load(state, today)
   explain(loaded, loaded.credential_names.positions_of(names), on, today)
 }
 
@@ -164,7 +163,7 @@ fn save_plans(edit state: State, address: Str, on: Day, today: Day) -> Outcome {
 
   // It's refused just if a supported batch would need one of them.
   claim if succeeds
-      and fleet.load(old state) returns stored
+      and fleet.load(old state, today) returns stored
       and names_to_plan(old state, address, today) returns names
       and stored.credential_names.positions_of(names) returns group {
     (result is :planned(_)) == together.may_retire(stored, group, on, today)
@@ -183,7 +182,7 @@ fn save_plans(edit state: State, address: Str, on: Day, today: Day) -> Outcome {
   names = names_to_plan(state, address, today)
   if on < today { fail refusals.past_date() }
 
-  loaded = fleet.load(state)
+  loaded = fleet.load(state, today)
   group = loaded.credential_names.positions_of(names)
   if together.first_needed(loaded, group, on, today) is not none { return :refused }
 

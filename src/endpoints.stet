@@ -130,12 +130,12 @@ fn advise(fleet: Fleet, today: Day) -> Endpoints {
   advice = Endpoints { endpoints: names.map(name => endpoint_view(fleet, closings.needs, name)) }
 
   spec are_safe = plans_are_safe(fleet, today)
-  spec rescued = all_renewed(closings.credentials, fleet.can_renew)
+  spec rescued = all_renewed(closings.credentials, fleet.is_withdrawn)
   proof following_is_safe(advice, fleet, closings.credentials, closings.needs, are_safe, today)
   proof following_is_safe(advice, renewed, rescued, closings.needs, are_safe, today)
   advice
 }
 
 fn list(_: SignedIn<Text>, request: Request) -> Endpoints {
-  midnight.read(request, (state, today) => advise(fleet.load(state), today))
+  midnight.read(request, (state, today) => advise(fleet.load(state, today), today))
 }

@@ -1,6 +1,7 @@
 // The stored records, in the form that searches use.
 import error
 import ./catalog { Catalog, Upgrade, Version }
+import ./on_record
 import ./paths { Goal, Search }
 import ./records { Credential, Day, Firmware, Units, last_day }
 import ./state { State, UpgradeKey }
@@ -11,7 +12,7 @@ pub data Shipment { name: Text, version: Size, units: Units, supported_through: 
 pub data Fleet {
   catalog: Catalog,
   credentials: List<Credential>,
-  can_renew: List<Bool>,  // A credential can't be, once it's revoked or its retirement took effect.
+  is_withdrawn: List<Bool>,  // `State.is_withdrawn` for each credential. The others can be renewed.
   batches: List<Shipment>,
   credential_names: Names,
   version_names: Names,
@@ -22,33 +23,33 @@ pub fn Fleet.search(self, day: Day, goal: Goal = :current) -> Search {
 }
 
 // The credentials as they'd be from today on, if each were renewed as far as can be. Plans stay.
-pub spec fn all_renewed(credentials: [Credential], can_renew: [Bool]) -> [Credential] {
+pub spec fn all_renewed(credentials: [Credential], is_withdrawn: [Bool]) -> [Credential] {
   claim result.size == credentials.size
   claim every at, it in credentials {
     result[at]
-      == if can_renew.get(at) == true { Credential { ..it, expires_on: last_day } } else { it }
+      == if is_withdrawn.get(at) == false { Credential { ..it, expires_on: last_day } } else { it }
   }
 
-  range_list(0, credentials.size).map(at => if can_renew.get(at) == true {
+  range_list(0, credentials.size).map(at => if is_withdrawn.get(at) == false {
     Credential { ..credentials[at], expires_on: last_day }
   } else {
     credentials[at]
   })
 }
 
-pub fn with_renewals(credentials: [Credential], can_renew: [Bool]) -> List<Credential> {
-  claim result == all_renewed(credentials, can_renew)
+pub fn with_renewals(credentials: [Credential], is_withdrawn: [Bool]) -> List<Credential> {
+  claim result == all_renewed(credentials, is_withdrawn)
 
   var renewed = copy credentials
   for at in 0..renewed.size {
-    if can_renew[at] { renewed[at].expires_on = last_day }
+    if not is_withdrawn[at] { renewed[at].expires_on = last_day }
   }
 
   renewed
 }
 
 pub spec fn Fleet.renewed(self) -> Fleet {
-  Fleet { ..self, credentials: all_renewed(@credentials, @can_renew) }
+  Fleet { ..self, credentials: all_renewed(@credentials, @is_withdrawn) }
 }
 
 // Every batch that has a path on a day of its support still has one with these credentials.
@@ -183,12 +184,11 @@ fn version_of(firmware: Firmware, credential_names: Names) -> Version {
   }
 }
 
-pub fn load(state: State) -> Fleet {
+pub fn load(state: State, today: Day) -> Fleet {
   claim result.mirrors(state)
-  claim result.can_renew.size == result.credentials.size
+  claim result.is_withdrawn.size == result.credentials.size
   claim every at, name in result.credential_names.names {
-    result.can_renew[at]
-      == (result.credentials[at].revoked_on is none and state.took_effect.row(name) is none)
+    result.is_withdrawn[at] == on_record.is_withdrawn(state, name, today)
   }
 
   spec credential_rows = state.credentials.entries()
@@ -219,14 +219,12 @@ pub fn load(state: State) -> Fleet {
     supported_through: batch.supported_through,
   })
 
-  can_renew = List.filled_by(credentials.size, at => {
-    credentials[at].revoked_on is none and not state.took_effect.has(credential_names.names[at])
-  })
+  is_withdrawn = credential_names.names.map(name => state.is_withdrawn(name, today))
 
   Fleet {
     catalog: Catalog(versions, upgrades),
     credentials,
-    can_renew,
+    is_withdrawn,
     batches,
     credential_names,
     version_names,

@@ -24,7 +24,7 @@ data BatchForecast is Json { batch: Text, gaps: List<GapView> }
 
 fn show_batch(_: SignedIn<Text>, request: Request, name: Name) -> BatchForecast {
   midnight.read(request, (state, today) => {
-    loaded = fleet.load(state)
+    loaded = fleet.load(state, today)
     batch = error.found(loaded.batches.first_where(it => it.name == name))
     views = gaps.find(loaded, batch, today).map(gap => GapView {
       from: date_of(gap.from),
@@ -141,11 +141,10 @@ fn forecast(state: State, today: Day) -> Forecast {
   }
 
   claim result.units == result.batches.sum(row => row.units)
-  claim every entry in result.rescue { not state.is_withdrawn(entry.credential, today) }
+  claim every entry in result.rescue { not on_record.is_withdrawn(state, entry.credential, today) }
 
-  loaded = fleet.load(state)
-  is_withdrawn = loaded.credential_names.names.map(name => state.is_withdrawn(name, today))
-  found = rescue.find(loaded, is_withdrawn, today)
+  loaded = fleet.load(state, today)
+  found = rescue.find(loaded, today)
   now = Future { catalog: loaded.catalog, credentials: loaded.credentials, today }
   rescued = Future { ..now, credentials: found.credentials }
   batches = broken_promises(loaded.batches, now, rescued)

@@ -89,8 +89,8 @@ fn judge_due_plans() {
     day = database.change(rules.no_caller(), (state, tx) => state.first_due_day(day_of(tx.now)))
       else return
 
-    judged = database.state()
-    unsafe_names = cores.compute(() => verdicts.unsafe_plans(fleet.load(judged), day - 1))
+    (judged, eve) = (database.state(), day - 1)
+    unsafe_names = cores.compute(() => verdicts.unsafe_plans(fleet.load(judged, eve), eve))
       else fail error.new(503, "the server is stopping")
 
     database.change(rules.no_caller(), (state, tx) => {

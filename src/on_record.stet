@@ -1,10 +1,17 @@
-// What a path is in terms of the stored rows, which go by name. These definitions are only for
-// claims. They use nothing that loads or searches a fleet, so they can't share a slip in that.
+// What a path and a withdrawal are in terms of the stored rows, which go by name. These definitions
+// are only for claims. They use nothing that loads or searches a fleet, so they can't share a slip
+// in that.
 part proofs/on_record
 
 import ./paths { is_valid }
 import ./records { Day }
 import ./state { State }
+
+pub spec fn is_withdrawn(state: State, name: Str, today: Day) -> Bool {
+  state.took_effect.row(name) is not none
+    or state.credentials.row(name)?.revoked_on is not none
+    or (state.credentials.row(name)?.retired_on is some(on) and on <= today)
+}
 
 pub data Step { from: Text, to: Text, credential: Text }
 

@@ -64,7 +64,7 @@ fn path_from(state: State, shipped: Text, day: Day) -> PathView? {
       }
   }
 
-  loaded = fleet.load(state)
+  loaded = fleet.load(state, day)
   start = loaded.version_names.position(shipped)
   proof on_record.paths_agree(loaded, state)
   path = try loaded.search(day).find_path(start)
@@ -99,7 +99,7 @@ fn stranded_on(state: State, day: Day) -> Tally {
     if on_record.has_path(state, day, batch.firmware) { 0 } else { Int(batch.units) }
   })
 
-  loaded = fleet.load(state)
+  loaded = fleet.load(state, day)
   moves = loaded.search(day).next_moves()
   proof on_record.paths_agree(loaded, state)
   prove every i, batch in loaded.batches {

@@ -19,7 +19,7 @@ pub spec fn retirement(fleet: Fleet, at: Size, on: Day, today: Day) -> Ending {
     before: retiring(fleet.credentials, at, none),
     after: retiring(fleet.credentials, at, on),
     unplanned: unplanned(retiring(fleet.credentials, at, none), today),
-    can_renew: fleet.can_renew,
+    is_withdrawn: fleet.is_withdrawn,
   }
 }
 
@@ -136,7 +136,7 @@ pub fn judge(fleet: Fleet, at: Size, on: Day, today: Day) -> Verdict {
     before,
     after,
     unplanned: lifted,
-    can_renew: fleet.can_renew,
+    is_withdrawn: fleet.is_withdrawn,
   }.impact(fleet.batches, on)
 
   is_refused = impact.stranded.any(loss => loss.is_under_support())
@@ -174,7 +174,7 @@ pub fn last_need(fleet: Fleet, at: Size, today: Day) -> Need? {
     before,
     after,
     unplanned: lifted,
-    can_renew: fleet.can_renew,
+    is_withdrawn: fleet.is_withdrawn,
   }.last_need(fleet.batches, today)
 }
 

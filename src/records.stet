@@ -70,8 +70,11 @@ pub fn Credential.ends_on(self) -> Day {
   min(@expires_on, min(@retired_on else last_day, @revoked_on else last_day))
 }
 
-pub fn Credential.is_withdrawn_by(self, day: Day) -> Bool {
-  @revoked_on is not none or (@retired_on is some(on) and on <= day)
+// This goes by the dates alone, as paths do, so it's false again if the clock is set back.
+// `State.is_withdrawn` says whether the credential is gone for good.
+pub fn Credential.is_retired_or_revoked_on(self, day: Day) -> Bool {
+  (@retired_on is some(retired) and retired <= day)
+    or (@revoked_on is some(revoked) and revoked <= day)
 }
 
 // The day of its planned retirement, unless it's already retired or revoked.
@@ -80,8 +83,7 @@ pub fn Credential.pending_plan(self, today: Day) -> Day? {
   claim if today < @ends_on() { result == @retired_on }
   claim if result is some(planned) { today < planned and @retired_on == planned }
 
-  on = try @retired_on
-  if on <= today or (@revoked_on is some(revoked) and revoked <= today) { none } else { on }
+  if @is_retired_or_revoked_on(today) { none } else { @retired_on }
 }
 
 pub fn Credential.is_valid_on(self, day: Int) -> Bool {

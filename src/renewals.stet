@@ -20,9 +20,7 @@ fn save_renewal(edit state: State, name: Str, expires_on: Day, today: Day) -> Cr
   spec was = (old state).credentials.row(name)
   claim succeeds
     == (was is some(credential)
-      and credential.revoked_on is none
-      and not (credential.retired_on is some(on) and on <= today)
-      and (old state).took_effect.row(name) is none
+      and not on_record.is_withdrawn(old state, name, today)
       and credential.expires_on <= expires_on
       and today < expires_on)
 

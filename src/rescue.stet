@@ -15,24 +15,25 @@ pub data Rescue { through: List<Day?>, credentials: List<Credential> }
 // What any renewals and canceled plans could make of the credentials.
 pub spec data Remedy { credentials: List<Credential> }
 
-pub spec fn Remedy.is_possible(self, credentials: [Credential], is_withdrawn: [Bool]) -> Bool {
-  @credentials.size == credentials.size == is_withdrawn.size and every at, was in credentials {
-    now = @credentials[at]
-    if is_withdrawn[at] {
-      now == was
-    } else {
-      now.valid_from == was.valid_from
-        and now.revoked_on == was.revoked_on
-        and every outage in was.outages { now.outages.has(outage) }
+pub spec fn Remedy.is_possible(self, fleet: Fleet) -> Bool {
+  @credentials.size == fleet.credentials.size == fleet.is_withdrawn.size
+    and every at, was in fleet.credentials {
+      now = @credentials[at]
+      if fleet.is_withdrawn[at] {
+        now == was
+      } else {
+        now.valid_from == was.valid_from
+          and now.revoked_on == was.revoked_on
+          and every outage in was.outages { now.outages.has(outage) }
+      }
     }
-  }
 }
 
 // So a retirement that keeps the paths of `planning.at_best` keeps those of any remedy.
-pub proof fn no_remedy_beats_best(fleet: Fleet, is_withdrawn: [Bool], remedy: Remedy, today: Day) {
-  require remedy.is_possible(fleet.credentials, is_withdrawn)
+pub proof fn no_remedy_beats_best(fleet: Fleet, remedy: Remedy, today: Day) {
+  require remedy.is_possible(fleet)
   require every at, it in fleet.credentials {
-    is_withdrawn[at] or (fleet.can_renew.get(at) == true and not it.is_withdrawn_by(today))
+    fleet.is_withdrawn[at] or not it.is_retired_or_revoked_on(today)
   }
 
   claim fleet.keeps_paths_of(remedy.credentials, planning.at_best(fleet, today))
@@ -74,17 +75,17 @@ spec fn is_kept(through: [Day?], at: Int, day: Int) -> Bool {
   through.get(at) is some(some(last)) and day <= last
 }
 
-pub fn find(fleet: Fleet, is_withdrawn: [Bool], today: Day) -> Rescue {
-  require is_withdrawn.size == fleet.credentials.size
+pub fn find(fleet: Fleet, today: Day) -> Rescue {
+  require fleet.is_withdrawn.size == fleet.credentials.size
   claim result.is_followed(fleet.credentials)
   claim every at, through in result.through {
-    if through is some(day) { today <= day and not is_withdrawn[at] }
+    if through is some(day) { today <= day and not fleet.is_withdrawn[at] }
   }
 
   // The harm: it costs a batch a path, or leaves a day that could have been won back.
   claim fleet.keeps_paths(result.credentials)
   claim every remedy: Remedy, day: Day {
-    if today <= day and remedy.is_possible(fleet.credentials, is_withdrawn) {
+    if today <= day and remedy.is_possible(fleet) {
       is_enough(fleet, remedy.credentials, result.credentials, day)
     }
   }
@@ -104,7 +105,7 @@ pub fn find(fleet: Fleet, is_withdrawn: [Bool], today: Day) -> Rescue {
   claim terminates
 
   // This is the most that could be done.
-  best = List.filled_by(fleet.credentials.size, at => if is_withdrawn[at] {
+  best = List.filled_by(fleet.credentials.size, at => if fleet.is_withdrawn[at] {
     fleet.credentials[at]
   } else {
     Credential { ..fleet.credentials[at], expires_on: last_day, retired_on: none }
@@ -112,7 +113,7 @@ pub fn find(fleet: Fleet, is_withdrawn: [Bool], today: Day) -> Rescue {
 
   through = last_days(fleet, best, today)
   rescue = Rescue { credentials: follow(fleet.credentials, through), through }
-  proof rescue_is_best(fleet, is_withdrawn, best, rescue, today)
+  proof rescue_is_best(fleet, best, rescue, today)
   rescue
 }
 

@@ -33,7 +33,10 @@ pub data Assessment is Json {
 }
 
 pub fn assess(fleet: Fleet, at: Size, on: Day, today: Day) -> Assessment {
-  claim succeeds == (today <= on and not fleet.credentials[at].is_withdrawn_by(today))
+  claim succeeds
+    == (today <= on
+      and fleet.credentials[at].revoked_on is none
+      and not (fleet.credentials[at].retired_on is some(retired) and retired <= today))
   claim if succeeds {
     result.is_allowed == planning.may_retire(fleet, at, on, today)
   }
@@ -53,7 +56,13 @@ pub fn assess(fleet: Fleet, at: Size, on: Day, today: Day) -> Assessment {
       and result.at_risk.adds_up()
   }
 
-  if fleet.credentials[at].is_withdrawn_by(today) { fail refusals.already_withdrawn() }
+  // This isn't `is_withdrawn`. If the clock is set back, a retirement that took effect is listed as
+  // pending again, and can be tried out like any other that's listed.
+  credential = fleet.credentials[at]
+  if credential.revoked_on is not none or credential.is_retired_or_revoked_on(today) {
+    fail refusals.already_withdrawn()
+  }
+
   if on < today { fail refusals.past_date() }
 
   verdict = planning.judge(fleet, at, on, today)
@@ -69,7 +78,7 @@ pub fn assess(fleet: Fleet, at: Size, on: Day, today: Day) -> Assessment {
 
 fn try_out(_: SignedIn<Text>, request: Request, name: Name, asked: OnDay) -> Assessment {
   midnight.read(request, (state, today) => {
-    loaded = fleet.load(state)
+    loaded = fleet.load(state, today)
     assess(loaded, loaded.credential_names.find(name), asked.day(today), today)
   })
 }
@@ -86,10 +95,7 @@ pub fn still_needed(take impact: Assessment) -> Response {
 fn save_plan(edit state: State, name: Str, on: Day, today: Day) -> Assessment {
   spec was = (old state).credentials.row(name)
   claim succeeds
-    == (today <= on
-      and was is some(credential)
-      and not credential.is_withdrawn_by(today)
-      and (old state).took_effect.row(name) is none)
+    == (today <= on and was is not none and not on_record.is_withdrawn(old state, name, today))
   claim identical(state, State {
     ..old state,
     credentials: state.credentials,
@@ -112,8 +118,8 @@ fn save_plan(edit state: State, name: Str, on: Day, today: Day) -> Assessment {
   // The harm, in terms of the stored rows alone.
   claim on_record.keeps_paths(old state, state)
 
-  if state.took_effect.has(name) { fail refusals.already_withdrawn() }
-  loaded = fleet.load(state)
+  if state.is_withdrawn(name, today) { fail refusals.already_withdrawn() }
+  loaded = fleet.load(state, today)
   at = loaded.credential_names.find(name)
   impact = assess(loaded, at, on, today)
   if not impact.is_allowed { return impact }
@@ -142,10 +148,7 @@ fn cancel(caller: SignedIn<Text>, request: Request, name: Name) -> Response {
       fail error.not_found("no retirement is planned")
     }
 
-    if credential.is_withdrawn_by(day_of(tx.now)) or state.took_effect.has(name) {
-      fail refusals.already_withdrawn()
-    }
-
+    if state.is_withdrawn(name, day_of(tx.now)) { fail refusals.already_withdrawn() }
     _ = state.credentials.update(name, row => { row.retired_on = none })
     state.lapsed.remove(name)
     http.empty(204)
@@ -220,7 +223,7 @@ fn pending_plans(fleet: Fleet, today: Day) -> List<PendingPlan> {
 
 fn list_pending(_: SignedIn<Text>, request: Request) -> Plans {
   midnight.read(request, (state, today) => Plans {
-    retirements: pending_plans(fleet.load(state), today),
+    retirements: pending_plans(fleet.load(state, today), today),
     lapsed: state.lapsed.all()
       .to_list()
       .map(((credential, on)) => LapsedPlan { credential, on: date_of(on) }),

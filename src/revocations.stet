@@ -56,7 +56,7 @@ fn revoke(edit fleet: Fleet, at: Size, today: Day) -> Impact {
     before: lifted,
     after: fleet.credentials,
     unplanned: planning.unplanned(lifted, today),
-    can_renew: old fleet.can_renew,
+    is_withdrawn: old fleet.is_withdrawn,
   }.lists_exactly(result.stranded, old fleet.batches, :stranded, today)
 
   // Those at risk are the ones that trying a retirement out for today would have listed.
@@ -96,7 +96,7 @@ fn revoke(edit fleet: Fleet, at: Size, today: Day) -> Impact {
     before,
     after: fleet.credentials,
     unplanned,
-    can_renew: fleet.can_renew,
+    is_withdrawn: fleet.is_withdrawn,
   }
 
   impact = ending.impact(fleet.batches, today)
@@ -182,7 +182,7 @@ fn save_revocation(edit state: State, name: Str, now: Moment, by: Str) -> Revoca
     }
   }
 
-  var loaded = fleet.load(state)
+  var loaded = fleet.load(state, day_of(now))
   at = loaded.credential_names.find(name)
   spec before = Fleet { ..loaded, credentials: lifting_plan(loaded.credentials, at, today) }
   prove before.mirrors(unplanned)
@@ -208,7 +208,7 @@ fn save_revocation(edit state: State, name: Str, now: Moment, by: Str) -> Revoca
     before: before.credentials,
     after: loaded.credentials,
     unplanned: planning.unplanned(before.credentials, today),
-    can_renew: before.can_renew,
+    is_withdrawn: before.is_withdrawn,
   }
 
   spec stored = state.batches.entries()

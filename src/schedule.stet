@@ -25,7 +25,7 @@ pub fn earliest_closings(fleet: Fleet, today: Day) -> Schedule {
   }
 
   // Nor does it end a rescue: the same goes with every renewal made.
-  spec renewed = all_renewed(result.credentials, fleet.can_renew)
+  spec renewed = all_renewed(result.credentials, fleet.is_withdrawn)
   claim fleet.keeps_paths_of(planning.at_best(fleet, today), renewed)
   claim every at, credential in renewed { ends_after(credential, result.needs[at], today) }
   claim every day: Day { stay_valid(renewed, planning.at_best(fleet, today), day) }
@@ -47,7 +47,7 @@ pub fn earliest_closings(fleet: Fleet, today: Day) -> Schedule {
   closing.credentials = planning.without_pending_plans(fleet.credentials, today)
   spec start = unplanned(fleet.credentials, today)
   proof paths.paths_need_only_validity(fleet.catalog, fleet.credentials, closing.credentials)
-  proof planning.unplanning_commutes(fleet.credentials, fleet.can_renew, today)
+  proof planning.unplanning_commutes(fleet.credentials, fleet.is_withdrawn, today)
 
   order = closing_order(fleet.credentials)
   for done, at in order {
@@ -75,21 +75,17 @@ pub fn earliest_closings(fleet: Fleet, today: Day) -> Schedule {
       is_closed_after(closing.credentials[order[i]], needs[order[i]], today)
     }
 
-    // One that has expired may still be needed, for a rescue.
-    if has_been_ended(closing.credentials[at], today) { continue }
+    // One that has expired may still be needed, for a rescue. So may one that's withdrawn, if the
+    // clock has been set back to before that day.
+    if closing.credentials[at].is_retired_or_revoked_on(today) { continue }
     needs[at] = planning.last_need(closing, at, today)
     proof need_ends_before_plan(fleet, today, closing.credentials, at, needs[at])
     on = planning.first_free_day(needs[at], today)
-    proof planning.retiring_commutes(closing.credentials, fleet.can_renew, at, on)
+    proof planning.retiring_commutes(closing.credentials, fleet.is_withdrawn, at, on)
     closing.credentials = planning.with_retirement(closing.credentials, at, on)
   }
 
   Schedule { needs, credentials: closing.credentials }
-}
-
-fn has_been_ended(credential: Credential, today: Day) -> Bool {
-  (credential.retired_on is some(retired) and retired <= today)
-    or (credential.revoked_on is some(revoked) and revoked <= today)
 }
 
 // From today on, the credential is only valid through the day of its need.

@@ -79,9 +79,14 @@ pub fn State.mentions_firmware(self, name: Str) -> Bool {
 
 pub fn State.product_of(self, firmware: Str) -> Text? { @firmware.get(firmware)?.product }
 
-// Whether the credential is retired or revoked, even if the clock has been set back since.
+// Whether the credential is retired or revoked for good, so that it can't be planned, renewed or
+// removed. Setting the clock back doesn't undo that, though it can make the credential valid again.
 pub fn State.is_withdrawn(self, name: Str, today: Day) -> Bool {
-  @took_effect.has(name) or (@credentials.get(name) is some(it) and it.is_withdrawn_by(today))
+  claim result == on_record.is_withdrawn(self, name, today)
+
+  if @took_effect.has(name) { return true }
+  credential = @credentials.get(name) else return false
+  credential.revoked_on is not none or credential.is_retired_or_revoked_on(today)
 }
 
 // The day of the credential's plan, if that has come and the plan has no verdict yet.
@@ -178,7 +183,7 @@ pub State is saved_state.Stored {
 
     today = day_of(tx.now)
     history_is_kept = credentials.all_changes(before.credentials, (name, was, now) => {
-      keeps_history(was, now, today)
+      keeps_history(was, now, before.is_withdrawn(name, today))
         or is_lapse(before, after, name, today)
         or is_renewal(before, after, name, today)
     })
@@ -319,17 +324,23 @@ fn new_plans(before: State, after: State) -> Map<Day, List<Text>> {
 }
 
 fn may_retire(before: State, after: State, names: [Text], on: Day, today: Day) -> Bool {
+  var loaded = fleet.load(after, today)
+  group = loaded.credential_names.positions_of(names)
+
   // Until this change, a credential that it retires today could have been renewed.
-  loaded = fleet.load(State { ..copy after, took_effect: copy before.took_effect })
-  together.first_needed(loaded, loaded.credential_names.positions_of(names), on, today) is none
+  for i, at in group {
+    loaded.is_withdrawn[at] = before.is_withdrawn(names[i], today)
+  }
+
+  together.first_needed(loaded, group, on, today) is none
 }
 
 // A credential can be revoked once, and a plan can change until it takes effect. Renewals and
 // lapses aside, the rest is fixed.
-fn keeps_history(before: Credential?, after: Credential?, today: Day) -> Bool {
+fn keeps_history(before: Credential?, after: Credential?, was_withdrawn: Bool) -> Bool {
   was = before else return true
-  now = after else return not was.is_withdrawn_by(today)
-  retired_on = if was.is_withdrawn_by(today) { was.retired_on } else { now.retired_on }
+  now = after else return not was_withdrawn
+  retired_on = if was_withdrawn { was.retired_on } else { now.retired_on }
   now == Credential { ..was, retired_on, revoked_on: was.revoked_on else now.revoked_on }
 }
 

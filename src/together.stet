@@ -144,7 +144,7 @@ pub fn first_needed(fleet: Fleet, group: [Size], on: Day, today: Day) -> Size? {
   // Nor is a later day refused for nothing: that credential's plan would show as unsafe.
   claim if result is some(at) and today < on { not planning.may_retire(planned, at, on, today) }
 
-  renewed = with_renewals(fleet.credentials, fleet.can_renew)
+  renewed = with_renewals(fleet.credentials, fleet.is_withdrawn)
   free = min(
     count_free(fleet, fleet.credentials, group, on, today),
     count_free(fleet, renewed, group, on, today),
@@ -215,7 +215,7 @@ pub fn impact(fleet: Fleet, group: [Size], at: Size, on: Day, today: Day) -> (Im
     before: retiring(fleet.credentials, group, none),
     after: retiring(fleet.credentials, group, on),
     unplanned: planning.unplanned(retiring(fleet.credentials, group, none), today),
-    can_renew: fleet.can_renew,
+    is_withdrawn: fleet.is_withdrawn,
   }
 
   claim whole.lists_exactly(result.0.stranded, fleet.batches, :stranded, on)
@@ -230,7 +230,7 @@ pub fn impact(fleet: Fleet, group: [Size], at: Size, on: Day, today: Day) -> (Im
     before,
     after,
     unplanned: lifted,
-    can_renew: fleet.can_renew,
+    is_withdrawn: fleet.is_withdrawn,
   }
 
   need = ending.last_need(fleet.batches, on)

@@ -2,6 +2,8 @@ import random
 import ./records { Batch, Firmware }
 import ./state { State }
 
+const today = 5
+
 // Five credentials and versions, some with plans, and all of them over by day 20.
 fn random_fleet(edit rng: random.Rng) -> Fleet {
   var state = State {}
@@ -33,7 +35,7 @@ fn random_fleet(edit rng: random.Rng) -> Fleet {
     state.batches.put(name, batch)
   }
 
-  fleet.load(state)
+  fleet.load(state, today)
 }
 
 test "it agrees with judging each plan with the others in place" (seed: u32) {
@@ -41,7 +43,7 @@ test "it agrees with judging each plan with the others in place" (seed: u32) {
   for _ in 0..20 {
     var planned = random_fleet(edit rng)
     group = List.filled_by(5, at => Size(at)).filter(_ => rng.below(2) == 0)
-    (today, on) = (5, 5 + rng.below(6))
+    on = today + rng.below(6)
     needed = first_needed(planned, group, on, today)
 
     for at in group { planned.credentials[at].retired_on = on }

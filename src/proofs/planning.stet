@@ -22,14 +22,19 @@ pub spec fn plans_are_harmless(fleet: Fleet, today: Day) -> Bool {
   }
 }
 
-pub proof fn retiring_commutes(credentials: [Credential], can_renew: [Bool], at: Size, on: Day?) {
-  claim all_renewed(retiring(credentials, at, on), can_renew)
-    == retiring(all_renewed(credentials, can_renew), at, on)
+pub proof fn retiring_commutes(
+  credentials: [Credential],
+  is_withdrawn: [Bool],
+  at: Size,
+  on: Day?,
+) {
+  claim all_renewed(retiring(credentials, at, on), is_withdrawn)
+    == retiring(all_renewed(credentials, is_withdrawn), at, on)
 }
 
-pub proof fn unplanning_commutes(credentials: [Credential], can_renew: [Bool], today: Day) {
-  claim all_renewed(unplanned(credentials, today), can_renew)
-    == unplanned(all_renewed(credentials, can_renew), today)
+pub proof fn unplanning_commutes(credentials: [Credential], is_withdrawn: [Bool], today: Day) {
+  claim all_renewed(unplanned(credentials, today), is_withdrawn)
+    == unplanned(all_renewed(credentials, is_withdrawn), today)
 }
 
 pub proof fn renewal_commutes(fleet: Fleet, at: Size, on: Day, today: Day) {
@@ -39,9 +44,9 @@ pub proof fn renewal_commutes(fleet: Fleet, at: Size, on: Day, today: Day) {
   )
 
   // There's a step for each of the ending's three lists.
-  retiring_commutes(fleet.credentials, fleet.can_renew, at, none)
-  retiring_commutes(fleet.credentials, fleet.can_renew, at, on)
-  unplanning_commutes(retiring(fleet.credentials, at, none), fleet.can_renew, today)
+  retiring_commutes(fleet.credentials, fleet.is_withdrawn, at, none)
+  retiring_commutes(fleet.credentials, fleet.is_withdrawn, at, on)
+  unplanning_commutes(retiring(fleet.credentials, at, none), fleet.is_withdrawn, today)
 }
 
 // So the other lemmas are about one set of expiries, and are used once for each.

@@ -87,21 +87,15 @@ proof fn enough_earlier(fleet: Fleet, best: [Credential], through: [Day?], day: 
   )
 }
 
-proof fn rescue_is_best(
-  fleet: Fleet,
-  is_withdrawn: [Bool],
-  best: [Credential],
-  rescue: Rescue,
-  today: Day,
-) {
-  require best.size == fleet.credentials.size == is_withdrawn.size
+proof fn rescue_is_best(fleet: Fleet, best: [Credential], rescue: Rescue, today: Day) {
+  require best.size == fleet.credentials.size == fleet.is_withdrawn.size
   require every at, it in fleet.credentials {
-    best[at] == if is_withdrawn[at] { it } else { unending(it) }
+    best[at] == if fleet.is_withdrawn[at] { it } else { unending(it) }
   }
 
   require rescue.is_followed(fleet.credentials), are_needed(fleet, best, rescue.through)
   require every at, it in rescue.through {
-    if it is some(day) { today <= day and not is_withdrawn[at] }
+    if it is some(day) { today <= day and not fleet.is_withdrawn[at] }
   }
 
   require every day: Day {
@@ -111,7 +105,7 @@ proof fn rescue_is_best(
   }
 
   claim every remedy: Remedy, day: Day {
-    if today <= day and remedy.is_possible(fleet.credentials, is_withdrawn) {
+    if today <= day and remedy.is_possible(fleet) {
       is_enough(fleet, remedy.credentials, rescue.credentials, day)
     }
   } by {

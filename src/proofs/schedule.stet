@@ -70,7 +70,7 @@ proof fn need_ends_before_plan(
       stay_valid(fleet.credentials, retiring(closing, at, today), day)
         and stay_valid(
           fleet.renewed().credentials,
-          retiring(all_renewed(closing, fleet.can_renew), at, today),
+          retiring(all_renewed(closing, fleet.is_withdrawn), at, today),
           day,
         )
     }
@@ -87,8 +87,8 @@ proof fn need_ends_before_plan(
   if plans_are_safe(fleet, today) and on <= last.through {
     planning.safe_plans_are_harmless(fleet, today)
     planning.renewal_commutes(Fleet { ..fleet, credentials: closing }, at, today, today)
-    planning.unplanning_commutes(fleet.credentials, fleet.can_renew, today)
+    planning.unplanning_commutes(fleet.credentials, fleet.is_withdrawn, today)
     is_not_needed(fleet, today, closing, at, last)
-    is_not_needed(fleet.renewed(), today, all_renewed(closing, fleet.can_renew), at, last)
+    is_not_needed(fleet.renewed(), today, all_renewed(closing, fleet.is_withdrawn), at, last)
   }
 }
