@@ -8,13 +8,13 @@ import ./addresses
 import ./fleet { Fleet }
 import ./midnight
 import ./on_record
-import ./planning
+import ./planning { Verdict }
 import ./records { Credential, Day, EndpointSpelling, date_of, day_of }
 import ./refusals
 import ./reports
 import ./retirements { Assessment }
 import ./state { State }
-import ./together
+import ./together { Harm }
 import ./verdicts
 
 pub fn add_routes(edit router: http.Router<Text>) {
@@ -84,15 +84,8 @@ fn explain(fleet: Fleet, group: [Size], on: Day, today: Day) -> Assessment? {
   }
 
   // They're only needed between them.
-  (impact, earliest) = together.impact(fleet, group, needed, on, today)
-  Assessment {
-    credential: fleet.credential_names.name_at(needed),
-    on: date_of(on),
-    is_allowed: false,
-    earliest_allowed: date_of(earliest),
-    stranded: reports.tally(reports.describe(impact.stranded)),
-    at_risk: reports.tally(reports.describe(impact.at_risk)),
-  }
+  Harm { impact, earliest_allowed } = together.harm(fleet, group, needed, on, today)
+  Assessment(fleet, needed, on, Verdict { is_allowed: false, impact }, earliest_allowed)
 }
 
 fn find_refusal(state: State, address: Str, on: Day, today: Day) -> Assessment? {
@@ -187,7 +180,7 @@ fn save_plans(edit state: State, address: Str, on: Day, today: Day) -> Outcome {
   if together.first_needed(loaded, group, on, today) is not none { return :refused }
 
   put_plans(edit state, names, on, today)
-  spec retired = together.retiring(loaded.credentials, group, on)
+  spec retired = planning.retiring_all(loaded.credentials, group, on)
   proof on_record.paths_are_kept(loaded, old state, retired, state)
   :planned(names)
 }

@@ -11,16 +11,44 @@ pub spec fn retiring(credentials: [Credential], at: Size, on: Day?) -> [Credenti
   credentials.with_item_at(at, Credential { ..credential, retired_on: on })
 }
 
-// The credential is retired on the day `on`, in place of any plan that it has.
-pub spec fn retirement(fleet: Fleet, at: Size, on: Day, today: Day) -> Ending {
+pub spec fn retiring_all(credentials: [Credential], group: [Size], on: Day?) -> [Credential] {
+  claim result.size == credentials.size
+  claim every at, credential in credentials {
+    is_member = any member in group { member == at }
+    result[at] == if is_member { Credential { ..credential, retired_on: on } } else { credential }
+  }
+
+  at = group.last() else return credentials
+  retiring(retiring_all(credentials, group[..group.size - 1], on), at, on)
+}
+
+// The credential at this position ends, as the credentials go from `before` to `after`.
+pub spec fn ending_of(
+  fleet: Fleet,
+  at: Size,
+  before: [Credential],
+  after: [Credential],
+  today: Day,
+) -> Ending {
   Ending {
     catalog: fleet.catalog,
     credential: at,
-    before: retiring(fleet.credentials, at, none),
-    after: retiring(fleet.credentials, at, on),
-    unplanned: unplanned(retiring(fleet.credentials, at, none), today),
+    before,
+    after,
+    unplanned: unplanned(before, today),
     is_withdrawn: fleet.is_withdrawn,
   }
+}
+
+// The credential is retired on the day `on`, in place of any plan that it has.
+pub spec fn retirement(fleet: Fleet, at: Size, on: Day, today: Day) -> Ending {
+  ending_of(
+    fleet,
+    at,
+    retiring(fleet.credentials, at, none),
+    retiring(fleet.credentials, at, on),
+    today,
+  )
 }
 
 // That leaves no batch stranded or at risk on a day of its support.
@@ -103,6 +131,16 @@ pub fn with_retirement(credentials: [Credential], at: Size, on: Day?) -> List<Cr
   changed
 }
 
+// Returns the credentials with the whole group's retirements moved to another day, or lifted.
+fn with_retirements(credentials: [Credential], group: [Size], on: Day?) -> List<Credential> {
+  claim result == retiring_all(credentials, group, on)
+  claim every at in group { at < credentials.size }
+
+  var changed = copy credentials
+  for at in group { changed[at].retired_on = on }
+  changed
+}
+
 // A pending plan can be canceled, so it mustn't hide a need that has come up since it was made.
 pub fn without_pending_plans(credentials: [Credential], today: Day) -> List<Credential> {
   claim result == unplanned(credentials, today)
@@ -112,6 +150,31 @@ pub fn without_pending_plans(credentials: [Credential], today: Day) -> List<Cred
   } else {
     Credential { ..it, retired_on: none }
   })
+}
+
+// The credentials before and after a retirement or a revocation that's being tried out. It owns the
+// lists that an Ending borrows.
+pub data Trial { before: List<Credential>, after: List<Credential>, unplanned: List<Credential> }
+
+pub fn Trial.new(take before: List<Credential>, take after: List<Credential>, today: Day) -> Trial {
+  Trial { unplanned: without_pending_plans(before, today), before, after }
+}
+
+// The group is retired on the day `on`, in place of any plans that they have.
+pub fn Trial.of_retirement(credentials: [Credential], group: [Size], on: Day, today: Day) -> Trial {
+  Trial(with_retirements(credentials, group, none), with_retirements(credentials, group, on), today)
+}
+
+// The batches that it finds at risk are those that might need the credential at this position.
+pub fn Trial.ending(self, fleet: Fleet, at: Size) -> Ending {
+  Ending {
+    catalog: fleet.catalog,
+    credential: at,
+    before: @before,
+    after: @after,
+    unplanned: @unplanned,
+    is_withdrawn: fleet.is_withdrawn,
+  }
 }
 
 pub data Verdict { is_allowed: Bool, impact: Impact }
@@ -127,18 +190,8 @@ pub fn judge(fleet: Fleet, at: Size, on: Day, today: Day) -> Verdict {
   // The harm: no batch loses a path that it has now, on any day of its support.
   claim if result.is_allowed { fleet.keeps_paths(retiring(fleet.credentials, at, on)) }
 
-  before = with_retirement(fleet.credentials, at, none)
-  after = with_retirement(fleet.credentials, at, on)
-  lifted = without_pending_plans(before, today)
-  impact = Ending {
-    catalog: fleet.catalog,
-    credential: at,
-    before,
-    after,
-    unplanned: lifted,
-    is_withdrawn: fleet.is_withdrawn,
-  }.impact(fleet.batches, on)
-
+  trial = Trial.of_retirement(fleet.credentials, [at], on, today)
+  impact = trial.ending(fleet, at).impact(fleet.batches, on)
   is_refused = impact.stranded.any(loss => loss.is_under_support())
     or impact.at_risk.any(loss => loss.is_under_support())
 
@@ -165,17 +218,8 @@ pub fn last_need(fleet: Fleet, at: Size, today: Day) -> Need? {
     harmless_keeps_paths(fleet.renewed(), at, first, today)
   }
 
-  before = with_retirement(fleet.credentials, at, none)
-  after = with_retirement(fleet.credentials, at, today)
-  lifted = without_pending_plans(before, today)
-  Ending {
-    catalog: fleet.catalog,
-    credential: at,
-    before,
-    after,
-    unplanned: lifted,
-    is_withdrawn: fleet.is_withdrawn,
-  }.last_need(fleet.batches, today)
+  trial = Trial.of_retirement(fleet.credentials, [at], today, today)
+  trial.ending(fleet, at).last_need(fleet.batches, today)
 }
 
 pub fn first_free_day(need: Need?, today: Day) -> Day {

@@ -7,7 +7,7 @@ import server/verbs { Verbs }
 import ./fleet { Fleet }
 import ./midnight
 import ./on_record
-import ./planning
+import ./planning { Verdict }
 import ./records { Credential, Day, Name, date_of, day_of }
 import ./refusals
 import ./reports { OnDay, Tally }
@@ -30,6 +30,23 @@ pub data Assessment is Json {
   earliest_allowed: time.Date,
   stranded: Tally,
   at_risk: Tally,
+}
+
+pub fn Assessment.new(
+  fleet: Fleet,
+  at: Size,
+  on: Day,
+  verdict: Verdict,
+  earliest_allowed: Day,
+) -> Assessment {
+  Assessment {
+    credential: fleet.credential_names.name_at(at),
+    on: date_of(on),
+    is_allowed: verdict.is_allowed,
+    earliest_allowed: date_of(earliest_allowed),
+    stranded: reports.tally(reports.describe(verdict.impact.stranded)),
+    at_risk: reports.tally(reports.describe(verdict.impact.at_risk)),
+  }
 }
 
 pub fn assess(fleet: Fleet, at: Size, on: Day, today: Day) -> Assessment {
@@ -66,14 +83,7 @@ pub fn assess(fleet: Fleet, at: Size, on: Day, today: Day) -> Assessment {
   if on < today { fail refusals.past_date() }
 
   verdict = planning.judge(fleet, at, on, today)
-  Assessment {
-    credential: fleet.credential_names.name_at(at),
-    on: date_of(on),
-    is_allowed: verdict.is_allowed,
-    earliest_allowed: date_of(planning.earliest_allowed(fleet, at, today)),
-    stranded: reports.tally(reports.describe(verdict.impact.stranded)),
-    at_risk: reports.tally(reports.describe(verdict.impact.at_risk)),
-  }
+  Assessment(fleet, at, on, verdict, planning.earliest_allowed(fleet, at, today))
 }
 
 fn try_out(_: SignedIn<Text>, request: Request, name: Name, asked: OnDay) -> Assessment {

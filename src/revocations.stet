@@ -6,12 +6,12 @@ import time
 import server/http { Request, Response, SignedIn }
 import server/rules
 import server/verbs { Verbs }
-import ./endings { Ending, Impact }
+import ./endings { Impact }
 import ./fleet { Fleet }
 import ./midnight
 import ./on_record
 import ./paths { is_valid }
-import ./planning
+import ./planning { Trial }
 import ./records { Credential, Day, Name, Revocation, day_of }
 import ./reports { Tally }
 import ./state { State, database }
@@ -50,14 +50,8 @@ fn revoke(edit fleet: Fleet, at: Size, today: Day) -> Impact {
     if day >= today { not is_valid(fleet.credentials[at], day) }
   }
 
-  claim Ending {
-    catalog: old fleet.catalog,
-    credential: at,
-    before: lifted,
-    after: fleet.credentials,
-    unplanned: planning.unplanned(lifted, today),
-    is_withdrawn: old fleet.is_withdrawn,
-  }.lists_exactly(result.stranded, old fleet.batches, :stranded, today)
+  claim planning.ending_of(old fleet, at, lifted, fleet.credentials, today)
+    .lists_exactly(result.stranded, old fleet.batches, :stranded, today)
 
   // Those at risk are the ones that trying a retirement out for today would have listed.
   spec was = (old fleet.credentials)[at]
@@ -89,16 +83,8 @@ fn revoke(edit fleet: Fleet, at: Size, today: Day) -> Impact {
 
   proof paths.paths_need_only_validity(fleet.catalog, fleet.credentials, before)
   fleet.credentials[at].revoked_on = today
-  unplanned = planning.without_pending_plans(before, today)
-  ending = Ending {
-    catalog: fleet.catalog,
-    credential: at,
-    before,
-    after: fleet.credentials,
-    unplanned,
-    is_withdrawn: fleet.is_withdrawn,
-  }
-
+  trial = Trial(before, fleet.credentials, today)
+  ending = trial.ending(fleet, at)
   impact = ending.impact(fleet.batches, today)
 
   prove if was_retired { impact.at_risk.is_empty() } by {
@@ -202,15 +188,7 @@ fn save_revocation(edit state: State, name: Str, now: Moment, by: Str) -> Revoca
   prove loaded.mirrors(state)
   proof on_record.paths_agree(before, unplanned)
   proof on_record.paths_agree(loaded, state)
-  spec ending = Ending {
-    catalog: before.catalog,
-    credential: at,
-    before: before.credentials,
-    after: loaded.credentials,
-    unplanned: planning.unplanned(before.credentials, today),
-    is_withdrawn: before.is_withdrawn,
-  }
-
+  spec ending = planning.ending_of(before, at, before.credentials, loaded.credentials, today)
   spec stored = state.batches.entries()
   prove every i, batch in before.batches {
     every day: Day {

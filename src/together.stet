@@ -5,32 +5,11 @@ part proofs/together
 
 import ./catalog { Catalog, is_trusted_ahead }
 import ./days
-import ./endings { Ending, Impact }
+import ./endings { Impact }
 import ./fleet { Fleet, Shipment, with_renewals }
 import ./paths { Search, is_valid }
-import ./planning
+import ./planning { Trial, retiring_all }
 import ./records { Credential, Day, last_day }
-
-pub spec fn retiring(credentials: [Credential], group: [Size], on: Day?) -> [Credential] {
-  claim result.size == credentials.size
-  claim every at, credential in credentials {
-    is_member = any member in group { member == at }
-    result[at] == if is_member { Credential { ..credential, retired_on: on } } else { credential }
-  }
-
-  at = group.last() else return credentials
-  planning.retiring(retiring(credentials, group[..group.size - 1], on), at, on)
-}
-
-// Returns the credentials with the whole group's retirements moved to another day, or lifted.
-fn with_retirements(credentials: [Credential], group: [Size], on: Day?) -> List<Credential> {
-  claim result == retiring(credentials, group, on)
-  claim every at in group { at < credentials.size }
-
-  var changed = copy credentials
-  for at in group { changed[at].retired_on = on }
-  changed
-}
 
 // The credentials once the group is retired, and with every pending plan canceled instead.
 data Aftermath {
@@ -94,8 +73,8 @@ spec fn aftermath_of(fleet: Fleet, group: [Size], on: Day, today: Day) -> Afterm
   Aftermath {
     catalog: fleet.catalog,
     batches: fleet.batches,
-    after: retiring(fleet.credentials, group, on),
-    unplanned: planning.unplanned(retiring(fleet.credentials, group, none), today),
+    after: retiring_all(fleet.credentials, group, on),
+    unplanned: planning.unplanned(retiring_all(fleet.credentials, group, none), today),
   }
 }
 
@@ -131,7 +110,7 @@ pub fn first_needed(fleet: Fleet, group: [Size], on: Day, today: Day) -> Size? {
 
   // The harm: between them they take a path from a supported batch, or a plan that was just
   // accepted shows as unsafe.
-  spec planned = Fleet { ..fleet, credentials: retiring(fleet.credentials, group, on) }
+  spec planned = Fleet { ..fleet, credentials: retiring_all(fleet.credentials, group, on) }
   claim if result is none { fleet.keeps_paths(planned.credentials) }
   claim if result is none {
     every at in group { planning.may_retire(planned, at, on, today) }
@@ -139,7 +118,7 @@ pub fn first_needed(fleet: Fleet, group: [Size], on: Day, today: Day) -> Size? {
 
   // Nor do they cost it a day that a rescue could have won back.
   spec best = planning.at_best(fleet, today)
-  claim if result is none { fleet.keeps_paths_of(best, retiring(best, group, on)) }
+  claim if result is none { fleet.keeps_paths_of(best, retiring_all(best, group, on)) }
 
   // Nor is a later day refused for nothing: that credential's plan would show as unsafe.
   claim if result is some(at) and today < on { not planning.may_retire(planned, at, on, today) }
@@ -168,9 +147,8 @@ fn count_free(fleet: Fleet, credentials: [Credential], group: [Size], on: Day, t
   claim result == group.size or is_needed_unrenewed(supposed, group, group[result], on, today)
   claim terminates
 
-  after = with_retirements(credentials, group, on)
-  lifted = planning.without_pending_plans(with_retirements(credentials, group, none), today)
-  aftermath = Aftermath { catalog: fleet.catalog, batches: fleet.batches, after, unplanned: lifted }
+  Trial { after, unplanned, .. } = Trial.of_retirement(credentials, group, on, today)
+  aftermath = Aftermath { catalog: fleet.catalog, batches: fleet.batches, after, unplanned }
   trusted_ahead = group.map(at => fleet.catalog.trusted_ahead(at))
 
   var free = group.size, next: Int = on
@@ -195,7 +173,7 @@ fn count_free(fleet: Fleet, credentials: [Credential], group: [Size], on: Day, t
       search = Search { catalog: fleet.catalog, credentials: after, day: next }
       last = min(
         days.holds_through(search),
-        days.holds_through(Search { ..search, credentials: lifted }),
+        days.holds_through(Search { ..search, credentials: unplanned }),
       )
 
       proof no_new_needs(aftermath, next, last)
@@ -206,33 +184,23 @@ fn count_free(fleet: Fleet, credentials: [Credential], group: [Size], on: Day, t
   free
 }
 
-// Returns the batches that retiring the whole group would strand, and those at risk for the
-// credential at this position. Its second part is the first day from `on` with no such harm.
-pub fn impact(fleet: Fleet, group: [Size], at: Size, on: Day, today: Day) -> (Impact, Day) {
-  spec whole = Ending {
-    catalog: fleet.catalog,
-    credential: at,
-    before: retiring(fleet.credentials, group, none),
-    after: retiring(fleet.credentials, group, on),
-    unplanned: planning.unplanned(retiring(fleet.credentials, group, none), today),
-    is_withdrawn: fleet.is_withdrawn,
+// `earliest_allowed` is the first day from that of the retirement on which it would do no such
+// harm.
+pub data Harm { impact: Impact, earliest_allowed: Day }
+
+// Finds the batches that retiring the whole group would strand, and those at risk for the
+// credential at this position.
+pub fn harm(fleet: Fleet, group: [Size], at: Size, on: Day, today: Day) -> Harm {
+  spec lifted = retiring_all(fleet.credentials, group, none)
+  spec whole =
+    planning.ending_of(fleet, at, lifted, retiring_all(fleet.credentials, group, on), today)
+  claim whole.lists_exactly(result.impact.stranded, fleet.batches, :stranded, on)
+  claim whole.lists_exactly(result.impact.at_risk, fleet.batches, :at_risk, on)
+
+  trial = Trial.of_retirement(fleet.credentials, group, on, today)
+  ending = trial.ending(fleet, at)
+  Harm {
+    impact: ending.impact(fleet.batches, on),
+    earliest_allowed: planning.first_free_day(ending.last_need(fleet.batches, on), on),
   }
-
-  claim whole.lists_exactly(result.0.stranded, fleet.batches, :stranded, on)
-  claim whole.lists_exactly(result.0.at_risk, fleet.batches, :at_risk, on)
-
-  before = with_retirements(fleet.credentials, group, none)
-  after = with_retirements(fleet.credentials, group, on)
-  lifted = planning.without_pending_plans(before, today)
-  ending = Ending {
-    catalog: fleet.catalog,
-    credential: at,
-    before,
-    after,
-    unplanned: lifted,
-    is_withdrawn: fleet.is_withdrawn,
-  }
-
-  need = ending.last_need(fleet.batches, on)
-  (ending.impact(fleet.batches, on), planning.first_free_day(need, on))
 }

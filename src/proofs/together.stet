@@ -54,7 +54,7 @@ proof fn free_group_keeps_path(
   day: Day,
 ) {
   spec before = Search { catalog: fleet.catalog, credentials: start, day }
-  spec after = Search { ..before, credentials: retiring(start, group, on) }
+  spec after = Search { ..before, credentials: retiring_all(start, group, on) }
 
   require is_free(fleet, group, on, today),
     planning.drops_some_plans(fleet.credentials, start, today)
@@ -87,13 +87,13 @@ proof fn free_group_keeps_paths(
 ) {
   require is_free(fleet, group, on, today),
     planning.drops_some_plans(fleet.credentials, start, today)
-  claim fleet.keeps_paths_of(start, retiring(start, group, on))
+  claim fleet.keeps_paths_of(start, retiring_all(start, group, on))
 
   prove every batch in fleet.batches {
     every day: Day {
       before = Search { catalog: fleet.catalog, credentials: start, day }
       if day <= batch.supported_through and before.has_path(batch.version) {
-        Search { ..before, credentials: retiring(start, group, on) }.has_path(batch.version)
+        Search { ..before, credentials: retiring_all(start, group, on) }.has_path(batch.version)
       }
     }
   } by {
@@ -139,7 +139,7 @@ proof fn free_credential_harms_none(
 }
 
 spec fn with_plans(fleet: Fleet, group: [Size], on: Day) -> Fleet {
-  Fleet { ..fleet, credentials: retiring(fleet.credentials, group, on) }
+  Fleet { ..fleet, credentials: retiring_all(fleet.credentials, group, on) }
 }
 
 proof fn free_credential_is_harmless(fleet: Fleet, group: [Size], at: Size, on: Day, today: Day) {
@@ -174,8 +174,8 @@ proof fn free_group_is_safe(fleet: Fleet, group: [Size], on: Day, today: Day) {
 
   spec best = planning.at_best(fleet, today)
   claim if may_retire(fleet, group, on, today) {
-    fleet.keeps_paths(retiring(fleet.credentials, group, on))
-      and fleet.keeps_paths_of(best, retiring(best, group, on))
+    fleet.keeps_paths(retiring_all(fleet.credentials, group, on))
+      and fleet.keeps_paths_of(best, retiring_all(best, group, on))
       and every at in group {
         planning.may_retire(with_plans(fleet, group, on), at, on, today)
       }
