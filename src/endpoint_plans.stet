@@ -9,10 +9,10 @@ import ./fleet { Fleet }
 import ./midnight
 import ./on_record
 import ./planning { Verdict }
-import ./records { Credential, Day, EndpointSpelling, date_of, day_of }
+import ./records { Day, EndpointSpelling, date_of, day_of }
 import ./refusals
 import ./reports
-import ./retirements { Assessment }
+import ./retirements { Assessment, is_planned, put_plans }
 import ./state { State }
 import ./together { Harm }
 import ./verdicts
@@ -94,39 +94,6 @@ fn find_refusal(state: State, address: Str, on: Day, today: Day) -> Assessment? 
 
   loaded = fleet.load(state, today)
   explain(loaded, loaded.credential_names.positions_of(names), on, today)
-}
-
-// The credential has just gained a plan for that day, which is final if that's today, and no lapse.
-spec fn is_planned(before: State, after: State, name: Text, on: Day, today: Day) -> Bool {
-  before.credentials.row(name) is some(was)
-    and after.credentials.row(name) == Credential { ..was, retired_on: on }
-    and after.took_effect.row(name)
-      == (if on == today { some(()) } else { before.took_effect.row(name) })
-    and after.lapsed.row(name) is none
-}
-
-fn put_plans(edit state: State, names: [Text], on: Day, today: Day) {
-  proved require every name in names { state.credentials.row(name) is not none }
-  claim identical(state, State {
-    ..old state,
-    credentials: state.credentials,
-    took_effect: state.took_effect,
-    lapsed: state.lapsed,
-  })
-
-  claim every name: Text {
-    if names.has(name) {
-      is_planned(old state, state, name, on, today)
-    } else {
-      verdicts.is_untouched(old state, state, name)
-    }
-  }
-
-  for name in names {
-    _ = state.credentials.update(name, credential => { credential.retired_on = on })
-    if on == today { state.took_effect.put(name, ()) }
-    state.lapsed.remove(name)
-  }
 }
 
 type Outcome = planned(List<Text>) | refused

@@ -12,6 +12,7 @@ import ./records { Credential, Day, Name, date_of, day_of }
 import ./refusals
 import ./reports { OnDay, Tally }
 import ./state { State }
+import ./verdicts
 
 pub fn add_routes(edit router: http.Router<Text>) {
   router.read("GET /credentials/:name/impact", try_out)
@@ -101,8 +102,42 @@ pub fn still_needed(take impact: Assessment) -> Response {
   http.json(409, json.encode(Refusal { error: "still_needed", message, impact }))
 }
 
+// The credential has just gained a plan for that day, which is final if that's today, and no lapse.
+pub spec fn is_planned(before: State, after: State, name: Text, on: Day, today: Day) -> Bool {
+  before.credentials.row(name) is some(was)
+    and after.credentials.row(name) == Credential { ..was, retired_on: on }
+    and after.took_effect.row(name)
+      == (if on == today { some(()) } else { before.took_effect.row(name) })
+    and after.lapsed.row(name) is none
+}
+
+// Gives each of these credentials a plan for that day. The caller has to have judged them.
+pub fn put_plans(edit state: State, names: [Text], on: Day, today: Day) {
+  proved require every name in names { state.credentials.row(name) is not none }
+  claim identical(state, State {
+    ..old state,
+    credentials: state.credentials,
+    took_effect: state.took_effect,
+    lapsed: state.lapsed,
+  })
+
+  claim every name: Text {
+    if names.has(name) {
+      is_planned(old state, state, name, on, today)
+    } else {
+      verdicts.is_untouched(old state, state, name)
+    }
+  }
+
+  for name in names {
+    _ = state.credentials.update(name, credential => { credential.retired_on = on })
+    if on == today { state.took_effect.put(name, ()) }
+    state.lapsed.remove(name)
+  }
+}
+
 // Saves the plan if it's allowed.
-fn save_plan(edit state: State, name: Str, on: Day, today: Day) -> Assessment {
+fn save_plan(edit state: State, name: Text, on: Day, today: Day) -> Assessment {
   spec was = (old state).credentials.row(name)
   claim succeeds
     == (today <= on and was is not none and not on_record.is_withdrawn(old state, name, today))
@@ -134,9 +169,7 @@ fn save_plan(edit state: State, name: Str, on: Day, today: Day) -> Assessment {
   impact = assess(loaded, at, on, today)
   if not impact.is_allowed { return impact }
 
-  _ = state.credentials.update(name, credential => { credential.retired_on = on })
-  if on == today { state.took_effect.put(name, ()) }
-  state.lapsed.remove(name)
+  put_plans(edit state, [name], on, today)
   spec retired = planning.retiring(loaded.credentials, at, on)
   proof on_record.paths_are_kept(loaded, old state, retired, state)
   impact
