@@ -59,6 +59,18 @@ fn names_to_plan(state: State, address: Str, today: Day) -> List<Text> {
   names
 }
 
+// The credentials that a call would plan, by name and by their positions in the fleet.
+data Proposal { names: List<Text>, fleet: Fleet, group: List<Size> }
+
+// Fails if the call is refused for anything but a batch's need.
+fn propose(state: State, address: Str, on: Day, today: Day) -> Proposal {
+  names = names_to_plan(state, address, today)
+  if on < today { fail refusals.past_date() }
+
+  loaded = fleet.load(state, today)
+  Proposal { group: loaded.credential_names.positions_of(names), names, fleet: loaded }
+}
+
 // Says why the group can't go, if it can't.
 fn explain(fleet: Fleet, group: [Size], on: Day, today: Day) -> Assessment? {
   claim if succeeds {
@@ -88,18 +100,8 @@ fn explain(fleet: Fleet, group: [Size], on: Day, today: Day) -> Assessment? {
   Assessment(fleet, needed, on, Verdict { is_allowed: false, impact }, earliest_allowed)
 }
 
-fn find_refusal(state: State, address: Str, on: Day, today: Day) -> Assessment? {
-  names = names_to_plan(state, address, today)
-  if on < today { fail refusals.past_date() }
-
-  loaded = fleet.load(state, today)
-  explain(loaded, loaded.credential_names.positions_of(names), on, today)
-}
-
-type Outcome = planned(List<Text>) | refused
-
-// Saves the plans if they're allowed all together.
-fn save_plans(edit state: State, address: Str, on: Day, today: Day) -> Outcome {
+// Saves the plans if they're allowed all together, and then returns the credentials' names.
+fn save_plans(edit state: State, address: Str, on: Day, today: Day) -> List<Text>? {
   claim succeeds == (today <= on and any name: Text { is_to_plan(old state, name, address, today) })
   claim identical(state, State {
     ..old state,
@@ -109,7 +111,7 @@ fn save_plans(edit state: State, address: Str, on: Day, today: Day) -> Outcome {
   })
 
   // It plans and lists all of them and no other, or changes nothing.
-  claim if succeeds and result is :planned(names) {
+  claim if succeeds and result is some(names) {
     every name: Text {
       if is_to_plan(old state, name, address, today) {
         names.has(name) and is_planned(old state, state, name, on, today)
@@ -126,7 +128,7 @@ fn save_plans(edit state: State, address: Str, on: Day, today: Day) -> Outcome {
       and fleet.load(old state, today) returns stored
       and names_to_plan(old state, address, today) returns names
       and stored.credential_names.positions_of(names) returns group {
-    (result is :planned(_)) == together.may_retire(stored, group, on, today)
+    (result is not none) == together.may_retire(stored, group, on, today)
   }
 
   // The harms, in terms of the stored rows alone: it changes another endpoint's credential, or
@@ -139,39 +141,50 @@ fn save_plans(edit state: State, address: Str, on: Day, today: Day) -> Outcome {
 
   claim on_record.keeps_paths(old state, state)
 
-  names = names_to_plan(state, address, today)
-  if on < today { fail refusals.past_date() }
-
-  loaded = fleet.load(state, today)
-  group = loaded.credential_names.positions_of(names)
-  if together.first_needed(loaded, group, on, today) is not none { return :refused }
+  Proposal { names, fleet: loaded, group } = propose(state, address, on, today)
+  if together.first_needed(loaded, group, on, today) is not none { return none }
 
   put_plans(edit state, names, on, today)
   spec retired = planning.retiring_all(loaded.credentials, group, on)
   proof on_record.paths_are_kept(loaded, old state, retired, state)
-  :planned(names)
+  names
 }
 
 data EndpointPlan is Json { endpoint: EndpointSpelling, on: time.Date }
 data Planned is Json { endpoint: Text, on: time.Date, credentials: List<Text> }
 
-// A refusal is explained outside the change, so that no revocation has to wait for that.
+// Returns none if a batch still needs one of the credentials.
+fn try_to_save(caller: SignedIn<Text>, request: Request, address: Text, on: Day) -> Response? {
+  reply = midnight.write(request, caller, (state, tx) => {
+    if save_plans(edit state, address, on, day_of(tx.now)) is some(credentials) {
+      http.json_of(200, Planned { endpoint: address, on: date_of(on), credentials })
+    } else {
+      tx.rollback()  // This lets the request write again.
+      http.empty(409)
+    }
+  })
+
+  // A change can only give back a response, and that's the only one without a body.
+  if reply.bytes()?.size == 0 { none } else { reply }
+}
+
+// Returns none if no batch needs any of the credentials.
+fn find_refusal(request: Request, address: Text, on: Day) -> Assessment? {
+  midnight.read(request, (state, today) => {
+    proposal = propose(state, address, on, today)
+    explain(proposal.fleet, proposal.group, on, today)
+  })
+}
+
+// Explaining a refusal can take several times as long as judging the plans. So it's done after the
+// change, where no revocation has to wait for it.
 fn plan(caller: SignedIn<Text>, request: Request, body: EndpointPlan) -> Response {
-  (endpoint, on) = (addresses.listed_spelling(body.endpoint), body.on.day_number())
+  (address, on) = (addresses.listed_spelling(body.endpoint), body.on.day_number())
+
+  // This only goes round again if another change has made the plans safe between the two steps.
   loop {
-    return midnight.write(request, caller, (state, tx) => {
-      :planned(credentials) = save_plans(edit state, endpoint, on, day_of(tx.now)) else {
-        tx.rollback()
-        fail error.conflict("a credential is still needed", code: "still_needed")
-      }
-
-      http.json_of(200, Planned { endpoint, on: body.on, credentials })
-    }) catch e {
-      if e.client_code() != "still_needed" { fail e }
-
-      // The records may have changed since, so that the plans are now allowed.
-      impact = midnight.read(request, (state, today) => find_refusal(state, endpoint, on, today))
-        else continue
+    if try_to_save(caller, request, address, on) is some(reply) { return reply }
+    if find_refusal(request, address, on) is some(impact) {
       return retirements.still_needed(impact)
     }
   }

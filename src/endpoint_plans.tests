@@ -242,6 +242,17 @@ test "a refusal doesn't use up its idempotency key, and a repeat gets the first 
   })
 }
 
+test "a key that was used for another request isn't taken for a batch's need" {
+  with_shared_host(() => {
+    ann = engineer().with_header("idempotency-key", "k")
+    expect ann.put("/credentials/new/retirement", `{"on":"2050-01-01"}`).status() == 200
+    on = each("2030-01-01", "2036-01-01")
+    body = json.object().put("endpoint", "old.example.com").put("on", on).finish()
+    reply = ann.post("/endpoints/retirement", body)
+    expect reply.status() == 409 and reply.text_at("error") == "key_reused"
+  })
+}
+
 test "whatever fails, all of the plans are saved or none is" {
   with_shared_host(() => {
     reply = simulate(() => retire_endpoint("old.example.com", "2036-01-01"))
