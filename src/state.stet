@@ -116,9 +116,13 @@ pub fn State.first_due_day(self, today: Day) -> Day? {
   first
 }
 
-// Whether a plan would be judged on the same records in both.
+// Whether a plan would be judged on the same records in both. This has to compare the rows, since
+// `all_changes` only sees one change's edits, and `other` was read before this change began.
 pub fn State.has_records_of(self, other: State) -> Bool {
-  @credentials.all_changes(other.credentials, (_, _, _) => false) and keeps_devices(other, self)
+  @credentials.all().to_list() == other.credentials.all().to_list()
+    and @firmware.all().to_list() == other.firmware.all().to_list()
+    and @upgrades.all().keys() == other.upgrades.all().keys()
+    and @batches.all().to_list() == other.batches.all().to_list()
 }
 
 pub State is saved_state.Stored {

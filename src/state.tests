@@ -1,5 +1,7 @@
 // These tests break each rule in `State.rules` on purpose. The routes never do, so nothing else
 // would notice if a rule were weakened.
+import system { FakeDisk }
+import server/rules
 
 const today = 100
 const credential = Credential { endpoint: "example.com", valid_from: 0, expires_on: 900 }
@@ -202,4 +204,28 @@ test "a renewal covers no earlier day, and no credential that's retired or revok
   }
 
   expect not allows(state => renew(edit state, 901), before)
+}
+
+// The clerk judges a state that it read earlier, and asks this before it saves the verdicts.
+test "a state that was read earlier has the same records only until one changes"
+    with Fs, Disk, FileInfo, FileControl = FakeDisk.new() {
+  with saved_state.Store = database.open_in("data") {
+    database.change(rules.no_caller(), (state, _) => {
+      state.credentials.put("old", credential)
+      state.firmware.put("1.0", version)
+      state.batches.put("b", batch)
+    })
+
+    (judged, table) = (database.state(), each(0..5))
+    database.change(rules.no_caller(), (state, _) => match table {
+      0 => state.judges_plans = true
+      1 => state.credentials.put("spare", credential)
+      2 => state.firmware.put("1.0", Firmware { ..version, trusts: [] })
+      3 => state.upgrades.put(("1.0", "1.0", "old"), ())
+      else => state.batches.put("b", Batch { ..batch, supported_through: 501 })
+    })
+
+    is_same = database.change(rules.no_caller(), (state, _) => state.has_records_of(judged))
+    expect is_same == (table == 0)
+  }
 }
