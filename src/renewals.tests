@@ -1,6 +1,9 @@
 import tasks
 import server/scenarios { kill, move_clock, start, wait }
-import ./scenes { add_stand_in, engineer, renew, retire, wait_until, with_early_expiry }
+import ./scenes {
+  add_stand_in, engineer, post_credential, post_upgrade, put_firmware, renew, retire, wait_until,
+  with_early_expiry,
+}
 
 with scenarios
 
@@ -77,6 +80,23 @@ test "each late renewal adds an outage, unless it's on the day of the expiry" {
     wait(72h)
     expect renew("brief", "9999-12-31").json_at("outages")
       == `[{"from":"2027-03-02","through":"2027-03-02"},{"from":"2027-03-04","through":"2027-03-05"}]`
+  })
+}
+
+test "an expiry that's mistyped too late silences the forecast, until it's recorded afresh" {
+  with_early_expiry(() => {
+    ann = engineer()
+    expect renew("old", "2304-01-01").status() == 200
+    expect renew("old", "2034-01-01").status() == 422
+    expect ann.get("/forecast").int_at("units") == 0
+
+    expect ann.delete("/upgrades/1.0/2.0/old").status() == 204
+    expect put_firmware("1.0", "2018-01-01", []).status() == 200
+    expect ann.delete("/credentials/old").status() == 204
+    expect post_credential("old", expiry: "2034-01-01").status() == 201
+    expect put_firmware("1.0", "2018-01-01", ["old"]).status() == 200
+    expect post_upgrade("1.0", "2.0", "old").status() == 201
+    expect ann.get("/forecast").text_at("batches.0.from") == "2034-01-01"
   })
 }
 
