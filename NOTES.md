@@ -25,26 +25,21 @@
 12. Only the maker's engineers can read or change the records, and what's acknowledged is kept.
 
 ## Other rules
-- Current firmware is the latest release of the same product on that day, leaving out bridges.
-- A path has to end at current firmware that trusts a credential which is valid that day, even for a
-  device that already runs it.
-- A chain of updates takes one day, and starts from the firmware that the batch shipped with. A unit
-  that updates halfway and goes back in its box isn't tracked.
-- The quotas are 100 credentials, 1,000 firmware versions, 5,000 upgrades and 20,000 batches. One
-  more gets 409. A batch has 1 to 1,000,000,000 units.
+- A chain of updates takes one day.
+- A batch has 1 to 1,000,000,000 units.
 - A name has 1 to 64 letters, digits or `.-_+`, and starts with a letter or a digit. Firmware names
   are unique across products.
 - An endpoint has up to 255 lower-case letters, digits or `.-_:/`. In a new credential it starts with
   a letter or a digit, so a host like `_ota.example.com` needs its scheme there.
-- A malformed endpoint that's on record belongs to the endpoint that it's listed under, so retiring
-  `a.example` also plans a credential at `a.example:`. One at `http://a.example:` is listed under
-  `a.example:80`.
-- A credential's endpoint and `valid_from` can't be edited, and its expiry only moves by a renewal.
-  One that's retired or revoked can't be removed.
+- A malformed endpoint that an earlier release recorded is listed as it was then, except that one
+  with an empty port goes with its place: `http://a.example:` is listed under `a.example:80`. It
+  belongs to the endpoint that it's listed under, so retiring `a.example` also plans a credential at
+  `a.example:`. If its listing is malformed too, its credentials can only be planned one by one.
+- A path ends under the first credential by name that's valid and that current firmware trusts.
+- A credential's endpoint and `valid_from` can't be edited.
 - A product has at most one release on a day, bridges aside.
 - An upgrade may go to an older version. One under a credential that the installed firmware doesn't
   trust is recorded, and never used.
-- A batch whose product has no release yet has no path.
 - A retirement can't be dated in the past. One dated today takes effect at once, and is final.
 - A retirement that only strands batches which are out of support is allowed, and still counts them.
 - Facts are never refused for being bad news. Support dates can be corrected in either direction.
@@ -53,9 +48,8 @@
 - A plan whose day came before the first start of a release that judges plans is in effect, even if
   it was unsafe, and even if that day passed while the server was down for the upgrade.
 - A revoked credential's plan is never judged, so it isn't listed as lapsed.
-- Once a plan's day has come, changes, and questions about credentials or paths, wait until its
-  verdict is saved. With 100 plans due on the slowest fleet that takes up to 30 s, and a request other
-  than a revocation may get 503. If the disk takes no writes at all, they get 507.
+- A request that waits for the day's plans to be judged may get 503, unless it's a revocation. If the
+  disk takes no writes at all, it gets 507.
 - A revocation covers the whole of its day. It doesn't count a batch as cut off on days when it had
   no path anyway, even with the credential's own pending plan canceled. So a batch can be cut off
   from one day and at risk from another. Sending it again gets 200 and the first report.
@@ -76,5 +70,3 @@
 - An outage is never shortened. If the clock is set back into one, no rescue wins back its days.
 - An endpoint's retirement judges a plan again even if it already has that day, so sending it again
   may be refused. Its refusals come in the order 404, `already_withdrawn`, `past_date`, `still_needed`.
-- The call may be refused again on the `earliest_allowed` day of its refusal, since another of the
-  endpoint's credentials may be needed for longer than the one that's named.
