@@ -184,6 +184,7 @@ fn version_of(firmware: Firmware, credential_names: Names) -> Version {
   }
 }
 
+// The day only decides which credentials are withdrawn. Paths don't depend on it.
 pub fn load(state: State, today: Day) -> Fleet {
   claim result.mirrors(state)
   claim result.is_withdrawn.size == result.credentials.size
