@@ -326,3 +326,11 @@ test "an unknown or a withdrawn endpoint is refused as that, even for a past dat
     expect past.status() == 422 and past.text_at("error") == "past_date"
   })
 }
+
+test "a refusal needs no room on the disk" {
+  with_shared_host(() => {
+    scenarios.set_disk_fault(:full)
+    expect retire_endpoint("old.example.com", "2036-01-01").status() == 507
+    expect retire_endpoint("old.example.com", "2030-01-01").text_at("error") == "still_needed"
+  })
+}
